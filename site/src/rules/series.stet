@@ -1,0 +1,58 @@
+// What a studio records about its manga. Nothing here says how a thing looks in a panel, since
+// that's always worked out from the changes that come before it.
+import json { Json }
+
+pub type Id = Text
+
+pub data Series { title: Text, things: List<Thing> = [], scenes: List<Scene> = [] }
+pub Series is Json
+
+pub table Kind | label: Str  | plural: Str {
+  character    | "Character" | "Characters"
+  prop         | "Prop"      | "Props"
+  room         | "Room"      | "Rooms"
+}
+
+// A character, a prop or a room. Its `notes` say what never changes about it.
+pub data Thing {
+  key id: Id,
+  kind: Kind,
+  name: Text,
+  notes: Text = "",
+  details: List<Detail> = [],
+  first_holder: Id? = none,
+}
+
+// A part of a thing that can change, such as a sleeve. It begins the story in its first state.
+pub data Detail { key id: Id, name: Text, states: States }
+pub type States = List<State> where it.size >= 1
+pub data State { key id: Id, name: Text }
+
+// The scenes are kept in story order, and so are the panels in each.
+pub data Scene { key id: Id, title: Text, time: Text = "", panels: List<Panel> = [] }
+
+pub data Panel {
+  key id: Id,
+  place: Place,
+  caption: Text = "",
+  cast: List<Id> = [],
+  // The new state of each detail that changes here. This panel already shows it.
+  changes: Map<Id, Id> = Map(),
+  // These are keyed by the prop, so a panel can't give one prop to two people.
+  handovers: Map<Id, Handover> = Map(),
+}
+
+// A none stands for nobody, as when a prop is picked up or put down.
+pub data Handover { from: Id? = none, to: Id? = none }
+
+// Where a panel is printed.
+pub data Place { chapter: Number, page: Number, number: Number }
+pub type Number = Int where 0 <= it <= 9999, "Use a whole number from 0 to 9999."
+
+pub fn Place.short(self) -> Text { "{@chapter}.{@page}.{@number}" }
+
+pub fn Place.long(self) -> Text { "Chapter {@chapter}, page {@page}, panel {@number}" }
+
+// Every panel, from the earliest moment of the story to the latest. The other rules call this list
+// the story, and know a panel by its position in it.
+pub fn Series.story(self) -> List<Panel> { @scenes.flat_map(scene => scene.panels) }
