@@ -45,9 +45,14 @@ pub data Panel {
 // A none stands for nobody, as when a prop is picked up or put down.
 pub data Handover { from: Id? = none, to: Id? = none }
 
+// All that can vary about a thing: a state for each of its details, in their order, and a holder.
+pub data Look { states: List<Id>, holder: Id? = none }
+
 // Where a panel is printed.
 pub data Place { chapter: Number, page: Number, number: Number }
 pub type Number = Int where 0 <= it <= 9999, "Use a whole number from 0 to 9999."
+
+pub fn Detail.start(self) -> Id { @states[0].id }
 
 pub fn Place.short(self) -> Text { "{@chapter}.{@page}.{@number}" }
 

@@ -1,0 +1,98 @@
+// How a thing looks in a panel, and who holds it. Only story order counts here.
+import ./series { Detail, Id, Look, Panel, Thing }
+
+// The last of these panels to change the detail.
+pub fn last_change(past: [Panel], detail: Str) -> Size? {
+  past.find_last_where(panel => panel.changes.has(detail))
+}
+
+// The last of these panels in which the prop changes hands.
+pub fn last_handover(past: [Panel], prop: Str) -> Size? {
+  past.find_last_where(panel => panel.handovers.has(prop))
+}
+
+// The state that these panels leave a detail in.
+pub fn state_after(past: [Panel], detail: Detail) -> Id {
+  claim if past.all(panel => not panel.changes.has(detail.id)) { result == detail.states[0].id }
+
+  // A change lasts until the next one.
+  claim every at in 0..past.size {
+    if past[at].changes.get(detail.id) is some(state) {
+      result == state or any later in at + 1..past.size { past[later].changes.has(detail.id) }
+    }
+  }
+
+  at = last_change(past, detail.id) else return detail.start()
+  past[at].changes[detail.id]
+}
+
+// Who these panels leave a prop with.
+pub fn holder_after(past: [Panel], prop: Thing) -> Id? {
+  claim if past.all(panel => not panel.handovers.has(prop.id)) { result == prop.first_holder }
+
+  // Whoever is given a prop keeps it until it next changes hands.
+  claim every at in 0..past.size {
+    if past[at].handovers.get(prop.id) is some(handover) {
+      result == handover.to or any later in at + 1..past.size { past[later].handovers.has(prop.id) }
+    }
+  }
+
+  at = last_handover(past, prop.id) else return prop.first_holder
+  past[at].handovers[prop.id].to
+}
+
+pub fn look_after(past: [Panel], thing: Thing) -> Look {
+  claim result.states == thing.details.map(detail => state_after(past, detail))
+  claim result.holder == holder_after(past, thing)
+
+  Look {
+    states: thing.details.map(detail => state_after(past, detail)),
+    holder: holder_after(past, thing),
+  }
+}
+
+// How the thing should be drawn in this panel, whose own changes have already happened.
+pub fn look_at(story: [Panel], at: Size, thing: Thing) -> Look {
+  require at < story.size
+  claim result == look_after(story[..at + 1], thing)
+
+  look_after(story[..at + 1], thing)
+}
+
+// The props that a character has in this panel, whether or not the panel shows them.
+pub fn carried_by(story: [Panel], at: Size, things: [Thing], character: Str) -> List<Thing> {
+  require at < story.size
+  claim result == things.filter(thing => look_at(story, at, thing).holder == character)
+
+  things.filter(thing => holder_after(story[..at + 1], thing) == character)
+}
+
+// A flashback never inherits later damage. Whatever state a detail is shown in, it either began the
+// story that way, or got that way in this panel or an earlier one.
+pub proof fn nothing_comes_from_the_future(story: [Panel], at: Size, thing: Thing, index: Size) {
+  require at < story.size and index < thing.details.size
+
+  spec detail = thing.details[index]
+  spec shown = look_at(story, at, thing).states[index]
+  claim shown == detail.states[0].id
+    or any earlier in 0..=at { story[earlier].changes.get(detail.id) == shown }
+}
+
+// Two stories give a thing the same look if they have the same changes up to this panel. So it
+// makes no difference what happens afterward, or on which page any panel is printed.
+pub proof fn only_the_past_counts(story: [Panel], other: [Panel], at: Size, thing: Thing) {
+  require at < story.size and at < other.size
+  require every earlier in 0..=at {
+    identical(story[earlier].changes, other[earlier].changes)
+      and identical(story[earlier].handovers, other[earlier].handovers)
+  }
+
+  claim look_at(story, at, thing) == look_at(other, at, thing)
+}
+
+// No prop is ever carried by two characters at once.
+pub proof fn one_holder(story: [Panel], at: Size, things: [Thing], prop: Thing, a: Str, b: Str) {
+  require at < story.size and a != b
+  claim not (carried_by(story, at, things, a).has(prop)
+    and carried_by(story, at, things, b).has(prop))
+}
