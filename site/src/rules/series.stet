@@ -40,6 +40,8 @@ pub data Panel {
   changes: Map<Id, Id> = Map(),
   // These are keyed by the prop, so a panel can't give one prop to two people.
   handovers: Map<Id, Handover> = Map(),
+  // What the finished art shows of each thing. It's none until the panel has been inked.
+  inked: Map<Id, Look>? = none,
 }
 
 // A none stands for nobody, as when a prop is picked up or put down.
@@ -53,6 +55,10 @@ pub data Place { chapter: Number, page: Number, number: Number }
 pub type Number = Int where 0 <= it <= 9999, "Use a whole number from 0 to 9999."
 
 pub fn Detail.start(self) -> Id { @states[0].id }
+
+pub fn Panel.is_inked(self) -> Bool { @inked is not none }
+
+pub fn Panel.drawn(self, thing: Str) -> Look? { (try @inked).get(thing) }
 
 pub fn Place.short(self) -> Text { "{@chapter}.{@page}.{@number}" }
 

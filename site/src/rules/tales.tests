@@ -1,5 +1,5 @@
 // Small stories for the tests of the rules.
-import ./series { Detail, Handover, Id, Panel, Place, State, Thing }
+import ./series { Detail, Handover, Id, Look, Panel, Place, State, Thing }
 
 fn detail(id: Str, states: [Str]) -> Detail {
   Detail { id, name: id, states: states.map(state => State { id: state, name: state }) }
@@ -38,4 +38,13 @@ pub fn handing(page: series.Number, take from: Id?, take to: Id?) -> Panel {
   var made = panel(page)
   made.handovers["lamp"] = Handover { from, to }
   made
+}
+
+// The same panel, inked with everything as it starts out, apart from Ren's sleeve.
+pub fn inked(take original: Panel, sleeve: Str = "whole", take holder: Id? = "ren") -> Panel {
+  var art = Map<Id, Look>()
+  art["ren"] = Look { states: [sleeve, "clear"] }
+  art["mio"] = Look { states: [] }
+  art["lamp"] = Look { states: ["whole"], holder }
+  Panel { ..original, inked: art }
 }

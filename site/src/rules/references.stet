@@ -1,0 +1,46 @@
+// Which finished panels an assistant can copy from.
+import ./looks { look_at }
+import ./series { Panel, Thing }
+
+// The other panels that show the thing just as this one should, with the nearest in the story
+// first.
+pub fn references(story: [Panel], at: Size, thing: Thing) -> List<Size> {
+  require at < story.size
+  spec needed = look_at(story, at, thing)
+  claim every other in result {
+    other < story.size
+      and other != at
+      and story[other].cast.has(thing.id)
+      and look_at(story, other, thing) == needed
+  }
+
+  // Copying from a reference can't spread a mistake, since its art was recorded as what's needed.
+  claim every other in result {
+    story[other].inked is some(art) and art.get(thing.id) == needed
+  }
+
+  // No match is held back.
+  claim every other in 0..story.size {
+    if other != at and story[other].cast.has(thing.id) and story[other].drawn(thing.id) == needed {
+      look_at(story, other, thing) != needed or result.has(other)
+    }
+  }
+
+  wanted = look_at(story, at, thing)
+  var found = List<Size>()
+  for other, panel in story {
+    invariant every seen in 0..other {
+      if seen != at and story[seen].cast.has(thing.id) and story[seen].drawn(thing.id) == needed {
+        look_at(story, seen, thing) != needed or found.has(seen)
+      }
+    }
+
+    if other == at or not panel.cast.has(thing.id) { continue }
+    if panel.drawn(thing.id) == wanted and look_at(story, other, thing) == wanted {
+      found.push(other)
+    }
+  }
+
+  found.sort_by(other => (Int(other) - at).abs())
+  found
+}

@@ -1,0 +1,33 @@
+import ./tales { changing, handing, inked, lamp, panel, ren }
+
+test "the matches come nearest first, from before and after" {
+  story = [inked(panel(1)), panel(2), panel(3), panel(4), inked(panel(5))]
+  expect references(story, 3, ren()) == [4, 0]
+}
+
+test "a panel isn't its own reference" { expect references([inked(panel(1))], 0, ren()).is_empty() }
+
+test "one detail that differs rules a panel out" {
+  story = [inked(panel(1)), changing(2, "cheek", "cut")]
+  expect references(story, 1, ren()).is_empty()
+}
+
+test "a look that comes back matches the panels from before" {
+  story = [
+    inked(panel(1)),
+    inked(changing(2, "sleeve", "torn"), sleeve: "torn"),
+    changing(3, "sleeve", "whole"),
+  ]
+  expect references(story, 2, ren()) == [0]
+}
+
+test "a panel that was inked wrongly is offered for neither look" {
+  story = [panel(1), inked(panel(2), sleeve: "torn"), changing(3, "sleeve", "torn")]
+  expect references(story, 0, ren()).is_empty()
+  expect references(story, 2, ren()).is_empty()
+}
+
+test "a prop has to be in the same hands" {
+  story = [inked(panel(1)), inked(handing(2, "ren", "mio"), holder: "mio"), panel(3)]
+  expect references(story, 2, lamp()) == [1]
+}
