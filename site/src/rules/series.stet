@@ -40,6 +40,8 @@ pub data Panel {
   changes: Map<Id, Id> = Map(),
   // These are keyed by the prop, so a panel can't give one prop to two people.
   handovers: Map<Id, Handover> = Map(),
+  // The things that die or are destroyed here.
+  exits: List<Id> = [],
   // What the finished art shows of each thing. It's none until the panel has been inked.
   inked: Map<Id, Look>? = none,
 }
