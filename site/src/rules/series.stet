@@ -1,6 +1,7 @@
 // What a studio records about its manga. Nothing here says how a thing looks in a panel, since
 // that's always worked out from the changes that come before it.
 import json { Json }
+import ./staging { Effect, Figure, Mark, Shot, Spot }
 
 pub type Id = Text
 
@@ -19,14 +20,15 @@ pub data Thing {
   kind: Kind,
   name: Text,
   notes: Text = "",
+  figure: Figure = :cropped,
   details: List<Detail> = [],
   first_holder: Id? = none,
 }
 
 // A part of a thing that can change, such as a sleeve. It begins the story in its first state.
-pub data Detail { key id: Id, name: Text, states: States }
+pub data Detail { key id: Id, name: Text, spot: Spot = :middle, states: States }
 pub type States = List<State> where it.size >= 1
-pub data State { key id: Id, name: Text }
+pub data State { key id: Id, name: Text, mark: Mark = :plain }
 
 // The scenes are kept in story order, and so are the panels in each.
 pub data Scene { key id: Id, title: Text, time: Text = "", panels: List<Panel> = [] }
@@ -35,6 +37,9 @@ pub data Panel {
   key id: Id,
   place: Place,
   caption: Text = "",
+  dialogue: Text = "",
+  shot: Shot = :medium,
+  effect: Effect = :calm,
   cast: List<Id> = [],
   // The new state of each detail that changes here. This panel already shows it.
   changes: Map<Id, Id> = Map(),
@@ -55,6 +60,8 @@ pub data Look { states: List<Id>, holder: Id? = none }
 // Where a panel is printed.
 pub data Place { chapter: Number, page: Number, number: Number }
 pub type Number = Int where 0 <= it <= 9999, "Use a whole number from 0 to 9999."
+
+pub fn Series.thing(self, id: Str) -> read Thing? { @things.first_where(thing => thing.id == id) }
 
 pub fn Detail.start(self) -> Id { @states[0].id }
 

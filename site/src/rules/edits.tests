@@ -1,0 +1,32 @@
+import ./series { Scene }
+import ./tales { changing, panel, things }
+
+fn two_scenes() -> Series {
+  Series {
+    title: "Tale",
+    things: things(),
+    scenes: [
+      Scene { id: "past", title: "Past", panels: [panel(9)] },
+      Scene { id: "now", title: "Now", panels: [changing(1, "sleeve", "torn"), panel(2)] },
+    ],
+  }
+}
+
+fn drawn_states(tale: Series, at: Size, thing: Str) -> List<Id>? {
+  (try tale.story()[at].drawn(thing)).states
+}
+
+test "inking records the look at that point in the story" {
+  var tale = two_scenes()
+  ink(edit tale, "p9")
+  ink(edit tale, "p2")
+  expect drawn_states(tale, 0, "ren") == ["whole", "clear"]
+  expect drawn_states(tale, 1, "ren") is none
+  expect drawn_states(tale, 2, "ren") == ["torn", "clear"]
+}
+
+test "there's no art to correct until the panel is inked" {
+  var tale = two_scenes()
+  expect record_art(edit tale, "p2", "mio", Look { states: [] }) fails Refusal.missing
+  expect ink(edit tale, "deleted") fails Refusal.missing
+}
