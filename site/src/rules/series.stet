@@ -65,6 +65,8 @@ pub fn Series.thing(self, id: Str) -> read Thing? { @things.first_where(thing =>
 
 pub fn Detail.start(self) -> Id { @states[0].id }
 
+pub fn Detail.state(self, id: Str) -> read State? { @states.first_where(state => state.id == id) }
+
 pub fn Panel.is_inked(self) -> Bool { @inked is not none }
 
 pub fn Panel.drawn(self, thing: Str) -> Look? { (try @inked).get(thing) }

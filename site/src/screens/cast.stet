@@ -1,0 +1,34 @@
+// Every character, prop and room.
+import ../art/portrait { Portrait }
+import ../rules/looks
+import ../rules/series { Kind, Thing }
+import ../studio
+
+pub view Cast() {
+  <main class="screen">
+    <header>
+      <hgroup>
+        <h1>"Cast"</h1>
+        <p>"Everything that's tracked, as it looks when the story ends."</p>
+      </hgroup>
+    </header>
+    for kind in Kind.all {
+      <section aria-label={kind.plural}>
+        <h2 class="rubric">{kind.plural}</h2>
+        <ul class="tiles">
+          for thing in studio.series.things if thing.kind == kind { <Tile thing={thing}/> }
+        </ul>
+      </section>
+    }
+  </main>
+}
+
+view Tile(thing: Thing) {
+  live appearances = studio.story.count(panel => panel.cast.has(thing.id))
+
+  <li>
+    <Portrait thing={thing} look={looks.look_after(studio.story, thing)}/>
+    <strong>{thing.name}</strong>
+    <small class="muted">{@appearances.with_noun("panel", "panels")}</small>
+  </li>
+}

@@ -1,0 +1,5 @@
+// The series that's open.
+import ./sample/sample
+
+pub live series = sample.series()
+pub live story = @series.story()
