@@ -34,3 +34,5 @@ body { background: var(--desk); }
   letter-spacing: 0.09em;
   text-transform: uppercase;
 }
+
+.shell > header { padding-inline: clamp(1rem, 3vw, 2rem); }

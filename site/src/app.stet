@@ -1,3 +1,20 @@
+// When We Last Saw It, a continuity browser for manga studios.
+import site
+import widgets/tooltips
+import ./address
+import ./parts/top_bar { TopBar }
 import ./screens/cast { Cast }
+import ./screens/pages { Pages }
 
-view Page() { <Cast/> }
+const config = site.Config { base: "./" }
+
+view Page() {
+  <div class="shell">
+    <TopBar/>
+    match address.screen {
+      :pages => <Pages/>
+      :cast => <Cast/>
+    }
+    <tooltips.Tooltips/>
+  </div>
+}

@@ -27,3 +27,13 @@
 .art .mark { stroke: var(--mark); stroke-width: 1.3; }
 .art .mark .filled { fill: var(--mark); stroke: var(--paper); stroke-width: 0.8; }
 .art .mark .bold { fill: none; stroke-width: 2.4; }
+
+.art .speed { fill: var(--ink); stroke: none; }
+.art .night { fill: var(--ink); stroke: none; opacity: 0.38; }
+
+.art.pencil {
+  --ink: #3583c0;
+  --solid: #8ec1e6;
+  --tone: #d3e8f7;
+  --wash: #eef6fc;
+}

@@ -1,0 +1,35 @@
+// A panel in its border, and a link that centers it.
+import icons { Icon }
+import ../address
+import ../art/sketch { Sketch }
+import ../studio
+
+// A flashback has a black surround, as it does in print.
+pub view Frame(at: Size) {
+  panel = studio.story.get(at) else return
+
+  <span class="frame" class.flashback={studio.flashbacks.has(at)}>
+    <Sketch story={studio.story} at={at} things={studio.series.things}/>
+    if not panel.dialogue.is_empty() {
+      <span class="balloon">{panel.dialogue}</span>
+    }
+    if studio.flagged.has(at) {
+      <span class="flag"><Icon name={icons.triangle_alert}/></span>
+    }
+  </span>
+}
+
+pub view Thumbnail(at: Size) {
+  panel = studio.story.get(at) else return
+  warning = if studio.flagged.has(at) { ", which has a contradiction" } else { "" }
+
+  <a
+    class="thumbnail"
+    href={address.of_panel(panel.id)}
+    aria-label="Panel {panel.place.short()}{warning}"
+    data-tip={if not panel.caption.is_empty() { panel.caption }}
+  >
+    <Frame at={at}/>
+    <span class="place">{panel.place.short()}</span>
+  </a>
+}

@@ -1,0 +1,2 @@
+.brand { font: 700 1.15rem var(--font-heading); white-space: nowrap; }
+.brand img { width: 1.6rem; height: 1.6rem; }

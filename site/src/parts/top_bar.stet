@@ -1,0 +1,22 @@
+// The bar that's above every screen.
+import icons { Icon }
+import ../address { Screen }
+
+table icon_for(screen: Screen) -> icons.Drawing {
+  :pages => icons.book_open
+  :cast  => icons.users
+}
+
+pub view TopBar() {
+  <header>
+    <a class="brand" href="?"><img src="icon.svg" alt=""/>"When We Last Saw It"</a>
+    <nav>
+      for screen in Screen.all {
+        <a href={address.of_screen(screen)} aria-current={if screen == address.screen { "page" }}>
+          <Icon name={icon_for(screen)}/>
+          {screen.label}
+        </a>
+      }
+    </nav>
+  </header>
+}

@@ -1,0 +1,32 @@
+import test_tabs { BrowserTab, css, open_tab }
+
+with test_tabs
+
+fn marks(tab: BrowserTab, place: Str, mark: Str) -> Int {
+  tab.count(css("a[aria-label^='Panel {place}'] [data-mark={mark}]"))
+}
+
+test "the pages are in reading order, whatever the story does" {
+  tab = open_tab("/?screen=pages")
+  expect tab.texts(css("[aria-label='Chapter 2'] .place")) == [
+    "2.1.1", "2.1.2", "2.1.3", "2.2.1", "2.2.2", "2.2.3", "2.3.1", "2.3.2", "2.3.3", "2.4.1",
+    "2.4.2", "2.4.3",
+  ]
+  expect tab.has_text(css("hgroup"), "17 of 24 panels inked.")
+  expect tab.count(css(".pencil")) == 7
+}
+
+test "flashbacks and contradictions are picked out" {
+  tab = open_tab("/?screen=pages")
+  expect tab.texts(css("a:has(.flashback) .place"))
+    == ["1.4.1", "1.4.2", "1.4.3", "2.2.1", "2.2.2", "2.2.3", "2.4.1", "2.4.2"]
+  expect tab.texts(css("a:has(.flag) .place")) == ["1.4.3", "2.3.3", "2.4.3"]
+}
+
+test "a sketch shows the story's damage, and an inked panel shows what was drawn" {
+  tab = open_tab("/?screen=pages")
+  expect marks(tab, "1.3.3", "tear") == 1
+  expect marks(tab, "1.4.2", "tear") == 0
+  expect marks(tab, "1.4.3", "tear") == 1
+  expect marks(tab, "2.1.3", "bandage") == 1
+}
