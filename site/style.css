@@ -36,3 +36,6 @@ body { background: var(--desk); }
 }
 
 .shell > header { padding-inline: clamp(1rem, 3vw, 2rem); }
+
+/* An element that stands for a thing is given its hue. */
+[style*="--hue"] { --thread: light-dark(oklch(0.5 0.14 var(--hue)), oklch(0.76 0.12 var(--hue))); }

@@ -3,11 +3,13 @@
 import router
 
 pub table Screen | label: Str {
+  desk           | "Desk"
   pages          | "Pages"
   cast           | "Cast"
 }
 
-pub live screen = Screen.from_name(router.query("screen") else "") else :pages
+pub live screen = Screen.from_name(router.query("screen") else "") else :desk
+pub live panel = router.query("panel")
 
 pub fn of_screen(target: Screen) -> Href { "?screen={target.name}" }
 

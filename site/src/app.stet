@@ -4,6 +4,7 @@ import widgets/tooltips
 import ./address
 import ./parts/top_bar { TopBar }
 import ./screens/cast { Cast }
+import ./screens/desk/desk { Desk }
 import ./screens/pages { Pages }
 
 const config = site.Config { base: "./" }
@@ -12,6 +13,7 @@ view Page() {
   <div class="shell">
     <TopBar/>
     match address.screen {
+      :desk => <Desk/>
       :pages => <Pages/>
       :cast => <Cast/>
     }

@@ -3,6 +3,7 @@ import icons { Icon }
 import ../address { Screen }
 
 table icon_for(screen: Screen) -> icons.Drawing {
+  :desk  => icons.pen_tool
   :pages => icons.book_open
   :cast  => icons.users
 }

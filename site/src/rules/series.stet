@@ -63,6 +63,18 @@ pub type Number = Int where 0 <= it <= 9999, "Use a whole number from 0 to 9999.
 
 pub fn Series.thing(self, id: Str) -> read Thing? { @things.first_where(thing => thing.id == id) }
 
+pub fn Series.cast_of(self, panel: Panel) -> List<Thing> {
+  @things.filter(thing => panel.cast.has(thing.id))
+}
+
+pub fn Series.scene_of(self, panel: Str) -> read Scene? {
+  @scenes.first_where(scene => scene.panels.any(it => it.id == panel))
+}
+
+pub fn Scene.heading(self) -> Text {
+  if @time.is_empty() { @title } else { "{@title} · {@time}" }
+}
+
 pub fn Detail.start(self) -> Id { @states[0].id }
 
 pub fn Detail.state(self, id: Str) -> read State? { @states.first_where(state => state.id == id) }

@@ -1,0 +1,87 @@
+// One panel in the center, with all that an assistant needs to draw it.
+import icons { Icon }
+import router
+import ../../address
+import ../../rules/order { Order }
+import ../../studio
+import ./stage { Stage }
+
+var chosen_order = Order.story
+
+live route = order.route(studio.story, @chosen_order)
+
+// Unless the address names a panel, the desk opens at the next one that needs inking.
+pub live centered: Size? = match address.panel {
+  some(id) => studio.story.find_where(panel => panel.id == id)
+  none => studio.reading_route.first_where(at => not studio.story[at].is_inked())
+    else studio.reading_route.first()
+}
+
+fn neighbor(steps: Int) -> Size? { @route.get(try @route.find(try @centered) + steps) }
+
+pub fn step(steps: Int) {
+  at = neighbor(steps) else return
+  router.step(address.of_panel(studio.story[at].id))
+}
+
+pub view Desk() {
+  if @centered is some(at) {
+    <main class="desk">
+      <div class="board">
+        <Heading at={at}/>
+        <Stage at={at} by={@chosen_order}/>
+      </div>
+    </main>
+  } else {
+    <main class="screen">
+      <div class="empty">
+        <h1>"That panel isn't in this series"</h1>
+        <a class="button" href={address.of_screen(:pages)}>"See the pages"</a>
+      </div>
+    </main>
+  }
+}
+
+view Heading(at: Size) {
+  panel = studio.story.get(at) else return
+  scene = studio.series.scene_of(panel.id) else return
+
+  <header>
+    <hgroup>
+      <h1>{panel.place.long()}</h1>
+      <p>
+        if studio.flashbacks.has(at) { <span class="badge flashback">"Flashback"</span> }
+        <span class="scene">{scene.heading()}</span>
+      </p>
+    </hgroup>
+    <div class="row">
+      <div class="segmented" role="group" aria-label="Follow things in">
+        for choice in Order.all {
+          <button aria-pressed={choice == @chosen_order} on.click={@chosen_order = choice}>
+            {choice.label}
+          </button>
+        }
+      </div>
+      <button
+        class="icon"
+        aria-label="Previous panel"
+        data-tip="Previous panel"
+        data-tip-keys="←"
+        disabled={neighbor(-1) is none}
+        on.click={step(-1)}
+      >
+        <Icon name={icons.arrow_left}/>
+      </button>
+      <button
+        class="icon"
+        aria-label="Next panel"
+        data-tip="Next panel"
+        data-tip-keys="→"
+        disabled={neighbor(1) is none}
+        on.click={step(1)}
+      >
+        <Icon name={icons.arrow_right}/>
+      </button>
+    </div>
+  </header>
+}
