@@ -8,10 +8,12 @@
   --font-size: 15px;
   --font-heading: "Hiragino Mincho ProN", "Yu Mincho", "Iowan Old Style", Georgia, "Liberation Serif", serif;
   --desk: light-dark(#f5f1e8, #171513);
+  --highlighter: light-dark(#fdf1cf, #3b3015);
   --frame: light-dark(#1b1a1f, #8b857c);
 }
 
 body { background: var(--desk); }
+h1, h2, h3, h4, p { margin-block: 0; }
 
 .screen {
   display: grid;

@@ -33,3 +33,12 @@ pub view Thumbnail(at: Size) {
     <span class="place">{panel.place.short()}</span>
   </a>
 }
+
+// A panel's place, as a link in a sentence.
+pub view PanelLink(at: Size) {
+  panel = studio.story.get(at) else return
+
+  <a href={address.of_panel(panel.id)} data-tip={if not panel.caption.is_empty() { panel.caption }}>
+    {panel.place.short()}
+  </a>
+}

@@ -57,6 +57,9 @@ pub data Handover { from: Id? = none, to: Id? = none }
 // All that can vary about a thing: a state for each of its details, in their order, and a holder.
 pub data Look { states: List<Id>, holder: Id? = none }
 
+// One line of a checklist.
+pub type Fact = state(detail: Id, state: Id) | holder(prop: Id, holder: Id?)
+
 // Where a panel is printed.
 pub data Place { chapter: Number, page: Number, number: Number }
 pub type Number = Int where 0 <= it <= 9999, "Use a whole number from 0 to 9999."
@@ -73,6 +76,10 @@ pub fn Series.scene_of(self, panel: Str) -> read Scene? {
 
 pub fn Scene.heading(self) -> Text {
   if @time.is_empty() { @title } else { "{@title} · {@time}" }
+}
+
+pub fn Thing.detail(self, id: Str) -> read Detail? {
+  @details.first_where(detail => detail.id == id)
 }
 
 pub fn Detail.start(self) -> Id { @states[0].id }

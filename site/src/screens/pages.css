@@ -14,8 +14,6 @@
   background: var(--card);
   box-shadow: 0 1px 4px rgb(0 0 0 / 0.18);
   text-align: center;
-  content-visibility: auto;
-  contain-intrinsic-size: auto 22rem;
 }
 
 .sheet small { color: var(--muted-foreground); }

@@ -14,6 +14,11 @@ header .row { --gap: 0.4rem; }
 hgroup p { display: flex; align-items: center; gap: 0.5rem; }
 .flashback { background: var(--foreground); color: var(--background); }
 
+/* The panel stays in view while a long checklist scrolls past it. */
+@media (width >= 70rem) and (height >= 42rem) {
+  .board { position: sticky; top: 4.5rem; }
+}
+
 @media (width < 70rem) {
   .desk { grid-template-columns: minmax(0, 1fr); }
 }

@@ -4,6 +4,7 @@ import router
 import ../../address
 import ../../rules/order { Order }
 import ../../studio
+import ./checklist { Checklist }
 import ./stage { Stage }
 
 var chosen_order = Order.story
@@ -31,6 +32,7 @@ pub view Desk() {
         <Heading at={at}/>
         <Stage at={at} by={@chosen_order}/>
       </div>
+      <Checklist at={at}/>
     </main>
   } else {
     <main class="screen">

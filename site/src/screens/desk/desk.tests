@@ -15,7 +15,7 @@ test "each thing links to its neighbors in the story" {
   expect tab.texts(css(".before strong")) == ["Ren", "Master Iwao", "Moon lantern", "Workshop"]
   expect tab.texts(css(".before .place")) == ["2.4.2", "1.4.1", "1.4.1", "1.4.1"]
   expect tab.texts(css(".after small"))
-    == ["Same as here", "Same as here", "Held by Ren", "Same as here"]
+    == ["Inked wrongly", "Same as here", "Held by Ren", "Same as here"]
 }
 
 test "in reading order, the links say what the reader last saw" {

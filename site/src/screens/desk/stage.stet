@@ -61,6 +61,7 @@ view Appearance(at: Size, link: Link, side: Side) {
 // How the thing is there, where that's different from here.
 fn comparison(thing: Thing, there: Size, here: Size) -> Text {
   (then, now) = (look_at(studio.story, there, thing), look_at(studio.story, here, thing))
+  if studio.story[there].drawn(thing.id) is some(drawn) and drawn != then { return "Inked wrongly" }
   if then == now { return "Same as here" }
   wording.differences(studio.series, thing, then, now).join(" · ")
 }

@@ -1,0 +1,85 @@
+// One thing's part of the checklist: how it looks, and where to copy it from.
+import icons { Icon }
+import ../../art/portrait { Portrait }
+import ../../parts/frame { PanelLink, Thumbnail }
+import ../../parts/hue { hue_of }
+import ../../rules/checklist { Item, items }
+import ../../rules/looks { carried_by, look_at }
+import ../../rules/references { references }
+import ../../rules/series { Thing }
+import ../../studio
+import ../../wording
+
+const most_references = 4
+
+pub view ThingCard(at: Size, thing: Thing) {
+  panel = studio.story.get(at) else return
+  unseen = carried_by(studio.story, at, studio.series.things, thing.id)
+    .filter(prop => not panel.cast.has(prop.id))
+
+  <article style.--hue={hue_of(thing.id)} data-card={thing.id} aria-label={thing.name}>
+    <Portrait thing={thing} look={look_at(studio.story, at, thing)}/>
+    <div class="facts">
+      <header><h3>{thing.name}</h3></header>
+      if not thing.notes.is_empty() { <p class="notes">{thing.notes}</p> }
+      <ul>
+        for index, item in items(studio.story, at, thing) key index {
+          <Line at={at} thing={thing} item={item}/>
+        }
+      </ul>
+      if not unseen.is_empty() {
+        <p class="notes carried">
+          "Also has, out of shot: {unseen.map(prop => prop.name).join(", ")}"
+        </p>
+      }
+      <References at={at} thing={thing}/>
+    </div>
+  </article>
+}
+
+view Line(at: Size, thing: Thing, item: Item) {
+  (subject, value) = wording.fact(studio.series, thing, item.fact)
+
+  <li>
+    <span class="fact">"{subject} " <strong>{value}</strong></span>
+    <small class="since">
+      match item.since {
+        none => "from the start"
+        some(when) if when == at => <span class="badge warning">"changes here"</span>
+        some(when) => { "since " <PanelLink at={when}/> }
+      }
+    </small>
+    if item.not_yet is some(later) {
+      <p class="not-yet">
+        <Icon name={icons.history}/>
+        <span>
+          <b>"Not {wording.outcome(studio.series, thing, item.fact, studio.story[later])} yet."</b>
+          " The reader saw that in " <PanelLink at={later}/> ", but it happens later."
+        </span>
+      </p>
+    }
+  </li>
+}
+
+view References(at: Size, thing: Thing) {
+  var shows_all = false
+  live found = references(studio.story, at, thing)
+
+  <div class="references">
+    if @found.is_empty() {
+      <p class="notes">"No reference: no other inked panel matches exactly."</p>
+    } else {
+      <h4 class="rubric">"Copy from"</h4>
+      <div>
+        for rank, other in @found if @shows_all or rank < most_references key other {
+          <Thumbnail at={other}/>
+        }
+      </div>
+      if @found.size > most_references {
+        <button class="link" on.click={@shows_all = not @shows_all}>
+          if @shows_all { "Show the nearest" } else { "Show all {@found.size}" }
+        </button>
+      }
+    }
+  </div>
+}
