@@ -14,6 +14,7 @@
 
 body { background: var(--desk); }
 h1, h2, h3, h4, p { margin-block: 0; }
+hgroup { display: grid; gap: 0.35rem; }
 
 .screen {
   display: grid;

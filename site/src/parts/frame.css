@@ -43,7 +43,7 @@
 }
 
 .thumbnail { position: relative; display: block; transition: translate 120ms, box-shadow 120ms; }
-.thumbnail:hover { translate: -2px -2px; box-shadow: 3px 3px 0 var(--primary); }
+.thumbnail:hover { translate: -2px -2px; box-shadow: 3px 3px 0 var(--primary-text); }
 
 .place {
   position: absolute;

@@ -2,6 +2,7 @@
 import icons { Icon }
 import router
 import ../../address
+import ../../parts/braid { Braid }
 import ../../rules/order { Order }
 import ../../studio
 import ./checklist { Checklist }
@@ -31,6 +32,7 @@ pub view Desk() {
       <div class="board">
         <Heading at={at}/>
         <Stage at={at} by={@chosen_order}/>
+        <Braid picked={Set<Size>.of([at])}/>
       </div>
       <Checklist at={at}/>
     </main>
