@@ -6,6 +6,7 @@ pub table Screen | label: Str {
   desk           | "Desk"
   pages          | "Pages"
   cast           | "Cast"
+  contradictions | "Contradictions"
 }
 
 pub live screen = Screen.from_name(router.query("screen") else "") else :desk

@@ -4,6 +4,7 @@ import widgets/tooltips
 import ./address
 import ./parts/top_bar { TopBar }
 import ./screens/cast { Cast }
+import ./screens/contradictions { Contradictions }
 import ./screens/desk/desk { Desk }
 import ./screens/pages { Pages }
 
@@ -16,6 +17,7 @@ view Page() {
       :desk => <Desk/>
       :pages => <Pages/>
       :cast => <Cast/>
+      :contradictions => <Contradictions/>
     }
     <tooltips.Tooltips/>
   </div>

@@ -1,4 +1,5 @@
-// Looks and their differences, in words.
+// Looks and contradictions, in words.
+import ./rules/contradictions { Problem }
 import ./rules/series { Detail, Fact, Id, Look, Panel, Series, Thing }
 
 pub fn name_of(series: Series, id: Id?) -> Text {
@@ -39,4 +40,51 @@ pub fn outcome(series: Series, thing: Thing, line: Fact, panel: Panel) -> Text {
       "held by {name_of(series, taker)}"
     }
   }
+}
+
+pub table headline(problem: Problem) -> Str {
+  :misdrawn(_, _)    => "Inked differently from the story"
+  :left_out          => "Missing from the inked art"
+  :wrong_giver(_, _) => "Comes from the wrong hands"
+  :no_change(_)      => "A change that changes nothing"
+  :gone(_)           => "Appears after the end"
+  :holder_gone(_, _) => "Held by someone who has died"
+}
+
+pub table advice(problem: Problem) -> Str {
+  :misdrawn(_, _)    => "Redraw it, or move the panel or the change in story time."
+  :left_out          => "Draw it in, or take it out of the panel."
+  :wrong_giver(_, _) => "Correct the handover, or record the one that's missing before it."
+  :no_change(_)      => "Remove the change, or check whether it comes too early in the story."
+  :gone(_)           => "Take it out of the panel, or move the panel earlier in story time."
+  :holder_gone(_, _) => "Record who takes it, or that it's put down."
+}
+
+pub fn explanation(series: Series, story: [Panel], thing: Thing, problem: Problem) -> Text {
+  match problem {
+    :misdrawn(drawn, due) => {
+      shown = differences(series, thing, drawn, due).join(", ")
+      needed = differences(series, thing, due, drawn).join(", ")
+      "The art has “{shown}”, but the story calls for “{needed}”."
+    }
+    :left_out => "{thing.name} was added to this panel after it was inked."
+    :wrong_giver(giver, holder) => {
+      source = if giver is none {
+        "being picked up"
+      } else {
+        "coming from {name_of(series, giver)}"
+      }
+
+      "It's recorded as {source}, but {name_of(series, holder)} has it at this point."
+    }
+    :no_change(id) =>
+      "“{thing.detail(id)?.name else id}” is changed to the state that it's already in."
+    :gone(since) => ending(thing, story[since])
+    :holder_gone(holder, since) => ending(series.thing(holder) else thing, story[since])
+  }
+}
+
+fn ending(thing: Thing, panel: Panel) -> Text {
+  verb = if thing.kind == :character { "died" } else { "was destroyed" }
+  "{thing.name} {verb} in {panel.place.short()}, which is earlier in the story."
 }

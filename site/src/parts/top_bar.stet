@@ -1,11 +1,13 @@
 // The bar that's above every screen.
 import icons { Icon }
 import ../address { Screen }
+import ../studio
 
 table icon_for(screen: Screen) -> icons.Drawing {
-  :desk  => icons.pen_tool
-  :pages => icons.book_open
-  :cast  => icons.users
+  :desk           => icons.pen_tool
+  :pages          => icons.book_open
+  :cast           => icons.users
+  :contradictions => icons.triangle_alert
 }
 
 pub view TopBar() {
@@ -16,6 +18,9 @@ pub view TopBar() {
         <a href={address.of_screen(screen)} aria-current={if screen == address.screen { "page" }}>
           <Icon name={icon_for(screen)}/>
           {screen.label}
+          if screen == :contradictions and not studio.contradictions.is_empty() {
+            <span class="badge danger">{studio.contradictions.size}</span>
+          }
         </a>
       }
     </nav>

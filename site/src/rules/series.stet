@@ -62,6 +62,7 @@ pub type Fact = state(detail: Id, state: Id) | holder(prop: Id, holder: Id?)
 
 // Where a panel is printed.
 pub data Place { chapter: Number, page: Number, number: Number }
+pub Place is Ordered
 pub type Number = Int where 0 <= it <= 9999, "Use a whole number from 0 to 9999."
 
 pub fn Series.thing(self, id: Str) -> read Thing? { @things.first_where(thing => thing.id == id) }

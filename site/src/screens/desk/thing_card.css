@@ -18,7 +18,7 @@ ul { display: grid; gap: 0.3rem; margin: 0; padding: 0; list-style: none; }
 li { display: grid; grid-template-columns: minmax(0, 1fr) auto; align-items: baseline; gap: 0.15rem 0.5rem; margin: 0; }
 .since { color: var(--muted-foreground); font-size: 0.78rem; }
 
-.not-yet {
+.not-yet, .problem {
   grid-column: 1 / -1;
   display: flex;
   gap: 0.4rem;
@@ -28,7 +28,8 @@ li { display: grid; grid-template-columns: minmax(0, 1fr) auto; align-items: bas
   line-height: 1.3;
 }
 
-.not-yet :global(svg) { flex: none; margin-top: 0.1rem; }
+.problem { background: #b92c19; color: white; }
+:is(.not-yet, .problem) :global(svg) { flex: none; margin-top: 0.1rem; }
 .references { margin-top: 0.2rem; }
 .references .rubric { margin-bottom: 0.25rem; }
 .references > div { display: grid; grid-template-columns: repeat(4, minmax(0, 7rem)); gap: 0.3rem; }

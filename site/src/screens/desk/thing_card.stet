@@ -22,6 +22,17 @@ pub view ThingCard(at: Size, thing: Thing) {
     <div class="facts">
       <header><h3>{thing.name}</h3></header>
       if not thing.notes.is_empty() { <p class="notes">{thing.notes}</p> }
+      for index, found in studio.contradictions
+          if found.at == at and found.thing == thing.id
+          key index {
+        <p class="problem">
+          <Icon name={icons.triangle_alert}/>
+          <span>
+            <b>"{wording.headline(found.problem)}."</b>
+            " {wording.explanation(studio.series, studio.story, thing, found.problem)}"
+          </span>
+        </p>
+      }
       <ul>
         for index, item in items(studio.story, at, thing) key index {
           <Line at={at} thing={thing} item={item}/>

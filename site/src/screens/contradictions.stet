@@ -1,0 +1,53 @@
+// Everything that can't be true, in the order that it's printed.
+import icons { Icon }
+import ../art/portrait { Portrait }
+import ../parts/frame { Thumbnail }
+import ../rules/contradictions { Contradiction }
+import ../studio
+import ../wording
+
+pub view Contradictions() {
+  live listed = studio.contradictions.sorted_by(found => studio.story[found.at].place)
+
+  <main class="screen">
+    <header>
+      <hgroup>
+        <h1>"Contradictions"</h1>
+        <p>"Where the art disagrees with the story, or the story with itself."</p>
+      </hgroup>
+    </header>
+    if @listed.is_empty() {
+      <div class="empty">
+        <Icon name={icons.badge_check}/>
+        <h2>"Nothing to fix"</h2>
+        <p>"All that's been recorded agrees."</p>
+      </div>
+    }
+    <ol>
+      for index, found in @listed key index { <Entry found={found}/> }
+    </ol>
+  </main>
+}
+
+view Entry(found: Contradiction) {
+  thing = studio.series.thing(found.thing) else return
+  panel = studio.story.get(found.at) else return
+
+  <li>
+    <Thumbnail at={found.at}/>
+    <div class="words">
+      <p class="rubric">"{panel.place.long()} · {thing.name}"</p>
+      <h2>{wording.headline(found.problem)}</h2>
+      <p class="explanation">
+        {wording.explanation(studio.series, studio.story, thing, found.problem)}
+      </p>
+      <p class="muted">{wording.advice(found.problem)}</p>
+    </div>
+    if found.problem is :misdrawn(drawn, due) and drawn.states != due.states {
+      <div class="pair">
+        <figure><Portrait thing={thing} look={drawn}/><figcaption>"As inked"</figcaption></figure>
+        <figure><Portrait thing={thing} look={due}/><figcaption>"Should be"</figcaption></figure>
+      </div>
+    }
+  </li>
+}
