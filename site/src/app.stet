@@ -1,5 +1,6 @@
 // When We Last Saw It, a continuity browser for manga studios.
 import site
+import widgets/toasts
 import widgets/tooltips
 import ./address
 import ./parts/top_bar { TopBar }
@@ -7,12 +8,18 @@ import ./screens/cast { Cast }
 import ./screens/contradictions { Contradictions }
 import ./screens/desk/desk { Desk }
 import ./screens/pages { Pages }
+import ./studio
 
 const config = site.Config { base: "./" }
 
 view Page() {
   <div class="shell">
     <TopBar/>
+    if studio.is_unreadable {
+      <p class="alert warning unreadable" role="alert">
+        "The series that's saved in this browser can't be read, so this is the sample."
+      </p>
+    }
     match address.screen {
       :desk => <Desk/>
       :pages => <Pages/>
@@ -20,5 +27,6 @@ view Page() {
       :contradictions => <Contradictions/>
     }
     <tooltips.Tooltips/>
+    <toasts.ToastList/>
   </div>
 }

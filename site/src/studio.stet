@@ -1,11 +1,68 @@
-// The series that's open.
+// The series that's open, which is saved in the browser. Every change to it goes through here.
+import json
+import storage
+import extra/undo
+import widgets/toasts
 import ./rules/contradictions { in_story }
+import ./rules/edits { Refusal }
 import ./rules/order
+import ./rules/series { Series }
+import ./rules/soundness { is_sound }
 import ./sample/sample
+import ./wording
 
-pub live series = sample.series()
+const undo_steps = 100
+
+var history = undo.History<Series>.new(undo_steps)
+
+// Undoing past another tab's change would erase its work.
+live store = storage.slot(
+  "series",
+  sample.series(),
+  from_text: read_saved,
+  area: :unsent,
+  on.outside_change: @history.clear(),
+)
+
+pub live series = @store.value
+pub live is_unreadable = @store.is_unreadable
+pub live can_undo = @history.can_undo()
+pub live can_redo = @history.can_redo()
+
 pub live story = @series.story()
 pub live reading_route = order.route(@story, :reading)
 pub live flashbacks = order.flashbacks(@story)
 pub live contradictions = in_story(@story, @series.things)
 pub live flagged = Set.of(@contradictions.map(found => found.at))
+
+fn read_saved(text: Str) -> Series? {
+  saved = try json.try_decode<Series>(text)
+  if is_sound(saved) { saved } else { none }
+}
+
+// Makes a change as one step that Undo reverses. If it's refused, nothing is changed.
+pub fn try_change(make_change: pure fn(edit Series) fails Refusal) fails Refusal {
+  before = @store.change(current => {
+    was = copy current
+    make_change(edit current)
+    if not is_sound(current) { fail Refusal.missing }
+    was
+  })
+
+  if before != @series { @history.record(before) }
+}
+
+// The same, for a button that has nowhere of its own to say why it was refused.
+pub fn change(make_change: pure fn(edit Series) fails Refusal) {
+  try_change(make_change) catch refusal { toasts.show(wording.refusal(refusal), kind: :error) }
+}
+
+pub fn undo() {
+  var restored = copy @series
+  if @history.undo(edit restored) { @store.set(restored) }
+}
+
+pub fn redo() {
+  var restored = copy @series
+  if @history.redo(edit restored) { @store.set(restored) }
+}

@@ -1,5 +1,6 @@
 // Looks and contradictions, in words.
 import ./rules/contradictions { Problem }
+import ./rules/edits { Refusal }
 import ./rules/series { Detail, Fact, Id, Look, Panel, Series, Thing }
 
 pub fn name_of(series: Series, id: Id?) -> Text {
@@ -87,4 +88,10 @@ pub fn explanation(series: Series, story: [Panel], thing: Thing, problem: Proble
 fn ending(thing: Thing, panel: Panel) -> Text {
   verb = if thing.kind == :character { "died" } else { "was destroyed" }
   "{thing.name} {verb} in {panel.place.short()}, which is earlier in the story."
+}
+
+pub fn refusal(reason: Refusal) -> Text {
+  match reason {
+    :missing => "That couldn't be saved, since something that it needs has been deleted."
+  }
 }

@@ -1,2 +1,3 @@
 .brand { font: 700 1.15rem var(--font-heading); white-space: nowrap; }
 .brand img { width: 1.6rem; height: 1.6rem; }
+.tools { --gap: 0.1rem; flex-wrap: nowrap; }

@@ -2,6 +2,7 @@
 import icons { Icon }
 import ../address { Screen }
 import ../studio
+import ./icon_button { IconButton }
 
 table icon_for(screen: Screen) -> icons.Drawing {
   :desk           => icons.pen_tool
@@ -24,5 +25,19 @@ pub view TopBar() {
         </a>
       }
     </nav>
+    <div class="row tools">
+      <IconButton
+        icon={icons.undo_2}
+        label="Undo"
+        disabled={not studio.can_undo}
+        on.click={studio.undo()}
+      />
+      <IconButton
+        icon={icons.redo_2}
+        label="Redo"
+        disabled={not studio.can_redo}
+        on.click={studio.redo()}
+      />
+    </div>
   </header>
 }

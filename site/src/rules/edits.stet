@@ -1,6 +1,6 @@
 // The ways in which a series can be changed.
 import ./looks { look_at }
-import ./series { Id, Look, Panel, Series }
+import ./series { Fact, Id, Look, Panel, Series }
 
 // An edit can name something that another tab has just deleted, which is `:missing`.
 pub type Refusal = missing
@@ -40,4 +40,15 @@ pub fn record_art(edit series: Series, id: Str, thing: Str, look: Look) {
   } else {
     fail Refusal.missing
   }
+}
+
+pub fn return_to_pencil(edit series: Series, id: Str) {
+  change_panel(edit series, id, panel => panel.inked = none)
+}
+
+pub fn tick(edit series: Series, id: Str, fact: Fact, is_ticked: Bool) {
+  change_panel(edit series, id, panel => {
+    panel.ticked.retain(other => other != fact)
+    if is_ticked { panel.ticked.push(fact) }
+  })
 }

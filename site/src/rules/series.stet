@@ -49,6 +49,8 @@ pub data Panel {
   exits: List<Id> = [],
   // What the finished art shows of each thing. It's none until the panel has been inked.
   inked: Map<Id, Look>? = none,
+  // A tick names the whole fact, so it lapses if the story comes to call for something else.
+  ticked: List<Fact> = [],
 }
 
 // A none stands for nobody, as when a prop is picked up or put down.

@@ -14,7 +14,7 @@ pub fn mio() -> Thing { Thing { id: "mio", kind: :character, name: "Mio" } }
 
 pub fn lamp() -> Thing {
   details = [detail("glass", ["whole", "cracked"])]
-  Thing { id: "lamp", kind: :prop, name: "Lamp", details, first_holder: "ren" }
+  Thing { id: "lamp", kind: :prop, name: "Lamp", figure: :lantern, details, first_holder: "ren" }
 }
 
 pub fn things() -> List<Thing> { [ren(), mio(), lamp()] }

@@ -1,4 +1,7 @@
 import ../rules/contradictions
+import ../rules/soundness
+
+expect soundness.is_sound(series())
 
 test "the sample has just the three mistakes that were put in it" {
   (story, things) = (series().story(), series().things)

@@ -1,4 +1,8 @@
 // The drawing checklist for the centered panel.
+import icons { Icon }
+import ../../rules/checklist { items }
+import ../../rules/edits
+import ../../rules/series { Panel }
 import ../../studio
 import ./thing_card { ThingCard }
 
@@ -6,7 +10,36 @@ pub view Checklist(at: Size) {
   panel = studio.story.get(at) else return
 
   <aside aria-labelledby="checklist">
-    <header><h2 id="checklist">"Drawing checklist"</h2></header>
+    <header>
+      <div>
+        <h2 id="checklist">"Drawing checklist"</h2>
+        <small class="progress muted">
+          if panel.is_inked() { "Inked" } else { {progress(at)} }
+        </small>
+      </div>
+      <button class.primary={not panel.is_inked()} on.click={toggle_ink(panel)}>
+        if panel.is_inked() {
+          <Icon name={icons.pencil}/>
+          "Back to pencil"
+        } else {
+          <Icon name={icons.pen_tool}/>
+          "Mark as inked"
+        }
+      </button>
+    </header>
     for thing in studio.series.cast_of(panel) { <ThingCard at={at} thing={thing}/> }
   </aside>
+}
+
+fn progress(at: Size) -> Text {
+  panel = studio.story[at]
+  lines = studio.series.cast_of(panel).flat_map(thing => items(studio.story, at, thing))
+  "{lines.count(line => panel.ticked.has(line.fact))} of {lines.size} ticked"
+}
+
+fn toggle_ink(panel: Panel) {
+  (id, is_inked) = (copy panel.id, panel.is_inked())
+  studio.change(series => {
+    if is_inked { edits.return_to_pencil(edit series, id) } else { edits.ink(edit series, id) }
+  })
 }

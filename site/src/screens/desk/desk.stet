@@ -1,8 +1,9 @@
 // One panel in the center, with all that an assistant needs to draw it.
-import icons { Icon }
+import icons
 import router
 import ../../address
 import ../../parts/braid { Braid }
+import ../../parts/icon_button { IconButton }
 import ../../rules/order { Order }
 import ../../studio
 import ./checklist { Checklist }
@@ -27,6 +28,13 @@ pub fn step(steps: Int) {
 }
 
 pub view Desk() {
+  // The address is given the panel, or inking it would move the desk on to the next.
+  task pin_panel {
+    run while address.panel is none
+
+    if @centered is some(at) { router.replace(address.of_panel(studio.story[at].id)) }
+  }
+
   if @centered is some(at) {
     <main class="desk">
       <div class="board">
@@ -66,26 +74,18 @@ view Heading(at: Size) {
           </button>
         }
       </div>
-      <button
-        class="icon"
-        aria-label="Previous panel"
-        data-tip="Previous panel"
-        data-tip-keys="←"
+      <IconButton
+        icon={icons.arrow_left}
+        label="Previous panel"
         disabled={neighbor(-1) is none}
         on.click={step(-1)}
-      >
-        <Icon name={icons.arrow_left}/>
-      </button>
-      <button
-        class="icon"
-        aria-label="Next panel"
-        data-tip="Next panel"
-        data-tip-keys="→"
+      />
+      <IconButton
+        icon={icons.arrow_right}
+        label="Next panel"
         disabled={neighbor(1) is none}
         on.click={step(1)}
-      >
-        <Icon name={icons.arrow_right}/>
-      </button>
+      />
     </div>
   </header>
 }

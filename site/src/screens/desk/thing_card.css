@@ -16,6 +16,7 @@ h3 { color: var(--thread); font-size: 1.15rem; }
 
 ul { display: grid; gap: 0.3rem; margin: 0; padding: 0; list-style: none; }
 li { display: grid; grid-template-columns: minmax(0, 1fr) auto; align-items: baseline; gap: 0.15rem 0.5rem; margin: 0; }
+label { margin: 0; font-size: 1rem; font-weight: 400; }
 .since { color: var(--muted-foreground); font-size: 0.78rem; }
 
 .not-yet, .problem {

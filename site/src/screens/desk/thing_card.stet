@@ -4,9 +4,10 @@ import ../../art/portrait { Portrait }
 import ../../parts/frame { PanelLink, Thumbnail }
 import ../../parts/hue { hue_of }
 import ../../rules/checklist { Item, items }
+import ../../rules/edits
 import ../../rules/looks { carried_by, look_at }
 import ../../rules/references { references }
-import ../../rules/series { Thing }
+import ../../rules/series { Fact, Thing }
 import ../../studio
 import ../../wording
 
@@ -48,11 +49,25 @@ pub view ThingCard(at: Size, thing: Thing) {
   </article>
 }
 
+fn tick(panel: Str, fact: Fact, is_ticked: Bool) {
+  studio.change(series => edits.tick(edit series, panel, fact, is_ticked))
+}
+
 view Line(at: Size, thing: Thing, item: Item) {
   (subject, value) = wording.fact(studio.series, thing, item.fact)
+  panel = studio.story.get(at) else return
 
   <li>
-    <span class="fact">"{subject} " <strong>{value}</strong></span>
+    <label>
+      if not panel.is_inked() {
+        <input
+          type="checkbox"
+          checked={panel.ticked.has(item.fact)}
+          on.change={tick(panel.id, item.fact, checked)}
+        />
+      }
+      <span class="fact">"{subject} " <strong>{value}</strong></span>
+    </label>
     <small class="since">
       match item.since {
         none => "from the start"

@@ -1,0 +1,57 @@
+import test_tabs { BrowserTab, css, open_tab }
+
+with test_tabs
+
+fn progress(tab: BrowserTab) -> Text { tab.texts(css(".progress")).join("") }
+
+test "ticks are counted, and outlast a reload" {
+  tab = open_tab("/")
+  expect progress(tab) == "0 of 7 ticked"
+  tab.click("Left sleeve intact")
+  tab.click("Held by Master Iwao")
+  tab.click("Robe clean")
+  tab.click("Robe clean")
+  tab.reload()
+  expect progress(tab) == "2 of 7 ticked"
+  expect tab.is_checked("Left sleeve intact") and not tab.is_checked("Robe clean")
+}
+
+test "an inked panel stays centered, and becomes a reference" {
+  tab = open_tab("/")
+  tab.click("Mark as inked")
+  expect tab.texts(css("h1")) == ["Chapter 1, page 4, panel 2"]
+  expect progress(tab) == "Inked"
+  tab.visit("/?panel=1.4.1")
+  expect tab.texts(css("[data-card=lantern] .references .place")) == ["1.4.2"]
+}
+
+test "inking a panel again clears its contradiction, and Undo and Redo retrace that" {
+  tab = open_tab("/?panel=1.4.3")
+  expect tab.is_disabled("Undo")
+  tab.click("Back to pencil")
+  tab.click("Mark as inked")
+  expect tab.texts(css("nav .badge")) == ["2"]
+  tab.click("Undo")
+  tab.click("Undo")
+  expect tab.texts(css("nav .badge")) == ["3"] and tab.is_disabled("Undo")
+  tab.click("Redo")
+  expect progress(tab) == "0 of 7 ticked"
+}
+
+test "two tabs keep each other's work, and neither can undo the other's" {
+  (first, second) = (open_tab("/"), open_tab("/"))
+  first.click("Left sleeve intact")
+  second.click("Robe clean")
+  expect progress(first) == "2 of 7 ticked" and progress(second) == "2 of 7 ticked"
+  expect first.is_disabled("Undo")
+  second.click("Undo")
+  expect first.is_checked("Left sleeve intact") and not first.is_checked("Robe clean")
+}
+
+test "a saved series that doesn't hang together isn't opened, and the page says so" {
+  tab = open_tab("/")
+  expect tab.count(css(".unreadable")) == 0
+  scene = `{"id":"s","title":"","panels":[{"id":"p","cast":["ghost"],"place":{"chapter":1,"page":1,"number":1}}]}`
+  tab.store(:unsent, "series", `{"title":"Broken","scenes":[` + scene + "]}")
+  expect tab.count(css(".unreadable")) == 1
+}
