@@ -28,6 +28,7 @@ hgroup { display: grid; gap: 0.35rem; }
 
 .screen > header { display: flex; flex-wrap: wrap; align-items: end; justify-content: space-between; gap: 1rem; }
 .screen h1 { font-size: 2rem; }
+h2, h3 { font-family: var(--font-heading); }
 
 /* A small heading in capitals, over a group. */
 .rubric {

@@ -4,6 +4,7 @@ import router
 
 pub table Screen | label: Str {
   desk           | "Desk"
+  story          | "Story"
   pages          | "Pages"
   cast           | "Cast"
   contradictions | "Contradictions"

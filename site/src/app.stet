@@ -3,11 +3,13 @@ import site
 import widgets/toasts
 import widgets/tooltips
 import ./address
+import ./forms/open_form { OpenForm }
 import ./parts/top_bar { TopBar }
 import ./screens/cast { Cast }
 import ./screens/contradictions { Contradictions }
 import ./screens/desk/desk { Desk }
 import ./screens/pages { Pages }
+import ./screens/story { Story }
 import ./studio
 
 const config = site.Config { base: "./" }
@@ -22,10 +24,12 @@ view Page() {
     }
     match address.screen {
       :desk => <Desk/>
+      :story => <Story/>
       :pages => <Pages/>
       :cast => <Cast/>
       :contradictions => <Contradictions/>
     }
+    <OpenForm/>
     <tooltips.Tooltips/>
     <toasts.ToastList/>
   </div>

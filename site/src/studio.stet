@@ -6,7 +6,7 @@ import widgets/toasts
 import ./rules/contradictions { in_story }
 import ./rules/edits { Refusal }
 import ./rules/order
-import ./rules/series { Series }
+import ./rules/series { Id, Series }
 import ./rules/soundness { is_sound }
 import ./sample/sample
 import ./wording
@@ -56,6 +56,9 @@ pub fn try_change(make_change: pure fn(edit Series) fails Refusal) fails Refusal
 pub fn change(make_change: pure fn(edit Series) fails Refusal) {
   try_change(make_change) catch refusal { toasts.show(wording.refusal(refusal), kind: :error) }
 }
+
+// Ids are random, so that two tabs never pick the same one.
+pub fn new_id() -> Id { Random.below(1 << 48).hex(12) }
 
 pub fn undo() {
   var restored = copy @series

@@ -43,6 +43,31 @@ pub fn outcome(series: Series, thing: Thing, line: Fact, panel: Panel) -> Text {
   }
 }
 
+// What happens in a panel, as in "Ren: Left sleeve torn".
+pub fn events(series: Series, panel: Panel) -> List<Text> {
+  var lines = List<Text>()
+  for thing in series.cast_of(panel) {
+    var phrases = thing.details.filter_map(detail => {
+      "{detail.name} {state_name(detail, try panel.changes.get(detail.id))}"
+    })
+
+    if panel.handovers.get(thing.id) is some(handover) {
+      phrases.push(
+        if handover.to is none { "Put down" } else { "To {name_of(series, handover.to)}" }
+      )
+    }
+
+    if panel.exits.has(thing.id) { phrases.push(exit(thing)) }
+    if not phrases.is_empty() { lines.push("{thing.name}: {phrases.join(" · ")}") }
+  }
+
+  lines
+}
+
+pub fn exit(thing: Thing) -> Text {
+  if thing.kind == :character { "Dies" } else { "Is destroyed" }
+}
+
 pub table headline(problem: Problem) -> Str {
   :misdrawn(_, _)    => "Inked differently from the story"
   :left_out          => "Missing from the inked art"

@@ -1,3 +1,4 @@
 .brand { font: 700 1.15rem var(--font-heading); white-space: nowrap; }
 .brand img { width: 1.6rem; height: 1.6rem; }
 .tools { --gap: 0.1rem; flex-wrap: nowrap; }
+nav .badge { padding-inline: 0.45rem; border-radius: 1rem; background: #c8321e; color: white; }

@@ -6,6 +6,7 @@ import ./icon_button { IconButton }
 
 table icon_for(screen: Screen) -> icons.Drawing {
   :desk           => icons.pen_tool
+  :story          => icons.hourglass
   :pages          => icons.book_open
   :cast           => icons.users
   :contradictions => icons.triangle_alert

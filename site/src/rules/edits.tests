@@ -30,3 +30,24 @@ test "there's no art to correct until the panel is inked" {
   expect record_art(edit tale, "p2", "mio", Look { states: [] }) fails Refusal.missing
   expect ink(edit tale, "deleted") fails Refusal.missing
 }
+
+fn ids(tale: Series) -> List<Id> { tale.story().map(it => it.id) }
+
+test "a panel can be moved within its scene, or to another" {
+  var tale = two_scenes()
+  move_panel(edit tale, "p2", "now", "p1")
+  expect ids(tale) == ["p9", "p2", "p1"]
+  move_panel(edit tale, "p9", "now", none)
+  expect ids(tale) == ["p2", "p1", "p9"]
+  expect move_panel(edit tale, "p9", "deleted", none) fails Refusal.missing
+  expect ids(tale) == ["p2", "p1", "p9"]
+}
+
+test "a scene takes its panels with it, and stops at the ends of the story" {
+  var tale = two_scenes()
+  shift_scene(edit tale, "past", true)
+  expect ids(tale) == ["p9", "p1", "p2"]
+  shift_scene(edit tale, "past", false)
+  shift_scene(edit tale, "past", false)
+  expect ids(tale) == ["p1", "p2", "p9"]
+}

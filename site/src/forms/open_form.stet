@@ -1,0 +1,19 @@
+// Which form is open, if any.
+import ../rules/series { Id }
+import ./scene_form { SceneForm }
+
+// A form that has no id is for something new.
+pub type Request = scene(Id?)
+
+var request: Request? = none
+
+pub fn open(take wanted: Request) { @request = wanted }
+
+pub fn close() { @request = none }
+
+pub view OpenForm() {
+  match @request {
+    none => {}
+    some(:scene(id)) => <SceneForm id={id}/>
+  }
+}
