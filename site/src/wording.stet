@@ -118,5 +118,6 @@ fn ending(thing: Thing, panel: Panel) -> Text {
 pub fn refusal(reason: Refusal) -> Text {
   match reason {
     :missing => "That couldn't be saved, since something that it needs has been deleted."
+    :place_taken(place) => "There's already a panel {place.short()}. Choose another number."
   }
 }

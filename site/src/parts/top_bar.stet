@@ -14,7 +14,7 @@ table icon_for(screen: Screen) -> icons.Drawing {
 
 pub view TopBar() {
   <header>
-    <a class="brand" href="?"><img src="icon.svg" alt=""/>"When We Last Saw It"</a>
+    <a class="brand" href={address.home}><img src="icon.svg" alt=""/>"When We Last Saw It"</a>
     <nav>
       for screen in Screen.all {
         <a href={address.of_screen(screen)} aria-current={if screen == address.screen { "page" }}>

@@ -1,9 +1,9 @@
 // The ways in which a series can be changed.
 import ./looks { look_at }
-import ./series { Fact, Id, Look, Panel, Scene, Series }
+import ./series { Fact, Id, Look, Panel, Place, Scene, Series, Thing }
 
 // An edit can name something that another tab has just deleted, which is `:missing`.
-pub type Refusal = missing
+pub type Refusal = missing | place_taken(Place)
 
 // The panel's scene, and its position in that.
 fn locate(series: Series, id: Str) -> (Size, Size) {
@@ -83,4 +83,44 @@ pub fn move_panel(edit series: Series, id: Str, scene: Str, before: Id?) {
   moved = series.scenes[source].panels.remove(at)
   edit panels = series.scenes[target].panels
   panels.insert(panels.find_where(panel => before == panel.id) else panels.size, moved)
+}
+
+// Adds a panel at the end of a scene.
+pub fn add_panel(edit series: Series, scene: Str, panel: Panel) {
+  check_place_is_free(series, panel)
+  at = scene_position(series, scene)
+  series.scenes[at].panels.push(panel)
+}
+
+// Takes a panel's place, words, staging and cast from the draft. It keeps its own changes and art,
+// apart from those of a thing that has left the cast, and only moves if the scene is another one.
+pub fn revise_panel(edit series: Series, scene: Str, draft: Panel) {
+  check_place_is_free(series, draft)
+  if series.scene_of(draft.id)?.id != scene { move_panel(edit series, draft.id, scene, none) }
+  absent = series.things.filter(thing => not draft.cast.has(thing.id))
+  change_panel(edit series, draft.id, panel => {
+    for thing in absent { leave_out(edit panel, thing) }
+    (panel.place, panel.cast) = (draft.place, draft.cast)
+    (panel.caption, panel.dialogue) = (draft.caption, draft.dialogue)
+    (panel.shot, panel.effect) = (draft.shot, draft.effect)
+  })
+}
+
+pub fn remove_panel(edit series: Series, id: Str) {
+  for edit scene in series.scenes { scene.panels.retain(panel => panel.id != id) }
+}
+
+fn check_place_is_free(series: Series, panel: Panel) {
+  if series.story().any(other => other.place == panel.place and other.id != panel.id) {
+    fail Refusal.place_taken(panel.place)
+  }
+}
+
+// Takes a thing out of a panel, with all that happens to it there.
+fn leave_out(edit panel: Panel, thing: Thing) {
+  panel.cast.retain(id => id != thing.id)
+  panel.exits.retain(id => id != thing.id)
+  panel.changes.retain((detail, _) => thing.detail(detail) is none)
+  panel.handovers.retain((prop, _) => prop != thing.id)
+  if edit panel.inked is some(art) { art.retain((id, _) => id != thing.id) }
 }

@@ -51,3 +51,19 @@ test "a scene takes its panels with it, and stops at the ends of the story" {
   shift_scene(edit tale, "past", false)
   expect ids(tale) == ["p1", "p2", "p9"]
 }
+
+test "a thing that leaves a panel takes its changes with it, and the panel stays where it was" {
+  var tale = two_scenes()
+  ink(edit tale, "p1")
+  revise_panel(edit tale, "now", Panel { ..panel(1), cast: ["mio"] })
+  expect ids(tale) == ["p9", "p1", "p2"]
+  expect tale.story()[1].changes.is_empty()
+  expect drawn_states(tale, 1, "ren") is none and drawn_states(tale, 1, "mio") is not none
+}
+
+test "two panels can't be printed in one place" {
+  var tale = two_scenes()
+  expect add_panel(edit tale, "now", Panel { ..panel(9), id: "new" }) fails Refusal.place_taken(_)
+  expect revise_panel(edit tale, "now", Panel { ..panel(9), id: "p1" }) fails Refusal.place_taken(_)
+  expect tale == two_scenes()
+}

@@ -91,6 +91,11 @@ view SceneHeading(scene: Scene, index: Size) {
         label="Edit “{scene.title}”"
         on.click={open_form.open(:scene(scene.id))}
       />
+      <IconButton
+        icon={icons.plus}
+        label="Add a panel to “{scene.title}”"
+        on.click={open_form.open(:new_panel(scene.id))}
+      />
     </div>
   </header>
 }

@@ -27,6 +27,9 @@ pub view Checklist(at: Size) {
         }
       </button>
     </header>
+    if panel.cast.is_empty() {
+      <p class="empty">"Nothing is in this panel yet. Edit it to say what appears."</p>
+    }
     for thing in studio.series.cast_of(panel) { <ThingCard at={at} thing={thing}/> }
   </aside>
 }

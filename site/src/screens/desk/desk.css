@@ -10,7 +10,7 @@
 
 .board { display: grid; grid-template-columns: minmax(0, 1fr); gap: 1.4rem; }
 header { display: flex; flex-wrap: wrap; align-items: center; justify-content: space-between; gap: 0.75rem; }
-header .row { --gap: 0.4rem; }
+header .row { --gap: 0.2rem; }
 hgroup p { display: flex; align-items: center; gap: 0.5rem; }
 .flashback { background: var(--foreground); color: var(--background); }
 

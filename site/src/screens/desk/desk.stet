@@ -2,6 +2,7 @@
 import icons
 import router
 import ../../address
+import ../../forms/open_form
 import ../../parts/braid { Braid }
 import ../../parts/icon_button { IconButton }
 import ../../rules/order { Order }
@@ -67,6 +68,16 @@ view Heading(at: Size) {
       </p>
     </hgroup>
     <div class="row">
+      <IconButton
+        icon={icons.pencil}
+        label="Edit panel"
+        on.click={open_form.open(:panel(panel.id))}
+      />
+      <IconButton
+        icon={icons.plus}
+        label="Add a panel to this scene"
+        on.click={open_form.open(:new_panel(scene.id))}
+      />
       <div class="segmented" role="group" aria-label="Follow things in">
         for choice in Order.all {
           <button aria-pressed={choice == @chosen_order} on.click={@chosen_order = choice}>

@@ -1,0 +1,142 @@
+// Adds a panel, or changes where it goes and what's in it.
+import router
+import text_search
+import unicode
+import widgets/combobox { MultiSelect, Option }
+import widgets/toasts
+import ../address
+import ../rules/edits
+import ../rules/series { Id, Number, Panel, Place }
+import ../rules/staging { Effect, Shot }
+import ../studio
+import ../wording
+import ./form { Form }
+import ./open_form
+
+pub view NewPanelForm(scene: Id) {
+  var blank = next_panel(scene)
+
+  <PanelForm key={@blank.id} original={@blank} original_scene={scene} is_new={true}/>
+}
+
+pub view EditPanelForm(id: Id) {
+  var panel: Panel? = studio.story.first_where(it => it.id == id)
+  var scene: Id = studio.series.scene_of(id)?.id else ""
+
+  if @panel is some(panel) {
+    <PanelForm key={id} original={panel} original_scene={@scene} is_new={false}/>
+  }
+}
+
+// A new panel most likely has the cast of the scene's last one, and goes at the end of its page.
+fn next_panel(scene: Str) -> Panel {
+  last: Panel? = studio.series.scenes.first_where(it => it.id == scene)?.panels.last()
+  places = studio.story.map(panel => panel.place)
+  near = last?.place else (places.max() else Place { chapter: 1, page: 1, number: 0 })
+  on_page = places.filter(it => it.chapter == near.chapter and it.page == near.page)
+  number = Number.of((on_page.max() else near).number + 1) else near.number
+  Panel { id: studio.new_id(), place: Place { ..near, number }, cast: last?.cast else [] }
+}
+
+view PanelForm(original: Panel, original_scene: Id, is_new: Bool) {
+  var draft = original
+  var scene = original_scene
+  var chapter: Number? = original.place.chapter
+  var page: Number? = original.place.page
+  var number: Number? = original.place.number
+  var problem: Text? = none
+
+  fn typed_place() -> Place? {
+    Place { chapter: try @chapter, page: try @page, number: try @number }
+  }
+
+  fn save() {
+    place = typed_place() else {
+      @problem = "Give the chapter, the page and the panel's number."
+      return
+    }
+
+    (caption, dialogue) = (unicode.trim(@draft.caption), unicode.trim(@draft.dialogue))
+    store(Panel { ..@draft, place, caption, dialogue }, @scene, is_new) catch refusal {
+      @problem = wording.refusal(refusal)
+    }
+  }
+
+  <Form title={if is_new { "New panel" } else { "Edit panel" }} problem={@problem} on.save={save()}>
+    <label>"What happens" <input value={edit @draft.caption} autofocus/></label>
+    <CastField cast={edit @draft.cast}/>
+    <label>
+      "Scene"
+      <select value={edit @scene}>
+        for choice in studio.series.scenes { <option value={choice.id}>{choice.heading()}</option> }
+      </select>
+    </label>
+    <div class="fields" style.--least="5rem">
+      <label>"Chapter" <input inputmode="numeric" value={edit @chapter}/></label>
+      <label>"Page" <input inputmode="numeric" value={edit @page}/></label>
+      <label>"Panel" <input inputmode="numeric" value={edit @number}/></label>
+    </div>
+    <SketchFields draft={edit @draft}/>
+    view extra() {
+      if not is_new {
+        <button type="button" class="danger" on.click={delete(original)}>"Delete panel"</button>
+      }
+    }
+  </Form>
+}
+
+fn store(take panel: Panel, take scene: Id, is_new: Bool) {
+  studio.try_change(series => {
+    if is_new {
+      edits.add_panel(edit series, scene, panel)
+    } else {
+      edits.revise_panel(edit series, scene, panel)
+    }
+  })
+
+  open_form.close()
+  if is_new { router.push(address.of_panel(panel.id)) }
+}
+
+fn delete(take panel: Panel) {
+  studio.change(series => edits.remove_panel(edit series, panel.id))
+  toasts.show("Deleted panel {panel.place.short()}. Undo reverses that.")
+  open_form.close()
+  router.push(address.of_screen(:pages))
+}
+
+view CastField(edit cast: List<Id>) {
+  var search = ""
+  live chosen = @cast.map(id => Option { value: id, label: wording.name_of(studio.series, id) })
+  live matches = studio.series.things.filter(thing => text_search.contains(thing.name, @search))
+
+  <div class="stack" style.--gap="0.3rem">
+    <label for="cast">"Characters, props and room"</label>
+    <MultiSelect
+      id="cast"
+      chosen={@chosen}
+      options={@matches.map(thing => Option { value: thing.id, label: thing.name })}
+      no_options="Nothing else matches. New things are added under Cast."
+      on.search={@search = value}
+      on.change={@cast = value.map(option => option.value)}
+    />
+  </div>
+}
+
+view SketchFields(edit draft: Panel) {
+  <div class="fields">
+    <label>"Dialogue" <input value={edit @draft.dialogue}/></label>
+    <label>
+      "Shot"
+      <select value={edit @draft.shot}>
+        for shot in Shot.all { <option value={shot.name}>{shot.label}</option> }
+      </select>
+    </label>
+    <label>
+      "Effect"
+      <select value={edit @draft.effect}>
+        for effect in Effect.all { <option value={effect.name}>{effect.label}</option> }
+      </select>
+    </label>
+  </div>
+}

@@ -1,0 +1,69 @@
+import test_tabs { css, open_tab, role }
+
+with test_tabs
+
+test "a new panel in a flashback is printed late, and looks early" {
+  tab = open_tab("/?screen=story")
+  tab.click("Add a panel to “The last lesson”")
+  expect [tab.value("Chapter"), tab.value("Page"), tab.value("Panel")] == ["1", "4", "4"]
+  tab.type("Chapter", "3")
+  tab.type(css("#cast"), "mi")
+  tab.click(role(:option, "Mio"))
+  tab.click("Save")
+  expect tab.texts(css("h1")) == ["Chapter 3, page 4, panel 4"]
+  expect tab.texts(css(".fact")) == [
+    "Left sleeve intact", "Cheek unmarked", "Right arm unhurt", "Robe clean", "Paper whole",
+    "Flame unlit", "Held by Ren", "Screens papered",
+  ]
+}
+
+test "a place that's taken or blank is refused, and what was typed stays" {
+  tab = open_tab("/?panel=1.4.2")
+  tab.click("Edit panel")
+  tab.type("What happens", "A new caption")
+  tab.type("Panel", "1")
+  tab.click("Save")
+  expect tab.is_visible("There's already a panel 1.4.1. Choose another number.")
+  tab.type("Panel", "")
+  tab.click("Save")
+  expect tab.is_visible("Give the chapter, the page and the panel's number.")
+  tab.type("Panel", "7")
+  tab.click("Save")
+  expect tab.texts(css("h1, figcaption")) == ["Chapter 1, page 4, panel 7", "A new caption"]
+}
+
+test "a form that's canceled changes nothing, and starts afresh" {
+  tab = open_tab("/?panel=1.4.2")
+  tab.click("Edit panel")
+  tab.type("Page", "9")
+  tab.press("escape")
+  expect tab.is_disabled("Undo")
+  tab.click("Edit panel")
+  expect tab.value("Page") == "4"
+}
+
+test "choosing another scene moves the panel in story time" {
+  tab = open_tab("/?panel=1.4.2")
+  tab.click("Edit panel")
+  tab.type("Scene", "Ambush on the bridge · Festival night")
+  tab.click("Save")
+  expect tab.is_visible("Left sleeve torn") and tab.is_visible("Held by The Heron")
+}
+
+test "taking the dead man out of the panel clears its contradiction" {
+  tab = open_tab("/?panel=2.4.3")
+  tab.click("Edit panel")
+  tab.click(css(".chip:nth-of-type(2) .chip-remove"))
+  tab.click("Save")
+  expect tab.texts(css("nav .badge")) == ["2"]
+}
+
+test "a panel that another tab has deleted isn't brought back by saving its form" {
+  (first, second) = (open_tab("/?panel=1.4.2"), open_tab("/?panel=1.4.2"))
+  first.click("Edit panel")
+  second.click("Edit panel")
+  second.click("Delete panel")
+  first.click("Save")
+  expect first.is_visible("That couldn't be saved, since something that it needs has been deleted.")
+  expect second.count(css(".place")) == 23
+}
