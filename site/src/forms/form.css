@@ -11,3 +11,7 @@ form :global(.fields) {
 }
 
 form :global(.fields > *) { min-width: 0; margin: 0; }
+
+/* A portrait that follows the fields beside it. */
+form :global(.with-preview) { display: grid; grid-template-columns: min(9rem, 24%) minmax(0, 1fr); align-items: start; gap: 1.25rem; }
+form :global(.with-preview > .portrait) { border: 2px solid var(--frame); }

@@ -57,9 +57,7 @@ view PanelForm(original: Panel, original_scene: Id, is_new: Bool) {
     }
 
     (caption, dialogue) = (unicode.trim(@draft.caption), unicode.trim(@draft.dialogue))
-    store(Panel { ..@draft, place, caption, dialogue }, @scene, is_new) catch refusal {
-      @problem = wording.refusal(refusal)
-    }
+    @problem = store(Panel { ..@draft, place, caption, dialogue }, @scene, is_new)
   }
 
   <Form title={if is_new { "New panel" } else { "Edit panel" }} problem={@problem} on.save={save()}>
@@ -85,17 +83,14 @@ view PanelForm(original: Panel, original_scene: Id, is_new: Bool) {
   </Form>
 }
 
-fn store(take panel: Panel, take scene: Id, is_new: Bool) {
-  studio.try_change(series => {
-    if is_new {
-      edits.add_panel(edit series, scene, panel)
-    } else {
-      edits.revise_panel(edit series, scene, panel)
-    }
-  })
+fn store(take panel: Panel, take scene: Id, is_new: Bool) -> Text? {
+  if not is_new {
+    return open_form.submit(series => edits.revise_panel(edit series, scene, panel))
+  }
 
-  open_form.close()
-  if is_new { router.push(address.of_panel(panel.id)) }
+  problem = open_form.submit(series => edits.add_panel(edit series, scene, panel))
+  if problem is none { router.push(address.of_panel(panel.id)) }
+  problem
 }
 
 fn delete(take panel: Panel) {

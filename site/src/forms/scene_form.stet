@@ -21,8 +21,7 @@ pub view SceneForm(id: Id?) {
       return
     }
 
-    studio.change(series => edits.put_scene(edit series, scene, name, when))
-    open_form.close()
+    @problem = open_form.submit(series => edits.put_scene(edit series, scene, name, when))
   }
 
   <Form

@@ -1,6 +1,6 @@
 // The ways in which a series can be changed.
 import ./looks { look_at }
-import ./series { Fact, Id, Look, Panel, Place, Scene, Series, Thing }
+import ./series { Fact, Handover, Id, Look, Panel, Place, Scene, Series, State, Thing }
 
 // An edit can name something that another tab has just deleted, which is `:missing`.
 pub type Refusal = missing | place_taken(Place)
@@ -106,6 +106,30 @@ pub fn revise_panel(edit series: Series, scene: Str, draft: Panel) {
   })
 }
 
+// All that happens to one thing in one panel. A state that its detail doesn't have yet is added.
+pub data Events {
+  states: Map<Id, State> = Map(),
+  handover: Handover? = none,
+  is_exit: Bool = false,
+}
+
+// These take the place of what was recorded for the thing in that panel.
+pub fn record_events(edit series: Series, id: Str, thing_id: Str, events: Events) {
+  at = series.things.find_where(thing => thing.id == thing_id) else fail Refusal.missing
+  for edit detail in series.things[at].details {
+    state = events.states.get(detail.id) else continue
+    if detail.state(state.id) is none { detail.states = detail.states + [state] }
+  }
+
+  thing = copy series.things[at]
+  change_panel(edit series, id, panel => {
+    clear_events(edit panel, thing)
+    for detail, state in events.states { panel.changes[detail] = state.id }
+    if events.handover is some(handover) { panel.handovers[thing.id] = handover }
+    if events.is_exit { panel.exits.push(thing.id) }
+  })
+}
+
 pub fn remove_panel(edit series: Series, id: Str) {
   for edit scene in series.scenes { scene.panels.retain(panel => panel.id != id) }
 }
@@ -119,8 +143,12 @@ fn check_place_is_free(series: Series, panel: Panel) {
 // Takes a thing out of a panel, with all that happens to it there.
 fn leave_out(edit panel: Panel, thing: Thing) {
   panel.cast.retain(id => id != thing.id)
+  clear_events(edit panel, thing)
+  if edit panel.inked is some(art) { art.retain((id, _) => id != thing.id) }
+}
+
+fn clear_events(edit panel: Panel, thing: Thing) {
   panel.exits.retain(id => id != thing.id)
   panel.changes.retain((detail, _) => thing.detail(detail) is none)
   panel.handovers.retain((prop, _) => prop != thing.id)
-  if edit panel.inked is some(art) { art.retain((id, _) => id != thing.id) }
 }

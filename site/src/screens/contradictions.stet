@@ -1,8 +1,11 @@
 // Everything that can't be true, in the order that it's printed.
 import icons { Icon }
 import ../art/portrait { Portrait }
+import ../forms/open_form
 import ../parts/frame { Thumbnail }
 import ../rules/contradictions { Contradiction }
+import ../rules/edits
+import ../rules/looks { look_at }
 import ../studio
 import ../wording
 
@@ -42,6 +45,15 @@ view Entry(found: Contradiction) {
         {wording.explanation(studio.series, studio.story, thing, found.problem)}
       </p>
       <p class="muted">{wording.advice(found.problem)}</p>
+      match found.problem {
+        :misdrawn(_, _) | :left_out => <button on.click={mark_redrawn(found)}>
+          "Mark as redrawn"
+        </button>
+        :gone(_) => <button on.click={open_form.open(:panel(panel.id))}>"Edit the panel"</button>
+        else => <button on.click={open_form.open(:events(panel.id, thing.id))}>
+          "Edit the change"
+        </button>
+      }
     </div>
     if found.problem is :misdrawn(drawn, due) and drawn.states != due.states {
       <div class="pair">
@@ -50,4 +62,10 @@ view Entry(found: Contradiction) {
       </div>
     }
   </li>
+}
+
+fn mark_redrawn(take found: Contradiction) {
+  due = look_at(studio.story, found.at, studio.series.thing(found.thing) else return)
+  panel = copy studio.story[found.at].id
+  studio.change(series => edits.record_art(edit series, panel, found.thing, due))
 }

@@ -21,3 +21,25 @@ test "the desk flags a contradiction on the thing that it's about" {
   expect tab.texts(css("[data-card=iwao] .problem b")) == ["Appears after the end."]
   expect tab.count(css(".problem")) == 1
 }
+
+test "all three can be put right from the list" {
+  tab = open_tab("/?screen=contradictions")
+  tab.click("Mark as redrawn")
+  tab.click("Edit the change")
+  tab.type("From", "The Heron")
+  tab.click("Save")
+  tab.click("Edit the panel")
+  tab.click(css(".chip:nth-of-type(2) .chip-remove"))
+  tab.click("Save")
+  expect tab.is_visible("Nothing to fix") and tab.count(css("nav .badge")) == 0
+}
+
+test "lighting the lantern years too early contradicts what follows" {
+  tab = open_tab("/?screen=contradictions")
+  tab.click("Edit the panel")
+  tab.type("Scene", "The last lesson · Three years ago")
+  tab.click("Save")
+  expect tab.texts(css("li .place")) == ["1.1.2", "1.4.3", "2.2.2", "2.3.3"]
+  expect tab.is_visible("“Flame” is changed to the state that it's already in.")
+  expect tab.is_visible("The art has “Flame unlit”, but the story calls for “Flame lit”.")
+}

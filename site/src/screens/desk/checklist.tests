@@ -16,7 +16,7 @@ test "in the flashback the sleeve isn't torn yet, though the reader has seen it 
   expect read(tab, "lantern", ".fact") == ["Paper whole", "Flame unlit", "Held by Master Iwao"]
   expect read(tab, "lantern", ".not-yet b")
     == ["Not ripped yet.", "Not lit yet.", "Not held by The Heron yet."]
-  expect tab.count(css("[data-card] > .portrait .mark")) == 0
+  expect tab.count(css("[data-card] .portrait .mark")) == 0
 }
 
 test "each line says since when it has been true" {

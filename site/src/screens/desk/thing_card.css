@@ -8,15 +8,16 @@ article {
   overflow-wrap: anywhere;
 }
 
-article > :global(.portrait) { border: 2px solid var(--thread); }
+.side { display: grid; gap: 0.3rem; }
+.side button { padding-inline: 0; font-size: 0.82rem; }
+.side > :global(.portrait) { border: 2px solid var(--thread); }
 .facts { display: grid; grid-template-columns: minmax(0, 1fr); gap: 0.35rem; }
-header { display: flex; align-items: center; justify-content: space-between; gap: 0.5rem; }
 h3 { color: var(--thread); font-size: 1.15rem; }
 .notes { color: var(--muted-foreground); font-size: 0.82rem; line-height: 1.3; }
 
 ul { display: grid; gap: 0.3rem; margin: 0; padding: 0; list-style: none; }
 li { display: grid; grid-template-columns: minmax(0, 1fr) auto; align-items: baseline; gap: 0.15rem 0.5rem; margin: 0; }
-label { margin: 0; font-size: 1rem; font-weight: 400; }
+label { margin: 0; font-size: inherit; font-weight: 400; }
 .since { color: var(--muted-foreground); font-size: 0.78rem; }
 
 .not-yet, .problem {

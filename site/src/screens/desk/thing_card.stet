@@ -1,6 +1,7 @@
 // One thing's part of the checklist: how it looks, and where to copy it from.
 import icons { Icon }
 import ../../art/portrait { Portrait }
+import ../../forms/open_form
 import ../../parts/frame { PanelLink, Thumbnail }
 import ../../parts/hue { hue_of }
 import ../../rules/checklist { Item, items }
@@ -19,9 +20,30 @@ pub view ThingCard(at: Size, thing: Thing) {
     .filter(prop => not panel.cast.has(prop.id))
 
   <article style.--hue={hue_of(thing.id)} data-card={thing.id} aria-label={thing.name}>
-    <Portrait thing={thing} look={look_at(studio.story, at, thing)}/>
+    <div class="side">
+      <Portrait thing={thing} look={look_at(studio.story, at, thing)}/>
+      <button
+        class="small"
+        aria-label="Change {thing.name} here"
+        on.click={open_form.open(:events(panel.id, thing.id))}
+      >
+        "Change"
+      </button>
+      if panel.is_inked() {
+        <button
+          class="small"
+          aria-label="How {thing.name} was inked"
+          on.click={open_form.open(:art(panel.id, thing.id))}
+        >
+          "As inked"
+        </button>
+      }
+    </div>
     <div class="facts">
-      <header><h3>{thing.name}</h3></header>
+      <h3>{thing.name}</h3>
+      if panel.exits.has(thing.id) {
+        <p><span class="badge warning">"{wording.exit(thing)} here"</span></p>
+      }
       if not thing.notes.is_empty() { <p class="notes">{thing.notes}</p> }
       for index, found in studio.contradictions
           if found.at == at and found.thing == thing.id

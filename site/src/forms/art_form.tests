@@ -1,0 +1,27 @@
+import test_tabs { css, open_tab }
+
+with test_tabs
+
+test "art that's recorded as wrong is flagged, and stops being a reference" {
+  tab = open_tab("/?panel=1.4.1")
+  tab.click("How Moon lantern was inked")
+  expect tab.is_disabled("Match the story")
+  tab.type("Held by", "Ren")
+  tab.click("Save")
+  expect tab.has_text(
+    css(".problem"),
+    "The art has “Held by Ren”, but the story calls for “Held by Master Iwao”.",
+  )
+  tab.visit("/?panel=1.4.2")
+  expect tab.count(css("[data-card=lantern] .references .place")) == 0
+}
+
+test "art that's been put right becomes a reference" {
+  tab = open_tab("/?panel=1.4.3")
+  tab.click("How Ren was inked")
+  expect tab.value("Left sleeve") == "torn"
+  tab.click("Match the story")
+  tab.click("Save")
+  tab.visit("/?panel=1.4.2")
+  expect tab.texts(css("[data-card=ren] .references .place")).first() == "1.4.3"
+}

@@ -1,0 +1,69 @@
+import test_tabs { BrowserTab, css, open_tab }
+
+with test_tabs
+
+fn facts(tab: BrowserTab, panel: Str, thing: Str) -> List<Text> {
+  tab.visit("/?panel={panel}")
+  tab.texts(css("[data-card={thing}] .fact"))
+}
+
+test "a new injury shows from its panel on, and never in a flashback that's printed later" {
+  tab = open_tab("/?panel=2.1.3")
+  tab.click("Change Ren here")
+  tab.type("Cheek", "Something new…")
+  tab.click("Save")
+  expect tab.is_visible("Give the new state a name.")
+  tab.type("New state", " scarred ")
+  tab.click("Save")
+  expect facts(tab, "2.1.3", "ren") == ["Left sleeve patched", "Cheek scarred"]
+  expect facts(tab, "2.3.2", "ren") == ["Left sleeve patched", "Cheek scarred"]
+  expect facts(tab, "2.1.2", "ren") == ["Left sleeve patched", "Cheek bandaged"]
+  expect facts(tab, "2.4.2", "ren") == ["Left sleeve intact", "Cheek unmarked"]
+}
+
+test "a new state with an old one's name is the old one, and so finds its references" {
+  tab = open_tab("/?panel=2.3.2")
+  tab.click("Change Gray sword here")
+  tab.type("Blade", "Something new…")
+  tab.type("New state", "KEEN")
+  tab.click("Save")
+  expect tab.texts(css("[data-card=sword] .references .place")) == ["2.3.1", "1.2.3", "1.2.2"]
+}
+
+test "a change can be taken back, which leaves the others in its panel" {
+  tab = open_tab("/?panel=2.3.2")
+  tab.click("Change The Heron here")
+  tab.type("Hat", "No change (whole)")
+  tab.click("Save")
+  expect tab.is_visible("Hat whole") and tab.is_visible("Blade chipped")
+}
+
+test "a handover starts from whoever has the prop, and can't go to them" {
+  tab = open_tab("/?panel=2.4.3")
+  tab.click("Change Moon lantern here")
+  tab.click("Changes hands here")
+  expect tab.value("From") == "mio"
+  tab.type("To", "Mio")
+  tab.click("Save")
+  expect tab.is_visible("It has to go to someone else.")
+  tab.type("To", "Nobody")
+  tab.click("Save")
+  expect facts(tab, "2.4.3", "lantern") == ["Paper patched", "Flame lit", "Held by nobody"]
+}
+
+test "a tick lapses when its line changes" {
+  tab = open_tab("/?panel=1.4.2")
+  tab.click("Robe clean")
+  tab.click("Change Master Iwao here")
+  tab.type("Robe", "sooty")
+  tab.click("Save")
+  expect not tab.is_checked("Robe sooty") and tab.is_visible("0 of 7 ticked")
+}
+
+test "a character who no longer dies can appear later" {
+  tab = open_tab("/?panel=2.2.3")
+  tab.click("Change Master Iwao here")
+  tab.click(css("dialog [type=checkbox]"))
+  tab.click("Save")
+  expect tab.texts(css("nav .badge")) == ["2"]
+}
