@@ -12,9 +12,12 @@ pub table Screen | label: Str {
 
 pub live screen = Screen.from_name(router.query("screen") else "") else :desk
 pub live panel = router.query("panel")
+pub live thing = router.query("thing")
 
 pub const home: Href = "?"
 
 pub fn of_screen(target: Screen) -> Href { "?screen={target.name}" }
 
 pub fn of_panel(id: Str) -> Href { "?panel={id}" }
+
+pub fn of_thing(id: Str) -> Href { "?screen=cast&thing={id}" }

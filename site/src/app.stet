@@ -10,6 +10,7 @@ import ./screens/contradictions { Contradictions }
 import ./screens/desk/desk { Desk }
 import ./screens/pages { Pages }
 import ./screens/story { Story }
+import ./screens/thing_sheet { ThingSheet }
 import ./studio
 
 const config = site.Config { base: "./" }
@@ -26,7 +27,11 @@ view Page() {
       :desk => <Desk/>
       :story => <Story/>
       :pages => <Pages/>
-      :cast => <Cast/>
+      :cast => if studio.series.thing(address.thing else "") is some(thing) {
+        <ThingSheet thing={thing}/>
+      } else {
+        <Cast/>
+      }
       :contradictions => <Contradictions/>
     }
     <OpenForm/>

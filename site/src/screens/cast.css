@@ -6,5 +6,6 @@
   list-style: none;
 }
 
-.tiles li { display: grid; }
+.tiles a { display: grid; color: inherit; text-decoration: none; overflow-wrap: anywhere; }
+.tiles a:hover :global(.portrait) { box-shadow: 3px 3px 0 var(--primary-text); }
 .tiles :global(.portrait) { aspect-ratio: 4 / 3; margin-bottom: 0.4rem; border: 2px solid var(--frame); }

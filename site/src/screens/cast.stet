@@ -1,4 +1,5 @@
 // Every character, prop and room.
+import ../address
 import ../art/portrait { Portrait }
 import ../rules/looks
 import ../rules/series { Kind, Thing }
@@ -27,8 +28,10 @@ view Tile(thing: Thing) {
   live appearances = studio.story.count(panel => panel.cast.has(thing.id))
 
   <li>
-    <Portrait thing={thing} look={looks.look_after(studio.story, thing)}/>
-    <strong>{thing.name}</strong>
-    <small class="muted">{@appearances.with_noun("panel", "panels")}</small>
+    <a href={address.of_thing(thing.id)}>
+      <Portrait thing={thing} look={looks.look_after(studio.story, thing)}/>
+      <strong>{thing.name}</strong>
+      <small class="muted">{@appearances.with_noun("panel", "panels")}</small>
+    </a>
   </li>
 }

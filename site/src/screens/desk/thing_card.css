@@ -13,6 +13,8 @@ article {
 .side > :global(.portrait) { border: 2px solid var(--thread); }
 .facts { display: grid; grid-template-columns: minmax(0, 1fr); gap: 0.35rem; }
 h3 { color: var(--thread); font-size: 1.15rem; }
+h3 a { color: inherit; text-decoration: none; }
+h3 a:hover { text-decoration: underline; }
 .notes { color: var(--muted-foreground); font-size: 0.82rem; line-height: 1.3; }
 
 ul { display: grid; gap: 0.3rem; margin: 0; padding: 0; list-style: none; }

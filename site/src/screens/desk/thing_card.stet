@@ -1,5 +1,6 @@
 // One thing's part of the checklist: how it looks, and where to copy it from.
 import icons { Icon }
+import ../../address
 import ../../art/portrait { Portrait }
 import ../../forms/open_form
 import ../../parts/frame { PanelLink, Thumbnail }
@@ -40,7 +41,7 @@ pub view ThingCard(at: Size, thing: Thing) {
       }
     </div>
     <div class="facts">
-      <h3>{thing.name}</h3>
+      <h3><a href={address.of_thing(thing.id)}>{thing.name}</a></h3>
       if panel.exits.has(thing.id) {
         <p><span class="badge warning">"{wording.exit(thing)} here"</span></p>
       }

@@ -1,0 +1,22 @@
+import test_tabs { css, open_tab }
+
+with test_tabs
+
+test "a sheet has each look in story order, with the panels that show it" {
+  tab = open_tab("/?panel=1.4.2")
+  tab.click(css("[data-card=ren] h3 a"))
+  expect tab.texts(css(".era h2"))
+    == ["From Two strays", "From Ambush on the bridge", "From Needle and thread"]
+  expect tab.texts(css(".era:nth-child(2) .fact")) == ["Left sleeve torn", "Cheek cut"]
+  expect tab.texts(css(".era:nth-child(2) .place")) == ["1.2.3", "1.3.1", "1.3.2", "1.3.3", "2.1.1"]
+  expect tab.count(css(".braid .picked")) == 18
+}
+
+test "a prop's sheet follows it from hand to hand" {
+  tab = open_tab("/?screen=cast")
+  tab.click(css("[aria-label=Props] li:first-child a"))
+  expect tab.texts(css(".fact:last-child strong"))
+    == ["Master Iwao", "Ren", "Ren", "The Heron", "Mio", "Mio"]
+  expect tab.texts(css(".new strong"))
+    == ["Ren", "lit", "ripped", "unlit", "The Heron", "patched", "Mio", "lit"]
+}
