@@ -119,5 +119,7 @@ pub fn refusal(reason: Refusal) -> Text {
   match reason {
     :missing => "That couldn't be saved, since something that it needs has been deleted."
     :place_taken(place) => "There's already a panel {place.short()}. Choose another number."
+    :changed_elsewhere => "Another tab has changed this meanwhile. Cancel, and open it again."
+    :state_in_use(name, place) => "“{name}” can't be removed, since panel {place.short()} uses it."
   }
 }

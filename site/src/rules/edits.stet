@@ -1,9 +1,13 @@
-// The ways in which a series can be changed.
+// The ways in which the scenes and panels can be changed.
 import ./looks { look_at }
 import ./series { Fact, Handover, Id, Look, Panel, Place, Scene, Series, State, Thing }
 
 // An edit can name something that another tab has just deleted, which is `:missing`.
-pub type Refusal = missing | place_taken(Place)
+pub type Refusal =
+  | missing
+  | changed_elsewhere
+  | place_taken(Place)
+  | state_in_use(name: Text, place: Place)
 
 // The panel's scene, and its position in that.
 fn locate(series: Series, id: Str) -> (Size, Size) {
@@ -141,7 +145,7 @@ fn check_place_is_free(series: Series, panel: Panel) {
 }
 
 // Takes a thing out of a panel, with all that happens to it there.
-fn leave_out(edit panel: Panel, thing: Thing) {
+pub fn leave_out(edit panel: Panel, thing: Thing) {
   panel.cast.retain(id => id != thing.id)
   clear_events(edit panel, thing)
   if edit panel.inked is some(art) { art.retain((id, _) => id != thing.id) }
