@@ -7,12 +7,15 @@ import ./art_form { ArtForm }
 import ./events_form { EventsForm }
 import ./panel_form { EditPanelForm, NewPanelForm }
 import ./scene_form { SceneForm }
+import ./thing_form { ThingForm }
 
 // A form that has no id is for something new.
 pub type Request =
   | scene(Id?)
   | new_panel(scene: Id)
   | panel(Id)
+  | new_thing(Thing)
+  | thing(Thing)
   | events(panel: Id, thing: Id)
   | art(panel: Id, thing: Id)
 
@@ -43,6 +46,8 @@ pub view OpenForm() {
     some(:scene(id)) => <SceneForm id={id}/>
     some(:new_panel(scene)) => <NewPanelForm scene={scene}/>
     some(:panel(id)) => <EditPanelForm id={id}/>
+    some(:new_thing(thing)) => <ThingForm key={thing.id} original={thing} is_new={true}/>
+    some(:thing(thing)) => <ThingForm key={thing.id} original={thing} is_new={false}/>
     some(:events(panel, thing)) => if subject(panel, thing) is some(it) {
       <EventsForm key={(panel, thing)} subject={it}/>
     }

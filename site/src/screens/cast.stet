@@ -1,6 +1,9 @@
 // Every character, prop and room.
+import icons { Icon }
 import ../address
 import ../art/portrait { Portrait }
+import ../forms/open_form
+import ../forms/thing_form
 import ../rules/looks
 import ../rules/series { Kind, Thing }
 import ../studio
@@ -18,6 +21,12 @@ pub view Cast() {
         <h2 class="rubric">{kind.plural}</h2>
         <ul class="tiles">
           for thing in studio.series.things if thing.kind == kind { <Tile thing={thing}/> }
+          <li>
+            <button class="plain add" on.click={open_form.open(:new_thing(thing_form.blank(kind)))}>
+              <Icon name={icons.plus}/>
+              "New {kind.name}"
+            </button>
+          </li>
         </ul>
       </section>
     }

@@ -3,7 +3,7 @@ h1 { color: var(--thread); overflow-wrap: anywhere; }
 
 ol {
   display: grid;
-  grid-template-columns: repeat(auto-fill, minmax(min(100%, 15rem), 1fr));
+  grid-template-columns: repeat(auto-fill, minmax(min(100%, 17rem), 1fr));
   gap: 1rem;
   margin: 0;
   padding: 0;
@@ -24,4 +24,4 @@ ol {
 
 .era > :global(.portrait) { aspect-ratio: 4 / 3; border: 1px solid var(--border); }
 .new strong { padding-inline: 0.2rem; background: var(--highlighter); }
-.panels { display: grid; grid-template-columns: repeat(3, minmax(0, 1fr)); gap: 0.3rem; }
+.panels { display: grid; grid-template-columns: repeat(4, minmax(0, 1fr)); gap: 0.3rem; }

@@ -1,5 +1,7 @@
 // One thing's whole history, as a model sheet for each of its looks.
+import icons { Icon }
 import ../art/portrait { Portrait }
+import ../forms/open_form
 import ../parts/braid { Braid }
 import ../parts/frame { Thumbnail }
 import ../parts/hue { hue_of }
@@ -19,6 +21,7 @@ pub view ThingSheet(thing: Thing) {
         <h1>{thing.name}</h1>
         <p>{thing.notes}</p>
       </hgroup>
+      <button on.click={open_form.open(:thing(thing))}><Icon name={icons.pencil}/>"Edit"</button>
     </header>
     if @eras.is_empty() {
       <p class="empty">"{thing.name} isn't in any panel yet."</p>
