@@ -1,5 +1,6 @@
 // When We Last Saw It, a continuity browser for manga studios.
 import site
+import widgets/dialog
 import widgets/toasts
 import widgets/tooltips
 import ./address
@@ -35,6 +36,7 @@ view Page() {
       :contradictions => <Contradictions/>
     }
     <OpenForm/>
+    <dialog.ConfirmDialog/>
     <tooltips.Tooltips/>
     <toasts.ToastList/>
   </div>

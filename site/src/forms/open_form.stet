@@ -8,9 +8,11 @@ import ./events_form { EventsForm }
 import ./panel_form { EditPanelForm, NewPanelForm }
 import ./scene_form { SceneForm }
 import ./thing_form { ThingForm }
+import ./title_form { TitleForm }
 
 // A form that has no id is for something new.
 pub type Request =
+  | title
   | scene(Id?)
   | new_panel(scene: Id)
   | panel(Id)
@@ -43,6 +45,7 @@ fn subject(panel: Str, thing: Str) -> Subject? {
 pub view OpenForm() {
   match @request {
     none => {}
+    some(:title) => <TitleForm/>
     some(:scene(id)) => <SceneForm id={id}/>
     some(:new_panel(scene)) => <NewPanelForm scene={scene}/>
     some(:panel(id)) => <EditPanelForm id={id}/>

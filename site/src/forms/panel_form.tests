@@ -29,7 +29,7 @@ test "a place that's taken or blank is refused, and what was typed stays" {
   expect tab.is_visible("Give the chapter, the page and the panel's number.")
   tab.type("Panel", "7")
   tab.click("Save")
-  expect tab.texts(css("h1, figcaption")) == ["Chapter 1, page 4, panel 7", "A new caption"]
+  expect tab.texts(css("h1, .caption")) == ["Chapter 1, page 4, panel 7", "A new caption"]
 }
 
 test "a form that's canceled changes nothing, and starts afresh" {

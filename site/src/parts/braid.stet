@@ -52,6 +52,7 @@ view Ribbon(step: Size, at: Size, is_picked: Bool) {
   up = "h8C{bottom + 8} 45 {top + 8} 55 {top + 8} 12Z"
 
   <g
+    role="presentation"
     on.click={router.push(address.of_panel(panel.id))}
     data-tip="{panel.place.short()} {panel.caption}"
     class.picked={is_picked}

@@ -7,7 +7,7 @@
   background: #1b1a1f;
 }
 
-.frame :global(.art) { aspect-ratio: 4 / 3; }
+.frame :global(.art) { aspect-ratio: 4 / 3; object-fit: contain; }
 .flashback :global(.art) { clip-path: inset(3.5cqw round 2.5cqw); }
 
 .balloon {

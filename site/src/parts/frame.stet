@@ -3,20 +3,29 @@ import icons { Icon }
 import ../address
 import ../art/sketch { Sketch }
 import ../studio
+import ./picture { Picture }
 
 // A flashback has a black surround, as it does in print.
 pub view Frame(at: Size) {
   panel = studio.story.get(at) else return
 
   <span class="frame" class.flashback={studio.flashbacks.has(at)}>
-    <Sketch story={studio.story} at={at} things={studio.series.things}/>
-    if not panel.dialogue.is_empty() {
-      <span class="balloon">{panel.dialogue}</span>
+    if panel.picture is some(id) {
+      <Picture id={id}><Rough at={at}/></Picture>
+    } else {
+      <Rough at={at}/>
     }
     if studio.flagged.has(at) {
       <span class="flag"><Icon name={icons.triangle_alert}/></span>
     }
   </span>
+}
+
+view Rough(at: Size) {
+  panel = studio.story.get(at) else return
+
+  <Sketch story={studio.story} at={at} things={studio.series.things}/>
+  if not panel.dialogue.is_empty() { <span class="balloon">{panel.dialogue}</span> }
 }
 
 pub view Thumbnail(at: Size) {

@@ -3,6 +3,7 @@ import icons { Icon }
 import ../address { Screen }
 import ../studio
 import ./icon_button { IconButton }
+import ./series_menu { SeriesMenu }
 
 table icon_for(screen: Screen) -> icons.Drawing {
   :desk           => icons.pen_tool
@@ -39,6 +40,7 @@ pub view TopBar() {
         disabled={not studio.can_redo}
         on.click={studio.redo()}
       />
+      <SeriesMenu/>
     </div>
   </header>
 }

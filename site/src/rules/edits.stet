@@ -54,6 +54,10 @@ pub fn return_to_pencil(edit series: Series, id: Str) {
   change_panel(edit series, id, panel => panel.inked = none)
 }
 
+pub fn set_picture(edit series: Series, id: Str, picture: Id?) {
+  change_panel(edit series, id, panel => panel.picture = picture)
+}
+
 pub fn tick(edit series: Series, id: Str, fact: Fact, is_ticked: Bool) {
   change_panel(edit series, id, panel => {
     panel.ticked.retain(other => other != fact)

@@ -40,6 +40,7 @@ pub data Panel {
   dialogue: Text = "",
   shot: Shot = :medium,
   effect: Effect = :calm,
+  picture: Id? = none,
   cast: List<Id> = [],
   // The new state of each detail that changes here. This panel already shows it.
   changes: Map<Id, Id> = Map(),

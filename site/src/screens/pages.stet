@@ -15,6 +15,9 @@ pub view Pages() {
         </p>
       </hgroup>
     </header>
+    if studio.story.is_empty() {
+      <p class="empty">"There are no panels yet. The desk shows how to begin."</p>
+    }
     for chapter, pages in by_chapter_and_page() {
       <section aria-label="Chapter {chapter}">
         <h2 class="rubric">"Chapter {chapter}"</h2>

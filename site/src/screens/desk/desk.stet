@@ -8,6 +8,7 @@ import ../../parts/icon_button { IconButton }
 import ../../rules/order { Order }
 import ../../studio
 import ./checklist { Checklist }
+import ./first_steps { FirstSteps }
 import ./stage { Stage }
 
 var chosen_order = Order.story
@@ -31,7 +32,7 @@ pub fn step(steps: Int) {
 pub view Desk() {
   // The address is given the panel, or inking it would move the desk on to the next.
   task pin_panel {
-    run while address.panel is none
+    run while address.panel is none and @centered is not none
 
     if @centered is some(at) { router.replace(address.of_panel(studio.story[at].id)) }
   }
@@ -45,6 +46,8 @@ pub view Desk() {
       </div>
       <Checklist at={at}/>
     </main>
+  } else if studio.story.is_empty() {
+    <FirstSteps/>
   } else {
     <main class="screen">
       <div class="empty">

@@ -7,7 +7,8 @@
 /* The caption hangs below, so that the threads meet the middle of the picture. */
 figure { grid-area: panel; display: grid; grid-template-rows: 1fr auto 1fr; height: 100%; margin: 0; }
 figure > :global(.frame) { grid-row: 2; border-width: 3px; box-shadow: 0 6px 20px rgb(0 0 0 / 0.18); }
-figcaption { grid-row: 3; padding: 0.6rem 0.5rem 0; font: italic 1.05rem/1.25 var(--font-heading); text-align: center; overflow-wrap: anywhere; }
+figcaption { grid-row: 3; }
+.caption { padding: 0.5rem 0.5rem 0.1rem; font: italic 1.05rem/1.25 var(--font-heading); text-align: center; overflow-wrap: anywhere; }
 
 .side { display: grid; grid-template-rows: 1.5rem auto 1.5rem; }
 .before { grid-area: before; grid-template-columns: minmax(0, 1fr) 2.2rem; grid-template-areas: "title ." "list threads" ". ."; }

@@ -6,6 +6,7 @@ import ../../rules/order { Order }
 import ../../rules/series { Thing }
 import ../../studio
 import ../../wording
+import ./scan { ScanButtons }
 
 table Side | heading: Str | nothing: Str {
   before   | "Last seen"  | "First appearance"
@@ -31,7 +32,9 @@ pub view Stage(at: Size, by: Order) {
   <div class="stage">
     <figure>
       <Frame at={at}/>
-      <figcaption>{panel.caption}</figcaption>
+      <figcaption>
+        <p class="caption">{panel.caption}</p><ScanButtons key={panel.id} panel={panel}/>
+      </figcaption>
     </figure>
     for side in Side.all {
       found = links(at, by, side)

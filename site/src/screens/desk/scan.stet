@@ -1,0 +1,52 @@
+// The buttons under the centered panel, for its scan.
+import icons { Icon }
+import uploads
+import extra/zoomable { Zoomable }
+import widgets/dialog
+import ../../parts/picture { Picture }
+import ../../pictures
+import ../../rules/edits
+import ../../rules/series { Panel }
+import ../../studio
+
+pub view ScanButtons(panel: Panel) {
+  var is_zooming = false
+
+  <div class="buttons">
+    <uploads.FileButton
+      class="small ghost"
+      accept="image/*"
+      multiple={false}
+      on.files={for file in value { pictures.attach(panel.id, file) }}
+    >
+      <Icon name={icons.image_plus}/>
+      if panel.picture is none { "Add a scan" } else { "New scan" }
+    </uploads.FileButton>
+    if panel.picture is some(id) {
+      <button class="small ghost" on.click={@is_zooming = true}>
+        <Icon name={icons.zoom_in}/>"Zoom"
+      </button>
+      <button class="small ghost" on.click={remove(panel.id)}>
+        <Icon name={icons.x}/>"Remove"
+      </button>
+      if @is_zooming {
+        <dialog.Dialog
+          class="zoom"
+          aria-label="Scan of {panel.place.short()}"
+          on.close={@is_zooming = false}
+        >
+          <div class="light-table">
+            <Zoomable label="Scan" fills={true} wheel_zooms={true}>
+              <Picture id={id}><p>"This browser doesn't have the scan."</p></Picture>
+            </Zoomable>
+          </div>
+          <button on.click={@is_zooming = false}>"Close"</button>
+        </dialog.Dialog>
+      }
+    }
+  </div>
+}
+
+fn remove(panel: Str) {
+  studio.change(series => edits.set_picture(edit series, panel, none))
+}
