@@ -4,6 +4,7 @@ import widgets/dialog
 import widgets/toasts
 import widgets/tooltips
 import ./address
+import ./commands
 import ./forms/open_form { OpenForm }
 import ./parts/top_bar { TopBar }
 import ./screens/cast { Cast }
@@ -17,7 +18,7 @@ import ./studio
 const config = site.Config { base: "./" }
 
 view Page() {
-  <div class="shell">
+  <div class="shell" on.keydown={commands.press(event)}>
     <TopBar/>
     if studio.is_unreadable {
       <p class="alert warning unreadable" role="alert">
@@ -36,6 +37,7 @@ view Page() {
       :contradictions => <Contradictions/>
     }
     <OpenForm/>
+    <commands.Search/>
     <dialog.ConfirmDialog/>
     <tooltips.Tooltips/>
     <toasts.ToastList/>

@@ -1,6 +1,7 @@
 // The bar that's above every screen.
 import icons { Icon }
 import ../address { Screen }
+import ../commands
 import ../studio
 import ./icon_button { IconButton }
 import ./series_menu { SeriesMenu }
@@ -28,6 +29,12 @@ pub view TopBar() {
       }
     </nav>
     <div class="row tools">
+      <IconButton
+        icon={icons.search}
+        label="Search"
+        data-tip-keys="/"
+        on.click={commands.search()}
+      />
       <IconButton
         icon={icons.undo_2}
         label="Undo"

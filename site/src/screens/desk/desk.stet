@@ -29,6 +29,10 @@ pub fn step(steps: Int) {
   router.step(address.of_panel(studio.story[at].id))
 }
 
+pub fn switch_order() {
+  @chosen_order = if @chosen_order == :story { :reading } else { :story }
+}
+
 pub view Desk() {
   // The address is given the panel, or inking it would move the desk on to the next.
   task pin_panel {
