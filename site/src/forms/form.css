@@ -1,4 +1,4 @@
-.form { width: min(42rem, 100vw - 1.5rem); max-width: none; }
+.form { width: min(42rem, 100vw - 1.5rem); max-width: none; padding: clamp(0.8rem, 3vw, 1.6rem); }
 h2 { font-size: 1.4rem; overflow-wrap: anywhere; }
 .extra { margin-right: auto; }
 

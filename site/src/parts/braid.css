@@ -1,10 +1,10 @@
 .braid { display: grid; grid-template-columns: minmax(0, 1fr); gap: 0.2rem; }
 .rubric { margin: 0; }
-svg { width: 100%; height: clamp(6rem, 15vh, 10rem); }
+svg { width: 100%; height: clamp(5rem, 13vh, 10rem); }
 
 g { fill: var(--frame); cursor: pointer; }
 g.pencil { fill: #5aa2d8; }
-path { fill: var(--frame); opacity: 0.07; transition: opacity 150ms; }
+path { fill: var(--foreground); opacity: 0.08; transition: opacity 150ms; }
 .flashback path { opacity: 0.25; }
 g:hover path { opacity: 0.55; }
 g.picked, .picked path { fill: var(--thread, var(--primary-text)); }

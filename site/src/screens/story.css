@@ -31,7 +31,7 @@ h2 { font-size: 1.25rem; }
 .cards > :global(li) { position: relative; align-items: start; padding: 0.4rem; }
 
 /* The handle sits on the corner of the picture. */
-.cards > :global(li > button) { position: absolute; top: 0.2rem; left: 0.2rem; z-index: 1; margin: 0; border: 1px solid var(--border); background: var(--card); }
+.cards > :global(li > button) { position: absolute; top: 0.2rem; left: 0.2rem; z-index: 1; margin: 0; border: 1px solid var(--border); background-color: var(--card); }
 
 .card-body { display: grid; flex: 1; gap: 0.3rem; min-width: 0; }
 .card-body small { font-size: 0.78rem; line-height: 1.2; overflow-wrap: anywhere; }

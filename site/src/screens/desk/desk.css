@@ -8,7 +8,7 @@
   padding: 1.25rem clamp(1rem, 3vw, 2rem) 2rem;
 }
 
-.board { display: grid; grid-template-columns: minmax(0, 1fr); gap: 1.4rem; }
+.board { display: grid; grid-template-columns: minmax(0, 1fr); gap: 0.9rem; }
 header { display: flex; flex-wrap: wrap; align-items: center; justify-content: space-between; gap: 0.75rem; }
 header .row { --gap: 0.2rem; }
 hgroup p { display: flex; align-items: center; gap: 0.5rem; }
@@ -21,4 +21,9 @@ hgroup p { display: flex; align-items: center; gap: 0.5rem; }
 
 @media (width < 70rem) {
   .desk { grid-template-columns: minmax(0, 1fr); }
+}
+
+@media (width < 44rem) {
+  header .row { --gap: 0; flex: 1; flex-wrap: nowrap; justify-content: space-between; }
+  .segmented button { padding-inline: 0.5rem; font-size: 0.9rem; white-space: nowrap; }
 }

@@ -1,0 +1,16 @@
+import test_tabs { css, open_blank_tab }
+
+with test_tabs
+
+test "no screen is wider than a phone or a tablet" {
+  set_time_limit(2m)
+  screens = ["desk", "story", "pages", "cast", "cast&thing=ren", "contradictions"]
+  tab = open_blank_tab()
+  for width in [360, 820] {
+    tab.resize(width, 800)
+    for screen in screens {
+      tab.visit("/?screen={screen}")
+      expect not tab.overflows_horizontally(css("html"))
+    }
+  }
+}
