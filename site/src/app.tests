@@ -14,3 +14,13 @@ test "no screen is wider than a phone or a tablet" {
     }
   }
 }
+
+test "clicking and typing at random never breaks the page" {
+  set_time_limit(4m)
+  tab = open_blank_tab()
+  for screen in address.Screen.all {
+    tab.visit("/?screen={screen.name}")
+    tab.run_random_steps(30)
+    expect tab.count(css(".unreadable")) == 0
+  }
+}

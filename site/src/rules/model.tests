@@ -1,0 +1,134 @@
+// Edits the sample at random, and compares the rules' answers with a plain replay of the story.
+import json
+import ../sample/sample
+import ./cast_edits
+import ./contradictions
+import ./edits { Events }
+import ./looks { look_at }
+import ./references { references }
+import ./series { Handover, Id, Look, Panel, Place, Series, Thing }
+import ./soundness { is_sound }
+
+// Each number picks a panel, a scene, a thing or a state, and wraps round.
+type Step =
+  | move(panel: u8, scene: u8)
+  | shift(scene: u8, is_earlier: Bool)
+  | reprint(panel: u8, place: Place)
+  | toggle_cast(panel: u8, thing: u8)
+  | happen(panel: u8, thing: u8, choice: u8, is_exit: Bool)
+  | ink(panel: u8)
+  | reverse_details(thing: u8)
+  | remove_thing(thing: u8)
+  | remove_panel(panel: u8)
+
+fn pick<T: Copy>(items: [T], number: u8) -> T? {
+  if items.is_empty() { none } else { items[Int(number) % items.size] }
+}
+
+fn apply(edit series: Series, step: Step) {
+  story = series.story()
+  match step {
+    :move(panel, scene) => {
+      (moved, target) = (pick(story, panel) else return, pick(series.scenes, scene) else return)
+      edits.move_panel(edit series, moved.id, target.id, pick(target.panels, panel)?.id)
+    }
+    :shift(scene, is_earlier) => {
+      target = pick(series.scenes, scene) else return
+      edits.shift_scene(edit series, target.id, is_earlier)
+    }
+    :reprint(panel, place) => {
+      if story.any(it => it.place == place) { return }
+      revise(edit series, Panel { ..(pick(story, panel) else return), place })
+    }
+    :toggle_cast(panel, thing) => {
+      var draft = pick(story, panel) else return
+      id = (pick(series.things, thing) else return).id
+      if draft.cast.has(id) { draft.cast.retain(it => it != id) } else { draft.cast.push(id) }
+      revise(edit series, draft)
+    }
+    :happen(panel, thing, choice, is_exit) => {
+      target = pick(story, panel) else return
+      subject = pick(series.cast_of(target), thing) else return
+      events = events_for(series, subject, choice)
+      edits.record_events(edit series, target.id, subject.id, Events { ..events, is_exit })
+    }
+    :ink(panel) => edits.ink(edit series, (pick(story, panel) else return).id)
+    :reverse_details(thing) => {
+      original = pick(series.things, thing) else return
+      draft = Thing { ..original, details: original.details.reversed() }
+      cast_edits.revise_thing(edit series, original, draft)
+    }
+    :remove_thing(thing) => {
+      target = pick(series.things, thing) else return
+      cast_edits.remove_thing(edit series, target.id)
+    }
+    :remove_panel(panel) => edits.remove_panel(edit series, (pick(story, panel) else return).id)
+  }
+}
+
+fn revise(edit series: Series, draft: Panel) {
+  scene: Text = series.scene_of(draft.id)?.id else panic("it came from a scene")
+  edits.revise_panel(edit series, scene, draft)
+}
+
+fn events_for(series: Series, thing: Thing, choice: u8) -> Events {
+  var events = Events {}
+  for detail in thing.details {
+    events.states[detail.id] = pick(detail.states, choice) else continue
+  }
+
+  people = series.things.filter(it => it.kind == :character)
+  if thing.kind == :prop {
+    events.handover = Handover { from: pick(people, choice)?.id, to: pick(people, choice / 4)?.id }
+  }
+
+  events
+}
+
+// Plays the story forward, and notes the thing's look after each panel.
+fn replay(series: Series, thing: Thing) -> List<Look> {
+  var now = Look { states: thing.details.map(it => it.states[0].id), holder: thing.first_holder }
+  var seen = List<Look>()
+  for scene in series.scenes {
+    for panel in scene.panels {
+      for index, detail in thing.details {
+        now.states[index] = panel.changes.get(detail.id) else continue
+      }
+
+      if panel.handovers.get(thing.id) is some(handover) { now.holder = handover.to }
+      seen.push(now)
+    }
+  }
+
+  seen
+}
+
+fn check_thing(series: Series, thing: Thing) {
+  (story, expected) = (series.story(), replay(series, thing))
+  flagged = contradictions.in_story(story, series.things).filter(it => {
+    it.thing == thing.id and it.problem is :misdrawn(_, _) | :left_out
+  })
+
+  appearances =
+    List<Size>.filled_by(story.size, at => at).filter(at => story[at].cast.has(thing.id))
+  well_inked = appearances.filter(at => story[at].drawn(thing.id) == expected[at])
+  expect flagged.map(it => it.at)
+    == appearances.filter(at => story[at].is_inked() and not well_inked.has(at))
+  for at in appearances {
+    expect look_at(story, at, thing) == expected[at]
+    expect references(story, at, thing).sorted()
+      == well_inked.filter(other => other != at and expected[other] == expected[at])
+  }
+}
+
+test "after any edits the series hangs together, and agrees with a replay" (steps: List<Step>) {
+  set_time_limit(2m)
+  var series = sample.series()
+  for step in steps {
+    apply(edit series, step)
+    expect is_sound(series)
+  }
+
+  expect json.try_decode<Series>(json.encode(series)) == series
+  for thing in series.things { check_thing(series, thing) }
+}
