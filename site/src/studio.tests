@@ -55,3 +55,9 @@ test "a saved series that doesn't hang together isn't opened, and the page says 
   tab.store(:unsent, "series", `{"title":"Broken","scenes":[` + scene + "]}")
   expect tab.count(css(".unreadable")) == 1
 }
+
+test "a double click on the ink button is one step" {
+  tab = open_tab("/?panel=1.4.3")
+  tab.double_click("Back to pencil")
+  expect progress(tab) == "0 of 7 ticked"
+}

@@ -67,3 +67,13 @@ test "a character who no longer dies can appear later" {
   tab.click("Save")
   expect tab.texts(css("nav .badge")) == ["2"]
 }
+
+test "the form closes for good if another tab deletes its panel" {
+  (first, second) = (open_tab("/?panel=1.4.2"), open_tab("/?panel=1.4.2"))
+  first.click("Change Ren here")
+  second.click("Edit panel")
+  second.click("Delete panel")
+  expect first.is_visible("Another tab has deleted what that form was about.")
+  second.click("Undo")
+  expect first.count(css("dialog")) == 0 and first.is_visible("Left sleeve intact")
+}

@@ -1,4 +1,5 @@
 // Which form is open, if any.
+import widgets/toasts
 import ../rules/edits { Refusal }
 import ../rules/series { Id, Panel, Series, Thing }
 import ../studio
@@ -10,7 +11,7 @@ import ./scene_form { SceneForm }
 import ./thing_form { ThingForm }
 import ./title_form { TitleForm }
 
-// A form that has no id is for something new.
+// A scene that has no id is a new one. A thing comes as it was when its form was opened.
 pub type Request =
   | title
   | scene(Id?)
@@ -51,11 +52,26 @@ pub view OpenForm() {
     some(:panel(id)) => <EditPanelForm id={id}/>
     some(:new_thing(thing)) => <ThingForm key={thing.id} original={thing} is_new={true}/>
     some(:thing(thing)) => <ThingForm key={thing.id} original={thing} is_new={false}/>
-    some(:events(panel, thing)) => if subject(panel, thing) is some(it) {
-      <EventsForm key={(panel, thing)} subject={it}/>
+    some(:events(panel, thing)) => {
+      if subject(panel, thing) is some(it) {
+        <EventsForm key={(panel, thing)} subject={it}/>
+      } else {
+        <Vanished/>
+      }
     }
-    some(:art(panel, thing)) => if subject(panel, thing) is some(it) {
-      <ArtForm key={(panel, thing)} subject={it}/>
+    some(:art(panel, thing)) => {
+      if subject(panel, thing) is some(it) {
+        <ArtForm key={(panel, thing)} subject={it}/>
+      } else {
+        <Vanished/>
+      }
     }
+  }
+}
+
+view Vanished() {
+  task give_up {
+    toasts.show("Another tab has deleted what that form was about.", kind: :warning)
+    close()
   }
 }

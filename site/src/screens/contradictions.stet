@@ -46,7 +46,9 @@ view Entry(found: Contradiction) {
       </p>
       <p class="muted">{wording.advice(found.problem)}</p>
       match found.problem {
-        :misdrawn(_, _) | :left_out => <button on.click={mark_redrawn(found)}>
+        :misdrawn(_, _) | :left_out => <button
+          on.click={if event.click_count < 2 { mark_redrawn(found) }}
+        >
           "Mark as redrawn"
         </button>
         :gone(_) => <button on.click={open_form.open(:panel(panel.id))}>"Edit the panel"</button>
@@ -64,6 +66,7 @@ view Entry(found: Contradiction) {
   </li>
 }
 
+// A double click counts once, since the next entry moves up under the pointer.
 fn mark_redrawn(take found: Contradiction) {
   due = look_at(studio.story, found.at, studio.series.thing(found.thing) else return)
   panel = copy studio.story[found.at].id

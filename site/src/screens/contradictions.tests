@@ -43,3 +43,13 @@ test "lighting the lantern years too early contradicts what follows" {
   expect tab.is_visible("“Flame” is changed to the state that it's already in.")
   expect tab.is_visible("The art has “Flame unlit”, but the story calls for “Flame lit”.")
 }
+
+test "a double click marks only one panel as redrawn" {
+  tab = open_tab("/?screen=story")
+  tab.click("Move “Ambush on the bridge” earlier")
+  tab.visit("/?screen=contradictions")
+  before = tab.count(css(".explanation"))
+  expect tab.texts(css("li:nth-child(-n+2) button")) == ["Mark as redrawn", "Mark as redrawn"]
+  tab.double_click(css("li:first-child button"))
+  expect tab.count(css(".explanation")) == before - 1
+}

@@ -17,7 +17,10 @@ pub view Checklist(at: Size) {
           if panel.is_inked() { "Inked" } else { {progress(at)} }
         </small>
       </div>
-      <button class.primary={not panel.is_inked()} on.click={toggle_ink(panel)}>
+      <button
+        class.primary={not panel.is_inked()}
+        on.click={if event.click_count < 2 { toggle_ink(panel) }}
+      >
         if panel.is_inked() {
           <Icon name={icons.pencil}/>
           "Back to pencil"
@@ -40,6 +43,7 @@ fn progress(at: Size) -> Text {
   "{lines.count(line => panel.ticked.has(line.fact))} of {lines.size} ticked"
 }
 
+// A double click counts once, or "Back to pencil" would ink the panel again and hide its mistakes.
 fn toggle_ink(panel: Panel) {
   (id, is_inked) = (copy panel.id, panel.is_inked())
   studio.change(series => {
