@@ -14,6 +14,15 @@ pub data Contradiction { at: Size, thing: Id, problem: Problem }
 
 // All of them, in story order.
 pub fn in_story(story: [Panel], things: [Thing]) -> List<Contradiction> {
+  // The page only says that there's nothing to fix if that's so of everything in every panel.
+  claim if result.is_empty() {
+    every at, panel in story {
+      every thing in things {
+        not panel.cast.has(thing.id) or problems(story, at, thing).is_empty()
+      }
+    }
+  }
+
   var found = List<Contradiction>()
   for at, panel in story {
     for thing in things {
