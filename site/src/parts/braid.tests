@@ -24,3 +24,9 @@ test "the ribbons are really drawn" {
   tab = open_tab("/")
   expect tab.bounding_box(css(".picked .read")).width > 20.0
 }
+
+test "a scene's label begins under its first panel" {
+  tab = open_tab("/?panel=1.2.1")
+  label = tab.bounding_box(css("li", text: "Ambush on the bridge"))
+  expect (tab.bounding_box(css(".picked .happens")).x - label.x).abs() < 6.0
+}

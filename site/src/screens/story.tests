@@ -58,3 +58,11 @@ test "a scene can be renamed, and deleting it can be undone" {
   tab.click("Undo")
   expect tab.count(css(".place")) == 24
 }
+
+test "the keys move a panel within its scene" {
+  tab = open_tab("/?screen=story")
+  tab.press_in(css("[data-scene=lesson] .cards > li:nth-child(3) > button"), "space")
+  tab.press("left")
+  tab.press("space")
+  expect places(tab, "lesson") == ["1.4.1", "1.4.3", "1.4.2"]
+}

@@ -9,6 +9,8 @@ test "a sheet has each look in story order, with the panels that show it" {
     == ["From Two strays", "From Ambush on the bridge", "From Needle and thread"]
   expect tab.texts(css(".era:nth-child(2) .fact")) == ["Left sleeve torn", "Cheek cut"]
   expect tab.texts(css(".era:nth-child(2) .place")) == ["1.2.3", "1.3.1", "1.3.2", "1.3.3", "2.1.1"]
+  expect [1, 2, 3].map(n => tab.count(css(".era:nth-child({n}) > .portrait [data-mark=tear]")))
+    == [0, 1, 0]
   expect tab.count(css(".braid .picked")) == 18
 }
 

@@ -46,3 +46,9 @@ test "a look that has never been inked has no reference" {
   expect read(open_tab("/?panel=2.3.2"), "heron", ".references")
     == ["No reference: no other inked panel matches exactly."]
 }
+
+test "the portrait has this panel's marks, and a left sleeve is on the reader's right" {
+  tab = open_tab("/?panel=1.3.3")
+  expect tab.count(css(".portrait .mark")) == 2
+  expect tab.attribute(css(".portrait [data-mark=tear]"), "transform") == "translate(75 96)"
+}
