@@ -1,4 +1,6 @@
 .braid { display: grid; grid-template-columns: minmax(0, 1fr); gap: 0.2rem; }
+header { display: flex; flex-wrap: wrap; align-items: baseline; justify-content: space-between; gap: 0 1rem; }
+small { color: var(--muted-foreground); font-size: 0.75rem; }
 .rubric { margin: 0; }
 svg { width: 100%; height: clamp(5rem, 13vh, 10rem); }
 

@@ -20,7 +20,10 @@ fn scenes() -> List<Stretch> {
 // `picked` has the positions of the panels that stand out.
 pub view Braid(picked: Set<Size>) {
   <section class="braid" aria-label="Reading order and story order">
-    <h2 class="rubric">"As it's read"</h2>
+    <header>
+      <h2 class="rubric">"As it's read"</h2>
+      <small>"Blue panels are still in pencil. Heavier ribbons are flashbacks."</small>
+    </header>
     <Labels stretches={chapters()}/>
     <svg
       viewBox="0 0 {max(studio.story.size, 1) * 10} 100"

@@ -8,7 +8,10 @@
 }
 
 .frame :global(.art) { aspect-ratio: 4 / 3; object-fit: contain; }
-.flashback :global(.art) { clip-path: inset(3.5cqw round 2.5cqw); }
+.flashback :global(svg.art) { clip-path: inset(3.5cqw round 2.5cqw); }
+
+/* A scan shrinks inside the surround, so that none of it is hidden. */
+.flashback :global(img.art) { border: 3.5cqw solid #1b1a1f; }
 
 .balloon {
   position: absolute;

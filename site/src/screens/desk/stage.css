@@ -24,7 +24,7 @@ li > :global(a) { outline: 3px solid var(--thread); }
 li > div { display: grid; gap: 0.15rem; min-width: 0; overflow-wrap: anywhere; }
 strong { color: var(--thread); font-size: 0.92rem; }
 small { color: var(--muted-foreground); font-size: 0.78rem; }
-.blank { aspect-ratio: 4 / 3; border: 2px dashed var(--border); }
+.blank { aspect-ratio: 4 / 3; border: 2px dashed var(--thread); opacity: 0.35; }
 
 svg { grid-area: threads; width: 100%; height: 0; min-height: 100%; }
 .after svg { scale: -1 1; }
