@@ -30,8 +30,9 @@ h2 { font-size: 1.25rem; }
 .cards { display: grid; grid-template-columns: repeat(auto-fill, minmax(9.5rem, 1fr)); gap: 0.5rem; min-height: 6rem; }
 .cards > :global(li) { position: relative; align-items: start; padding: 0.4rem; }
 
-/* The handle sits on the corner of the picture. */
-.cards > :global(li > button) { position: absolute; top: 0.2rem; left: 0.2rem; z-index: 1; margin: 0; border: 1px solid var(--border); background-color: var(--card); }
+/* The handle sits in the corner of the card, beside what happens in the panel. */
+.cards > :global(li > button) { position: absolute; right: 0; bottom: 0; margin: 0; }
+.events { display: grid; align-content: start; gap: 0.25rem; min-height: 1.3rem; padding-right: 1.1rem; }
 
 .card-body { display: grid; flex: 1; gap: 0.3rem; min-width: 0; }
 .card-body small { font-size: 0.78rem; line-height: 1.2; overflow-wrap: anywhere; }

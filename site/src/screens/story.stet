@@ -105,6 +105,10 @@ view PanelCard(at: Size) {
 
   <div class="card-body">
     <Thumbnail at={at}/>
-    for index, change in wording.events(studio.series, panel) key index { <small>{change}</small> }
+    <div class="events">
+      for index, change in wording.events(studio.series, panel) key index {
+        <small>{change}</small>
+      }
+    </div>
   </div>
 }
