@@ -1,4 +1,4 @@
-import test_tabs { BrowserTab, css, open_tab }
+import test_tabs { BrowserTab, css, open_tab, role }
 
 with test_tabs
 
@@ -32,6 +32,85 @@ test "a character is reminded of a prop that's out of shot" {
   expect read(open_tab("/?panel=2.3.2"), "heron", ".carried")
     == ["Also has, out of shot: Moon lantern"]
   expect read(open_tab("/?panel=2.3.1"), "heron", ".carried").is_empty()
+}
+
+fn carried(tab: BrowserTab, panel: Str, character: Str) -> List<Text> {
+  tab.visit("/?panel={panel}")
+  expect tab.count(css("[data-card={character}]")) == 1
+  read(tab, character, ".carried")
+}
+
+fn toggle_destroyed(tab: BrowserTab, panel: Str, prop: Str) {
+  tab.visit("/?panel={panel}")
+  tab.click("Change {prop} here")
+  tab.click("Is destroyed here")
+  tab.click("Save")
+}
+
+fn open_with_destroyed(panel: Str, prop: Str) -> BrowserTab {
+  tab = open_tab("/")
+  toggle_destroyed(tab, panel, prop)
+  tab
+}
+
+test "a destroyed prop isn't had out of shot, until that's undone" {
+  tab = open_with_destroyed("1.2.3", "Gray sword")
+  tab.press("right")
+  expect tab.texts(css("h1")) == ["Chapter 1, page 3, panel 1"]
+  expect read(tab, "heron", ".carried").is_empty()
+  tab.click("Undo")
+  expect read(tab, "heron", ".carried") == ["Also has, out of shot: Gray sword"]
+}
+
+test "a prop that's no longer destroyed is had out of shot again" {
+  tab = open_with_destroyed("1.2.3", "Gray sword")
+  expect carried(tab, "1.3.1", "heron").is_empty()
+  toggle_destroyed(tab, "1.2.3", "Gray sword")
+  expect carried(tab, "1.3.1", "heron") == ["Also has, out of shot: Gray sword"]
+}
+
+test "a flashback that's printed after a prop is destroyed still has it" {
+  tab = open_with_destroyed("1.2.3", "Gray sword")
+  expect carried(tab, "2.2.1", "heron") == ["Also has, out of shot: Gray sword"]
+}
+
+test "a character keeps the props that aren't destroyed" {
+  tab = open_with_destroyed("1.2.3", "Gray sword")
+  tab.visit("/?panel=2.1.3")
+  tab.click("Edit panel")
+  tab.type(css("#cast"), "her")
+  tab.click(role(:option, "The Heron"))
+  tab.click("Save")
+  expect carried(tab, "2.1.3", "heron") == ["Also has, out of shot: Moon lantern"]
+}
+
+test "a scene that's moved to after a prop is destroyed loses it" {
+  tab = open_with_destroyed("1.2.3", "Gray sword")
+  tab.visit("/?screen=story")
+  tab.click("Move “The fire” later")
+  tab.click("Move “The fire” later")
+  expect tab.texts(css(".scene h2"))[3..5] == ["Ambush on the bridge", "The fire"]
+  expect carried(tab, "2.2.1", "heron") == ["Also has, out of shot: Moon lantern"]
+}
+
+test "a destroyed prop keeps its own lines and references, and is only flagged for appearing" {
+  tab = open_with_destroyed("1.2.3", "Gray sword")
+  expect read(tab, "sword", ".fact") == ["Blade keen", "Held by The Heron"]
+  expect read(tab, "sword", ".problem").is_empty()
+  tab.visit("/?panel=2.3.1")
+  expect read(tab, "sword", ".fact") == ["Blade keen", "Held by The Heron"]
+  expect read(tab, "sword", ".references .place") == ["1.2.3", "1.2.2"]
+  expect read(tab, "sword", ".problem b") == ["Appears after the end."]
+  tab.visit("/?screen=contradictions")
+  expect tab.texts(css("li .place")) == ["1.4.3", "2.3.1", "2.3.2", "2.3.3", "2.4.3"]
+  ending = "Gray sword was destroyed in 1.2.3, which is earlier in the story."
+  expect tab.texts(css(".explanation"))[1..3] == [ending, ending]
+}
+
+test "a handover doesn't bring back a destroyed prop, and its earlier holder still had it" {
+  tab = open_with_destroyed("1.2.1", "Moon lantern")
+  expect carried(tab, "2.3.2", "heron").is_empty()
+  expect carried(tab, "2.4.2", "iwao") == ["Also has, out of shot: Moon lantern"]
 }
 
 test "the references match exactly, so the panel that was inked wrongly isn't one" {
