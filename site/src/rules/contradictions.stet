@@ -1,5 +1,5 @@
 // The places where what the studio has recorded can't all be true.
-import ./looks { holder_after, look_at, state_after }
+import ./looks { carried_by, holder_after, look_at, state_after }
 import ./series { Id, Look, Panel, Thing }
 
 pub type Problem =
@@ -61,6 +61,14 @@ pub fn problems(story: [Panel], at: Size, thing: Thing) -> List<Problem> {
   }
 
   found
+}
+
+// An assistant who draws what a character is said to have is never told that it's been destroyed.
+pub proof fn what_is_carried_may_appear(story: [Panel], at: Size, things: [Thing], character: Str) {
+  require at < story.size
+  claim every prop in carried_by(story, at, things, character) {
+    every problem in problems(story, at, prop) { problem is not :gone(_) }
+  }
 }
 
 fn art_problem(panel: Panel, thing: Str, due: Look) -> Problem? {

@@ -62,7 +62,10 @@ pub fn look_at(story: [Panel], at: Size, thing: Thing) -> Look {
 // The props that a character has in this panel, whether or not the panel shows them.
 pub fn carried_by(story: [Panel], at: Size, things: [Thing], character: Str) -> List<Thing> {
   require at < story.size
-  claim result == things.filter(thing => look_at(story, at, thing).holder == character)
+  claim result == things.filter(thing => {
+    look_at(story, at, thing).holder == character
+      and story[..at].all(earlier => not earlier.exits.has(thing.id))
+  })
 
   things.filter(thing => holder_after(story[..at + 1], thing) == character)
 }

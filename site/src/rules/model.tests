@@ -4,7 +4,7 @@ import ../sample/sample
 import ./cast_edits
 import ./contradictions
 import ./edits { Events }
-import ./looks { look_at }
+import ./looks { carried_by, look_at }
 import ./references { references }
 import ./series { Handover, Id, Look, Panel, Place, Series, Thing }
 import ./soundness { is_sound }
@@ -121,6 +121,24 @@ fn check_thing(series: Series, thing: Thing) {
   }
 }
 
+// Plays the story forward, and checks what everyone has in each panel, whoever is in it.
+fn check_carried(series: Series) {
+  story = series.story()
+  var holders = Map<Id, Id?>()
+  for thing in series.things { holders[thing.id] = thing.first_holder }
+  var ended = Set<Id>()
+  for at, panel in story {
+    for prop, handover in panel.handovers { holders[prop] = handover.to }
+    for person in series.things {
+      if person.kind != :character { continue }
+      expect carried_by(story, at, series.things, person.id).map(it => it.id)
+        == holders.keys().filter(prop => holders[prop] == person.id and not ended.has(prop))
+    }
+
+    for id in panel.exits { ended.add(id) }
+  }
+}
+
 test "after any edits the series hangs together, and agrees with a replay" (steps: List<Step>) {
   set_time_limit(2m)
   var series = sample.series()
@@ -131,4 +149,5 @@ test "after any edits the series hangs together, and agrees with a replay" (step
 
   expect json.try_decode<Series>(json.encode(series)) == series
   for thing in series.things { check_thing(series, thing) }
+  check_carried(series)
 }
