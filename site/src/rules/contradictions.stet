@@ -1,5 +1,5 @@
 // The places where what the studio has recorded can't all be true.
-import ./looks { carried_by, holder_after, look_at, state_after }
+import ./looks { carried_by, exit_in, holder_after, look_at, state_after }
 import ./series { Id, Look, Panel, Thing }
 
 pub type Problem =
@@ -92,5 +92,3 @@ fn idle_changes(story: [Panel], at: Size, thing: Thing) -> List<Problem> {
     if state == state_after(story[..at], detail) { Problem.no_change(detail.id) } else { none }
   })
 }
-
-fn exit_in(past: [Panel], thing: Str) -> Size? { past.find_where(panel => panel.exits.has(thing)) }

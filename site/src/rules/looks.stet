@@ -11,6 +11,11 @@ pub fn last_handover(past: [Panel], prop: Str) -> Size? {
   past.find_last_where(panel => panel.handovers.has(prop))
 }
 
+// The first of these panels in which the thing dies or is destroyed.
+pub fn exit_in(past: [Panel], thing: Str) -> Size? {
+  past.find_where(panel => panel.exits.has(thing))
+}
+
 // The state that these panels leave a detail in.
 pub fn state_after(past: [Panel], detail: Detail) -> Id {
   claim if past.all(panel => not panel.changes.has(detail.id)) { result == detail.states[0].id }
@@ -59,7 +64,8 @@ pub fn look_at(story: [Panel], at: Size, thing: Thing) -> Look {
   look_after(story[..at + 1], thing)
 }
 
-// The props that a character has in this panel, whether or not the panel shows them.
+// The props that a character has in this panel, whether or not the panel shows them. Nobody has one
+// that was destroyed earlier. Its look still names a holder, since inked art is compared with that.
 pub fn carried_by(story: [Panel], at: Size, things: [Thing], character: Str) -> List<Thing> {
   require at < story.size
   claim result == things.filter(thing => {
@@ -67,7 +73,9 @@ pub fn carried_by(story: [Panel], at: Size, things: [Thing], character: Str) -> 
       and story[..at].all(earlier => not earlier.exits.has(thing.id))
   })
 
-  things.filter(thing => holder_after(story[..at + 1], thing) == character)
+  things.filter(thing => {
+    holder_after(story[..at + 1], thing) == character and exit_in(story[..at], thing.id) is none
+  })
 }
 
 // A flashback never inherits later damage. Whatever state a detail is shown in, it either began the
