@@ -32,8 +32,9 @@ The rules are in site/src/rules, which has no vars or views. These are proved fo
   nor where any panel is printed makes a difference.
 - **A prop has at most one holder.** It stays with whoever was last given it, and is never among
   the things that two characters are carrying.
-- **Nobody has a prop that was destroyed earlier in the story,** even if it's handed over afterward.
-  A character has every other prop that they hold, so a flashback to before its end still has it.
+- **A destroyed prop isn't carried.** In every later panel of the story it's left out of the things
+  that a character is carrying, even if it's handed over afterward. Every other prop that they hold
+  is among those, so a flashback to before its end still has it.
 - **A reference matches exactly.** Both its place in the story and the record of its inked art give
   the thing just the look that's needed. Every other panel that matches in that way is offered.
 - **A link goes to the nearest appearance** in the chosen order, and is only missing if there's none.
@@ -47,7 +48,7 @@ whenever one is opened. The rest is only tested:
 - What the screens show and draw, the forms, Undo, saving, two tabs at once, and files.
 - Putting the scenes' panels into one list, sorting them for reading, and finding flashbacks.
 - The checklist's "since" and "not yet" notes, and the order of the references.
-- That the "Also has" line lists just those of a character's props that aren't in the panel.
+- That the "Also has" line lists just what a character is carrying and the panel doesn't show.
 - That a story with no mistakes gets no flags, and the flags for a change that changes nothing and
   for a prop whose holder has died.
 - The edits. Random ones are compared with a plain replay of the story, in rules/model.tests.
@@ -62,7 +63,7 @@ The page can't read a drawing. It knows only what has been recorded about one.
   first panel to show its result.
 - The holder is part of a prop's state, and not of a character's. So a reference for Ren may show
   him with or without the lantern, and his checklist mentions what he has out of shot.
-- A destroyed prop drops out of that "Also has" line from the next panel in story order. A panel
+- A destroyed prop drops out of the "Also has" line from the next panel in story order. A panel
   that has the prop in it still gives its own checklist, holder included, and its references.
 - Marking a panel as inked records its checklist as what was drawn, ticked or not. If the story
   changes afterward, the panel is flagged. A detail that's added later is taken to have been drawn
