@@ -1,5 +1,6 @@
 // How a thing looks in a panel, and who holds it. Only story order counts here.
-import ./series { Detail, Id, Look, Panel, Thing }
+import ./series { Detail, Id, Look, Panel, Series, Thing, panel_count }
+import ./story_lemmas { is_in_a_scene, splits_at_scene }
 
 // The last of these panels to change the detail.
 pub fn last_change(past: [Panel], detail: Str) -> Size? {
@@ -87,6 +88,36 @@ pub proof fn nothing_comes_from_the_future(story: [Panel], at: Size, thing: Thin
   spec shown = look_at(story, at, thing).states[index]
   claim shown == detail.states[0].id
     or any earlier in 0..=at { story[earlier].changes.get(detail.id) == shown }
+}
+
+// The same, as the studio sees it: the change was made in an earlier scene, or no later in this
+// one.
+pub proof fn nothing_comes_from_a_later_scene(
+  series: Series,
+  scene: Size,
+  panel: Size,
+  at: Size,
+  thing: Thing,
+  index: Size,
+) {
+  require scene < series.scenes.size and panel < series.scenes[scene].panels.size
+  require at == panel_count(series.scenes[..scene]) + panel and index < thing.details.size
+
+  spec detail = thing.details[index]
+  spec shown = look_at(series.story(), at, thing).states[index]
+  claim shown == detail.states[0].id
+    or (any earlier in series.scenes[scene].panels[..panel + 1] {
+      earlier.changes.get(detail.id) == shown
+    })
+    or any past in series.scenes[..scene] {
+      any earlier in past.panels { earlier.changes.get(detail.id) == shown }
+    }
+
+  splits_at_scene(series.scenes, scene)
+  nothing_comes_from_the_future(series.story(), at, thing, index)
+  if series.story()[..at + 1].find_where(it => it.changes.get(detail.id) == shown) is some(source) {
+    if source < at - panel { is_in_a_scene(series.scenes[..scene], source) }
+  }
 }
 
 // Two stories give a thing the same look if they have the same changes up to this panel. So it

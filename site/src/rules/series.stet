@@ -71,6 +71,9 @@ pub type Number = Int where 0 <= it <= 9999, "Use a whole number from 0 to 9999.
 pub fn Series.thing(self, id: Str) -> read Thing? { @things.first_where(thing => thing.id == id) }
 
 pub fn Series.cast_of(self, panel: Panel) -> List<Thing> {
+  claim every thing in result { panel.cast.has(thing.id) and @things.has(thing) }
+  claim every thing in @things { result.has(thing) == panel.cast.has(thing.id) }
+
   @things.filter(thing => panel.cast.has(thing.id))
 }
 
@@ -92,7 +95,12 @@ pub fn Detail.state(self, id: Str) -> read State? { @states.first_where(state =>
 
 pub fn Panel.is_inked(self) -> Bool { @inked is not none }
 
-pub fn Panel.drawn(self, thing: Str) -> Look? { (try @inked).get(thing) }
+// What the finished art shows of a thing.
+pub fn Panel.drawn(self, thing: Str) -> Look? {
+  claim if @inked is some(art) { result == art.get(thing) } else { result is none }
+
+  (try @inked).get(thing)
+}
 
 pub fn Place.short(self) -> Text { "{@chapter}.{@page}.{@number}" }
 
@@ -100,4 +108,16 @@ pub fn Place.long(self) -> Text { "Chapter {@chapter}, page {@page}, panel {@num
 
 // Every panel, from the earliest moment of the story to the latest. The other rules call this list
 // the story, and know a panel by its position in it.
-pub fn Series.story(self) -> List<Panel> { @scenes.flat_map(scene => scene.panels) }
+pub fn Series.story(self) -> List<Panel> {
+  // It has each scene's panels, in their own order, straight after those of the scenes before it.
+  claim result.size == panel_count(@scenes)
+  claim every number, scene in @scenes {
+    every index, panel in scene.panels {
+      identical(result.get(panel_count(@scenes[..number]) + index), some(panel))
+    }
+  }
+
+  @scenes.flat_map(scene => scene.panels)
+}
+
+pub spec fn panel_count(scenes: [Scene]) -> Int { scenes.sum(scene => scene.panels.size) }
