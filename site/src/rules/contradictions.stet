@@ -12,8 +12,65 @@ pub type Problem =
 
 pub data Contradiction { at: Size, thing: Id, problem: Problem }
 
+// What each problem means. The claims below judge the code by this, so the code mustn't use it.
+pub spec fn is_real(story: [Panel], at: Size, thing: Thing, problem: Problem) -> Bool {
+  require at < story.size
+
+  panel = story[at]
+  match problem {
+    :misdrawn(drawn, due) => panel.inked is some(art)
+      and art.get(thing.id) == drawn
+      and due == look_at(story, at, thing)
+      and drawn != due
+    :left_out => panel.inked is some(art) and not art.has(thing.id)
+    :wrong_giver(giver, holder) => panel.handovers.get(thing.id) is some(handover)
+      and giver == handover.from
+      and holder == holder_after(story[..at], thing)
+      and giver != holder
+    :no_change(id) => any detail in thing.details {
+      detail.id == id and panel.changes.get(id) == state_after(story[..at], detail)
+    }
+    :gone(since) => since < at and first_ends_at(story, since, thing.id)
+    :holder_gone(holder, since) => holder_after(story[..at + 1], thing) == holder
+      and since < at
+      and first_ends_at(story, since, holder)
+  }
+}
+
+spec fn first_ends_at(story: [Panel], at: Size, thing: Str) -> Bool {
+  require at < story.size
+
+  story[at].exits.has(thing) and every earlier in 0..at { not story[earlier].exits.has(thing) }
+}
+
+spec fn lists_all(found: [Contradiction], story: [Panel], at: Size, thing: Thing) -> Bool {
+  require at < story.size
+
+  every problem: Problem {
+    if is_real(story, at, thing, problem) {
+      found.has(Contradiction { at, thing: thing.id, problem })
+    }
+  }
+}
+
 // All of them, in story order.
 pub fn in_story(story: [Panel], things: [Thing]) -> List<Contradiction> {
+  // Each one that's listed is real.
+  claim every it in result {
+    it.at < story.size and story[it.at].cast.has(it.thing) and any thing in things {
+      thing.id == it.thing and is_real(story, it.at, thing, it.problem)
+    }
+  }
+
+  // None is left out, however many others there are.
+  claim every at, panel in story {
+    every thing in things {
+      not panel.cast.has(thing.id) or lists_all(result, story, at, thing)
+    }
+  }
+
+  claim every later in 1..result.size { result[later - 1].at <= result[later].at }
+
   // The page only says that there's nothing to fix if that's so of everything in every panel.
   claim if result.is_empty() {
     every at, panel in story {
@@ -25,11 +82,26 @@ pub fn in_story(story: [Panel], things: [Thing]) -> List<Contradiction> {
 
   var found = List<Contradiction>()
   for at, panel in story {
-    for thing in things {
-      if not panel.cast.has(thing.id) { continue }
-      for problem in problems(story, at, thing) {
-        found.push(Contradiction { at, thing: thing.id, problem })
+    invariant every it in found { it.at < at }
+    invariant every later in 1..found.size { found[later - 1].at <= found[later].at }
+    invariant every seen in 0..at {
+      every thing in things {
+        not story[seen].cast.has(thing.id) or lists_all(found, story, seen, thing)
       }
+    }
+
+    spec before_panel = found
+    for index, thing in things {
+      invariant every it in before_panel { found.has(it) }
+      invariant every it in found { it.at <= at }
+      invariant every later in 1..found.size { found[later - 1].at <= found[later].at }
+      invariant every seen in things[..index] {
+        not panel.cast.has(seen.id) or lists_all(found, story, at, seen)
+      }
+
+      if not panel.cast.has(thing.id) { continue }
+      found.append(problems(story, at, thing)
+        .map(problem => Contradiction { at, thing: thing.id, problem }))
     }
   }
 
@@ -39,6 +111,22 @@ pub fn in_story(story: [Panel], things: [Thing]) -> List<Contradiction> {
 // What's wrong with one thing in one panel.
 pub fn problems(story: [Panel], at: Size, thing: Thing) -> List<Problem> {
   require at < story.size
+
+  claim every problem in result { is_real(story, at, thing, problem) }
+  claim every problem: Problem {
+    if is_real(story, at, thing, problem) { result.has(problem) }
+  }
+
+  // Neither the dead nor what they hold can appear without a flag, whatever else is wrong.
+  claim every earlier in story[..at] {
+    if earlier.exits.has(thing.id) { result.any(problem => problem is :gone(_)) }
+  }
+
+  claim every earlier in story[..at] {
+    if look_at(story, at, thing).holder is some(holder) and earlier.exits.has(holder) {
+      result.any(problem => problem is :holder_gone(_, _))
+    }
+  }
 
   // If nothing is flagged, then any art is right, any giver had the prop, and it hasn't gone.
   claim if result.is_empty() and story[at].inked is some(art) {

@@ -52,3 +52,18 @@ test "a thing that's gone is no problem in a panel that it isn't in" {
   story = [Panel { ..panel(1), exits: ["mio"] }, Panel { ..panel(2), cast: ["ren"] }]
   expect in_story(story, things()).is_empty()
 }
+
+test "several problems with one thing in one panel are each listed once" {
+  var muddle = inked(handing(2, "mio", "ren"), holder: "mio")
+  muddle.changes["glass"] = "whole"
+  story = [Panel { ..panel(1), exits: ["ren", "lamp"] }, Panel { ..muddle, cast: ["lamp"] }]
+  (drawn, due) =
+    (Look { states: ["whole"], holder: "mio" }, Look { states: ["whole"], holder: "ren" })
+  expect in_story(story, things()).map(it => it.problem) == [
+    :no_change("glass"),
+    :misdrawn(drawn, due),
+    :wrong_giver("mio", "ren"),
+    :gone(0),
+    :holder_gone("ren", 0),
+  ]
+}
