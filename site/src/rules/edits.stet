@@ -1,6 +1,8 @@
 // The ways in which the scenes and panels can be changed.
-import ./looks { look_at }
-import ./series { Fact, Handover, Id, Look, Panel, Place, Scene, Series, State, Thing }
+import ./edit_words { has_panel, position, revises }
+import ./looks { look_at, only_the_past_counts }
+import ./series { Fact, Handover, Id, Look, Panel, Place, Scene, Series, State, Thing, panel_count }
+import ./story_lemmas { is_in_a_scene, one_panel_changes, splits_at_scene, panels_of }
 
 // An edit can name something that another tab has just deleted, which is `:missing`.
 pub type Refusal =
@@ -11,7 +13,17 @@ pub type Refusal =
 
 // The panel's scene, and its position in that.
 fn locate(series: Series, id: Str) -> (Size, Size) {
+  claim succeeds == has_panel(series, id)
+  claim if succeeds {
+    result.0 < series.scenes.size
+      and result.1 < series.scenes[result.0].panels.size
+      and position(series, id) == panel_count(series.scenes[..result.0]) + result.1
+  }
+
   for scene_at, scene in series.scenes {
+    invariant every panel in panels_of(series.scenes[..scene_at]) { panel.id != id }
+
+    proof splits_at_scene(series.scenes, scene_at)
     if scene.panels.find_where(panel => panel.id == id) is some(at) { return (scene_at, at) }
   }
 
@@ -22,43 +34,103 @@ fn scene_position(series: Series, id: Str) -> Size {
   series.scenes.find_where(scene => scene.id == id) else fail Refusal.missing
 }
 
-fn change_panel(edit series: Series, id: Str, change: fn(edit Panel)) {
+fn change_panel(edit series: Series, id: Str, change: fn(edit Panel) fails Refusal) {
   (scene, at) = locate(series, id)
+  spec was = series.scenes
   change(edit series.scenes[scene].panels[at])
+  proof one_panel_changes(was, series.scenes, scene, at)
 }
 
 // Records that the panel was drawn as its checklist now says. If the story changes afterward, this
 // record is what shows that the art no longer fits.
 pub fn ink(edit series: Series, id: Str) {
+  claim succeeds == has_panel(old series, id)
+  claim revises(old series, series, id, (was, now) => {
+    now.inked is some(art)
+      and identical(now, Panel { ..was, inked: art })
+      and every thing, _ in art { was.cast.has(thing) }
+  })
+
+  // Each thing in the panel is recorded with the look that's due.
+  claim if position(old series, id) is some(at) and series.things.all_distinct(it => it.id) {
+    every thing in series.things {
+      if series.story()[at].cast.has(thing.id) {
+        series.story()[at].drawn(thing.id) == look_at(series.story(), at, thing)
+      }
+    }
+  }
+
   story = series.story()
   at = story.find_where(panel => panel.id == id) else fail Refusal.missing
   var art = Map<Id, Look>()
-  for thing in series.things {
+  for index, thing in series.things {
+    invariant every drawn, _ in art { story[at].cast.has(drawn) }
+    invariant if series.things.all_distinct(it => it.id) {
+      every done in series.things[..index] {
+        not story[at].cast.has(done.id) or art.get(done.id) == look_at(story, at, done)
+      }
+    }
+
     if story[at].cast.has(thing.id) { art[thing.id] = look_at(story, at, thing) }
   }
 
-  change_panel(edit series, id, panel => panel.inked = art)
+  prove position(series, id) == at
+  spec inked = Panel { ..story[at], inked: art }
+  set_art(edit series, id, art)
+  spec now = panels_of(series.scenes)
+  prove identical(now, story.with_item_at(at, inked))
+  prove every thing in series.things { look_at(now, at, thing) == look_at(story, at, thing) } by {
+    only_the_past_counts(now, story, at, thing)
+  }
+}
+
+fn set_art(edit series: Series, id: Str, inked: Map<Id, Look>?) {
+  claim succeeds == has_panel(old series, id)
+  claim revises(old series, series, id, (was, now) => identical(now, Panel { ..was, inked }))
+
+  change_panel(edit series, id, panel => panel.inked = inked)
 }
 
 // Corrects the record of how one thing came out in a panel that's been inked.
 pub fn record_art(edit series: Series, id: Str, thing: Str, look: Look) {
-  (scene, at) = locate(series, id)
-  if edit series.scenes[scene].panels[at].inked is some(art) {
-    art[thing] = look
-  } else {
-    fail Refusal.missing
+  claim succeeds
+    == (position(old series, id) is some(at) and (old series).story()[at].inked is not none)
+  claim if fails { identical(series, old series) }
+  claim if succeeds {
+    revises(old series, series, id, (was, now) => {
+      identical(now, Panel { ..was, inked: now.inked }) and every other: Id {
+        now.drawn(other) == if other == thing { some(look) } else { was.drawn(other) }
+      }
+    })
   }
+
+  change_panel(edit series, id, panel => {
+    if edit panel.inked is some(art) { art[thing] = look } else { fail Refusal.missing }
+  })
 }
 
 pub fn return_to_pencil(edit series: Series, id: Str) {
-  change_panel(edit series, id, panel => panel.inked = none)
+  claim succeeds == has_panel(old series, id)
+  claim revises(old series, series, id, (was, now) => identical(now, Panel { ..was, inked: none }))
+
+  set_art(edit series, id, none)
 }
 
 pub fn set_picture(edit series: Series, id: Str, picture: Id?) {
+  claim succeeds == has_panel(old series, id)
+  claim revises(old series, series, id, (was, now) => identical(now, Panel { ..was, picture }))
+
   change_panel(edit series, id, panel => panel.picture = picture)
 }
 
 pub fn tick(edit series: Series, id: Str, fact: Fact, is_ticked: Bool) {
+  claim succeeds == has_panel(old series, id)
+  claim revises(old series, series, id, (was, now) => {
+    identical(now, Panel { ..was, ticked: now.ticked }) and every other: Fact {
+      now.ticked.has(other) == if other == fact { is_ticked } else { was.ticked.has(other) }
+    }
+  })
+
   change_panel(edit series, id, panel => {
     panel.ticked.retain(other => other != fact)
     if is_ticked { panel.ticked.push(fact) }

@@ -28,3 +28,23 @@ pub proof fn is_in_a_scene(scenes: [Scene], at: Int) {
     any panel in scene.panels { identical(panel, panels_of(scenes)[at]) }
   }
 }
+
+// Changing one panel of one scene changes just that panel of the story.
+pub proof fn one_panel_changes(was: [Scene], now: [Scene], scene: Int, index: Int) {
+  require 0 <= scene < was.size and 0 <= index < was[scene].panels.size and now.size == was.size
+  require every other in 0..was.size { other == scene or identical(now[other], was[other]) }
+  require now[scene].panels.size == was[scene].panels.size
+  require identical(
+    now[scene].panels,
+    was[scene].panels.with_item_at(index, now[scene].panels[index]),
+  )
+
+  spec at = panel_count(was[..scene]) + index
+  claim 0 <= at < panels_of(was).size and identical(panels_of(was)[at], was[scene].panels[index])
+  claim identical(panels_of(now), panels_of(was).with_item_at(at, now[scene].panels[index]))
+
+  splits_at_scene(was, scene)
+  splits_at_scene(now, scene)
+  prove identical(now[..scene], was[..scene])
+  prove identical(now[scene + 1..], was[scene + 1..])
+}

@@ -1,0 +1,40 @@
+// The words in which the edits' claims are written. This is only for proofs.
+import ./series { Panel, Scene, Series }
+import ./story_lemmas { panels_of }
+
+// Where the panel comes in the story.
+pub spec fn position(series: Series, id: Str) -> Int? {
+  panels_of(series.scenes).find_where(panel => panel.id == id)
+}
+
+pub spec fn has_panel(series: Series, id: Str) -> Bool { position(series, id) is not none }
+
+// The title and the scenes are as they were, and each scene has as many panels as it had.
+pub spec fn same_outline(before: Series, after: Series) -> Bool {
+  after.title == before.title
+    and after.scenes.size == before.scenes.size
+    and every at, was in before.scenes {
+      same_heading(was, after.scenes[at]) and after.scenes[at].panels.size == was.panels.size
+    }
+}
+
+pub spec fn same_heading(was: Scene, now: Scene) -> Bool {
+  now.id == was.id and now.title == was.title and now.time == was.time
+}
+
+// The panel with this id has changed in a way that `is_right` allows, and no other panel or scene
+// has. If there's no such panel, none has changed.
+pub spec fn revises(
+  before: Series,
+  after: Series,
+  id: Str,
+  is_right: fn(Panel, Panel) -> Bool,
+) -> Bool {
+  at = position(before, id) else return identical(after, before)
+  (was, now) = (panels_of(before.scenes), panels_of(after.scenes))
+  same_outline(before, after)
+    and identical(after.things, before.things)
+    and now.size == was.size
+    and is_right(was[at], now[at])
+    and every other in 0..was.size { other == at or identical(now[other], was[other]) }
+}
