@@ -9,6 +9,22 @@ pub spec fn position(series: Series, id: Str) -> Int? {
 
 pub spec fn has_panel(series: Series, id: Str) -> Bool { position(series, id) is not none }
 
+pub spec fn has_scene(series: Series, id: Str) -> Bool {
+  series.scenes.any(scene => scene.id == id)
+}
+
+// Some other panel is printed where this one is to go.
+pub spec fn is_place_taken(series: Series, panel: Panel) -> Bool {
+  panels_of(series.scenes).any(other => other.place == panel.place and other.id != panel.id)
+}
+
+// The story has the same panels, in some order. None is lost or doubled, and each has all of its
+// own art and changes.
+pub spec fn only_reorders(before: Series, after: Series) -> Bool {
+  identical(after, Series { ..before, scenes: after.scenes })
+    and is_permutation(panels_of(after.scenes), panels_of(before.scenes))
+}
+
 // The title and the scenes are as they were, and each scene has as many panels as it had.
 pub spec fn same_outline(before: Series, after: Series) -> Bool {
   after.title == before.title

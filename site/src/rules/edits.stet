@@ -1,8 +1,12 @@
 // The ways in which the scenes and panels can be changed.
-import ./edit_words { has_panel, position, revises }
+import ./edit_words {
+  has_panel, has_scene, is_place_taken, only_reorders, position, revises, same_heading,
+}
 import ./looks { look_at, only_the_past_counts }
 import ./series { Fact, Handover, Id, Look, Panel, Place, Scene, Series, State, Thing, panel_count }
-import ./story_lemmas { is_in_a_scene, one_panel_changes, splits_at_scene, panels_of }
+import ./story_lemmas {
+  is_in_a_scene, neighbors_swap, one_panel_changes, one_panel_more, splits_at_scene, panels_of,
+}
 
 // An edit can name something that another tab has just deleted, which is `:missing`.
 pub type Refusal =
@@ -17,6 +21,7 @@ fn locate(series: Series, id: Str) -> (Size, Size) {
   claim if succeeds {
     result.0 < series.scenes.size
       and result.1 < series.scenes[result.0].panels.size
+      and series.scenes[result.0].panels[result.1].id == id
       and position(series, id) == panel_count(series.scenes[..result.0]) + result.1
   }
 
@@ -139,6 +144,14 @@ pub fn tick(edit series: Series, id: Str, fact: Fact, is_ticked: Bool) {
 
 // Adds a scene at the end of the story, or renames the one that has this id.
 pub fn put_scene(edit series: Series, id: Str, title: Str, time: Str) {
+  spec was = (old series).scenes
+  claim identical(series, Series { ..old series, scenes: series.scenes })
+  claim if was.find_where(scene => scene.id == id) is some(at) {
+    identical(series.scenes, was.with_item_at(at, Scene { ..was[at], title, time }))
+  } else {
+    identical(series.scenes, was + [Scene { id, title, time }])
+  }
+
   if edit series.scenes.first_where(scene => scene.id == id) is some(scene) {
     (scene.title, scene.time) = (title, time)
   } else {
@@ -147,26 +160,87 @@ pub fn put_scene(edit series: Series, id: Str, title: Str, time: Str) {
 }
 
 // Its panels go with it.
-pub fn remove_scene(edit series: Series, id: Str) { series.scenes.retain(scene => scene.id != id) }
+pub fn remove_scene(edit series: Series, id: Str) {
+  claim identical(series, Series { ..old series, scenes: series.scenes })
+  claim identical(series.scenes, (old series).scenes.filter(scene => scene.id != id))
+
+  series.scenes.retain(scene => scene.id != id)
+}
 
 // Swaps a scene with the one before it in the story, or with the one after.
 pub fn shift_scene(edit series: Series, id: Str, is_earlier: Bool) {
+  spec was = (old series).scenes
+  claim succeeds == has_scene(old series, id)
+  claim only_reorders(old series, series)
+  claim if was.find_where(scene => scene.id == id) is some(from) {
+    to = if is_earlier { max(from - 1, 0) } else { min(from + 1, was.size - 1) }
+    identical(series.scenes, was.with_item_at(from, was[to]).with_item_at(to, was[from]))
+  } else {
+    identical(series.scenes, was)
+  }
+
   at = scene_position(series, id)
   other = if is_earlier { Int(at) - 1 } else { Int(at) + 1 }
-  if 0 <= other < series.scenes.size { series.scenes.swap(at, other) }
+  if 0 <= other < series.scenes.size {
+    series.scenes.swap(at, other)
+    proof neighbors_swap(was, series.scenes, min(at, other))
+  }
 }
 
 // Moves a panel in story time, to just before another in this scene, or else to the scene's end.
 pub fn move_panel(edit series: Series, id: Str, scene: Str, before: Id?) {
+  spec was = (old series).scenes
+  claim succeeds == (has_panel(old series, id) and has_scene(old series, scene))
+  claim if fails { identical(series, old series) }
+  claim only_reorders(old series, series)
+
+  // The other panels keep their scenes and their order.
+  claim series.scenes.size == was.size and every at, now in series.scenes {
+    same_heading(was[at], now)
+      and identical(now.panels.filter(it => it.id != id), was[at].panels.filter(it => it.id != id))
+  }
+
+  // It lands where it was sent.
+  claim if succeeds and was.find_where(it => it.id == scene) is some(at) {
+    panels = series.scenes[at].panels
+    if before is some(next) and next != id and was[at].panels.any(it => it.id == next) {
+      any index in 1..panels.size { panels[index - 1].id == id and panels[index].id == next }
+    } else {
+      panels.last()?.id == id or (before == id and panels.any(it => it.id == id))
+    }
+  }
+
   target = scene_position(series, scene)
   (source, at) = locate(series, id)
   moved = series.scenes[source].panels.remove(at)
+  spec lifted = series.scenes
+  proof one_panel_more(lifted, was, source, at)
+  prove identical(
+    lifted[source].panels.filter(it => it.id != id),
+    was[source].panels.filter(it => it.id != id),
+  )
   edit panels = series.scenes[target].panels
-  panels.insert(panels.find_where(panel => before == panel.id) else panels.size, moved)
+  landing = panels.find_where(panel => before == panel.id) else panels.size
+  panels.insert(landing, moved)
+  prove identical(panels.without(landing), lifted[target].panels) and panels[landing].id == id
+  prove identical(panels.filter(it => it.id != id), lifted[target].panels.filter(it => it.id != id))
+  proof one_panel_more(lifted, series.scenes, target, landing)
 }
 
 // Adds a panel at the end of a scene.
 pub fn add_panel(edit series: Series, scene: Str, panel: Panel) {
+  spec was = (old series).scenes
+  claim succeeds == (has_scene(old series, scene) and not is_place_taken(old series, panel))
+  claim if fails { identical(series, old series) }
+  claim identical(series, Series { ..old series, scenes: series.scenes })
+  claim if succeeds and was.find_where(it => it.id == scene) is some(at) {
+    identical(series.scenes[at].panels, was[at].panels + [panel])
+      and identical(series.scenes, was.with_item_at(at, Scene {
+        ..was[at],
+        panels: series.scenes[at].panels,
+      }))
+  }
+
   check_place_is_free(series, panel)
   at = scene_position(series, scene)
   series.scenes[at].panels.push(panel)
@@ -211,6 +285,12 @@ pub fn record_events(edit series: Series, id: Str, thing_id: Str, events: Events
 }
 
 pub fn remove_panel(edit series: Series, id: Str) {
+  spec was = (old series).scenes
+  claim identical(series, Series { ..old series, scenes: series.scenes })
+  claim series.scenes.size == was.size and every at, now in series.scenes {
+    same_heading(was[at], now) and identical(now.panels, was[at].panels.filter(it => it.id != id))
+  }
+
   for edit scene in series.scenes { scene.panels.retain(panel => panel.id != id) }
 }
 

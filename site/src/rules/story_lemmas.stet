@@ -48,3 +48,32 @@ pub proof fn one_panel_changes(was: [Scene], now: [Scene], scene: Int, index: In
   prove identical(now[..scene], was[..scene])
   prove identical(now[scene + 1..], was[scene + 1..])
 }
+
+// One more panel in one scene is that one more panel in the story.
+pub proof fn one_panel_more(fewer: [Scene], more: [Scene], scene: Int, index: Int) {
+  require 0 <= scene < more.size
+    and 0 <= index < more[scene].panels.size
+    and fewer.size == more.size
+  require every other in 0..more.size { other == scene or identical(fewer[other], more[other]) }
+  require identical(fewer[scene].panels, more[scene].panels.without(index))
+  claim is_permutation(panels_of(more), panels_of(fewer) + [more[scene].panels[index]])
+
+  splits_at_scene(fewer, scene)
+  splits_at_scene(more, scene)
+  prove identical(fewer[..scene], more[..scene])
+  prove identical(fewer[scene + 1..], more[scene + 1..])
+}
+
+// Two neighboring scenes that swap places take their panels with them.
+pub proof fn neighbors_swap(was: [Scene], now: [Scene], at: Int) {
+  require 0 <= at < was.size - 1
+  require identical(now, was.with_item_at(at, was[at + 1]).with_item_at(at + 1, was[at]))
+  claim is_permutation(panels_of(now), panels_of(was))
+
+  splits_at_scene(was, at)
+  splits_at_scene(now, at)
+  splits_at_scene(was[at + 1..], 0)
+  splits_at_scene(now[at + 1..], 0)
+  prove identical(now[..at], was[..at])
+  prove identical(now[at + 1..][1..], was[at + 1..][1..])
+}
