@@ -1,5 +1,5 @@
 // The words in which the edits' claims are written. This is only for proofs.
-import ./series { Panel, Scene, Series }
+import ./series { Id, Panel, Scene, Series, Thing }
 import ./story_lemmas { panels_of }
 
 // Where the panel comes in the story.
@@ -53,4 +53,38 @@ pub spec fn revises(
     and now.size == was.size
     and is_right(was[at], now[at])
     and every other in 0..was.size { other == at or identical(now[other], was[other]) }
+}
+
+pub spec fn has_detail(thing: Thing, id: Str) -> Bool {
+  thing.details.any(detail => detail.id == id)
+}
+
+// The panel's art and all that happens in it are as they were, but for what was about these things,
+// which has gone.
+pub spec fn forgets(was: Panel, now: Panel, things: [Thing]) -> Bool {
+  (now.inked is none) == (was.inked is none)
+    and (every id: Id {
+      if things.any(thing => thing.id == id) {
+        now.drawn(id) is none and not now.handovers.has(id) and not now.exits.has(id)
+      } else {
+        now.drawn(id) == was.drawn(id)
+          and now.handovers.get(id) == was.handovers.get(id)
+          and now.exits.has(id) == was.exits.has(id)
+      }
+    })
+    and every id: Id {
+      now.changes.get(id)
+        == if things.any(thing => has_detail(thing, id)) { none } else { was.changes.get(id) }
+    }
+}
+
+// They're the same, apart from the art and what happens in them.
+pub spec fn same_setup(a: Panel, b: Panel) -> Bool {
+  identical(a, Panel {
+    ..b,
+    changes: a.changes,
+    handovers: a.handovers,
+    exits: a.exits,
+    inked: a.inked,
+  })
 }

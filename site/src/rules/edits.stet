@@ -1,9 +1,12 @@
 // The ways in which the scenes and panels can be changed.
 import ./edit_words {
-  has_panel, has_scene, is_place_taken, only_reorders, position, revises, same_heading,
+  forgets, has_detail, same_setup, has_panel, has_scene, is_place_taken, only_reorders, position,
+  revises, same_heading,
 }
 import ./looks { look_at, only_the_past_counts }
-import ./series { Fact, Handover, Id, Look, Panel, Place, Scene, Series, State, Thing, panel_count }
+import ./series {
+  Detail, Fact, Handover, Id, Look, Panel, Place, Scene, Series, State, Thing, panel_count,
+}
 import ./story_lemmas {
   is_in_a_scene, neighbors_swap, one_panel_changes, one_panel_more, splits_at_scene, panels_of,
 }
@@ -249,15 +252,61 @@ pub fn add_panel(edit series: Series, scene: Str, panel: Panel) {
 // Takes a panel's place, words, staging and cast from the draft. It keeps its own changes and art,
 // apart from those of a thing that has left the cast, and only moves if the scene is another one.
 pub fn revise_panel(edit series: Series, scene: Str, draft: Panel) {
+  spec absent = (old series).things.filter(thing => not draft.cast.has(thing.id))
+  claim succeeds
+    == (has_panel(old series, draft.id)
+      and has_scene(old series, scene)
+      and not is_place_taken(old series, draft))
+  claim if fails { identical(series, old series) }
+  claim if succeeds {
+    revises(
+      sent_to(old series, draft.id, scene),
+      series,
+      draft.id,
+      (was, now) => is_redrafted(was, now, draft, absent),
+    )
+  }
+
   check_place_is_free(series, draft)
   if series.scene_of(draft.id)?.id != scene { move_panel(edit series, draft.id, scene, none) }
+  redraft(edit series, draft)
+}
+
+// The series once the panel is in that scene.
+spec fn sent_to(series: Series, id: Str, scene: Str) -> Series {
+  if series.scene_of(id)?.id == scene { return series }
+  var moved = series
+  move_panel(edit moved, id, scene, none) catch _ { return series }
+  moved
+}
+
+spec fn is_redrafted(was: Panel, now: Panel, draft: Panel, absent: [Thing]) -> Bool {
+  same_setup(now, Panel { ..draft, picture: was.picture, ticked: was.ticked })
+    and forgets(was, now, absent)
+}
+
+fn redraft(edit series: Series, draft: Panel) {
+  spec leavers = (old series).things.filter(thing => not draft.cast.has(thing.id))
+  claim succeeds == has_panel(old series, draft.id)
+  claim revises(old series, series, draft.id, (was, now) => is_redrafted(was, now, draft, leavers))
+
   absent = series.things.filter(thing => not draft.cast.has(thing.id))
-  change_panel(edit series, draft.id, panel => {
-    for thing in absent { leave_out(edit panel, thing) }
-    (panel.place, panel.cast) = (draft.place, draft.cast)
-    (panel.caption, panel.dialogue) = (draft.caption, draft.dialogue)
-    (panel.shot, panel.effect) = (draft.shot, draft.effect)
-  })
+  change_panel(edit series, draft.id, panel => take_draft(edit panel, draft, absent))
+}
+
+fn take_draft(edit panel: Panel, draft: Panel, absent: [Thing]) {
+  claim panel.id == old panel.id
+  claim if panel.id == draft.id { is_redrafted(old panel, panel, draft, absent) }
+
+  for index, thing in absent {
+    invariant forgets(old panel, panel, absent[..index])
+
+    leave_out(edit panel, thing)
+  }
+
+  (panel.place, panel.cast) = (draft.place, draft.cast)
+  (panel.caption, panel.dialogue) = (draft.caption, draft.dialogue)
+  (panel.shot, panel.effect) = (draft.shot, draft.effect)
 }
 
 // All that happens to one thing in one panel. A state that its detail doesn't have yet is added.
@@ -269,19 +318,97 @@ pub data Events {
 
 // These take the place of what was recorded for the thing in that panel.
 pub fn record_events(edit series: Series, id: Str, thing_id: Str, events: Events) {
+  spec things = (old series).things
+  spec found = things.find_where(thing => thing.id == thing_id)
+  claim succeeds == (has_panel(old series, id) and found is not none)
+  claim if fails { identical(series, old series) }
+  claim if succeeds and found is some(index) {
+    revises(
+      old series,
+      Series { ..series, things },
+      id,
+      (was, now) => records(was, now, things[index], events),
+    )
+      and series.things.size == things.size
+      and identical(series.things, things.with_item_at(index, series.things[index]))
+      and gains_states(things[index], series.things[index], events)
+  }
+
   at = series.things.find_where(thing => thing.id == thing_id) else fail Refusal.missing
-  for edit detail in series.things[at].details {
+  thing = copy series.things[at]
+  change_panel(edit series, id, panel => set_events(edit panel, thing, events))
+  add_states(edit series.things[at], events)
+}
+
+// The panel has these events for the thing, and those that it had for any other. Its art is as it
+// was, so it's flagged if it no longer fits.
+spec fn records(was: Panel, now: Panel, thing: Thing, events: Events) -> Bool {
+  same_setup(now, was)
+    and identical(now.inked, was.inked)
+    and (every id: Id {
+      now.changes.get(id)
+        == if events.states.get(id) is some(state) {
+          some(state.id)
+        } else if has_detail(thing, id) {
+          none
+        } else {
+          was.changes.get(id)
+        }
+    })
+    and every id: Id {
+      if id == thing.id {
+        now.handovers.get(id) == events.handover and now.exits.has(id) == events.is_exit
+      } else {
+        now.handovers.get(id) == was.handovers.get(id) and now.exits.has(id) == was.exits.has(id)
+      }
+    }
+}
+
+// A new state goes after the others, so each detail still begins the story as it did.
+spec fn gains_states(was: Thing, now: Thing, events: Events) -> Bool {
+  now == Thing { ..was, details: now.details }
+    and now.details.size == was.details.size
+    and every index, detail in was.details {
+      states = now.details[index].states
+      now.details[index] == Detail { ..detail, states }
+        and if events.states.get(detail.id) is some(state)
+            and detail.states.all(it => it.id != state.id) {
+              states == detail.states + [state]
+            } else {
+              states == detail.states
+            }
+    }
+}
+
+fn set_events(edit panel: Panel, thing: Thing, events: Events) {
+  claim records(old panel, panel, thing, events)
+
+  clear_events(edit panel, thing)
+  spec cleared = panel.changes
+  for detail, state in events.states {
+    invariant every id: Id {
+      panel.changes.get(id)
+        == if events.states.get(id) is some(it) and not _rest.has(id) {
+          some(it.id)
+        } else {
+          cleared.get(id)
+        }
+    }
+
+    panel.changes[detail] = state.id
+  }
+
+  if events.handover is some(handover) { panel.handovers[thing.id] = handover }
+  if events.is_exit { panel.exits.push(thing.id) }
+}
+
+fn add_states(edit thing: Thing, events: Events) {
+  claim gains_states(old thing, thing, events)
+
+  for edit detail in thing.details {
     state = events.states.get(detail.id) else continue
     if detail.state(state.id) is none { detail.states = detail.states + [state] }
   }
-
-  thing = copy series.things[at]
-  change_panel(edit series, id, panel => {
-    clear_events(edit panel, thing)
-    for detail, state in events.states { panel.changes[detail] = state.id }
-    if events.handover is some(handover) { panel.handovers[thing.id] = handover }
-    if events.is_exit { panel.exits.push(thing.id) }
-  })
 }
 
 pub fn remove_panel(edit series: Series, id: Str) {
@@ -302,6 +429,10 @@ fn check_place_is_free(series: Series, panel: Panel) {
 
 // Takes a thing out of a panel, with all that happens to it there.
 pub fn leave_out(edit panel: Panel, thing: Thing) {
+  claim forgets(old panel, panel, [thing])
+  claim same_setup(Panel { ..panel, cast: old panel.cast }, old panel)
+  claim panel.cast == (old panel).cast.filter(id => id != thing.id)
+
   panel.cast.retain(id => id != thing.id)
   clear_events(edit panel, thing)
   if edit panel.inked is some(art) { art.retain((id, _) => id != thing.id) }

@@ -78,6 +78,12 @@ pub fn Series.cast_of(self, panel: Panel) -> List<Thing> {
 }
 
 pub fn Series.scene_of(self, panel: Str) -> read Scene? {
+  claim if result is some(scene) {
+    scene.panels.any(it => it.id == panel) and @scenes.any(it => identical(it, scene))
+  } else {
+    every scene in @scenes { scene.panels.all(it => it.id != panel) }
+  }
+
   @scenes.first_where(scene => scene.panels.any(it => it.id == panel))
 }
 
