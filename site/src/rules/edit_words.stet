@@ -55,6 +55,13 @@ pub spec fn revises(
     and every other in 0..was.size { other == at or identical(now[other], was[other]) }
 }
 
+// Every panel is where it was, and has changed in a way that `is_right` allows.
+pub spec fn revises_all(before: Series, after: Series, is_right: fn(Panel, Panel) -> Bool) -> Bool {
+  same_outline(before, after) and every at, scene in before.scenes {
+    every index, was in scene.panels { is_right(was, after.scenes[at].panels[index]) }
+  }
+}
+
 pub spec fn has_detail(thing: Thing, id: Str) -> Bool {
   thing.details.any(detail => detail.id == id)
 }
