@@ -3,6 +3,19 @@
 import ./series { Id, Look, Panel, Series, Thing }
 
 pub fn is_sound(series: Series) -> Bool {
+  // The other rules rely on these, to find a panel or a thing by its id and to read its art.
+  claim if result {
+    series.things.all_distinct(thing => thing.id)
+      and series.scenes.all_distinct(scene => scene.id)
+      and series.story().all_distinct(panel => panel.id)
+      and series.story().all_distinct(panel => panel.place)
+  }
+
+  // Whatever a panel names is there to be checked, so no rule passes over it.
+  claim if result {
+    every panel in series.story() { names_only_its_cast(panel, series.things) }
+  }
+
   (story, things) = (series.story(), series.things)
   are_distinct(things.map(thing => thing.id))
     and are_distinct(things.flat_map(thing => thing.details.map(detail => detail.id)))
@@ -13,7 +26,24 @@ pub fn is_sound(series: Series) -> Bool {
     and story.all(panel => is_sound_panel(series, panel))
 }
 
-fn are_distinct<T: Key + Copy>(items: [T]) -> Bool { Set.of(items).size == items.size }
+spec fn names_only_its_cast(panel: Panel, things: [Thing]) -> Bool {
+  (every id in panel.exits { panel.cast.has(id) })
+    and (every id, _ in panel.handovers { panel.cast.has(id) })
+    and (every id, state in panel.changes {
+      any thing in things {
+        panel.cast.has(thing.id) and any detail in thing.details {
+          detail.id == id and detail.states.any(it => it.id == state)
+        }
+      }
+    })
+    and every id in panel.cast { things.any(thing => thing.id == id) }
+}
+
+fn are_distinct<T: Key + Copy>(items: [T]) -> Bool {
+  claim result == items.all_distinct(item => item)
+
+  Set.of(items).size == items.size
+}
 
 fn is_sound_thing(series: Series, thing: Thing) -> Bool {
   thing.figure.kind == thing.kind
@@ -29,7 +59,15 @@ fn can_hold(series: Series, holder: Id?, thing: Thing) -> Bool {
 
 // All that happens in a panel has to happen to something that's in it.
 fn is_sound_panel(series: Series, panel: Panel) -> Bool {
+  claim if result and series.things.all_distinct(thing => thing.id) {
+    names_only_its_cast(panel, series.things)
+  }
+
   cast = series.cast_of(panel)
+  proof if series.things.all_distinct(thing => thing.id) {
+    pigeonhole(cast, thing => thing.id, panel.cast)
+  }
+
   cast.size == panel.cast.size
     and panel.exits.all(id => panel.cast.has(id))
     and panel.changes.all((detail, state) => cast.any(thing => has_state(thing, detail, state)))
