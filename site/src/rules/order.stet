@@ -36,6 +36,12 @@ pub fn is_before(story: [Panel], order: Order, a: Size, b: Size) -> Bool {
 
 // The positions of all the panels, in this order.
 pub fn route(story: [Panel], order: Order) -> List<Size> {
+  claim result.size == story.size and every at in 0..story.size { result.has(at) }
+  claim every at in result { at < story.size }
+  claim every later in 0..result.size {
+    every earlier in 0..later { is_before(story, order, result[earlier], result[later]) }
+  }
+
   var positions = List<Size>.filled_by(story.size, at => at)
   positions.sort_by(at => rank(story, order, at))
   positions
@@ -89,8 +95,20 @@ pub fn next_appearance(story: [Panel], order: Order, at: Size, thing: Str) -> Si
 
 // The positions of the flashbacks: the panels that happen before one that's printed earlier.
 pub fn flashbacks(story: [Panel]) -> Set<Size> {
+  claim every at in 0..story.size {
+    result.has(at) == any later in at + 1..story.size { is_before(story, :reading, later, at) }
+  }
+
   var found = Set<Size>(), latest = 0
-  for at in route(story, :reading) {
+  steps = route(story, :reading)
+  for step, at in steps {
+    invariant every read in steps[..step] { read <= latest }
+    invariant latest == 0 or steps[..step].has(latest)
+    invariant every other in found { steps[..step].has(other) }
+    invariant every done in 0..step {
+      found.has(steps[done]) == any earlier in 0..done { steps[earlier] > steps[done] }
+    }
+
     if at < latest { found.add(at) } else { latest = at }
   }
 

@@ -26,9 +26,14 @@ pub fn references(story: [Panel], at: Size, thing: Thing) -> List<Size> {
     }
   }
 
+  // Each is offered once, and the nearest come first.
+  claim result.all_distinct(other => other)
+  claim every rank in 1..result.size { (result[rank - 1] - at).abs() <= (result[rank] - at).abs() }
+
   wanted = look_at(story, at, thing)
   var found = List<Size>()
   for other, panel in story {
+    invariant found.all_distinct(it => it) and every it in found { it < other }
     invariant every seen in 0..other {
       if seen != at and story[seen].cast.has(thing.id) and story[seen].drawn(thing.id) == needed {
         look_at(story, seen, thing) != needed or found.has(seen)
