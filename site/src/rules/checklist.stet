@@ -24,6 +24,8 @@ pub fn items(story: [Panel], at: Size, thing: Thing) -> List<Item> {
     result[thing.details.size].fact == :holder(thing.id, due.holder)
   }
 
+  claim every item in result { is_dated(story, at, item) and is_warned(story, at, item) }
+
   (past, look) = (story[..at + 1], look_at(story, at, thing))
   var found = List.filled_by(thing.details.size, index => {
     (detail, state) = (thing.details[index].id, look.states[index])
@@ -53,9 +55,62 @@ pub fn items(story: [Panel], at: Size, thing: Thing) -> List<Item> {
   found
 }
 
+// What the panel makes of this line of the checklist, if it changes it at all.
+spec fn as_changed(panel: Panel, fact: Fact) -> Fact? {
+  match fact {
+    :state(detail, _) => panel.changes.get(detail).map(state => Fact.state(detail, state))
+    :holder(prop, _) => panel.handovers.get(prop).map(it => Fact.holder(prop, it.to))
+  }
+}
+
+// "Since" names the panel that made the line true, and no panel has changed it from there to here.
+spec fn is_dated(story: [Panel], at: Size, item: Item) -> Bool {
+  require at < story.size
+
+  if item.since is some(when) {
+    when <= at
+      and as_changed(story[when], item.fact) == item.fact
+      and every later in when + 1..=at { as_changed(story[later], item.fact) is none }
+  } else {
+    every earlier in 0..=at { as_changed(story[earlier], item.fact) is none }
+  }
+}
+
+// "Not yet" names the last printed of the panels that could mislead, and is only missing if there's
+// none.
+spec fn is_warned(story: [Panel], at: Size, item: Item) -> Bool {
+  require at < story.size
+
+  if item.not_yet is some(seen) {
+    could_mislead(story, at, seen, item.fact) and every other in 0..story.size {
+      not (could_mislead(story, at, other, item.fact) and is_before(story, :reading, seen, other))
+    }
+  } else {
+    every other in 0..story.size { not could_mislead(story, at, other, item.fact) }
+  }
+}
+
+// The other panel happens later but is printed earlier, and changes the line to something else.
+spec fn could_mislead(story: [Panel], at: Size, other: Size, fact: Fact) -> Bool {
+  at < other < story.size
+    and is_before(story, :reading, other, at)
+    and as_changed(story[other], fact) is some(changed)
+    and changed != fact
+}
+
 // Of the changes that happen after this panel but are printed before it, the one that's printed
 // last.
 fn seen_too_soon(story: [Panel], at: Size, is_change: fn(Panel) -> Bool) -> Size? {
+  claim if result is some(found) {
+    at < found < story.size and is_change(story[found]) and is_before(story, :reading, found, at)
+  }
+
+  claim every other in at + 1..story.size {
+    if is_change(story[other]) and is_before(story, :reading, other, at) {
+      result is some(found) and not is_before(story, :reading, found, other)
+    }
+  }
+
   var freshest: Size? = none
   for later in at + 1..story.size {
     if not is_change(story[later]) or not is_before(story, :reading, later, at) { continue }

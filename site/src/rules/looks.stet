@@ -79,6 +79,20 @@ pub fn carried_by(story: [Panel], at: Size, things: [Thing], character: Str) -> 
   })
 }
 
+// What a character is carrying that the panel doesn't show.
+pub fn out_of_shot(story: [Panel], at: Size, things: [Thing], character: Str) -> List<Thing> {
+  require at < story.size
+  claim every prop in result { things.has(prop) }
+  claim every prop in things {
+    result.has(prop)
+      == (look_at(story, at, prop).holder == character
+        and not story[at].cast.has(prop.id)
+        and every earlier in 0..at { not story[earlier].exits.has(prop.id) })
+  }
+
+  carried_by(story, at, things, character).filter(prop => not story[at].cast.has(prop.id))
+}
+
 // A flashback never inherits later damage. Whatever state a detail is shown in, it either began the
 // story that way, or got that way in this panel or an earlier one.
 pub proof fn nothing_comes_from_the_future(story: [Panel], at: Size, thing: Thing, index: Size) {

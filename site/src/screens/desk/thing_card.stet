@@ -7,7 +7,7 @@ import ../../parts/frame { PanelLink, Thumbnail }
 import ../../parts/hue { hue_of }
 import ../../rules/checklist { Item, items }
 import ../../rules/edits
-import ../../rules/looks { carried_by, look_at }
+import ../../rules/looks { look_at, out_of_shot }
 import ../../rules/references { references }
 import ../../rules/series { Fact, Thing }
 import ../../studio
@@ -17,8 +17,7 @@ const most_references = 4
 
 pub view ThingCard(at: Size, thing: Thing) {
   panel = studio.story.get(at) else return
-  unseen = carried_by(studio.story, at, studio.series.things, thing.id)
-    .filter(prop => not panel.cast.has(prop.id))
+  unseen = out_of_shot(studio.story, at, studio.series.things, thing.id)
 
   <article style.--hue={hue_of(thing.id)} data-card={thing.id} aria-label={thing.name}>
     <div class="side">
