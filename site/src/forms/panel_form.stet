@@ -57,7 +57,12 @@ view PanelForm(original: Panel, original_scene: Id, is_new: Bool) {
     }
 
     (caption, dialogue) = (unicode.trim(@draft.caption), unicode.trim(@draft.dialogue))
-    @problem = store(Panel { ..@draft, place, caption, dialogue }, @scene, is_new)
+    panel = Panel { ..@draft, place, caption, dialogue }
+    @problem = if is_new {
+      add(panel, @scene)
+    } else {
+      revise(original, original_scene, panel, @scene)
+    }
   }
 
   <Form title={if is_new { "New panel" } else { "Edit panel" }} problem={@problem} on.save={save()}>
@@ -83,11 +88,19 @@ view PanelForm(original: Panel, original_scene: Id, is_new: Bool) {
   </Form>
 }
 
-fn store(take panel: Panel, take scene: Id, is_new: Bool) -> Text? {
-  if not is_new {
-    return open_form.submit(series => edits.revise_panel(edit series, scene, panel))
-  }
+fn revise(
+  take original: Panel,
+  take original_scene: Id,
+  take draft: Panel,
+  take scene: Id,
+) -> Text? {
+  open_form.submit(series => {
+    edits.check_not_overtaken(series, original_scene, original)
+    edits.revise_panel(edit series, scene, draft)
+  })
+}
 
+fn add(take panel: Panel, take scene: Id) -> Text? {
   problem = open_form.submit(series => edits.add_panel(edit series, scene, panel))
   if problem is none { router.push(address.of_panel(panel.id)) }
   problem

@@ -67,3 +67,39 @@ test "a panel that another tab has deleted isn't brought back by saving its form
   expect first.is_visible("That couldn't be saved, since something that it needs has been deleted.")
   expect second.count(css(".place")) == 23
 }
+
+test "a form that another tab has overtaken doesn't erase what that tab recorded" {
+  (first, second) = (open_tab("/?panel=1.3.3"), open_tab("/?panel=1.3.3"))
+  first.click("Edit panel")
+  first.type("What happens", "A new caption")
+  second.click("Edit panel")
+  second.type(css("#cast"), "mi")
+  second.click(role(:option, "Mio"))
+  second.click("Save")
+  second.click("Change Mio here")
+  second.type("Right arm", "burned")
+  second.click("Save")
+  first.click("Save")
+  expect second.texts(css("[data-card=mio] .fact")) == ["Right arm burned"]
+  expect first.is_visible("Another tab has changed this meanwhile. Cancel, and open it again.")
+}
+
+test "a form that another tab has overtaken doesn't move the panel back in story time" {
+  (first, second) = (open_tab("/?panel=1.4.2"), open_tab("/?panel=1.4.2"))
+  first.click("Edit panel")
+  second.click("Edit panel")
+  second.type("Scene", "Ambush on the bridge · Festival night")
+  second.click("Save")
+  first.click("Save")
+  expect second.is_visible("Left sleeve torn")
+  expect first.is_visible("Another tab has changed this meanwhile. Cancel, and open it again.")
+}
+
+test "a form is still saved if another tab has only inked its panel" {
+  (first, second) = (open_tab("/?panel=1.4.2"), open_tab("/?panel=1.4.2"))
+  first.click("Edit panel")
+  first.type("What happens", "A new caption")
+  second.click("Mark as inked")
+  first.click("Save")
+  expect second.texts(css(".caption, .progress")) == ["A new caption", "Inked"]
+}
