@@ -30,3 +30,11 @@ test "a scene's label begins under its first panel" {
   label = tab.bounding_box(css("li", text: "Ambush on the bridge"))
   expect (tab.bounding_box(css(".picked .happens")).x - label.x).abs() < 6.0
 }
+
+test "the heavier ribbons are the flashbacks" {
+  tab = open_tab("/")
+  expect tab.count(css(".braid g.flashback")) == 8
+  for place in ["1.4.1", "1.4.2", "1.4.3", "2.2.1", "2.2.2", "2.2.3", "2.4.1", "2.4.2"] {
+    expect tab.count(css(".braid g.flashback[data-tip^='{place}']")) == 1
+  }
+}

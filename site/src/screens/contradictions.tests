@@ -1,4 +1,4 @@
-import test_tabs { css, open_tab }
+import test_tabs { BrowserTab, css, open_tab }
 
 with test_tabs
 
@@ -52,4 +52,42 @@ test "a double click marks only one panel as redrawn" {
   expect tab.texts(css("li:nth-child(-n+2) button")) == ["Mark as redrawn", "Mark as redrawn"]
   tab.double_click(css("li:first-child button"))
   expect tab.count(css(".explanation")) == before - 1
+}
+
+fn begin_change(tab: BrowserTab, panel: Str, thing: Str) {
+  tab.visit("/?panel={panel}")
+  tab.click("Change {thing} here")
+}
+
+test "a prop in a dead man's hands is flagged, and names him" {
+  tab = open_tab("/")
+  begin_change(tab, "2.3.3", "Moon lantern")
+  tab.type("From", "Nobody")
+  tab.type("To", "Master Iwao")
+  tab.click("Save")
+  expect tab.texts(css("[data-card=lantern] .problem")) == [
+    "Comes from the wrong hands. It's recorded as being picked up, but The Heron has it at this point.",
+    "Held by someone who has died. Master Iwao died in 2.2.3, which is earlier in the story.",
+  ]
+
+  // Two of the panels have two each.
+  tab.visit("/?screen=contradictions")
+  expect tab.texts(css("li .place")) == ["1.4.3", "2.3.3", "2.3.3", "2.4.3", "2.4.3"]
+  expect tab.texts(css("nav .badge")) == ["5"]
+}
+
+test "marking a thing as redrawn counts the panel's own changes, and leaves the rest of its art" {
+  tab = open_tab("/?panel=1.2.3")
+  tab.click("How Ren was inked")
+  tab.type("Cheek", "bandaged")
+  tab.click("Save")
+  tab.click("How Gray sword was inked")
+  tab.type("Blade", "chipped")
+  tab.click("Save")
+  tab.visit("/?screen=contradictions")
+  expect tab.texts(css("li .place"))[..3] == ["1.2.3", "1.2.3", "1.4.3"]
+  tab.click(css("li:first-child button"))
+  expect tab.texts(css("li .place"))[..2] == ["1.2.3", "1.4.3"]
+  expect tab.texts(css(".explanation"))[0]
+    == "The art has “Blade chipped”, but the story calls for “Blade keen”."
 }

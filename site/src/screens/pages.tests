@@ -30,3 +30,17 @@ test "a sketch shows the story's damage, and an inked panel shows what was drawn
   expect marks(tab, "1.4.3", "tear") == 1
   expect marks(tab, "2.1.3", "bandage") == 1
 }
+
+test "a flashback in pencil is sketched without later damage, to its people or its room" {
+  tab = open_tab("/?screen=pages")
+  expect tab.count(css("a[aria-label^='Panel 1.4.2'] .mark")) == 0
+  expect marks(tab, "2.2.3", "scorch") == 1 and marks(tab, "2.2.3", "patch") == 0
+}
+
+test "each page has its own panels" {
+  tab = open_tab("/?screen=pages")
+  expect tab.texts(css("[aria-label='Chapter 1'] .sheet > small"))
+    == ["Page 1", "Page 2", "Page 3", "Page 4"]
+  expect tab.texts(css("[aria-label='Chapter 1'] .sheet:nth-child(3) .place"))
+    == ["1.3.1", "1.3.2", "1.3.3"]
+}

@@ -131,3 +131,23 @@ test "the portrait has this panel's marks, and a left sleeve is on the reader's 
   expect tab.count(css(".portrait .mark")) == 2
   expect tab.attribute(css(".portrait [data-mark=tear]"), "transform") == "translate(75 96)"
 }
+
+test "a right arm is on the reader's left" {
+  tab = open_tab("/?panel=2.2.2")
+  expect tab.attribute(css("[data-card=mio] .portrait .mark"), "transform") == "translate(25 96)"
+}
+
+test "only the one who dies in a panel is said to" {
+  tab = open_tab("/?panel=2.2.3")
+  expect read(tab, "iwao", "p > .badge") == ["Dies here"]
+  expect read(tab, "workshop", "p > .badge").is_empty()
+}
+
+test "a flashback is warned that a prop hasn't been put down yet" {
+  tab = open_tab("/?panel=1.3.1")
+  tab.click("Change Moon lantern here")
+  tab.type("To", "Nobody")
+  tab.click("Save")
+  tab.visit("/?panel=1.4.2")
+  expect read(tab, "lantern", ".not-yet b").last() == "Not put down yet."
+}
