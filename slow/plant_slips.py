@@ -46,10 +46,10 @@ def plant(folder, slip):
     run = run_tests(folder, slip.tests)
     path.write_text(source)
 
-    # A slip that doesn't compile says nothing about the tests.
+    # A slip that doesn't compile, or that crashes the page, says nothing about what the tests read.
     output = run.stdout + run.stderr
     failed = re.search(r'\.tests:\d+: failed: (".*")', output)
-    if failed:
+    if failed and "panicked" not in output:
         return True, f"by {failed[1]}"
     return False, "the tests passed" if run.returncode == 0 else output
 

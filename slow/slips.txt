@@ -45,3 +45,243 @@ Every portrait on a sheet has the look that the story ends with
   right: look={era.look}
   wrong: look={history.eras(studio.story, thing).last()?.look else era.look}
   tests: screens/thing_sheet.tests
+
+# The desk.
+
+The previous appearance ignores the chosen order
+  file:  screens/desk/stage.stet
+  right: order.previous_appearance(studio.story, by,
+  wrong: order.previous_appearance(studio.story, :story,
+  tests: screens/desk/desk.tests
+
+A link says how the thing looks here, and not there
+  file:  screens/desk/stage.stet
+  right: thing, then, now).join
+  wrong: thing, now, then).join
+  tests: screens/desk/desk.tests
+
+What's had out of shot is a panel behind
+  file:  screens/desk/thing_card.stet
+  right: out_of_shot(studio.story, at,
+  wrong: out_of_shot(studio.story, max(at, 1) - 1,
+  tests: screens/desk/checklist.tests
+
+A card has the contradictions of every panel
+  file:  screens/desk/thing_card.stet
+  right: found.at == at and found.thing
+  wrong: found.at >= at and found.thing
+  tests: screens/desk/walk.tests
+
+A card has only the first of its contradictions
+  file:  screens/desk/thing_card.stet
+  right: if found.at == at and found.thing == thing.id
+  wrong: if studio.contradictions.find_where(it => it.at == at and it.thing == thing.id) == index
+  tests: screens/contradictions.tests
+
+Everyone in a panel is said to die when one does
+  file:  screens/desk/thing_card.stet
+  right: panel.exits.has(thing.id)
+  wrong: not panel.exits.is_empty()
+  tests: screens/desk/checklist.tests
+
+One reference too many is hidden with no button
+  file:  screens/desk/thing_card.stet
+  right: @found.size > most_references
+  wrong: @found.size > most_references + 1
+  tests: screens/desk/checklist.tests
+
+The references stay those of the first panel that was centered
+  file:  screens/desk/thing_card.stet
+  right: live found = references(
+  wrong: var found = references(
+  tests: screens/desk/walk.tests
+
+A tick that has lapsed is still counted
+  file:  screens/desk/checklist.stet
+  right: lines.count(line => panel.ticked.has(line.fact))
+  wrong: panel.ticked.size
+  tests: forms/events_form.tests
+
+The desk opens at the first panel to happen that needs inking
+  file:  screens/desk/desk.stet
+  right: none => studio.reading_route.first_where(
+  wrong: none => order.route(studio.story, :story).first_where(
+  tests: screens/desk/desk.tests
+
+A prop that will be put down is warned of as held
+  file:  wording.stet
+  right: else return "put down"
+  wrong: else return "held"
+  tests: screens/desk/checklist.tests
+
+# The other screens.
+
+The contradictions are listed in story order
+  file:  screens/contradictions.stet
+  right: found => studio.story[found.at].place
+  wrong: found => found.at
+  tests: screens/contradictions.tests
+
+Marking one thing as redrawn inks the whole panel again
+  file:  screens/contradictions.stet
+  right: edits.record_art(edit series, panel, found.thing, due)
+  wrong: { _ = due; edits.ink(edit series, panel) }
+  tests: screens/contradictions.tests
+
+Marking as redrawn records the look before the panel's own changes
+  file:  screens/contradictions.stet
+  right: look_at(studio.story, found.at,
+  wrong: look_at(studio.story, max(found.at, 1) - 1,
+  tests: screens/contradictions.tests
+
+The bar counts the flagged panels, and not the contradictions
+  file:  parts/top_bar.stet
+  right: {studio.contradictions.size}
+  wrong: {studio.flagged.size}
+  tests: screens/contradictions.tests
+
+A dead holder is explained as the prop's own end
+  file:  wording.stet
+  right: ending(series.thing(holder) else thing,
+  wrong: ending(if holder.is_empty() { thing } else { thing },
+  tests: screens/contradictions.tests
+
+A prop that's picked up is said to come from someone
+  file:  wording.stet
+  right: source = if giver is none {
+  wrong: source = if holder is none {
+  tests: screens/contradictions.tests
+
+A sketch in pencil has the look that the story ends with
+  file:  art/blocking.stet
+  right: looks.look_at(story, at, thing)
+  wrong: looks.look_after(story, thing)
+  tests: screens/pages.tests
+
+A sketch of inked art hides its mistakes
+  file:  art/blocking.stet
+  right: panel.drawn(id) else looks.look_at
+  wrong: looks.look_at
+  tests: screens/pages.tests
+
+A sketch's room has no marks
+  file:  art/sketch.stet
+  right: if actor.thing.kind == :room key
+  wrong: if actor.thing.kind == :room and actor.thing.details.is_empty() key
+  tests: screens/pages.tests
+
+A right sleeve is drawn on the left arm
+  file:  art/portrait.stet
+  right: "translate(25 96)"
+  wrong: "translate(75 96)"
+  tests: screens/desk/checklist.tests
+
+The pages of a chapter run together
+  file:  screens/pages.stet
+  right: get_or_insert(place.page, [])
+  wrong: get_or_insert(min(place.page, 3), [])
+  tests: screens/pages.tests
+
+The braid picks out the flashbacks by their place in the reading
+  file:  parts/braid.stet
+  right: studio.flashbacks.has(at)
+  wrong: studio.flashbacks.has(step)
+  tests: parts/braid.tests
+
+A panel that's dragged stays in its own scene
+  file:  screens/story.stet
+  right: move.to.list
+  wrong: move.from.list
+  tests: screens/story.tests
+
+The story names a prop's giver in place of its taker
+  file:  wording.stet
+  right: "To {name_of(series, handover.to)}"
+  wrong: "To {name_of(series, handover.from)}"
+  tests: screens/story.tests
+
+# The forms, saving and files.
+
+The form for a change forgets a handover that's recorded
+  file:  forms/events_form.stet
+  right: var changes_hands = subject.panel.handovers.has(subject.thing.id)
+  wrong: var changes_hands = false
+  tests: forms/events_form.tests
+
+The form for a change forgets the changes that are recorded
+  file:  forms/events_form.stet
+  right: chosen: subject.panel.changes.get(detail.id),
+  wrong: chosen: none,
+  tests: forms/events_form.tests
+
+The form for a change forgets a death that's recorded
+  file:  forms/events_form.stet
+  right: var is_exit = subject.panel.exits.has(subject.thing.id)
+  wrong: var is_exit = false
+  tests: forms/events_form.tests
+
+A handover that's unticked is saved all the same
+  file:  forms/events_form.stet
+  right: if @changes_hands { @handover }
+  wrong: if @changes_hands or @handover.to is not none { @handover }
+  tests: forms/events_form.tests
+
+A new handover starts from the prop's last holder in the story
+  file:  forms/events_form.stet
+  right: holder_after(studio.story[..subject.at],
+  wrong: holder_after(studio.story,
+  tests: forms/events_form.tests
+
+"No change" names the state that the panel changes to
+  file:  forms/events_form.stet
+  right: state_after(studio.story[..subject.at],
+  wrong: state_after(studio.story[..subject.at + 1],
+  tests: forms/events_form.tests
+
+The form for the art opens with the look that's due
+  file:  forms/art_form.stet
+  right: subject.panel.drawn(subject.thing.id) else @due
+  wrong: @due
+  tests: forms/art_form.tests
+
+"Match the story" leaves out the panel's own changes
+  file:  forms/art_form.stet
+  right: look_at(studio.story, subject.at,
+  wrong: look_at(studio.story, max(subject.at, 1) - 1,
+  tests: forms/art_form.tests
+
+A panel's form is saved over another tab's
+  file:  forms/panel_form.stet
+  right: edits.check_not_overtaken(series, original_scene, original)
+  wrong: edits.check_not_overtaken(series, original_scene, original) catch _ {}
+  tests: forms/panel_form.tests
+
+An edit is saved though the series no longer hangs together
+  file:  studio.stet
+  right: if not is_sound(current) { fail Refusal.missing }
+  wrong: _ = is_sound(current)
+  tests: studio.tests
+
+A saved series is opened though it doesn't hang together
+  file:  studio.stet
+  right: if is_sound(saved) { saved } else { none }
+  wrong: saved
+  tests: studio.tests
+
+Undo reaches back past another tab's change
+  file:  studio.stet
+  right: on.outside_change: @history.clear(),
+  wrong:
+  tests: studio.tests
+
+A change that does nothing is a step to undo
+  file:  studio.stet
+  right: if before != @series { @history.record(before) }
+  wrong: @history.record(before)
+  tests: studio.tests
+
+A file is opened though it doesn't hang together
+  file:  series_file.stet
+  right: if not is_sound(contents.series) { return refuse(file) }
+  wrong: _ = is_sound(contents.series)
+  tests: series_file.tests

@@ -61,3 +61,21 @@ test "a double click on the ink button is one step" {
   tab.double_click("Back to pencil")
   expect progress(tab) == "0 of 7 ticked"
 }
+
+test "an edit that names what another tab has deleted is refused, and changes nothing" {
+  (first, second) = (open_tab("/?panel=1.4.2"), open_tab("/?screen=cast&thing=ren"))
+  first.click("Add a panel to this scene")
+  second.click("Edit")
+  second.click("Delete character")
+  saved = second.stored(:unsent, "series")
+  first.click("Save")
+  expect first.is_visible("That couldn't be saved, since something that it needs has been deleted.")
+  expect saved is not none and first.stored(:unsent, "series") == saved
+}
+
+test "saving a form with nothing changed is no step to undo" {
+  tab = open_tab("/?panel=1.4.2")
+  tab.click("Edit panel")
+  tab.click("Save")
+  expect tab.count(css("dialog")) == 0 and tab.is_disabled("Undo")
+}

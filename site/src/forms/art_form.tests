@@ -25,3 +25,11 @@ test "art that's been put right becomes a reference" {
   tab.visit("/?panel=1.4.2")
   expect tab.texts(css("[data-card=ren] .references .place")).first() == "1.4.3"
 }
+
+test "the story that the art should match includes the panel's own changes" {
+  tab = open_tab("/?panel=1.2.3")
+  tab.click("How Ren was inked")
+  tab.type("Cheek", "bandaged")
+  tab.click("Match the story")
+  expect [tab.value("Left sleeve"), tab.value("Cheek")] == ["torn", "cut"]
+}

@@ -77,3 +77,26 @@ test "the form closes for good if another tab deletes its panel" {
   second.click("Undo")
   expect first.count(css("dialog")) == 0 and first.is_visible("Left sleeve intact")
 }
+
+test "saving the form as it opens keeps the panel's changes and its handover" {
+  tab = open_tab("/?panel=1.3.1")
+  tab.click("Change Moon lantern here")
+  tab.click("Save")
+  expect tab.count(css("dialog")) == 0
+  expect facts(tab, "1.3.1", "lantern") == ["Paper ripped", "Flame unlit", "Held by The Heron"]
+}
+
+test "a handover can be taken back" {
+  tab = open_tab("/?panel=1.3.1")
+  tab.click("Change Moon lantern here")
+  tab.click("Changes hands here")
+  tab.click("Save")
+  expect facts(tab, "2.3.1", "lantern") == ["Paper ripped", "Flame unlit", "Held by Ren"]
+}
+
+test "a handover in a flashback starts from whoever had the prop then" {
+  tab = open_tab("/?panel=2.2.2")
+  tab.click("Change Moon lantern here")
+  tab.click("Changes hands here")
+  expect tab.value("From") == "ren"
+}
