@@ -2,11 +2,11 @@
 import json
 import ../sample/sample
 import ./cast_edits
-import ./contradictions
+import ./contradictions { Contradiction, Problem }
 import ./edits { Events }
 import ./looks { carried_by, look_at }
 import ./references { references }
-import ./series { Handover, Id, Look, Panel, Place, Series, Thing }
+import ./series { Detail, Handover, Id, Look, Panel, Place, Series, State, Thing }
 import ./soundness { is_sound }
 
 // Each number picks a panel, a scene, a thing or a state, and wraps round.
@@ -20,6 +20,11 @@ type Step =
   | reverse_details(thing: u8)
   | remove_thing(thing: u8)
   | remove_panel(panel: u8)
+  | add_panel(scene: u8, place: Place)
+  | remove_scene(scene: u8)
+  | misdraw(panel: u8, thing: u8, choice: u8)
+  | pencil(panel: u8)
+  | toggle_detail(thing: u8, detail: u8, is_added: Bool)
 
 fn pick<T: Copy>(items: [T], number: u8) -> T? {
   if items.is_empty() { none } else { items[Int(number) % items.size] }
@@ -63,7 +68,40 @@ fn apply(edit series: Series, step: Step) {
       cast_edits.remove_thing(edit series, target.id)
     }
     :remove_panel(panel) => edits.remove_panel(edit series, (pick(story, panel) else return).id)
+    :add_panel(scene, place) => {
+      panel = Panel { id: "new {place.short()}", place, cast: series.things.map(it => it.id) }
+      if story.any(it => it.place == place or it.id == panel.id) { return }
+      edits.add_panel(edit series, (pick(series.scenes, scene) else return).id, panel)
+    }
+    :remove_scene(scene) => {
+      target = pick(series.scenes, scene) else return
+      edits.remove_scene(edit series, target.id)
+    }
+    :misdraw(panel, thing, choice) => {
+      target = pick(story.filter(it => it.is_inked()), panel) else return
+      subject = pick(series.cast_of(target), thing) else return
+      events = events_for(series, subject, choice)
+      states = subject.details.map(it => events.states[it.id].id)
+      edits.record_art(edit series, target.id, subject.id, Look {
+        states,
+        holder: events.handover?.to,
+      })
+    }
+    :pencil(panel) => edits.return_to_pencil(edit series, (pick(story, panel) else return).id)
+    :toggle_detail(thing, detail, is_added) => {
+      original = pick(series.things, thing) else return
+      cast_edits.revise_thing(edit series, original, toggled(original, detail, is_added))
+    }
   }
+}
+
+// A new detail goes in front, so that all the others move.
+fn toggled(thing: Thing, detail: u8, is_added: Bool) -> Thing {
+  id = if is_added { "{thing.id} {detail}" } else { pick(thing.details, detail)?.id else "" }
+  states: List<State> = [State { id: "new", name: "new" }, State { id: "worn", name: "worn" }]
+  var details = thing.details.filter(it => it.id != id)
+  if is_added { details.insert(0, Detail { id, name: id, states }) }
+  Thing { ..thing, details }
 }
 
 fn revise(edit series: Series, draft: Panel) {
@@ -109,6 +147,10 @@ fn check_thing(series: Series, thing: Thing) {
     it.thing == thing.id and it.problem is :misdrawn(_, _) | :left_out
   })
 
+  others = contradictions.in_story(story, series.things)
+    .filter(it => it.thing == thing.id and not flagged.has(it))
+  expect others == replay_flags(series, thing)
+
   appearances =
     List<Size>.filled_by(story.size, at => at).filter(at => story[at].cast.has(thing.id))
   well_inked = appearances.filter(at => story[at].drawn(thing.id) == expected[at])
@@ -137,6 +179,37 @@ fn check_carried(series: Series) {
 
     for id in panel.exits { ended.add(id) }
   }
+}
+
+// Plays the story forward, and lists all that's wrong with the thing apart from its art, each once.
+fn replay_flags(series: Series, thing: Thing) -> List<Contradiction> {
+  var was = Look { states: thing.details.map(it => it.states[0].id), holder: thing.first_holder }
+  var ends = Map<Id, Size>(), found = List<Contradiction>()
+  looks = replay(series, thing)
+  for at, panel in series.story() {
+    var wrong = List<Problem>()
+    for index, detail in thing.details {
+      if panel.changes.get(detail.id) == was.states[index] { wrong.push(:no_change(detail.id)) }
+    }
+
+    if panel.handovers.get(thing.id) is some(handover) and handover.from != was.holder {
+      wrong.push(:wrong_giver(handover.from, was.holder))
+    }
+
+    if ends.get(thing.id) is some(since) { wrong.push(:gone(since)) }
+    if looks[at].holder is some(holder) and ends.get(holder) is some(since) {
+      wrong.push(:holder_gone(holder, since))
+    }
+
+    if panel.cast.has(thing.id) {
+      found.extend(wrong.map(problem => Contradiction { at, thing: thing.id, problem }))
+    }
+
+    for id in panel.exits { _ = ends.get_or_insert(id, at) }
+    was = copy looks[at]
+  }
+
+  found
 }
 
 test "after any edits the series hangs together, and agrees with a replay" (steps: List<Step>) {

@@ -3,7 +3,7 @@
 import ./series { Id, Look, Panel, Series, Thing }
 
 pub fn is_sound(series: Series) -> Bool {
-  // The other rules rely on these, to find a panel or a thing by its id and to read its art.
+  // The other rules rely on these, to find a panel or a thing by its id.
   claim if result {
     series.things.all_distinct(thing => thing.id)
       and series.scenes.all_distinct(scene => scene.id)
