@@ -82,19 +82,14 @@ pub fn in_story(story: [Panel], things: [Thing]) -> List<Contradiction> {
 
   var found = List<Contradiction>()
   for at, panel in story {
-    invariant every it in found { it.at < at }
-    invariant every later in 1..found.size { found[later - 1].at <= found[later].at }
     invariant every seen in 0..at {
       every thing in things {
         not story[seen].cast.has(thing.id) or lists_all(found, story, seen, thing)
       }
     }
 
-    spec before_panel = found
     for index, thing in things {
-      invariant every it in before_panel { found.has(it) }
       invariant every it in found { it.at <= at }
-      invariant every later in 1..found.size { found[later - 1].at <= found[later].at }
       invariant every seen in things[..index] {
         not panel.cast.has(seen.id) or lists_all(found, story, at, seen)
       }

@@ -298,11 +298,7 @@ fn take_draft(edit panel: Panel, draft: Panel, absent: [Thing]) {
   claim panel.id == old panel.id
   claim if panel.id == draft.id { is_redrafted(old panel, panel, draft, absent) }
 
-  for index, thing in absent {
-    invariant forgets(old panel, panel, absent[..index])
-
-    leave_out(edit panel, thing)
-  }
+  for thing in absent { leave_out(edit panel, thing) }
 
   (panel.place, panel.cast) = (draft.place, draft.cast)
   (panel.caption, panel.dialogue) = (draft.caption, draft.dialogue)

@@ -4,10 +4,6 @@ import ./series { Panel, Scene, panel_count }
 
 pub spec fn panels_of(scenes: [Scene]) -> [Panel] { scenes.flat_map(scene => scene.panels) }
 
-pub proof fn counts_its_panels(scenes: [Scene]) {
-  claim panels_of(scenes).size == panel_count(scenes)
-}
-
 pub proof fn splits_at_scene(scenes: [Scene], at: Int) {
   require 0 <= at < scenes.size
   claim identical(
@@ -15,11 +11,6 @@ pub proof fn splits_at_scene(scenes: [Scene], at: Int) {
     panels_of(scenes[..at]) + scenes[at].panels + panels_of(scenes[at + 1..]),
   )
   claim panels_of(scenes[..at]).size == panel_count(scenes[..at])
-
-  counts_its_panels(scenes[..at])
-  prove identical(scenes, scenes[..at] + [scenes[at]] + scenes[at + 1..])
-  flat_map_join(scenes[..at], [scenes[at]], scene => scene.panels)
-  flat_map_join(scenes[..at] + [scenes[at]], scenes[at + 1..], scene => scene.panels)
 }
 
 pub proof fn is_in_a_scene(scenes: [Scene], at: Int) {
@@ -45,8 +36,6 @@ pub proof fn one_panel_changes(was: [Scene], now: [Scene], scene: Int, index: In
 
   splits_at_scene(was, scene)
   splits_at_scene(now, scene)
-  prove identical(now[..scene], was[..scene])
-  prove identical(now[scene + 1..], was[scene + 1..])
 }
 
 // One more panel in one scene is that one more panel in the story.
@@ -74,6 +63,4 @@ pub proof fn neighbors_swap(was: [Scene], now: [Scene], at: Int) {
   splits_at_scene(now, at)
   splits_at_scene(was[at + 1..], 0)
   splits_at_scene(now[at + 1..], 0)
-  prove identical(now[..at], was[..at])
-  prove identical(now[at + 1..][1..], was[at + 1..][1..])
 }
