@@ -1,14 +1,14 @@
 // The ways in which the scenes and panels can be changed.
 import ./edit_words {
-  forgets, has_detail, same_setup, has_panel, has_scene, is_place_taken, only_reorders, position,
-  revises, same_heading,
+  forgets, has_detail, has_panel, has_scene, is_place_taken, only_reorders, position, revises,
+  same_heading, same_setup,
 }
 import ./looks { look_at, only_the_past_counts }
 import ./series {
   Detail, Fact, Handover, Id, Look, Panel, Place, Scene, Series, State, Thing, panel_count,
 }
 import ./story_lemmas {
-  is_in_a_scene, neighbors_swap, one_panel_changes, one_panel_more, splits_at_scene, panels_of,
+  neighbors_swap, one_panel_changes, one_panel_more, panels_of, splits_at_scene,
 }
 
 // An edit can name something that another tab has just deleted, which is `:missing`.
