@@ -27,6 +27,8 @@ saved in this browser. The menu under the series' title downloads it as one file
 
 The rules are in site/src/rules, which has no vars or views. These are proved for every story:
 
+- **The story is in scene order.** It has each scene's panels in their own order, straight after
+  those of the scenes before it, and nothing else.
 - **A look comes from story order.** A detail is in the state that its latest change gave it, or
   else in its first. So a flashback never inherits later damage, and neither what happens afterward
   nor where any panel is printed makes a difference.
@@ -34,24 +36,60 @@ The rules are in site/src/rules, which has no vars or views. These are proved fo
   the things that two characters are carrying.
 - **A destroyed prop isn't carried.** In every later panel of the story it's left out of the things
   that a character is carrying, even if it's handed over afterward. Every other prop that they hold
-  is among those, so a flashback to before its end still has it.
+  is among those, so a flashback to before its end still has it. What they have out of shot is just
+  those of them that aren't in the panel.
 - **A reference matches exactly.** Both its place in the story and the record of its inked art give
-  the thing just the look that's needed. Every other panel that matches in that way is offered.
-- **A link goes to the nearest appearance** in the chosen order, and is only missing if there's none.
-- **The checklist** has a line for each detail and for a prop's holder, and each agrees with the look.
-- **If no contradiction is found,** then the record of all inked art agrees with the story, every
-  prop is handed over by whoever had it, and nothing appears after it has died or been destroyed.
+  the thing just the look that's needed. Every other panel that matches in that way is offered,
+  once, with the nearest in the story first.
+- **A link goes to the nearest appearance** in the chosen order, and is only missing if there's
+  none. Reading order has every panel once, by chapter, page and number, and the flashbacks are just
+  the panels that happen before one that's printed earlier.
+- **The checklist** has a line for each detail and for a prop's holder, and each agrees with the
+  look. "Since" is the panel that last changed the line. "Not yet" is the last one to change it to
+  something else that's printed earlier and happens later, and is only missing if there's none.
+- **A thing's sheet** has every appearance, under the look that the thing has there.
+- **Each contradiction that's listed is real, and none is left out,** however many there are. For
+  each thing in each panel, they are: art that differs from the story or lacks the thing, a
+  handover from someone who didn't have it, a detail that's changed to the state it was in, an
+  appearance after its end, and a holder who died in an earlier panel.
 
-That a series hangs together, with no repeated or dangling ids, is checked at every edit and
-whenever one is opened. The rest is only tested:
+The edits are proved too. Each is made unless what it names has gone, or for a reason given here,
+and one that's refused changes nothing.
 
-- What the screens show and draw, the forms, Undo, saving, two tabs at once, and files.
-- Putting the scenes' panels into one list, sorting them for reading, and finding flashbacks.
-- The checklist's "since" and "not yet" notes, and the order of the references.
-- That the "Also has" line lists just what a character is carrying and the panel doesn't show.
-- That a story with no mistakes gets no flags, and the flags for a change that changes nothing and
-  for a prop whose holder has died.
-- The edits. Random ones are compared with a plain replay of the story, in rules/model.tests.
+- **Inking records the look that's due** for each thing in the panel, and changes nothing else.
+  Correcting the art needs an inked panel, and changes only that thing's record there. Going back to
+  pencil clears only that panel's. Ticks and scans leave the art alone.
+- **Moving a scene or a panel only reorders the story.** It lands where it was sent, the others keep
+  their order, and every panel keeps all of its art and its changes. Adding or deleting one leaves
+  the others as they were.
+- **Recording a change** replaces what happens to that thing in that panel. It never touches the
+  art, or the state that a detail begins in.
+- **Editing a panel** keeps its art and its changes, apart from those of a thing that has left it.
+  A panel can't be added or edited into another's place on the page. The check that its form makes
+  passes only if the panel's scene, place, words, staging and cast are as they were when it opened.
+- **Editing a thing** keeps the state that each remaining detail was drawn in, and every other
+  thing's art. It's refused if it would drop a state that's in use, or if the thing has changed
+  since its form opened. Deleting one takes it out of every panel, leaves what it held with nobody,
+  and keeps all else.
+
+The claim on inking supposes that no two things share an id. That a series hangs together, with no
+repeated or dangling ids, is checked at run time, at every edit and whenever one is opened. It's
+proved that one which passes has no two things, scenes or panels with one id, no two panels in one
+place, and no panel whose cast, changes, handovers or deaths name a thing or a state that's missing.
+
+The proofs stop at the rules' answers, and say nothing of a call that panics. These are only tested:
+
+- What the screens show and draw. One test steps through the sample in both orders, and compares the
+  desk with the rules at every panel.
+- That the forms and buttons call the right edit with the right values, adding a thing, renaming the
+  series, Undo, saving, two tabs at once, and files.
+- The rest of the check that a series hangs together, and that good edits always pass it. Random
+  edits are also compared with a plain replay of the story, in rules/model.tests.
+- That no contradiction is listed twice, and the order of the looks on a sheet.
+
+`slow/plant_slips.py` tries the tests themselves. It plants each slip of slow/slips.txt in a copy of
+the views, and fails unless a test catches it. That takes about five minutes, so the gate leaves it
+out.
 
 The page can't read a drawing. It knows only what has been recorded about one.
 
@@ -69,6 +107,10 @@ The page can't read a drawing. It knows only what has been recorded about one.
   changes afterward, the panel is flagged. A detail that's added later is taken to have been drawn
   in its first state.
 - A handover from the wrong person is flagged, and the prop still goes to whoever receives it.
+- Deleting a character turns "held by them" into "held by nobody", in the art's record as well. So
+  a panel that was inked with the prop in their hands can become a reference for it lying loose.
+- A form for a panel or a thing is refused if another tab has meanwhile changed what it edits. For
+  **Change** and **As inked**, the last one to be saved wins.
 - A flashback is any panel that happens before one that's printed earlier. After an opening that
   jumps ahead, that's everything until the story catches up. It only affects the border and labels.
 
