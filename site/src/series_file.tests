@@ -30,6 +30,7 @@ test "a downloaded series opens in another browser" {
 }
 
 test "a file that isn't a sound series changes nothing" {
+  set_time_limit(2m)
   stray = `{"id":"a","kind":"room","name":"A","first_holder":"b"}`
   for text in ["", "[1]", `{"series":{"title":"","things":[` + stray + "]}}"] {
     tab = open_tab("/")

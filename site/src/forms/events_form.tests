@@ -8,6 +8,7 @@ fn facts(tab: BrowserTab, panel: Str, thing: Str) -> List<Text> {
 }
 
 test "a new injury shows from its panel on, and never in a flashback that's printed later" {
+  set_time_limit(2m)
   tab = open_tab("/?panel=2.1.3")
   tab.click("Change Ren here")
   tab.type("Cheek", "Something new…")

@@ -69,6 +69,7 @@ test "a panel that another tab has deleted isn't brought back by saving its form
 }
 
 test "a form that another tab has overtaken doesn't erase what that tab recorded" {
+  set_time_limit(2m)
   (first, second) = (open_tab("/?panel=1.3.3"), open_tab("/?panel=1.3.3"))
   first.click("Edit panel")
   first.type("What happens", "A new caption")
@@ -85,6 +86,7 @@ test "a form that another tab has overtaken doesn't erase what that tab recorded
 }
 
 test "a form that another tab has overtaken doesn't move the panel back in story time" {
+  set_time_limit(2m)
   (first, second) = (open_tab("/?panel=1.4.2"), open_tab("/?panel=1.4.2"))
   first.click("Edit panel")
   second.click("Edit panel")

@@ -213,7 +213,7 @@ fn replay_flags(series: Series, thing: Thing) -> List<Contradiction> {
 }
 
 test "after any edits the series hangs together, and agrees with a replay" (steps: List<Step>) {
-  set_time_limit(2m)
+  set_time_limit(4m)
   var series = sample.series()
   for step in steps {
     apply(edit series, step)

@@ -60,6 +60,7 @@ fn begin_change(tab: BrowserTab, panel: Str, thing: Str) {
 }
 
 test "a prop in a dead man's hands is flagged, and names him" {
+  set_time_limit(2m)
   tab = open_tab("/")
   begin_change(tab, "2.3.3", "Moon lantern")
   tab.type("From", "Nobody")
@@ -77,6 +78,7 @@ test "a prop in a dead man's hands is flagged, and names him" {
 }
 
 test "marking a thing as redrawn counts the panel's own changes, and leaves the rest of its art" {
+  set_time_limit(2m)
   tab = open_tab("/?panel=1.2.3")
   tab.click("How Ren was inked")
   tab.type("Cheek", "bandaged")

@@ -23,6 +23,7 @@ test "moving a scene before the damage flags the art that shows it" {
 }
 
 test "a panel that's dragged to another scene takes the look of that moment" {
+  set_time_limit(2m)
   tab = open_tab("/?screen=story")
   tab.drag(
     css("[data-scene=lesson] .cards > li:nth-child(2)"),

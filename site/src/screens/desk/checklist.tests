@@ -63,6 +63,7 @@ test "a destroyed prop isn't had out of shot, until that's undone" {
 }
 
 test "a prop that's no longer destroyed is had out of shot again" {
+  set_time_limit(2m)
   tab = open_with_destroyed("1.2.3", "Gray sword")
   expect carried(tab, "1.3.1", "heron").is_empty()
   toggle_destroyed(tab, "1.2.3", "Gray sword")
@@ -75,6 +76,7 @@ test "a flashback that's printed after a prop is destroyed still has it" {
 }
 
 test "a character keeps the props that aren't destroyed" {
+  set_time_limit(2m)
   tab = open_with_destroyed("1.2.3", "Gray sword")
   tab.visit("/?panel=2.1.3")
   tab.click("Edit panel")

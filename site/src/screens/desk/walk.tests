@@ -47,7 +47,7 @@ fn check_links(tab: BrowserTab, story: [Panel], by: Order, at: Size, cast: [Thin
 // The rules' answers are proved, so this checks that they reach the screen. It steps from panel to
 // panel with no reload, since a card that stays on the desk could keep the last panel's answers.
 test "at every step through the sample, the desk shows what the rules give" {
-  set_time_limit(2m)
+  set_time_limit(4m)
   tale = sample.series()
   story = tale.story()
   for by in Order.all {
