@@ -73,3 +73,13 @@ test "a form that another tab has overtaken doesn't erase that tab's work" {
   expect first.is_visible("Another tab has changed this meanwhile. Cancel, and open it again.")
   expect second.texts(css("h1")) == ["Mio Sato"]
 }
+
+test "a prop that was inked in a deleted character's hands is no reference for it lying loose" {
+  tab = editing("heron")
+  tab.click("Delete character")
+  tab.visit("/?panel=2.3.1")
+  expect tab.texts(css("[data-card=lantern] .fact")).last() == "Held by nobody"
+  expect tab.texts(css("[data-card=lantern] .references"))
+    == ["No reference: no other inked panel matches exactly."]
+  expect tab.texts(css("[data-card=lantern] .problem b")) == ["Inked differently from the story."]
+}
