@@ -136,11 +136,22 @@ pub fn remove_thing(edit series: Series, id: Str) {
     identical(series, old series)
   }
 
+  // Art that has a prop in someone's hands can't come to pass for art of it lying loose.
+  claim revises_all(old series, series, (was, now) => stays_in_hand(was, now))
+
   at = series.things.find_where(thing => thing.id == id) else return
   removed = series.things.remove(at)
   for edit thing in series.things { forget(edit thing.first_holder, id) }
   for edit scene in series.scenes {
     for edit panel in scene.panels { erase(edit panel, removed) }
+  }
+}
+
+spec fn stays_in_hand(was: Panel, now: Panel) -> Bool {
+  every prop: Id {
+    if was.drawn(prop) is some(look) and look.holder is not none {
+      now.drawn(prop) != Look { states: look.states }
+    }
   }
 }
 

@@ -212,12 +212,26 @@ fn replay_flags(series: Series, thing: Thing) -> List<Contradiction> {
   found
 }
 
+// Only a pen can take a prop out of someone's hands in the art, or put it in another's.
+fn check_hands(before: Series, after: Series) {
+  for was in before.story() {
+    now = after.story().first_where(it => it.id == was.id) else continue
+    for id in now.cast {
+      (drawn, kept) = (was.drawn(id) else continue, now.drawn(id) else continue)
+      expect (kept == Look { states: kept.states }) == (drawn == Look { states: drawn.states })
+      expect kept.holder is none or kept.holder == drawn.holder
+    }
+  }
+}
+
 test "after any edits the series hangs together, and agrees with a replay" (steps: List<Step>) {
   set_time_limit(4m)
   var series = sample.series()
   for step in steps {
+    before = copy series
     apply(edit series, step)
     expect is_sound(series)
+    if step is not (:ink(_) | :misdraw(_, _, _)) { check_hands(before, series) }
   }
 
   expect json.try_decode<Series>(json.encode(series)) == series
