@@ -70,7 +70,7 @@ and one that's refused changes nothing.
 - **Editing a thing** keeps the state that each remaining detail was drawn in, and every other
   thing's art. It's refused if it would drop a state that's in use, or if the thing has changed
   since its form opened. Deleting one takes it out of every panel, leaves what it held with nobody,
-  and keeps all else.
+  and keeps all else. Art that has a prop in its hands never passes for the prop lying loose.
 
 The claim on inking supposes that no two things share an id. That a series hangs together, with no
 repeated or dangling ids, is checked at run time, at every edit and whenever one is opened. It's
@@ -107,8 +107,8 @@ The page can't read a drawing. It knows only what has been recorded about one.
   changes afterward, the panel is flagged. A detail that's added later is taken to have been drawn
   in its first state.
 - A handover from the wrong person is flagged, and the prop still goes to whoever receives it.
-- Deleting a character turns "held by them" into "held by nobody", in the art's record as well. So
-  a panel that was inked with the prop in their hands can become a reference for it lying loose.
+- Deleting a character turns "held by them" into "held by nobody" in the story. A panel that was
+  inked with the prop in their hands is flagged, and is no reference for it until it's redrawn.
 - A form for a panel or a thing is refused if another tab has meanwhile changed what it edits. For
   **Change** and **As inked**, the last one to be saved wins.
 - A flashback is any panel that happens before one that's printed earlier. After an opening that

@@ -17,8 +17,16 @@ pub fn differences(series: Series, thing: Thing, look: Look, other: Look) -> Lis
     if state != other.states[index] { phrases.push("{detail.name} {state_name(detail, state)}") }
   }
 
-  if look.holder != other.holder { phrases.push("Held by {name_of(series, look.holder)}") }
+  if look.holder != other.holder or look.deleted_holder != other.deleted_holder {
+    phrases.push(held_by(series, look))
+  }
+
   phrases
+}
+
+pub fn held_by(series: Series, look: Look) -> Text {
+  if look.deleted_holder is some(name) { return "Held by {name} (deleted)" }
+  "Held by {name_of(series, look.holder)}"
 }
 
 // A line of the checklist, in two parts, as in "Left sleeve" and "torn".

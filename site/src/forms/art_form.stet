@@ -4,6 +4,7 @@ import ../rules/edits
 import ../rules/looks { look_at }
 import ../rules/series { Look }
 import ../studio
+import ../wording
 import ./fields { HolderField }
 import ./form { Form }
 import ./open_form { Subject }
@@ -40,7 +41,12 @@ pub view ArtForm(subject: Subject) {
             </select>
           </label>
         }
-        if @thing.kind == :prop { <HolderField label="Held by" holder={edit @look.holder}/> }
+        if @look.deleted_holder is not none {
+          <p>{wording.held_by(studio.series, @look)}</p>
+          <button type="button" on.click={@look.deleted_holder = none}>"Change the holder"</button>
+        } else if @thing.kind == :prop {
+          <HolderField label="Held by" holder={edit @look.holder}/>
+        }
       </div>
     </div>
     view extra() {

@@ -33,3 +33,22 @@ test "the story that the art should match includes the panel's own changes" {
   tab.click("Match the story")
   expect [tab.value("Left sleeve"), tab.value("Cheek")] == ["torn", "cut"]
 }
+
+test "a deleted holder stays in the art's record until it's changed" {
+  set_time_limit(2m)
+  tab = open_tab("/?screen=cast&thing=heron")
+  tab.click("Edit")
+  tab.click("Delete character")
+  tab.visit("/?panel=1.2.2")
+  tab.click("How Gray sword was inked")
+  tab.click("Save")
+  expect tab.has_text(
+    css(".problem"),
+    "The art has “Held by The Heron (deleted)”, but the story calls for “Held by nobody”.",
+  )
+  tab.click("How Gray sword was inked")
+  tab.click("Change the holder")
+  expect tab.value("Held by") == ""
+  tab.click("Save")
+  expect tab.count(css(".problem")) == 0
+}

@@ -65,7 +65,7 @@ spec fn keeps_step(was: Panel, now: Panel, original: Thing, draft: Thing) -> Boo
 // Each detail that's kept has the state that it was drawn in, wherever it has moved to, and a new
 // one has its first.
 spec fn shows_the_same(was: Look, now: Look, original: Thing, draft: Thing) -> Bool {
-  now.holder == was.holder
+  now == Look { ..was, states: now.states }
     and now.states.size == draft.details.size
     and every index, detail in draft.details {
       if original.details.find_where(it => it.id == detail.id) is some(source) {
@@ -123,7 +123,7 @@ fn refitted(look: Look, original: Thing, draft: Thing) -> Look {
   Look { ..look, states }
 }
 
-// Whatever a character held is left with nobody.
+// Whatever a character held is left with nobody in the story. The art still has it in their hands.
 pub fn remove_thing(edit series: Series, id: Str) {
   spec things = (old series).things
   claim if things.find_where(thing => thing.id == id) is some(index) {
@@ -159,7 +159,7 @@ spec fn other_than(holder: Id?, id: Str) -> Id? {
   if holder == id { none } else { holder }
 }
 
-// The panel has no trace of the thing, even as a holder, and has all else that it had.
+// The panel no longer has the thing's id, even as a holder, and has all else that it had.
 spec fn erases(was: Panel, now: Panel, thing: Thing) -> Bool {
   same_setup(Panel { ..now, cast: was.cast }, was)
     and now.cast == was.cast.filter(id => id != thing.id)
@@ -171,38 +171,48 @@ spec fn erases(was: Panel, now: Panel, thing: Thing) -> Bool {
       now.changes.get(id) == if has_detail(thing, id) { none } else { was.changes.get(id) }
     })
     and every id: Id {
-      id == thing.id
-        or (now.exits.has(id) == was.exits.has(id) and is_let_go(was, now, id, thing.id))
+      id == thing.id or (now.exits.has(id) == was.exits.has(id) and is_let_go(was, now, id, thing))
     }
 }
 
-// The prop's art and its handover are as they were, with nobody in place of this holder.
-spec fn is_let_go(was: Panel, now: Panel, prop: Str, holder: Str) -> Bool {
-  now.drawn(prop)
-      == was.drawn(prop).map(look => Look { ..look, holder: other_than(look.holder, holder) })
-    and now.handovers.get(prop) == was.handovers.get(prop)
-      .map(it => Handover { from: other_than(it.from, holder), to: other_than(it.to, holder) })
+// The prop's handover has nobody in place of this holder, and its art has just their name.
+spec fn is_let_go(was: Panel, now: Panel, prop: Str, holder: Thing) -> Bool {
+  now.drawn(prop) == was.drawn(prop).map(look => by_name(look, holder))
+    and now.handovers.get(prop) == was.handovers.get(prop).map(it => Handover {
+      from: other_than(it.from, holder.id),
+      to: other_than(it.to, holder.id),
+    })
+}
+
+spec fn by_name(look: Look, holder: Thing) -> Look {
+  if look.holder == holder.id {
+    Look { states: look.states, deleted_holder: holder.name }
+  } else {
+    look
+  }
 }
 
 fn erase(edit panel: Panel, thing: Thing) {
   claim erases(old panel, panel, thing)
 
   leave_out(edit panel, thing)
-  forget_holder(edit panel, thing.id)
+  forget_holder(edit panel, thing)
 }
 
-fn forget_holder(edit panel: Panel, id: Str) {
+fn forget_holder(edit panel: Panel, holder: Thing) {
   claim identical(panel, Panel { ..old panel, handovers: panel.handovers, inked: panel.inked })
   claim (panel.inked is none) == (old panel.inked is none)
-  claim every prop: Id { is_let_go(old panel, panel, prop, id) }
+  claim every prop: Id { is_let_go(old panel, panel, prop, holder) }
 
   for _, edit handover in panel.handovers {
-    forget(edit handover.from, id)
-    forget(edit handover.to, id)
+    forget(edit handover.from, holder.id)
+    forget(edit handover.to, holder.id)
   }
 
   if edit panel.inked is some(art) {
-    for _, edit look in art { forget(edit look.holder, id) }
+    for _, edit look in art {
+      if look.holder == holder.id { (look.holder, look.deleted_holder) = (none, holder.name) }
+    }
   }
 }
 

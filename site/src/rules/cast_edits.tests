@@ -37,10 +37,14 @@ test "a state can only be dropped while no panel uses it" {
   expect revise_thing(edit series, ren(), ren()) fails Refusal.changed_elsewhere
 }
 
-test "a thing that's removed leaves no trace, and no contradiction" {
-  for thing in things() {
+test "removing a thing flags only the art that has a prop in its hands" {
+  cases: List<(Text, List<Size>)> = [("ren", [0, 1]), ("mio", [2]), ("lamp", [])]
+  for (id, flagged) in cases {
     var series = tale()
-    remove_thing(edit series, thing.id)
-    expect series.things.size == 2 and is_settled(series)
+    remove_thing(edit series, id)
+    expect series.things.size == 2 and is_sound(series)
+    found = contradictions.in_story(series.story(), series.things)
+    expect found.map(it => it.at) == flagged
+    expect found.all(it => it.thing == "lamp" and it.problem is :misdrawn(_, _))
   }
 }

@@ -49,7 +49,7 @@ pub fn holder_after(past: [Panel], prop: Thing) -> Id? {
 
 pub fn look_after(past: [Panel], thing: Thing) -> Look {
   claim result.states == thing.details.map(detail => state_after(past, detail))
-  claim result.holder == holder_after(past, thing)
+  claim result.holder == holder_after(past, thing) and result.deleted_holder is none
 
   Look {
     states: thing.details.map(detail => state_after(past, detail)),

@@ -58,7 +58,13 @@ pub data Panel {
 pub data Handover { from: Id? = none, to: Id? = none }
 
 // All that can vary about a thing: a state for each of its details, in their order, and a holder.
-pub data Look { states: List<Id>, holder: Id? = none }
+pub data Look {
+  states: List<Id>,
+  holder: Id? = none,
+  // The name of a character who holds it in the art, but has since been deleted. The story never
+  // calls for that, so such art is flagged and is no reference.
+  deleted_holder: Text? = none,
+}
 
 // One line of a checklist.
 pub type Fact = state(detail: Id, state: Id) | holder(prop: Id, holder: Id?)

@@ -89,5 +89,6 @@ fn has_state(thing: Thing, detail: Str, state: Str) -> Bool {
 fn fits(series: Series, thing: Thing, look: Look) -> Bool {
   look.states.size == thing.details.size
     and can_hold(series, look.holder, thing)
+    and (look.deleted_holder is none or (thing.kind == :prop and look.holder is none))
     and every index, detail in thing.details { detail.state(look.states[index]) is not none }
 }

@@ -26,6 +26,17 @@ test "a panel can't name what isn't there" {
   for one in broken { expect not is_sound(with_panels([one])) }
 }
 
+test "only a prop that nobody else holds can be inked in a deleted character's hands" {
+  cases: List<(Text, Id?, Bool)> = [
+    ("lamp", none, true), ("lamp", "ren", false), ("mio", none, false),
+  ]
+  for (id, holder, is_allowed) in cases {
+    var one = inked(panel(1), holder: holder)
+    if edit one.inked is some(art) { art[id].deleted_holder = "Iwao" }
+    expect is_sound(with_panels([one])) == is_allowed
+  }
+}
+
 test "two panels can't share an id or a place" {
   expect not is_sound(with_panels([panel(1), Panel { ..panel(1), id: "other" }]))
   expect not is_sound(with_panels([panel(1), Panel { ..panel(2), id: "p1" }]))
