@@ -52,3 +52,13 @@ test "a deleted holder stays in the art's record until it's changed" {
   tab.click("Save")
   expect tab.count(css(".problem")) == 0
 }
+
+test "a form that another tab has overtaken doesn't pass wrong art off as right" {
+  (first, second) = (open_tab("/?panel=1.1.3"), open_tab("/?panel=1.1.3"))
+  first.click("How Ren was inked")
+  second.click("How Ren was inked")
+  second.type("Left sleeve", "torn")
+  second.click("Save")
+  first.click("Save")
+  expect second.texts(css(".problem b")) == ["Inked differently from the story."]
+}

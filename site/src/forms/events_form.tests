@@ -101,3 +101,29 @@ test "a handover in a flashback starts from whoever had the prop then" {
   tab.click("Changes hands here")
   expect tab.value("From") == "ren"
 }
+
+test "a form that another tab has overtaken doesn't erase the injury that it recorded" {
+  (first, second) = (open_tab("/?panel=2.1.3"), open_tab("/?panel=2.1.3"))
+  first.click("Change Ren here")
+  first.type("Cheek", "cut")
+  second.click("Change Ren here")
+  second.type("Left sleeve", "torn")
+  second.click("Save")
+  first.click("Save")
+  expect second.texts(css("[data-card=ren] .fact")) == ["Left sleeve torn", "Cheek bandaged"]
+  expect first.is_visible("Another tab has changed this meanwhile. Cancel, and open it again.")
+}
+
+test "two tabs can't each add a state of the same name, which would never match" {
+  set_time_limit(2m)
+  tabs = [open_tab("/?panel=2.1.3"), open_tab("/?panel=1.4.2")]
+  for tab in tabs {
+    tab.click("Change Ren here")
+    tab.type("Cheek", "Something new…")
+    tab.type("New state", "muddy")
+  }
+
+  for tab in tabs { tab.click("Save") }
+  tabs[0].click("Change Ren here")
+  expect tabs[0].count(css("option", text: "muddy")) == 1
+}

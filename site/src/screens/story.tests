@@ -67,3 +67,14 @@ test "the keys move a panel within its scene" {
   tab.press("space")
   expect places(tab, "lesson") == ["1.4.1", "1.4.3", "1.4.2"]
 }
+
+test "a scene that another tab has deleted isn't brought back by saving its form" {
+  set_time_limit(2m)
+  (first, second) = (open_tab("/?screen=story"), open_tab("/?screen=story"))
+  first.click("Edit “The fire”")
+  second.click("Edit “The fire”")
+  second.click("Delete scene")
+  first.click("Save")
+  expect second.count(css("[data-scene=fire]")) == 0
+  expect first.is_visible("That couldn't be saved, since something that it needs has been deleted.")
+}
