@@ -109,8 +109,8 @@ The page can't read a drawing. It knows only what has been recorded about one.
 - A handover from the wrong person is flagged, and the prop still goes to whoever receives it.
 - Deleting a character turns "held by them" into "held by nobody" in the story. A panel that was
   inked with the prop in their hands is flagged, and is no reference for it until it's redrawn.
-- A form for a panel or a thing is refused if another tab has meanwhile changed what it edits. For
-  **Change** and **As inked**, the last one to be saved wins.
+- A form is refused if another tab has meanwhile changed what it edits. For **Change** and
+  **As inked**, that includes the thing's details and their states.
 - A flashback is any panel that happens before one that's printed earlier. After an opening that
   jumps ahead, that's everything until the story catches up. It only affects the border and labels.
 

@@ -251,9 +251,9 @@ The form for the art opens with the look that's due
   tests: forms/art_form.tests
 
 A panel's form is saved over another tab's
-  file:  forms/panel_form.stet
-  right: edits.check_not_overtaken(series, original_scene, original)
-  wrong: edits.check_not_overtaken(series, original_scene, original) catch _ {}
+  file:  forms/open_form.stet
+  right: overtaking.check_panel(form.series, now, id)
+  wrong: overtaking.check_panel(now, now, id)
   tests: forms/panel_form.tests
 
 An edit is saved though the series no longer hangs together

@@ -1,6 +1,7 @@
 // Which form is open, if any.
 import widgets/toasts
 import ../rules/edits { Refusal }
+import ../rules/overtaking
 import ../rules/series { Id, Panel, Series, Thing }
 import ../studio
 import ../wording
@@ -22,17 +23,40 @@ pub type Request =
   | events(panel: Id, thing: Id)
   | art(panel: Id, thing: Id)
 
-var request: Request? = none
+// `series` is as it was when the form opened.
+data Opened { request: Request, series: Series }
 
-pub fn open(take wanted: Request) { @request = wanted }
+var opened: Opened? = none
 
-pub fn close() { @request = none }
+pub fn open(take request: Request) { @opened = Opened { request, series: studio.series } }
+
+pub fn close() { @opened = none }
 
 // Makes a form's change and closes it. If that's refused, the form stays, and this says why.
 pub fn submit(make_change: pure fn(edit Series) fails Refusal) -> Text? {
-  studio.try_change(make_change) catch refusal { return wording.refusal(refusal) }
+  form = copy @opened else panic("only a form that's open is submitted")
+  studio.try_change(series => {
+    check_not_overtaken(form, series)
+    make_change(edit series)
+  }) catch refusal {
+    return wording.refusal(refusal)
+  }
+
   close()
   none
+}
+
+// There's no `else` here, so a new kind of form has to say what it writes over.
+fn check_not_overtaken(form: Opened, now: Series) {
+  match form.request {
+    :title => overtaking.check_title(form.series, now)
+    :scene(some(id)) => overtaking.check_scene(form.series, now, id)
+    :panel(id) => overtaking.check_panel(form.series, now, id)
+    :events(panel, thing) => overtaking.check_events(form.series, now, panel, thing)
+    :art(panel, thing) => overtaking.check_art(form.series, now, panel, thing)
+    :thing(_) => {}  // revise_thing makes its own check.
+    :scene(none) | :new_panel(_) | :new_thing(_) => {}
+  }
 }
 
 // One thing in one panel.
@@ -44,7 +68,7 @@ fn subject(panel: Str, thing: Str) -> Subject? {
 }
 
 pub view OpenForm() {
-  match @request {
+  match @opened?.request {
     none => {}
     some(:title) => <TitleForm/>
     some(:scene(id)) => <SceneForm id={id}/>

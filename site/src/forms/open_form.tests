@@ -16,7 +16,7 @@ const trials: List<Trial> = [
   Trial {
     address: "/?screen=story",
     presses: ["Edit “The fire”"],
-    fields: [("Title", "New"), ("When it happens", "Later")],
+    fields: [("When it happens", "Later"), ("Title", "New")],
   },
   Trial {
     address: "/?panel=1.3.3",
@@ -80,4 +80,16 @@ test "every form is saved beside another tab's work on something else" {
   first.click("Save")
   expect first.count(css("dialog")) == 0 and saved(first) != before
   expect second.is_visible("Left sleeve patched")
+}
+
+test "a tab that slept through another's work is refused once, and then catches up" {
+  tab = open_blank_tab()
+  tab.visit("/?panel=1.4.2")
+  tab.click("Robe clean")
+  renamed = (saved(tab) else "").replace("The Moon Lantern", "Volume one")
+  tab.store(:unsent, "series", renamed, is_heard: false)
+  for label in ["Series", "Rename…", "Save"] { tab.click(label) }
+  expect saved(tab) == renamed
+  for label in ["Cancel", "Series", "Rename…"] { tab.click(label) }
+  expect tab.value("Title") == "Volume one"
 }

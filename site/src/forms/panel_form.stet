@@ -58,11 +58,7 @@ view PanelForm(original: Panel, original_scene: Id, is_new: Bool) {
 
     (caption, dialogue) = (unicode.trim(@draft.caption), unicode.trim(@draft.dialogue))
     panel = Panel { ..@draft, place, caption, dialogue }
-    @problem = if is_new {
-      add(panel, @scene)
-    } else {
-      revise(original, original_scene, panel, @scene)
-    }
+    @problem = if is_new { add(panel, @scene) } else { revise(panel, @scene) }
   }
 
   <Form title={if is_new { "New panel" } else { "Edit panel" }} problem={@problem} on.save={save()}>
@@ -88,16 +84,8 @@ view PanelForm(original: Panel, original_scene: Id, is_new: Bool) {
   </Form>
 }
 
-fn revise(
-  take original: Panel,
-  take original_scene: Id,
-  take draft: Panel,
-  take scene: Id,
-) -> Text? {
-  open_form.submit(series => {
-    edits.check_not_overtaken(series, original_scene, original)
-    edits.revise_panel(edit series, scene, draft)
-  })
+fn revise(take draft: Panel, take scene: Id) -> Text? {
+  open_form.submit(series => edits.revise_panel(edit series, scene, draft))
 }
 
 fn add(take panel: Panel, take scene: Id) -> Text? {

@@ -305,27 +305,6 @@ fn take_draft(edit panel: Panel, draft: Panel, absent: [Thing]) {
   (panel.shot, panel.effect) = (draft.shot, draft.effect)
 }
 
-// `original` and `scene` are as they were when a draft was begun. If another tab has revised the
-// panel since, the draft would undo that, and erase the changes and art of whatever it added.
-pub fn check_not_overtaken(series: Series, scene: Str, original: Panel) {
-  claim succeeds
-    == (position(series, original.id) is some(at)
-      and series.scene_of(original.id)?.id == scene
-      and same_setup(series.story()[at], Panel {
-        ..original,
-        picture: series.story()[at].picture,
-        ticked: series.story()[at].ticked,
-      }))
-
-  now = series.story().first_where(panel => panel.id == original.id) else fail Refusal.missing
-  is_same = series.scene_of(original.id)?.id == scene
-    and (now.place, now.shot, now.effect) == (original.place, original.shot, original.effect)
-    and now.cast == original.cast
-    and now.caption == original.caption
-    and now.dialogue == original.dialogue
-  if not is_same { fail Refusal.changed_elsewhere }
-}
-
 // All that happens to one thing in one panel. A state that its detail doesn't have yet is added.
 pub data Events {
   states: Map<Id, State> = Map(),

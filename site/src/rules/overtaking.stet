@@ -1,0 +1,68 @@
+// A form saves all of its fields, so it would undo what another tab has done to them since it
+// opened. Each check takes the series as it was then and as it is now, and refuses such a save.
+import ./edit_words { position, same_setup }
+import ./edits { Refusal }
+import ./series { Panel, Scene, Series, Thing }
+
+pub fn check_title(was: Series, now: Series) { check_same(was.title == now.title) }
+
+pub fn check_scene(was: Series, now: Series, id: Str) {
+  (before, after) = (find_scene(was, id), find_scene(now, id))
+  check_same(before.title == after.title and before.time == after.time)
+}
+
+// An old cast would also erase the changes and the art of whatever had been added to it.
+pub fn check_panel(was: Series, now: Series, id: Str) {
+  claim succeeds
+    == (position(was, id) is some(from)
+      and position(now, id) is some(at)
+      and now.scene_of(id)?.id == was.scene_of(id)?.id
+      and same_setup(now.story()[at], Panel {
+        ..was.story()[from],
+        picture: now.story()[at].picture,
+        ticked: now.story()[at].ticked,
+      }))
+
+  (before, after) = (find_panel(was, id), find_panel(now, id))
+  check_same(
+    was.scene_of(id)?.id == now.scene_of(id)?.id
+      and (before.place, before.shot, before.effect) == (after.place, after.shot, after.effect)
+      and before.cast == after.cast
+      and before.caption == after.caption
+      and before.dialogue == after.dialogue
+  )
+}
+
+// The details count too, or a state that's typed in could repeat one that has just been added.
+pub fn check_events(was: Series, now: Series, panel: Str, id: Str) {
+  (before, after, thing) = (find_panel(was, panel), find_panel(now, panel), find_thing(now, id))
+  check_same(
+    find_thing(was, id).details == thing.details
+      and thing.details.all(it => before.changes.get(it.id) == after.changes.get(it.id))
+      and before.handovers.get(id) == after.handovers.get(id)
+      and before.exits.has(id) == after.exits.has(id)
+  )
+}
+
+pub fn check_art(was: Series, now: Series, panel: Str, id: Str) {
+  check_same(
+    find_thing(was, id).details == find_thing(now, id).details
+      and find_panel(was, panel).drawn(id) == find_panel(now, panel).drawn(id)
+  )
+}
+
+fn check_same(is_same: Bool) {
+  if not is_same { fail Refusal.changed_elsewhere }
+}
+
+fn find_scene(series: Series, id: Str) -> read Scene {
+  series.scenes.first_where(scene => scene.id == id) else fail Refusal.missing
+}
+
+fn find_panel(series: Series, id: Str) -> Panel {
+  series.story().first_where(panel => panel.id == id) else fail Refusal.missing
+}
+
+fn find_thing(series: Series, id: Str) -> read Thing {
+  series.thing(id) else fail Refusal.missing
+}
