@@ -79,3 +79,13 @@ test "saving a form with nothing changed is no step to undo" {
   tab.click("Save")
   expect tab.count(css("dialog")) == 0 and tab.is_disabled("Undo")
 }
+
+test "Undo in a tab that slept through another's work doesn't erase it" {
+  tab = open_tab("/?panel=1.4.2")
+  tab.click("Left sleeve intact")
+  renamed = (tab.stored(:unsent, "series") else "").replace("The Moon Lantern", "Volume one")
+  tab.store(:unsent, "series", renamed, is_heard: false)
+  tab.click("Undo")
+  expect tab.stored(:unsent, "series") == renamed
+  expect tab.is_visible("Volume one") and tab.is_disabled("Undo")
+}
