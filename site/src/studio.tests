@@ -89,3 +89,27 @@ test "Undo in a tab that slept through another's work doesn't erase it" {
   expect tab.stored(:unsent, "series") == renamed
   expect tab.is_visible("Volume one") and tab.is_disabled("Undo")
 }
+
+// A tab falls behind if it's frozen while another saves, or if its own last save failed.
+test "no two presses in a tab that has fallen behind erase another's work" {
+  set_time_limit(3m)
+  (tab, is_frozen) = (open_tab("/?panel=1.3.3"), each(true, false))
+  for label in ["Back to pencil", "Left sleeve torn", "Undo"] { tab.click(label) }
+  if not is_frozen {
+    tab.set_storage_full(true)
+    for label in ["Redo", "Undo"] { tab.click(label) }
+    tab.set_storage_full(false)
+  }
+
+  renamed = (tab.stored(:unsent, "series") else "").replace("The Moon Lantern", "Volume one")
+  tab.store(:unsent, "series", renamed, is_heard: not is_frozen)
+  for _ in 0..2 {
+    match each(0..3) {
+      0 => tab.press("ctrl+z")
+      1 => tab.press("ctrl+shift+z")
+      else => tab.click(css("aside > header button"))
+    }
+
+    expect (tab.stored(:unsent, "series") else "").contains("Volume one")
+  }
+}
