@@ -62,10 +62,27 @@ pub fn new_id() -> Id { Random.below(1 << 48).hex(12) }
 
 pub fn undo() {
   var restored = copy @series
-  if @history.undo(edit restored) { @store.set(restored) }
+  if @history.undo(edit restored) { restore(restored) }
 }
 
 pub fn redo() {
   var restored = copy @series
-  if @history.redo(edit restored) { @store.set(restored) }
+  if @history.redo(edit restored) { restore(restored) }
+}
+
+// A tab that was frozen may only now hear of another's work, which the slot's `set` would erase.
+fn restore(restored: Series) {
+  shown = copy @series
+  is_restored = @store.change(current => {
+    if current != shown { return false }
+    current = copy restored
+    true
+  })
+
+  if not is_restored {
+    toasts.show(
+      "Another tab has changed the series, so there's nothing to undo or redo.",
+      kind: :warning,
+    )
+  }
 }
