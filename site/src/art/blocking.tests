@@ -1,4 +1,4 @@
-import ../rules/tales { handing, panel, things }
+import ../rules/tales { handing, inked, panel, things }
 
 // The ids of the panel's cast, by where their middles are from left to right.
 fn left_to_right(story: [Panel], at: Size) -> List<Text> {
@@ -12,4 +12,10 @@ test "a prop is drawn once, by whoever holds it, or else on the floor" {
   expect left_to_right(story, 0) == ["lamp", "ren", "mio"]
   expect left_to_right(story, 1) == ["ren", "lamp", "mio"]
   expect left_to_right(story, 2) == ["ren", "mio", "lamp"]
+}
+
+test "a sketch of inked art leaves out what the art lacks" {
+  var one = inked(panel(1))
+  if edit one.inked is some(art) { art.retain((id, _) => id != "mio") }
+  expect left_to_right([one], 0) == ["lamp", "ren"]
 }

@@ -1,4 +1,4 @@
-import test_tabs { BrowserTab, css, open_tab }
+import test_tabs { BrowserTab, css, open_tab, role }
 
 with test_tabs
 
@@ -59,4 +59,15 @@ test "the next appearance follows the chosen order too" {
   expect tab.texts(css(".after .place")) == ["2.1.1"]
   tab.click("Reading order")
   expect tab.texts(css(".after .place")) == ["1.4.2"]
+}
+
+test "a link to inked art that lacks the thing doesn't say that it's the same" {
+  tab = open_tab("/?panel=1.3.3")
+  tab.click("Edit panel")
+  tab.type(css("#cast"), "mi")
+  tab.click(role(:option, "Mio"))
+  tab.click("Save")
+  tab.press("right")
+  expect tab.texts(css(".before [data-thing=mio] .place")) == ["1.3.3"]
+  expect tab.texts(css(".before [data-thing=mio] small")) == ["Missing from the art"]
 }
