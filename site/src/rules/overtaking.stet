@@ -63,6 +63,4 @@ fn find_panel(series: Series, id: Str) -> Panel {
   series.story().first_where(panel => panel.id == id) else fail Refusal.missing
 }
 
-fn find_thing(series: Series, id: Str) -> read Thing {
-  series.thing(id) else fail Refusal.missing
-}
+fn find_thing(series: Series, id: Str) -> read Thing { series.thing(id) else fail Refusal.missing }

@@ -1,7 +1,7 @@
 // The centered panel, with a thread from each thing in it to its previous and next appearance.
 import ../../parts/frame { Frame, Thumbnail }
 import ../../parts/hue { hue_of }
-import ../../rules/looks { look_at }
+import ../../rules/likeness { likeness }
 import ../../rules/order { Order }
 import ../../rules/series { Thing }
 import ../../studio
@@ -63,10 +63,12 @@ view Appearance(at: Size, link: Link, side: Side) {
 
 // How the thing is there, where that's different from here.
 fn comparison(thing: Thing, there: Size, here: Size) -> Text {
-  (then, now) = (look_at(studio.story, there, thing), look_at(studio.story, here, thing))
-  if studio.story[there].drawn(thing.id) is some(drawn) and drawn != then { return "Inked wrongly" }
-  if then == now { return "Same as here" }
-  wording.differences(studio.series, thing, then, now).join(" · ")
+  match likeness(studio.story, there, here, thing) {
+    :same => "Same as here"
+    :differs(then, now) => wording.differences(studio.series, thing, then, now).join(" · ")
+    :misdrawn => "Inked wrongly"
+    :left_out => "Missing from the art"
+  }
 }
 
 // Each row is 100 units tall. The style sheet mirrors the threads on the right.
