@@ -44,6 +44,8 @@ The rules are in site/src/rules, which has no vars or views. These are proved fo
 - **A link goes to the nearest appearance** in the chosen order, and is only missing if there's
   none. Reading order has every panel once, by chapter, page and number, and the flashbacks are just
   the panels that happen before one that's printed earlier.
+- **A link only says "Same as here"** if the thing has the same look there, and any inked art is
+  recorded with that look. If the art there is wrong or lacks the thing, it says that.
 - **The checklist** has a line for each detail and for a prop's holder, and each agrees with the
   look. "Since" is the panel that last changed the line. "Not yet" is the last one to change it to
   something else that's printed earlier and happens later, and is only missing if there's none.

@@ -160,8 +160,8 @@ A sketch in pencil has the look that the story ends with
 
 A sketch of inked art hides its mistakes
   file:  art/blocking.stet
-  right: panel.drawn(id) else looks.look_at
-  wrong: looks.look_at
+  right: try panel.drawn(id)
+  wrong: looks.look_at(story, at, thing)
   tests: screens/pages.tests
 
 A sketch's room has no marks

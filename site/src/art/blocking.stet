@@ -20,7 +20,8 @@ pub fn actors(story: [Panel], at: Size, things: [Thing]) -> List<Actor> {
   panel = story[at]
   cast = panel.cast.filter_map(id => {
     thing = try things.first_where(it => it.id == id)
-    Actor { thing, look: panel.drawn(id) else looks.look_at(story, at, thing) }
+    look = if panel.is_inked() { try panel.drawn(id) } else { looks.look_at(story, at, thing) }
+    Actor { thing, look }
   })
 
   people = line_up(cast.filter(it => it.thing.kind == :character), panel.shot)

@@ -22,6 +22,10 @@ pub fn likeness(story: [Panel], there: Size, here: Size, thing: Thing) -> Likene
   claim if result is :differs(then, now) { then == due and now == needed and then != now }
 
   (then, now) = (look_at(story, there, thing), look_at(story, here, thing))
-  if story[there].drawn(thing.id) is some(drawn) and drawn != then { return :misdrawn }
+  if story[there].is_inked() {
+    drawn = story[there].drawn(thing.id) else return :left_out
+    if drawn != then { return :misdrawn }
+  }
+
   if then == now { :same } else { :differs(then, now) }
 }
