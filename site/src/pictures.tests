@@ -1,5 +1,7 @@
 import codec
+import json
 import test_tabs { BrowserTab, becomes_true, css, open_tab }
+import ./rules/series { Series }
 
 with test_tabs
 
@@ -64,4 +66,54 @@ test "a download that lacks a scan says so" {
   tab.click("Download this series")
   expect becomes_true(10s, () => tab.downloads().size == 1)
   expect tab.is_visible("The file lacks 1 scan, which this browser couldn't read.")
+}
+
+fn download(tab: BrowserTab) -> List<u8> {
+  tab.click("Series")
+  tab.click("Download this series")
+  expect becomes_true(10s, () => tab.downloads().size == 1)
+  tab.downloads()[0].body
+}
+
+fn open_elsewhere(bytes: [u8]) -> BrowserTab {
+  other = open_tab("/?screen=cast", browser: "studio")
+  other.add_file("series.json", "application/json", bytes)
+  other.click("Open a series file")
+  other.type(css("header input[type=file]"), "series.json")
+  expect becomes_true(10s, () => other.is_visible("Replace"))
+  other.click("Replace")
+  expect becomes_true(10s, () => other.is_visible("Drawing checklist"))
+  other
+}
+
+fn scan_of(tab: BrowserTab, panel: Str) -> Text {
+  saved = json.decode<Series>(tab.stored(:unsent, "series") else "")
+  key_of(saved.story().first_where(it => it.id == panel)?.picture else "")
+}
+
+test "each scan either reaches the other browser, or is counted in a warning at both ends" {
+  set_time_limit(4m)
+  (tab, panels) = (open_tab("/"), ["1.4.1", "1.4.2"])
+  for panel in panels {
+    tab.visit("/?panel={panel}")
+    choose_scan(tab, "image/gif")
+    expect shows_scan(tab)
+  }
+
+  var lost = List<Text>()
+  for panel in panels {
+    if each(false, true) { lost.push(scan_of(tab, panel)) }
+  }
+
+  for key in lost { tab.store_file(key, none) }
+  other = open_elsewhere(download(tab))
+  for panel in panels {
+    key = scan_of(other, panel)
+    expect other.stored_file(key)?.body == tab.stored_file(key)?.body
+    expect (other.stored_file(key) is none) == lost.has(key)
+  }
+
+  scans = lost.size.with_noun("scan", "scans")
+  expect tab.has_text(css("body"), "The file lacks {scans},") == not lost.is_empty()
+  expect other.has_text(css("body"), "{scans} couldn't be restored") == not lost.is_empty()
 }
