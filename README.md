@@ -22,6 +22,7 @@ It's written in Stet, whose pages are experimental. It has only been tried in Ch
 
 The keys are ← and → to step, O to switch order, / to search, and Ctrl+Z or ⌘Z to undo. Work is
 saved in this browser. The menu under the series' title downloads it as one file, scans included.
+If a scan can't be put in the file, or restored from it, the page says so.
 
 ## The rules, and what's proved
 

@@ -62,9 +62,7 @@ test "a download that lacks a scan says so" {
   tab.click("Robe clean")
   saved = tab.stored(:unsent, "series") else ""
   tab.store(:unsent, "series", saved.replace(`"id":"1.4.2",`, `"id":"1.4.2","picture":"lost",`))
-  tab.click("Series")
-  tab.click("Download this series")
-  expect becomes_true(10s, () => tab.downloads().size == 1)
+  _ = download(tab)
   expect tab.is_visible("The file lacks 1 scan, which this browser couldn't read.")
 }
 

@@ -18,11 +18,16 @@ pub action download() {
   skip if running
 
   var contents = SeriesFile { series: studio.series }
-  for id in contents.series.story().filter_map(panel => panel.picture) {
+  scans = scans_of(contents.series)
+  for id in scans {
     contents.pictures[id] = await pictures.pack(id) else continue
   }
 
   Files.download(File([json.encode(contents)], "{contents.series.title}.json"))
+  lost = scans.size - contents.pictures.size
+  if lost > 0 {
+    warn("The file lacks {lost.with_noun("scan", "scans")}, which this browser couldn't read.")
+  }
 }
 
 pub action open(file: File) {
@@ -32,13 +37,13 @@ pub action open(file: File) {
   contents = json.try_decode<SeriesFile>(text) else return refuse(file)
   if not is_sound(contents.series) { return refuse(file) }
   if not await may_replace("Open “{contents.series.title}”?") { return }
-  var lost = 0
+  var lost = scans_of(contents.series)
   for id, packed in contents.pictures {
-    if not await pictures.unpack(id, packed) { lost += 1 }
+    if await pictures.unpack(id, packed) { lost.swap_remove(id) }
   }
 
-  if lost > 0 {
-    toasts.show("{lost.with_noun("scan", "scans")} couldn't be stored.", kind: :warning)
+  if not lost.is_empty() {
+    warn("{lost.size.with_noun("scan", "scans")} couldn't be restored from the file.")
   }
 
   replace_with(contents.series)
@@ -55,6 +60,11 @@ pub action start_afresh() {
 
   if await may_replace("Start a new series?") { replace_with(Series { title: "Untitled series" }) }
 }
+
+fn scans_of(series: Series) -> Set<Id> { Set.of(series.story().filter_map(panel => panel.picture)) }
+
+// It stays until it's dismissed, since a large file takes long enough to look away.
+fn warn(text: Str) { toasts.show(text, kind: :warning, duration: 0s) }
 
 fn refuse(file: File) {
   toasts.show("“{Files.name(file)}” isn't a series that this page can read.", kind: :error)
