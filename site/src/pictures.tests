@@ -91,13 +91,7 @@ fn scan_of(tab: BrowserTab, panel: Str) -> Text {
 
 test "each scan either reaches the other browser, or is counted in a warning at both ends" {
   set_time_limit(4m)
-  (tab, panels) = (open_tab("/"), ["1.4.1", "1.4.2"])
-  for panel in panels {
-    tab.visit("/?panel={panel}")
-    choose_scan(tab, "image/gif")
-    expect shows_scan(tab)
-  }
-
+  (tab, panels) = (with_two_scans(), ["1.4.1", "1.4.2"])
   var lost = List<Text>()
   for panel in panels {
     if each(false, true) { lost.push(scan_of(tab, panel)) }
@@ -114,4 +108,42 @@ test "each scan either reaches the other browser, or is counted in a warning at 
   scans = lost.size.with_noun("scan", "scans")
   expect tab.has_text(css("body"), "The file lacks {scans},") == not lost.is_empty()
   expect other.has_text(css("body"), "{scans} couldn't be restored") == not lost.is_empty()
+}
+
+fn with_two_scans() -> BrowserTab {
+  tab = open_tab("/")
+  for panel in ["1.4.1", "1.4.2"] {
+    tab.visit("/?panel={panel}")
+    choose_scan(tab, "image/gif")
+    expect shows_scan(tab)
+  }
+
+  tab
+}
+
+test "a file can be read a line at a time, and one that's cut short keeps the scans before the cut" {
+  set_time_limit(4m)
+  tab = with_two_scans()
+  lines = download(tab).utf8_lossy().lines().map(line => Text(line))
+  expect lines.map(line => line.contains(`"bytes"`)) == [false, true, true, false]
+
+  kept = each(0..2)
+  other = open_elsewhere(concat([lines[..kept + 1].join("\n"), "\n", lines[kept + 1][..40]]))
+  expect ["1.4.1", "1.4.2"].count(it => other.stored_file(scan_of(other, it)) is not none) == kept
+  expect other.has_text(css("body"), "{(2 - kept).with_noun("scan", "scans")} couldn't be restored")
+}
+
+test "a file opens with its scan however its JSON is laid out, as in an earlier page's" {
+  set_time_limit(4m)
+  gap = each("", "\n", "\r\n  ")
+  panel = `{"id":"p","place":{"chapter":1,"page":1,"number":1},"picture":"dot"}`
+  parts = [
+    `{"series":`,
+    `{"title":"Old","scenes":[{"id":"s","title":"S","panels":[` + panel + "]}]},",
+    `"pictures":{`,
+    `"dot":{"content_type":"image/gif","bytes":"R0lGODlh"}`,
+    "}}",
+  ]
+  other = open_elsewhere(parts.join(gap))
+  expect other.stored_file(key_of("dot"))?.text() == "GIF89a"
 }
