@@ -122,7 +122,9 @@ The page can't read a drawing. It knows only what has been recorded about one.
 The browser keeps one series at a time, in about 5 MB, and 1,000 panels took about 0.3 MB. At that
 size the desk answered within a quarter of a second, and a screen that sketches every panel took
 about a second and a half. Scans are stored apart from that, and one that's removed goes on taking
-up room until the site's data is cleared.
+up room until the site's data is cleared. `slow/large_backup.py` takes 440 MB of scans into a file and
+back, which is a few minutes' work, so the gate leaves it out. For a minute or so after it starts,
+Chromium has no room to make a file of over 500 MB, and the page says so.
 
 ## Stet's parts
 

@@ -20,6 +20,7 @@ from pathlib import Path
 
 PROJECT = Path(__file__).resolve().parent.parent
 SCAN_SIZE = 4 << 20
+HAS_ROOM = "new Blob([new Uint8Array(600 << 20)]).slice(0, 1).text().then(() => true, () => false)"
 
 
 class QuietHandler(http.server.SimpleHTTPRequestHandler):
@@ -53,6 +54,10 @@ class Browser:
         self.call("Page.enable")
         self.call("Page.setInterceptFileChooserDialog", enabled=True)
 
+        # Until Chromium has finished starting up, it has room for only 500 MB of blobs.
+        self.wait_for("Chromium to start", lambda: self.evaluate(HAS_ROOM))
+        self.call("HeapProfiler.collectGarbage")
+
     def close(self):
         self.process.terminate()
         self.process.wait()
@@ -71,15 +76,15 @@ class Browser:
                 return message["result"]
 
     def evaluate(self, code):
-        return self.call("Runtime.evaluate", expression=code, returnByValue=True)["result"].get("value")
+        answer = self.call("Runtime.evaluate", expression=code, returnByValue=True, awaitPromise=True)
+        return answer["result"].get("value")
 
     def wait_for(self, what, find):
-        deadline = time.monotonic() + 120
+        deadline = time.monotonic() + 240
         while time.monotonic() < deadline:
             screen = self.evaluate("document.body?.innerText") or ""
-            for trouble in ["Something went wrong", "couldn't", "isn't a series"]:
-                if trouble in screen:
-                    sys.exit(f"FAILED: waiting for {what}, the page says “{trouble}”.")
+            if any(words in screen for words in ["Something went wrong", "couldn't", "isn't a series"]):
+                sys.exit(f"FAILED: waiting for {what}, the page ends with {screen[-120:]!r}.")
             if found := find():
                 return found
             time.sleep(0.05)

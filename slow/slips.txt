@@ -282,6 +282,6 @@ A change that does nothing is a step to undo
 
 A file is opened though it doesn't hang together
   file:  series_file.stet
-  right: if not is_sound(contents.series) { return refuse(file) }
-  wrong: _ = is_sound(contents.series)
+  right: if not is_sound(opened.series()) { return refuse(file) }
+  wrong: _ = is_sound(opened.series())
   tests: series_file.tests

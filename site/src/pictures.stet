@@ -1,5 +1,6 @@
 // The studio's own scans of its panels. They're too large for the series' slot, so each is stored
 // as a file, and a panel has only its id. None is ever deleted, since Undo may want it back.
+import json { Json }
 import widgets/toasts
 import ./rules/edits
 import ./rules/series { Id }
@@ -9,6 +10,7 @@ const formats: List<Text> = ["image/png", "image/jpeg", "image/webp", "image/gif
 
 // A picture as it travels in a series file.
 pub data Packed { content_type: Text, bytes: List<u8> }
+pub Packed is Json
 
 fn key_of(id: Str) -> Text { "pictures/{id}" }
 

@@ -1,30 +1,24 @@
 // The series as a file, to keep as a backup or to pass round the studio.
-import browser
-import json { Json }
 import router
 import widgets/dialog
 import widgets/toasts
 import ./address
-import ./pictures { Packed }
-import ./rules/series { Id, Series }
+import ./file_format
+import ./rules/series { Series }
 import ./rules/soundness { is_sound }
 import ./sample/sample
 import ./studio
 
-data SeriesFile { series: Series, pictures: Map<Id, Packed> = Map() }
-SeriesFile is Json { is_saved = true }
-
 pub action download() {
   skip if running
 
-  var contents = SeriesFile { series: studio.series }
-  scans = scans_of(contents.series)
-  for id in scans {
-    contents.pictures[id] = await pictures.pack(id) else continue
-  }
+  (file, lost) = await file_format.write(copy studio.series) else return toasts.show(
+    "This browser couldn't find room to make the file.",
+    kind: :error,
+    duration: 0s,
+  )
 
-  Files.download(File([json.encode(contents)], "{contents.series.title}.json"))
-  lost = scans.size - contents.pictures.size
+  Files.download(file)
   if lost > 0 {
     warn("The file lacks {lost.with_noun("scan", "scans")}, which this browser couldn't read.")
   }
@@ -33,20 +27,15 @@ pub action download() {
 pub action open(file: File) {
   queue if running
 
-  text = await Files.read_text(file) else ""
-  contents = json.try_decode<SeriesFile>(text) else return refuse(file)
-  if not is_sound(contents.series) { return refuse(file) }
-  if not await may_replace("Open “{contents.series.title}”?") { return }
-  var lost = scans_of(contents.series)
-  for id, packed in contents.pictures {
-    if await pictures.unpack(id, packed) { lost.swap_remove(id) }
+  opened = await file_format.open(file) else return refuse(file)
+  if not is_sound(opened.series()) { return refuse(file) }
+  if not await may_replace("Open “{opened.series().title}”?") { return }
+  lost = await file_format.restore_scans(opened)
+  if lost > 0 {
+    warn("{lost.with_noun("scan", "scans")} couldn't be restored from the file.")
   }
 
-  if not lost.is_empty() {
-    warn("{lost.size.with_noun("scan", "scans")} couldn't be restored from the file.")
-  }
-
-  replace_with(contents.series)
+  replace_with(opened.series())
 }
 
 pub action open_sample() {
@@ -60,8 +49,6 @@ pub action start_afresh() {
 
   if await may_replace("Start a new series?") { replace_with(Series { title: "Untitled series" }) }
 }
-
-fn scans_of(series: Series) -> Set<Id> { Set.of(series.story().filter_map(panel => panel.picture)) }
 
 // It stays until it's dismissed, since a large file takes long enough to look away.
 fn warn(text: Str) { toasts.show(text, kind: :warning, duration: 0s) }
