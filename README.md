@@ -41,7 +41,8 @@ The rules are in site/src/rules, which has no vars or views. These are proved fo
   those of them that aren't in the panel.
 - **A reference matches exactly.** Both its place in the story and the record of its inked art give
   the thing just the look that's needed. Every other panel that matches in that way is offered,
-  once, with the nearest in the story first.
+  once, with the nearest in the story first. A look is the details' states and the holder, so a
+  death or a destruction doesn't count.
 - **A link goes to the nearest appearance** in the chosen order, and is only missing if there's
   none. Reading order has every panel once, by chapter, page and number, and the flashbacks are just
   the panels that happen before one that's printed earlier.
@@ -56,8 +57,8 @@ The rules are in site/src/rules, which has no vars or views. These are proved fo
   handover from someone who didn't have it, a detail that's changed to the state it was in, an
   appearance after its end, and a holder who died in an earlier panel.
 
-The edits are proved too. Each is made unless what it names has gone, or for a reason given here,
-and one that's refused changes nothing.
+The edits are proved too. Each is made so long as what it names is there, unless a reason is given
+here, and one that's refused changes nothing.
 
 - **Inking records the look that's due** for each thing in the panel, and changes nothing else.
   Correcting the art needs an inked panel, and changes only that thing's record there. Going back to
@@ -75,17 +76,19 @@ and one that's refused changes nothing.
   since its form opened. Deleting one takes it out of every panel, leaves what it held with nobody,
   and keeps all else. Art that has a prop in its hands never passes for the prop lying loose.
 
-The claim on inking supposes that no two things share an id. That a series hangs together, with no
-repeated or dangling ids, is checked at run time, at every edit and whenever one is opened. It's
-proved that one which passes has no two things, scenes or panels with one id, no two panels in one
-place, and no panel whose cast, changes, handovers or deaths name a thing or a state that's missing.
+The claim on inking supposes that no two things share an id. That a series hangs together is checked
+at run time, at every edit and whenever one is opened. It's proved that one which passes has no two
+things, details, scenes or panels with one id, no two panels in one place, and no panel whose cast,
+changes, handovers or deaths name a thing or a state that's missing. Whoever starts with a prop,
+gives it or takes it is a character.
 
 The proofs stop at the rules' answers, and say nothing of a call that panics. These are only tested:
 
 - What the screens show and draw. One test steps through the sample in both orders, and compares the
   desk with the rules at every panel.
 - That the forms and buttons call the right edit with the right values, adding a thing, renaming the
-  series, Undo, saving, two tabs at once, and files.
+  series, Undo, saving, two tabs at once, and files. That includes the refusal of an overtaken form
+  for the title, a scene, **Change** or **As inked**, and of one whose scene has gone.
 - The rest of the check that a series hangs together, and that good edits always pass it. Random
   edits are also compared with a plain replay of the story, in rules/model.tests.
 - That no contradiction is listed twice, and the order of the looks on a sheet.

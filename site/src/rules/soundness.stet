@@ -16,6 +16,17 @@ pub fn is_sound(series: Series) -> Bool {
     every panel in series.story() { names_only_its_cast(panel, series.things) }
   }
 
+  // Whoever has a prop is a character, so it's on somebody's checklist.
+  claim if result {
+    (every thing in series.things { is_nobody_or_a_character(thing.first_holder, series.things) })
+      and every panel in series.story() { hands_to_characters(panel, series.things) }
+  }
+
+  // A change is recorded by its detail's id alone, so it would reach two things that shared one.
+  claim if result {
+    series.things.flat_map(thing => thing.details.map(it => it.id)).all_distinct(id => id)
+  }
+
   (story, things) = (series.story(), series.things)
   are_distinct(things.map(thing => thing.id))
     and are_distinct(things.flat_map(thing => thing.details.map(detail => detail.id)))
@@ -37,6 +48,17 @@ spec fn names_only_its_cast(panel: Panel, things: [Thing]) -> Bool {
       }
     })
     and every id in panel.cast { things.any(thing => thing.id == id) }
+}
+
+spec fn hands_to_characters(panel: Panel, things: [Thing]) -> Bool {
+  every _, handover in panel.handovers {
+    is_nobody_or_a_character(handover.from, things)
+      and is_nobody_or_a_character(handover.to, things)
+  }
+}
+
+spec fn is_nobody_or_a_character(holder: Id?, things: [Thing]) -> Bool {
+  holder is none or things.any(thing => holder == thing.id and thing.kind == :character)
 }
 
 fn are_distinct<T: Key + Copy>(items: [T]) -> Bool {
@@ -62,6 +84,8 @@ fn is_sound_panel(series: Series, panel: Panel) -> Bool {
   claim if result and series.things.all_distinct(thing => thing.id) {
     names_only_its_cast(panel, series.things)
   }
+
+  claim if result { hands_to_characters(panel, series.things) }
 
   cast = series.cast_of(panel)
   proof if series.things.all_distinct(thing => thing.id) {
