@@ -285,3 +285,27 @@ A file is opened though it doesn't hang together
   right: if not is_sound(opened.series()) { return refuse(file) }
   wrong: _ = is_sound(opened.series())
   tests: series_file.tests
+
+Change is saved over another tab's handover
+  file:  rules/overtaking.stet
+  right: and before.handovers.get(id) == after.handovers.get(id)
+  wrong:
+  tests: forms/open_form.tests
+
+As inked is refused whenever anything in its panel has changed
+  file:  rules/overtaking.stet
+  right: find_panel(was, panel).drawn(id) == find_panel(now, panel).drawn(id)
+  wrong: find_panel(was, panel) == find_panel(now, panel)
+  tests: forms/open_form.tests
+
+Redo erases work that this tab hasn't heard of
+  file:  studio.stet
+  right: if @history.redo(edit restored) { restore(restored) }
+  wrong: if @history.redo(edit restored) { @store.set(restored) }
+  tests: studio.tests
+
+A file's scans are lost but for the last
+  file:  file_format.stet
+  right: line.strip_suffix(",") else line
+  wrong: line
+  tests: pictures.tests
