@@ -10,6 +10,21 @@ mistakes to find.
 
 It's written in Stet, whose pages are experimental. It has only been tried in Chromium.
 
+## Open questions
+
+Each of these can mislead an assistant or lose work, and is the owner's to decide.
+
+1. **Should a panel where a thing is destroyed, or dies, be a reference for it earlier?** It is now.
+   Destroy the sword in 1.2.3, and 1.2.2 offers that panel to copy from, and says "Same as here".
+   The alternative is to offer no panel from a thing's end onward to one that's before it.
+2. **Should taking a thing out of an inked panel be flagged until it's redrawn?** Adding one is. Now
+   the flag on the dead Master Iwao clears as soon as he's off the list, though the art has him.
+   His changes in that panel go too, with no warning.
+3. **Should art that was inked before a detail was tracked be a reference?** It is now, as if it
+   showed the detail's first state, which nobody has checked. It could wait to be confirmed.
+4. **Should a saved series that can't be read be offered as a download?** Now the first edit to the
+   sample ends the warning, and that series is left where only the browser's own tools can reach it.
+
 ## Using it
 
 - **Desk** centers a panel, with a thread from each thing to its previous and next appearance, in
@@ -122,12 +137,14 @@ The page can't read a drawing. It knows only what has been recorded about one.
 
 ## Limits
 
-The browser keeps one series at a time, in about 5 MB, and 1,000 panels took about 0.3 MB. At that
-size the desk answered within a quarter of a second, and a screen that sketches every panel took
-about a second and a half. Scans are stored apart from that, and one that's removed goes on taking
-up room until the site's data is cleared. `slow/large_backup.py` takes 440 MB of scans into a file and
-back, which is a few minutes' work, so the gate leaves it out. For a minute or so after it starts,
-Chromium has no room to make a file of over 500 MB, and the page says so.
+The browser keeps one series at a time, in about 5 MB, and 1,000 panels took 0.3 to 0.6 MB. At that
+size the desk answered within a quarter of a second, and a screen that sketches every panel took up
+to a second and a half. At 4,000 panels, an edit took 0.6 seconds and such a screen took 3.
+
+Scans are stored apart from that, and one that's removed goes on taking up room until the site's
+data is cleared. `slow/large_backup.py` takes 440 MB of them into a file and back, in a few minutes.
+For a minute or so after it starts, Chromium may have no room to make a file of over 500 MB, and the
+page then says so.
 
 ## Stet's parts
 
