@@ -109,6 +109,47 @@ test "a destroyed prop keeps its own lines and references, and is only flagged f
   expect tab.texts(css(".explanation"))[1..3] == [ending, ending]
 }
 
+fn link(tab: BrowserTab, side: Str, thing: Str) -> List<Text> {
+  tab.texts(css(".{side} [data-thing={thing}] :is(.place, small)"))
+}
+
+test "a shattered sword is no reference for a whole one, nor the reverse, until that's undone" {
+  set_time_limit(2m)
+  tab = open_with_destroyed("1.2.3", "Gray sword")
+  expect read(tab, "sword", ".references .place") == ["2.3.1"]
+  expect link(tab, "before", "sword") == ["1.2.2", "Not destroyed"]
+  expect tab.texts(css("nav .badge")) == ["5"]
+  tab.press("left")
+  expect read(tab, "sword", ".references")
+    == ["No reference: no other inked panel matches exactly."]
+  expect link(tab, "after", "sword") == ["1.2.3", "Destroyed"]
+  tab.click("Undo")
+  expect read(tab, "sword", ".references .place") == ["1.2.3", "2.3.1"]
+  expect link(tab, "after", "sword") == ["1.2.3", "Same as here"]
+}
+
+test "a link across a death says so after the other differences, and not between two after it" {
+  tab = open_tab("/?panel=1.4.3")
+  expect link(tab, "after", "iwao") == ["2.2.3", "Robe sooty · Dead"]
+  tab.visit("/?panel=2.2.3")
+  expect link(tab, "before", "iwao") == ["1.4.3", "Robe clean · Alive"]
+  expect link(tab, "after", "iwao") == ["2.4.3", "Same as here"]
+}
+
+test "a living character's references stop short of the panel that he dies in" {
+  tab = open_tab("/?panel=1.3.1")
+  for label in ["Change The Heron here", "Dies here", "Save"] { tab.click(label) }
+  tab.visit("/?panel=2.2.1")
+  expect read(tab, "heron", ".references .place") == ["1.2.2", "1.2.3"]
+}
+
+test "a link across an end to art that's wrong says only that" {
+  tab = open_tab("/?panel=1.4.3")
+  for label in ["Change Ren here", "Dies here", "Save"] { tab.click(label) }
+  tab.press("left")
+  expect link(tab, "after", "ren") == ["1.4.3", "Inked wrongly"]
+}
+
 test "a handover doesn't bring back a destroyed prop, and its earlier holder still had it" {
   tab = open_with_destroyed("1.2.1", "Moon lantern")
   expect carried(tab, "2.3.2", "heron").is_empty()
