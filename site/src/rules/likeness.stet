@@ -1,6 +1,6 @@
 // How a thing in another panel compares with the one that's being drawn, for the link between them.
 import ./contradictions { is_real }
-import ./looks { look_at }
+import ./looks { has_ended, look_at }
 import ./series { Look, Panel, Thing }
 
 pub type Likeness = same | differs(there: Look, here: Look) | misdrawn | left_out
@@ -12,6 +12,11 @@ pub fn likeness(story: [Panel], there: Size, here: Size, thing: Thing) -> Likene
 
   // Whoever follows a link that says "the same" finds the look that they need, or no art yet.
   claim if result == :same and story[there].inked is some(art) { art.get(thing.id) == needed }
+
+  // Nor do they find it dead or destroyed when it isn't here, or the reverse.
+  claim if result == :same {
+    has_ended(story, there, thing.id) == has_ended(story, here, thing.id)
+  }
 
   // A link says that the art is wrong just when it's flagged, and otherwise goes by the story.
   claim (result == :left_out) == is_real(story, there, thing, :left_out)

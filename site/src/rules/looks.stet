@@ -17,6 +17,14 @@ pub fn exit_in(past: [Panel], thing: Str) -> Size? {
   past.find_where(panel => panel.exits.has(thing))
 }
 
+// A thing has ended in the panel that records its first death or destruction, and in every later
+// one. The claims judge the code by this, so the code mustn't use it.
+pub spec fn has_ended(story: [Panel], at: Size, thing: Str) -> Bool {
+  require at < story.size
+
+  any when in 0..=at { story[when].exits.has(thing) }
+}
+
 // The state that these panels leave a detail in.
 pub fn state_after(past: [Panel], detail: Detail) -> Id {
   claim if past.all(panel => not panel.changes.has(detail.id)) { result == detail.states[0].id }

@@ -1,5 +1,5 @@
 // Which finished panels an assistant can copy from.
-import ./looks { look_at }
+import ./looks { has_ended, look_at }
 import ./series { Panel, Thing }
 
 // The other panels that show the thing just as this one should, with the nearest in the story
@@ -17,6 +17,11 @@ pub fn references(story: [Panel], at: Size, thing: Thing) -> List<Size> {
   // Copying from a reference can't spread a mistake, since its art was recorded as what's needed.
   claim every other in result {
     story[other].inked is some(art) and art.get(thing.id) == needed
+  }
+
+  // The dead are never copied for the living, nor the living for the dead.
+  claim every other in result {
+    has_ended(story, other, thing.id) == has_ended(story, at, thing.id)
   }
 
   // No match is held back.
