@@ -14,9 +14,6 @@ It's written in Stet, whose pages are experimental. It has only been tried in Ch
 
 Each of these can mislead an assistant or lose work, and is the owner's to decide.
 
-1. **Should a panel where a thing is destroyed, or dies, be a reference for it earlier?** It is now.
-   Destroy the sword in 1.2.3, and 1.2.2 offers that panel to copy from, and says "Same as here".
-   The alternative is to offer no panel from a thing's end onward to one that's before it.
 2. **Should taking a thing out of an inked panel be flagged until it's redrawn?** Adding one is. Now
    the flag on the dead Master Iwao clears as soon as he's off the list, though the art has him.
    His changes in that panel go too, with no warning.
@@ -55,14 +52,16 @@ The rules are in site/src/rules, which has no vars or views. These are proved fo
   is among those, so a flashback to before its end still has it. What they have out of shot is just
   those of them that aren't in the panel.
 - **A reference matches exactly.** Both its place in the story and the record of its inked art give
-  the thing just the look that's needed. Every other panel that matches in that way is offered,
-  once, with the nearest in the story first. A look is the details' states and the holder, so a
-  death or a destruction doesn't count.
+  the thing just the look that's needed, which is its details' states and its holder. The thing has
+  also ended in both panels, or in neither. It has ended in the panel that records its first death
+  or destruction, and in every later one in story order. Every other panel that matches in that way
+  is offered, once, with the nearest in the story first.
 - **A link goes to the nearest appearance** in the chosen order, and is only missing if there's
   none. Reading order has every panel once, by chapter, page and number, and the flashbacks are just
   the panels that happen before one that's printed earlier.
-- **A link only says "Same as here"** if the thing has the same look there, and any inked art is
-  recorded with that look. If the art there is wrong or lacks the thing, it says that.
+- **A link only says "Same as here"** if the thing has the same look there, any inked art is
+  recorded with that look, and its end doesn't come between. If the art there is wrong or lacks the
+  thing, it says just that. Otherwise a link across the end says whether the thing has ended there.
 - **The checklist** has a line for each detail and for a prop's holder, and each agrees with the
   look. "Since" is the panel that last changed the line. "Not yet" is the last one to change it to
   something else that's printed earlier and happens later, and is only missing if there's none.
@@ -123,7 +122,8 @@ The page can't read a drawing. It knows only what has been recorded about one.
 - The holder is part of a prop's state, and not of a character's. So a reference for Ren may show
   him with or without the lantern, and his checklist mentions what he has out of shot.
 - A destroyed prop drops out of the "Also has" line from the next panel in story order. A panel
-  that has the prop in it still gives its own checklist, holder included, and its references.
+  that has the prop in it still gives its own checklist, holder included. A character's references
+  may show a prop that has since been destroyed, and a dead character still gets an "Also has" line.
 - Marking a panel as inked records its checklist as what was drawn, ticked or not. If the story
   changes afterward, the panel is flagged. A detail that's added later is taken to have been drawn
   in its first state.
@@ -136,6 +136,10 @@ The page can't read a drawing. It knows only what has been recorded about one.
   jumps ahead, that's everything until the story catches up. It only affects the border and labels.
 
 ## Limits
+
+An end goes by the story alone, and isn't part of the art's record. So if a death or a destruction
+is added, removed or moved after a panel was inked, that art isn't flagged as inked differently. It's
+offered as a reference on whichever side of the end the story now puts it.
 
 The browser keeps one series at a time, in about 5 MB, and 1,000 panels took 0.3 to 0.6 MB. At that
 size the desk answered within a quarter of a second, and a screen that sketches every panel took up

@@ -56,8 +56,8 @@ The previous appearance ignores the chosen order
 
 A link says how the thing looks here, and not there
   file:  screens/desk/stage.stet
-  right: thing, then, now).join
-  wrong: thing, now, then).join
+  right: thing, then, now)
+  wrong: thing, now, then)
   tests: screens/desk/desk.tests
 
 What's had out of shot is a panel behind

@@ -1,7 +1,8 @@
 // Looks and contradictions, in words.
 import ./rules/contradictions { Problem }
 import ./rules/edits { Refusal }
-import ./rules/series { Detail, Fact, Id, Look, Panel, Series, Thing }
+import ./rules/looks { Life }
+import ./rules/series { Detail, Fact, Id, Kind, Look, Panel, Series, Thing }
 
 pub fn name_of(series: Series, id: Id?) -> Text {
   series.thing(id else return "nobody")?.name else "nobody"
@@ -74,6 +75,13 @@ pub fn events(series: Series, panel: Panel) -> List<Text> {
 
 pub fn exit(thing: Thing) -> Text {
   if thing.kind == :character { "Dies" } else { "Is destroyed" }
+}
+
+pub table life(kind: Kind, state: Life) -> Str {
+  :character | :before_end => "Alive"
+  :character | :ended => "Dead"
+  _ | :before_end => "Not destroyed"
+  _ | :ended => "Destroyed"
 }
 
 pub table headline(problem: Problem) -> Str {

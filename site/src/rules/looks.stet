@@ -25,6 +25,15 @@ pub spec fn has_ended(story: [Panel], at: Size, thing: Str) -> Bool {
   any when in 0..=at { story[when].exits.has(thing) }
 }
 
+pub type Life = before_end | ended
+
+pub fn life_at(story: [Panel], at: Size, thing: Str) -> Life {
+  require at < story.size
+  claim (result == :ended) == has_ended(story, at, thing)
+
+  if exit_in(story[..at + 1], thing) is none { :before_end } else { :ended }
+}
+
 // The state that these panels leave a detail in.
 pub fn state_after(past: [Panel], detail: Detail) -> Id {
   claim if past.all(panel => not panel.changes.has(detail.id)) { result == detail.states[0].id }

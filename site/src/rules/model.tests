@@ -141,6 +141,13 @@ fn replay(series: Series, thing: Thing) -> List<Look> {
   seen
 }
 
+// Whether the thing has ended, in each panel.
+fn replay_ends(story: [Panel], thing: Thing) -> List<Bool> {
+  var seen = List<Bool>()
+  for panel in story { seen.push(seen.last() == true or panel.exits.has(thing.id)) }
+  seen
+}
+
 fn check_thing(series: Series, thing: Thing) {
   (story, expected) = (series.story(), replay(series, thing))
   flagged = contradictions.in_story(story, series.things).filter(it => {
@@ -156,10 +163,12 @@ fn check_thing(series: Series, thing: Thing) {
   well_inked = appearances.filter(at => story[at].drawn(thing.id) == expected[at])
   expect flagged.map(it => it.at)
     == appearances.filter(at => story[at].is_inked() and not well_inked.has(at))
+  ended = replay_ends(story, thing)
   for at in appearances {
     expect look_at(story, at, thing) == expected[at]
-    expect references(story, at, thing).sorted()
-      == well_inked.filter(other => other != at and expected[other] == expected[at])
+    expect references(story, at, thing).sorted() == well_inked.filter(other => {
+      other != at and expected[other] == expected[at] and ended[other] == ended[at]
+    })
   }
 }
 

@@ -1,5 +1,5 @@
 // Which finished panels an assistant can copy from.
-import ./looks { has_ended, look_at }
+import ./looks { exit_in, has_ended, look_at }
 import ./series { Panel, Thing }
 
 // The other panels that show the thing just as this one should, with the nearest in the story
@@ -26,9 +26,7 @@ pub fn references(story: [Panel], at: Size, thing: Thing) -> List<Size> {
 
   // No match is held back.
   claim every other in 0..story.size {
-    if other != at and story[other].cast.has(thing.id) and story[other].drawn(thing.id) == needed {
-      look_at(story, other, thing) != needed or result.has(other)
-    }
+    if is_match(story, at, other, thing) { result.has(other) }
   }
 
   // Each is offered once, and the nearest come first.
@@ -36,16 +34,15 @@ pub fn references(story: [Panel], at: Size, thing: Thing) -> List<Size> {
   claim every rank in 1..result.size { (result[rank - 1] - at).abs() <= (result[rank] - at).abs() }
 
   wanted = look_at(story, at, thing)
+  end = exit_in(story, thing.id) else story.size
   var found = List<Size>()
   for other, panel in story {
     invariant found.all_distinct(it => it) and every it in found { it < other }
     invariant every seen in 0..other {
-      if seen != at and story[seen].cast.has(thing.id) and story[seen].drawn(thing.id) == needed {
-        look_at(story, seen, thing) != needed or found.has(seen)
-      }
+      if is_match(story, at, seen, thing) { found.has(seen) }
     }
 
-    if other == at or not panel.cast.has(thing.id) { continue }
+    if other == at or not panel.cast.has(thing.id) or (other < end) != (at < end) { continue }
     if panel.drawn(thing.id) == wanted and look_at(story, other, thing) == wanted {
       found.push(other)
     }
@@ -53,4 +50,14 @@ pub fn references(story: [Panel], at: Size, thing: Thing) -> List<Size> {
 
   found.sort_by(other => (Int(other) - at).abs())
   found
+}
+
+spec fn is_match(story: [Panel], at: Size, other: Size, thing: Thing) -> Bool {
+  require at < story.size and other < story.size
+
+  other != at
+    and story[other].cast.has(thing.id)
+    and story[other].drawn(thing.id) == look_at(story, at, thing)
+    and look_at(story, other, thing) == look_at(story, at, thing)
+    and has_ended(story, other, thing.id) == has_ended(story, at, thing.id)
 }

@@ -31,3 +31,12 @@ test "a prop has to be in the same hands" {
   story = [inked(panel(1)), inked(handing(2, "ren", "mio"), holder: "mio"), panel(3)]
   expect references(story, 2, lamp()) == [1]
 }
+
+test "only a thing's first end divides its references, wherever the panels are printed" {
+  ending = inked(Panel { ..panel(2), exits: ["lamp"] })
+  again = inked(Panel { ..panel(3), exits: ["lamp"] })
+  story = [inked(panel(8)), inked(panel(9)), ending, inked(panel(1)), again]
+  expect references(story, 1, lamp()) == [0]
+  expect references(story, 2, lamp()) == [3, 4]
+  expect references(story, 2, ren()) == [1, 3, 0, 4]
+}

@@ -95,13 +95,13 @@ test "a scene that's moved to after a prop is destroyed loses it" {
   expect carried(tab, "2.2.1", "heron") == ["Also has, out of shot: Moon lantern"]
 }
 
-test "a destroyed prop keeps its own lines and references, and is only flagged for appearing" {
+test "a destroyed prop keeps its own lines, and is only flagged for appearing" {
   tab = open_with_destroyed("1.2.3", "Gray sword")
   expect read(tab, "sword", ".fact") == ["Blade keen", "Held by The Heron"]
   expect read(tab, "sword", ".problem").is_empty()
   tab.visit("/?panel=2.3.1")
   expect read(tab, "sword", ".fact") == ["Blade keen", "Held by The Heron"]
-  expect read(tab, "sword", ".references .place") == ["1.2.3", "1.2.2"]
+  expect read(tab, "sword", ".references .place") == ["1.2.3"]
   expect read(tab, "sword", ".problem b") == ["Appears after the end."]
   tab.visit("/?screen=contradictions")
   expect tab.texts(css("li .place")) == ["1.4.3", "2.3.1", "2.3.2", "2.3.3", "2.4.3"]

@@ -65,7 +65,11 @@ view Appearance(at: Size, link: Link, side: Side) {
 fn comparison(thing: Thing, there: Size, here: Size) -> Text {
   match likeness(studio.story, there, here, thing) {
     :same => "Same as here"
-    :differs(then, now) => wording.differences(studio.series, thing, then, now).join(" · ")
+    :differs(then, now, life) => {
+      var phrases = wording.differences(studio.series, thing, then, now)
+      if life is some(it) { phrases.push(wording.life(thing.kind, it)) }
+      phrases.join(" · ")
+    }
     :misdrawn => "Inked wrongly"
     :left_out => "Missing from the art"
   }
