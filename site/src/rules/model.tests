@@ -233,6 +233,21 @@ fn check_hands(before: Series, after: Series) {
   }
 }
 
+// The art's record is as it was in every panel that remains.
+fn check_art(before: Series, after: Series) {
+  for was in before.story() {
+    now = after.story().first_where(it => it.id == was.id) else continue
+    expect now.inked == was.inked
+  }
+}
+
+// Any other step has to leave the art's record alone.
+table may_touch_art(step: Step) -> Bool {
+  :ink(_) or :misdraw(_, _, _) or :pencil(_) => true
+  :reverse_details(_) or :toggle_detail(_, _, _) or :remove_thing(_) => true
+  else                                       => false
+}
+
 test "after any edits the series hangs together, and agrees with a replay" (steps: List<Step>) {
   set_time_limit(4m)
   var series = sample.series()
@@ -241,6 +256,7 @@ test "after any edits the series hangs together, and agrees with a replay" (step
     apply(edit series, step)
     expect is_sound(series)
     if step is not (:ink(_) | :misdraw(_, _, _)) { check_hands(before, series) }
+    if not may_touch_art(step) { check_art(before, series) }
   }
 
   expect json.try_decode<Series>(json.encode(series)) == series
