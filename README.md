@@ -14,12 +14,7 @@ It's written in Stet, whose pages are experimental. It has only been tried in Ch
 
 Each of these can mislead an assistant or lose work, and is the owner's to decide.
 
-2. **Should taking a thing out of an inked panel be flagged until it's redrawn?** Adding one is. Now
-   the flag on the dead Master Iwao clears as soon as he's off the list, though the art has him.
-   His changes in that panel go too, with no warning.
-3. **Should art that was inked before a detail was tracked be a reference?** It is now, as if it
-   showed the detail's first state, which nobody has checked. It could wait to be confirmed.
-4. **Should a saved series that can't be read be offered as a download?** Now the first edit to the
+1. **Should a saved series that can't be read be offered as a download?** Now the first edit to the
    sample ends the warning, and that series is left where only the browser's own tools can reach it.
 
 ## Using it
@@ -69,32 +64,37 @@ The rules are in site/src/rules, which has no vars or views. These are proved fo
 - **Each contradiction that's listed is real, and none is left out,** however many there are. For
   each thing in each panel, they are: art that differs from the story or lacks the thing, a
   handover from someone who didn't have it, a detail that's changed to the state it was in, an
-  appearance after its end, and a holder who died in an earlier panel.
+  appearance after its end, and a holder who died in an earlier panel. A thing that's off a panel's
+  list is flagged there just if it's still in the inked art. That panel is no appearance of it, and
+  no reference for it.
 
 The edits are proved too. Each is made so long as what it names is there, unless a reason is given
 here, and one that's refused changes nothing.
 
 - **Inking records the look that's due** for each thing in the panel, and changes nothing else.
-  Correcting the art needs an inked panel, and changes only that thing's record there. Going back to
+  Correcting the art needs an inked panel that lists the thing, and changes only that thing's record
+  there. Marking a thing that's off the list as redrawn drops only its record, and going back to
   pencil clears only that panel's. Ticks and scans leave the art alone.
 - **Moving a scene or a panel only reorders the story.** It lands where it was sent, the others keep
   their order, and every panel keeps all of its art and its changes. Adding or deleting one leaves
   the others as they were.
 - **Recording a change** replaces what happens to that thing in that panel. It never touches the
   art, or the state that a detail begins in.
-- **Editing a panel** keeps its art and its changes, apart from those of a thing that has left it.
+- **Editing a panel** never changes what its art is recorded to show, so a thing that's put back has
+  the art that it had. It keeps its changes too, apart from those of a thing that has left it.
   A panel can't be added or edited into another's place on the page. The check that its form makes
   passes only if the panel's scene, place, words, staging and cast are as they were when it opened.
 - **Editing a thing** keeps the state that each remaining detail was drawn in, and every other
   thing's art. It's refused if it would drop a state that's in use, or if the thing has changed
-  since its form opened. Deleting one takes it out of every panel, leaves what it held with nobody,
-  and keeps all else. Art that has a prop in its hands never passes for the prop lying loose.
+  since its form opened. Deleting one takes it out of every panel and its art, leaves what it held
+  with nobody, and keeps all else. Art that has a prop in its hands never passes for the prop lying
+  loose.
 
 The claim on inking supposes that no two things share an id. That a series hangs together is checked
 at run time, at every edit and whenever one is opened. It's proved that one which passes has no two
 things, details, scenes or panels with one id, no two panels in one place, and no panel whose cast,
-changes, handovers or deaths name a thing or a state that's missing. Whoever starts with a prop,
-gives it or takes it is a character.
+changes, handovers or deaths name a thing or a state that's missing, or whose art has a thing that
+is. Whoever starts with a prop, gives it or takes it is a character.
 
 The proofs stop at the rules' answers, and say nothing of a call that panics. These are only tested:
 
@@ -127,6 +127,8 @@ The page can't read a drawing. It knows only what has been recorded about one.
 - Marking a panel as inked records its checklist as what was drawn, ticked or not. If the story
   changes afterward, the panel is flagged. A detail that's added later is taken to have been drawn
   in its first state.
+- The sketch of an inked panel keeps a thing that's been taken off its list until that's redrawn,
+  though the figures may stand in another order.
 - A handover from the wrong person is flagged, and the prop still goes to whoever receives it.
 - Deleting a character turns "held by them" into "held by nobody" in the story. A panel that was
   inked with the prop in their hands is flagged, and is no reference for it until it's redrawn.

@@ -123,13 +123,13 @@ The contradictions are listed in story order
   tests: screens/contradictions.tests
 
 Marking one thing as redrawn inks the whole panel again
-  file:  screens/contradictions.stet
+  file:  parts/redrawn_button.stet
   right: edits.record_art(edit series, panel, found.thing, due)
   wrong: { _ = due; edits.ink(edit series, panel) }
   tests: screens/contradictions.tests
 
 Marking as redrawn records the look before the panel's own changes
-  file:  screens/contradictions.stet
+  file:  parts/redrawn_button.stet
   right: look_at(studio.story, found.at,
   wrong: look_at(studio.story, max(found.at, 1) - 1,
   tests: screens/contradictions.tests
@@ -294,8 +294,8 @@ Change is saved over another tab's handover
 
 As inked is refused whenever anything in its panel has changed
   file:  rules/overtaking.stet
-  right: find_panel(was, panel).drawn(id) == find_panel(now, panel).drawn(id)
-  wrong: find_panel(was, panel) == find_panel(now, panel)
+  right: before.drawn(id) == after.drawn(id)
+  wrong: before == after
   tests: forms/open_form.tests
 
 Redo erases work that this tab hasn't heard of

@@ -79,14 +79,15 @@ pub fn exit(thing: Thing) -> Text {
 
 pub table life(kind: Kind, state: Life) -> Str {
   :character | :before_end => "Alive"
-  :character | :ended => "Dead"
-  _ | :before_end => "Not destroyed"
-  _ | :ended => "Destroyed"
+  :character | :ended      => "Dead"
+  _          | :before_end => "Not destroyed"
+  _          | :ended      => "Destroyed"
 }
 
 pub table headline(problem: Problem) -> Str {
   :misdrawn(_, _)    => "Inked differently from the story"
   :left_out          => "Missing from the inked art"
+  :left_over         => "Still in the inked art"
   :wrong_giver(_, _) => "Comes from the wrong hands"
   :no_change(_)      => "A change that changes nothing"
   :gone(_)           => "Appears after the end"
@@ -96,6 +97,7 @@ pub table headline(problem: Problem) -> Str {
 pub table advice(problem: Problem) -> Str {
   :misdrawn(_, _)    => "Redraw it, or move the panel or the change in story time."
   :left_out          => "Draw it in, or take it out of the panel."
+  :left_over         => "Redraw the panel without it, or put it back in the panel."
   :wrong_giver(_, _) => "Correct the handover, or record the one that's missing before it."
   :no_change(_)      => "Remove the change, or check whether it comes too early in the story."
   :gone(_)           => "Take it out of the panel, or move the panel earlier in story time."
@@ -110,6 +112,7 @@ pub fn explanation(series: Series, story: [Panel], thing: Thing, problem: Proble
       "The art has “{shown}”, but the story calls for “{needed}”."
     }
     :left_out => "{thing.name} was added to this panel after it was inked."
+    :left_over => "{thing.name} was taken out of this panel after it was inked."
     :wrong_giver(giver, holder) => {
       source = if giver is none {
         "being picked up"

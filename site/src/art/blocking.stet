@@ -15,10 +15,12 @@ table largest_scale(shot: Shot) -> F64 {
 }
 
 // The panel's cast, from the back to the front. An inked panel is shown as it was drawn, mistakes
-// and all, and any other as it should be.
+// and all, and any other as it should be. What's left over in the art goes first, since only the
+// first room is drawn.
 pub fn actors(story: [Panel], at: Size, things: [Thing]) -> List<Actor> {
   panel = story[at]
-  cast = panel.cast.filter_map(id => {
+  leftovers = (panel.inked else Map()).keys().filter(id => panel.has_leftover(id))
+  cast = (leftovers + panel.cast).filter_map(id => {
     thing = try things.first_where(it => it.id == id)
     look = if panel.is_inked() { try panel.drawn(id) } else { looks.look_at(story, at, thing) }
     Actor { thing, look }

@@ -19,3 +19,8 @@ test "a sketch of inked art leaves out what the art lacks" {
   if edit one.inked is some(art) { art.retain((id, _) => id != "mio") }
   expect left_to_right([one], 0) == ["lamp", "ren"]
 }
+
+test "a sketch of inked art keeps what has been taken off the list" {
+  one = inked(Panel { ..panel(1), cast: ["mio"] })
+  expect left_to_right([one], 0) == ["lamp", "ren", "mio"]
+}

@@ -5,6 +5,7 @@ import ./series { Id, Look, Panel, Thing }
 pub type Problem =
   | misdrawn(drawn: Look, due: Look)  // The art shows something other than the story calls for.
   | left_out                          // It joined the cast after the panel was inked.
+  | left_over                         // It left the cast after the panel was inked.
   | wrong_giver(giver: Id?, holder: Id?)
   | no_change(detail: Id)  // Such as a repair to something that isn't broken.
   | gone(since: Size)
@@ -23,6 +24,7 @@ pub spec fn is_real(story: [Panel], at: Size, thing: Thing, problem: Problem) ->
       and due == look_at(story, at, thing)
       and drawn != due
     :left_out => panel.inked is some(art) and not art.has(thing.id)
+    :left_over => panel.inked is some(art) and art.has(thing.id) and not panel.cast.has(thing.id)
     :wrong_giver(giver, holder) => panel.handovers.get(thing.id) is some(handover)
       and giver == handover.from
       and holder == holder_after(story[..at], thing)
@@ -43,11 +45,18 @@ spec fn first_ends_at(story: [Panel], at: Size, thing: Str) -> Bool {
   story[at].exits.has(thing) and every earlier in 0..at { not story[earlier].exits.has(thing) }
 }
 
+// A thing that isn't on a panel's list is only flagged there for being in the art.
+spec fn is_flagged(story: [Panel], at: Size, thing: Thing, problem: Problem) -> Bool {
+  require at < story.size
+
+  is_real(story, at, thing, problem) and (story[at].cast.has(thing.id) or problem == :left_over)
+}
+
 spec fn lists_all(found: [Contradiction], story: [Panel], at: Size, thing: Thing) -> Bool {
   require at < story.size
 
   every problem: Problem {
-    if is_real(story, at, thing, problem) {
+    if is_flagged(story, at, thing, problem) {
       found.has(Contradiction { at, thing: thing.id, problem })
     }
   }
@@ -57,16 +66,14 @@ spec fn lists_all(found: [Contradiction], story: [Panel], at: Size, thing: Thing
 pub fn in_story(story: [Panel], things: [Thing]) -> List<Contradiction> {
   // Each one that's listed is real.
   claim every it in result {
-    it.at < story.size and story[it.at].cast.has(it.thing) and any thing in things {
-      thing.id == it.thing and is_real(story, it.at, thing, it.problem)
+    it.at < story.size and any thing in things {
+      thing.id == it.thing and is_flagged(story, it.at, thing, it.problem)
     }
   }
 
   // None is left out, however many others there are.
-  claim every at, panel in story {
-    every thing in things {
-      not panel.cast.has(thing.id) or lists_all(result, story, at, thing)
-    }
+  claim every at in 0..story.size {
+    every thing in things { lists_all(result, story, at, thing) }
   }
 
   claim every later in 1..result.size { result[later - 1].at <= result[later].at }
@@ -75,7 +82,11 @@ pub fn in_story(story: [Panel], things: [Thing]) -> List<Contradiction> {
   claim if result.is_empty() {
     every at, panel in story {
       every thing in things {
-        not panel.cast.has(thing.id) or problems(story, at, thing).is_empty()
+        if panel.cast.has(thing.id) {
+          problems(story, at, thing).is_empty()
+        } else {
+          panel.drawn(thing.id) is none
+        }
       }
     }
   }
@@ -83,15 +94,15 @@ pub fn in_story(story: [Panel], things: [Thing]) -> List<Contradiction> {
   var found = List<Contradiction>()
   for at, panel in story {
     invariant every seen in 0..at {
-      every thing in things {
-        not story[seen].cast.has(thing.id) or lists_all(found, story, seen, thing)
-      }
+      every thing in things { lists_all(found, story, seen, thing) }
     }
 
     for index, thing in things {
       invariant every it in found { it.at <= at }
-      invariant every seen in things[..index] {
-        not panel.cast.has(seen.id) or lists_all(found, story, at, seen)
+      invariant every seen in things[..index] { lists_all(found, story, at, seen) }
+
+      if panel.has_leftover(thing.id) {
+        found.push(Contradiction { at, thing: thing.id, problem: :left_over })
       }
 
       if not panel.cast.has(thing.id) { continue }
@@ -103,13 +114,13 @@ pub fn in_story(story: [Panel], things: [Thing]) -> List<Contradiction> {
   found
 }
 
-// What's wrong with one thing in one panel.
+// What's wrong with one thing in one panel, supposing that it's on the list.
 pub fn problems(story: [Panel], at: Size, thing: Thing) -> List<Problem> {
   require at < story.size
 
   claim every problem in result { is_real(story, at, thing, problem) }
   claim every problem: Problem {
-    if is_real(story, at, thing, problem) { result.has(problem) }
+    if is_real(story, at, thing, problem) and problem != :left_over { result.has(problem) }
   }
 
   // Neither the dead nor what they hold can appear without a flag, whatever else is wrong.

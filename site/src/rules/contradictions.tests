@@ -60,6 +60,8 @@ test "several problems with one thing in one panel are each listed once" {
   (drawn, due) =
     (Look { states: ["whole"], holder: "mio" }, Look { states: ["whole"], holder: "ren" })
   expect in_story(story, things()).map(it => it.problem) == [
+    :left_over,  // Ren and Mio are in the art, but not on the list.
+    :left_over,
     :no_change("glass"),
     :misdrawn(drawn, due),
     :wrong_giver("mio", "ren"),

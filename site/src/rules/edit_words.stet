@@ -66,23 +66,26 @@ pub spec fn has_detail(thing: Thing, id: Str) -> Bool {
   thing.details.any(detail => detail.id == id)
 }
 
-// The panel's art and all that happens in it are as they were, but for what was about these things,
-// which has gone.
+// All that happens in the panel is as it was, but for what was about these things, which has gone.
 pub spec fn forgets(was: Panel, now: Panel, things: [Thing]) -> Bool {
-  (now.inked is none) == (was.inked is none)
-    and (every id: Id {
-      if things.any(thing => thing.id == id) {
-        now.drawn(id) is none and not now.handovers.has(id) and not now.exits.has(id)
-      } else {
-        now.drawn(id) == was.drawn(id)
-          and now.handovers.get(id) == was.handovers.get(id)
-          and now.exits.has(id) == was.exits.has(id)
-      }
-    })
+  (every id: Id {
+    if things.any(thing => thing.id == id) {
+      not now.handovers.has(id) and not now.exits.has(id)
+    } else {
+      now.handovers.get(id) == was.handovers.get(id) and now.exits.has(id) == was.exits.has(id)
+    }
+  })
     and every id: Id {
       now.changes.get(id)
         == if things.any(thing => has_detail(thing, id)) { none } else { was.changes.get(id) }
     }
+}
+
+// The art no longer has the thing, and has all else as it was.
+pub spec fn is_painted_out(was: Panel, now: Panel, thing: Str) -> Bool {
+  (now.inked is none) == (was.inked is none) and every id: Id {
+    now.drawn(id) == if id == thing { none } else { was.drawn(id) }
+  }
 }
 
 // They're the same, apart from the art and what happens in them.

@@ -1,7 +1,7 @@
 // The ways in which the scenes and panels can be changed.
 import ./edit_words {
-  forgets, has_detail, has_panel, has_scene, is_place_taken, only_reorders, position, revises,
-  same_heading, same_setup,
+  forgets, has_detail, has_panel, has_scene, is_painted_out, is_place_taken, only_reorders,
+  position, revises, same_heading, same_setup,
 }
 import ./looks { look_at, only_the_past_counts }
 import ./series {
@@ -99,10 +99,12 @@ fn set_art(edit series: Series, id: Str, inked: Map<Id, Look>?) {
   change_panel(edit series, id, panel => panel.inked = inked)
 }
 
-// Corrects the record of how one thing came out in a panel that's been inked.
+// Corrects the record of how one thing came out in a panel that's been inked, and that lists it.
 pub fn record_art(edit series: Series, id: Str, thing: Str, look: Look) {
   claim succeeds
-    == (position(old series, id) is some(at) and (old series).story()[at].inked is not none)
+    == (position(old series, id) is some(at)
+      and (old series).story()[at].inked is not none
+      and (old series).story()[at].cast.has(thing))
   claim if fails { identical(series, old series) }
   claim if succeeds {
     revises(old series, series, id, (was, now) => {
@@ -113,7 +115,22 @@ pub fn record_art(edit series: Series, id: Str, thing: Str, look: Look) {
   }
 
   change_panel(edit series, id, panel => {
+    if not panel.cast.has(thing) { fail Refusal.missing }
     if edit panel.inked is some(art) { art[thing] = look } else { fail Refusal.missing }
+  })
+}
+
+// Records that the art has been redrawn without a thing that was taken off the panel's list. If
+// another tab has put it back meanwhile, it stays.
+pub fn paint_out(edit series: Series, id: Str, thing: Str) {
+  claim succeeds == has_panel(old series, id)
+  claim revises(old series, series, id, (was, now) => {
+    identical(now, Panel { ..was, inked: now.inked })
+      and if was.cast.has(thing) { identical(now, was) } else { is_painted_out(was, now, thing) }
+  })
+
+  change_panel(edit series, id, panel => {
+    if not panel.cast.has(thing) { clear_art(edit panel, thing) }
   })
 }
 
@@ -249,8 +266,8 @@ pub fn add_panel(edit series: Series, scene: Str, panel: Panel) {
   series.scenes[at].panels.push(panel)
 }
 
-// Takes a panel's place, words, staging and cast from the draft. It keeps its own changes and art,
-// apart from those of a thing that has left the cast, and only moves if the scene is another one.
+// Takes a panel's place, words, staging and cast from the draft. It keeps its art, and its changes
+// apart from those of a thing that has left the cast. It only moves if the scene is another one.
 pub fn revise_panel(edit series: Series, scene: Str, draft: Panel) {
   spec absent = (old series).things.filter(thing => not draft.cast.has(thing.id))
   claim succeeds
@@ -293,6 +310,7 @@ spec fn sent_to(series: Series, id: Str, scene: Str) -> Series {
 spec fn is_redrafted(was: Panel, now: Panel, draft: Panel, absent: [Thing]) -> Bool {
   same_setup(now, Panel { ..draft, picture: was.picture, ticked: was.ticked })
     and forgets(was, now, absent)
+    and identical(now.inked, was.inked)
 }
 
 fn redraft(edit series: Series, draft: Panel) {
@@ -308,7 +326,7 @@ fn take_draft(edit panel: Panel, draft: Panel, absent: [Thing]) {
   claim panel.id == old panel.id
   claim if panel.id == draft.id { is_redrafted(old panel, panel, draft, absent) }
 
-  for thing in absent { leave_out(edit panel, thing) }
+  for thing in absent { clear_events(edit panel, thing) }
 
   (panel.place, panel.cast) = (draft.place, draft.cast)
   (panel.caption, panel.dialogue) = (draft.caption, draft.dialogue)
@@ -433,15 +451,19 @@ fn check_place_is_free(series: Series, panel: Panel) {
   }
 }
 
-// Takes a thing out of a panel, with all that happens to it there.
+// Takes a thing out of a panel and its art, with all that happens to it there.
 pub fn leave_out(edit panel: Panel, thing: Thing) {
-  claim forgets(old panel, panel, [thing])
+  claim forgets(old panel, panel, [thing]) and is_painted_out(old panel, panel, thing.id)
   claim same_setup(Panel { ..panel, cast: old panel.cast }, old panel)
   claim panel.cast == (old panel).cast.filter(id => id != thing.id)
 
   panel.cast.retain(id => id != thing.id)
   clear_events(edit panel, thing)
-  if edit panel.inked is some(art) { art.retain((id, _) => id != thing.id) }
+  clear_art(edit panel, thing.id)
+}
+
+fn clear_art(edit panel: Panel, thing: Str) {
+  if edit panel.inked is some(art) { art.retain((id, _) => id != thing) }
 }
 
 fn clear_events(edit panel: Panel, thing: Thing) {

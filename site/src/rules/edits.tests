@@ -52,13 +52,23 @@ test "a scene takes its panels with it, and stops at the ends of the story" {
   expect ids(tale) == ["p1", "p2", "p9"]
 }
 
-test "a thing that leaves a panel takes its changes with it, and the panel stays where it was" {
+test "a thing that leaves a panel takes its changes but not its art, and the panel stays put" {
   var tale = two_scenes()
   ink(edit tale, "p1")
   revise_panel(edit tale, "now", Panel { ..panel(1), cast: ["mio"] })
   expect ids(tale) == ["p9", "p1", "p2"]
   expect tale.story()[1].changes.is_empty()
-  expect drawn_states(tale, 1, "ren") is none and drawn_states(tale, 1, "mio") is not none
+  expect drawn_states(tale, 1, "ren") == ["torn", "clear"]
+  expect drawn_states(tale, 1, "mio") is not none
+}
+
+test "only what's off the list can be painted out, and only what's on it can be corrected" {
+  var tale = two_scenes()
+  ink(edit tale, "p2")
+  revise_panel(edit tale, "now", Panel { ..panel(2), cast: ["ren"] })
+  expect record_art(edit tale, "p2", "mio", Look { states: [] }) fails Refusal.missing
+  for thing in ["ren", "mio"] { paint_out(edit tale, "p2", thing) }
+  expect tale.story()[2].inked?.keys() == ["ren", "lamp"]
 }
 
 test "two panels can't be printed in one place" {

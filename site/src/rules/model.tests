@@ -24,6 +24,7 @@ type Step =
   | remove_scene(scene: u8)
   | misdraw(panel: u8, thing: u8, choice: u8)
   | pencil(panel: u8)
+  | paint_out(panel: u8, thing: u8)
   | toggle_detail(thing: u8, detail: u8, is_added: Bool)
 
 fn pick<T: Copy>(items: [T], number: u8) -> T? {
@@ -88,6 +89,10 @@ fn apply(edit series: Series, step: Step) {
       })
     }
     :pencil(panel) => edits.return_to_pencil(edit series, (pick(story, panel) else return).id)
+    :paint_out(panel, thing) => {
+      target = pick(story, panel) else return
+      edits.paint_out(edit series, target.id, (pick(series.things, thing) else return).id)
+    }
     :toggle_detail(thing, detail, is_added) => {
       original = pick(series.things, thing) else return
       cast_edits.revise_thing(edit series, original, toggled(original, detail, is_added))
@@ -151,17 +156,19 @@ fn replay_ends(story: [Panel], thing: Thing) -> List<Bool> {
 fn check_thing(series: Series, thing: Thing) {
   (story, expected) = (series.story(), replay(series, thing))
   flagged = contradictions.in_story(story, series.things).filter(it => {
-    it.thing == thing.id and it.problem is :misdrawn(_, _) | :left_out
+    it.thing == thing.id and it.problem is :misdrawn(_, _) | :left_out | :left_over
   })
 
   others = contradictions.in_story(story, series.things)
     .filter(it => it.thing == thing.id and not flagged.has(it))
   expect others == replay_flags(series, thing)
 
-  appearances =
-    List<Size>.filled_by(story.size, at => at).filter(at => story[at].cast.has(thing.id))
+  positions = List<Size>.filled_by(story.size, at => at)
+  appearances = positions.filter(at => story[at].cast.has(thing.id))
   well_inked = appearances.filter(at => story[at].drawn(thing.id) == expected[at])
-  expect flagged.map(it => it.at)
+  expect flagged.filter(it => it.problem == :left_over).map(it => it.at)
+    == positions.filter(at => story[at].drawn(thing.id) is not none and not appearances.has(at))
+  expect flagged.filter(it => it.problem != :left_over).map(it => it.at)
     == appearances.filter(at => story[at].is_inked() and not well_inked.has(at))
   ended = replay_ends(story, thing)
   for at in appearances {
@@ -225,7 +232,7 @@ fn replay_flags(series: Series, thing: Thing) -> List<Contradiction> {
 fn check_hands(before: Series, after: Series) {
   for was in before.story() {
     now = after.story().first_where(it => it.id == was.id) else continue
-    for id in now.cast {
+    for id, _ in now.inked else Map() {
       (drawn, kept) = (was.drawn(id) else continue, now.drawn(id) else continue)
       expect (kept == Look { states: kept.states }) == (drawn == Look { states: drawn.states })
       expect kept.holder is none or kept.holder == drawn.holder
@@ -243,9 +250,9 @@ fn check_art(before: Series, after: Series) {
 
 // Any other step has to leave the art's record alone.
 table may_touch_art(step: Step) -> Bool {
-  :ink(_) or :misdraw(_, _, _) or :pencil(_) => true
+  :ink(_) or :misdraw(_, _, _) or :pencil(_) or :paint_out(_, _) => true
   :reverse_details(_) or :toggle_detail(_, _, _) or :remove_thing(_) => true
-  else                                       => false
+  else => false
 }
 
 test "after any edits the series hangs together, and agrees with a replay" (steps: List<Step>) {

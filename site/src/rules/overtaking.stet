@@ -45,9 +45,11 @@ pub fn check_events(was: Series, now: Series, panel: Str, id: Str) {
 }
 
 pub fn check_art(was: Series, now: Series, panel: Str, id: Str) {
+  (before, after) = (find_panel(was, panel), find_panel(now, panel))
   check_same(
     find_thing(was, id).details == find_thing(now, id).details
-      and find_panel(was, panel).drawn(id) == find_panel(now, panel).drawn(id)
+      and before.cast.has(id) == after.cast.has(id)
+      and before.drawn(id) == after.drawn(id)
   )
 }
 

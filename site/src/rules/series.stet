@@ -48,7 +48,8 @@ pub data Panel {
   handovers: Map<Id, Handover> = Map(),
   // The things that die or are destroyed here.
   exits: List<Id> = [],
-  // What the finished art shows of each thing. It's none until the panel has been inked.
+  // What the finished art shows of each thing, which may since have left the cast. It's none until
+  // the panel has been inked.
   inked: Map<Id, Look>? = none,
   // A tick names the whole fact, so it lapses if the story comes to call for something else.
   ticked: List<Fact> = [],
@@ -112,6 +113,11 @@ pub fn Panel.drawn(self, thing: Str) -> Look? {
   claim if @inked is some(art) { result == art.get(thing) } else { result is none }
 
   (try @inked).get(thing)
+}
+
+// Whether the thing has been taken off the list, but is still in the art.
+pub fn Panel.has_leftover(self, thing: Str) -> Bool {
+  @inked is some(art) and art.has(thing) and not @cast.has(thing)
 }
 
 pub fn Place.short(self) -> Text { "{@chapter}.{@page}.{@number}" }

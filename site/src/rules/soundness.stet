@@ -16,6 +16,11 @@ pub fn is_sound(series: Series) -> Bool {
     every panel in series.story() { names_only_its_cast(panel, series.things) }
   }
 
+  // Nor is anything in its art unknown, so what's left over there can be flagged.
+  claim if result {
+    every panel in series.story() { draws_only(panel, series.things) }
+  }
+
   // Whoever has a prop is a character, so it's on somebody's checklist.
   claim if result {
     (every thing in series.things { is_nobody_or_a_character(thing.first_holder, series.things) })
@@ -50,6 +55,14 @@ spec fn names_only_its_cast(panel: Panel, things: [Thing]) -> Bool {
     and every id in panel.cast { things.any(thing => thing.id == id) }
 }
 
+spec fn draws_only(panel: Panel, things: [Thing]) -> Bool {
+  if panel.inked is some(art) {
+    every id, _ in art { things.any(thing => thing.id == id) }
+  } else {
+    true
+  }
+}
+
 spec fn hands_to_characters(panel: Panel, things: [Thing]) -> Bool {
   every _, handover in panel.handovers {
     is_nobody_or_a_character(handover.from, things)
@@ -79,13 +92,15 @@ fn can_hold(series: Series, holder: Id?, thing: Thing) -> Bool {
   thing.kind == :prop and series.thing(id)?.kind == :character
 }
 
-// All that happens in a panel has to happen to something that's in it.
+// All that happens in a panel has to happen to something that's in it. Its art may have more.
 fn is_sound_panel(series: Series, panel: Panel) -> Bool {
   claim if result and series.things.all_distinct(thing => thing.id) {
     names_only_its_cast(panel, series.things)
   }
 
-  claim if result { hands_to_characters(panel, series.things) }
+  claim if result {
+    hands_to_characters(panel, series.things) and draws_only(panel, series.things)
+  }
 
   cast = series.cast_of(panel)
   proof if series.things.all_distinct(thing => thing.id) {
@@ -102,7 +117,7 @@ fn is_sound_panel(series: Series, panel: Panel) -> Bool {
         and can_hold(series, handover.to, prop)
     }))
     and (panel.inked else Map()).all(
-      (id, look) => cast.any(it => it.id == id and fits(series, it, look))
+      (id, look) => series.thing(id) is some(thing) and fits(series, thing, look)
     )
 }
 

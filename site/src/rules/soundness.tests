@@ -1,4 +1,4 @@
-import ./series { Scene }
+import ./series { Look, Scene }
 import ./tales { changing, handing, inked, lamp, panel, ren, things }
 
 fn with_panels(take panels: List<Panel>) -> Series {
@@ -21,6 +21,8 @@ test "a panel can't name what isn't there" {
     Panel { ..panel(1), cast: ["ren", "ghost"] },
     Panel { ..panel(1), cast: ["ren", "ren"] },
     Panel { ..panel(1), exits: ["ghost"] },
+    inked(Panel { ..panel(1), cast: ["mio"] }, sleeve: "singed"),
+    Panel { ..panel(1), inked: Map.of(["ghost"], id => (Text(id), Look { states: [] })) },
     Panel { ..changing(1, "sleeve", "torn"), cast: ["mio"] },
   ]
   for one in broken { expect not is_sound(with_panels([one])) }

@@ -3,9 +3,8 @@ import icons { Icon }
 import ../art/portrait { Portrait }
 import ../forms/open_form
 import ../parts/frame { Thumbnail }
+import ../parts/redrawn_button { RedrawnButton }
 import ../rules/contradictions { Contradiction }
-import ../rules/edits
-import ../rules/looks { look_at }
 import ../studio
 import ../wording
 
@@ -46,11 +45,7 @@ view Entry(found: Contradiction) {
       </p>
       <p class="muted">{wording.advice(found.problem)}</p>
       match found.problem {
-        :misdrawn(_, _) | :left_out => <button
-          on.click={if event.click_count < 2 { mark_redrawn(found) }}
-        >
-          "Mark as redrawn"
-        </button>
+        :misdrawn(_, _) | :left_out | :left_over => <RedrawnButton found={found}/>
         :gone(_) => <button on.click={open_form.open(:panel(panel.id))}>"Edit the panel"</button>
         else => <button on.click={open_form.open(:events(panel.id, thing.id))}>
           "Edit the change"
@@ -64,11 +59,4 @@ view Entry(found: Contradiction) {
       </div>
     }
   </li>
-}
-
-// A double click counts once, since the next entry moves up under the pointer.
-fn mark_redrawn(take found: Contradiction) {
-  due = look_at(studio.story, found.at, studio.series.thing(found.thing) else return)
-  panel = copy studio.story[found.at].id
-  studio.change(series => edits.record_art(edit series, panel, found.thing, due))
 }

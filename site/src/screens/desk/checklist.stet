@@ -4,7 +4,7 @@ import ../../rules/checklist { items }
 import ../../rules/edits
 import ../../rules/series { Panel }
 import ../../studio
-import ./thing_card { ThingCard }
+import ./thing_card { LeftoverCard, ThingCard }
 
 pub view Checklist(at: Size) {
   panel = studio.story.get(at) else return
@@ -30,6 +30,11 @@ pub view Checklist(at: Size) {
         }
       </button>
     </header>
+    for found in studio.contradictions
+        if found.at == at and found.problem == :left_over
+        key found.thing {
+      <LeftoverCard found={found}/>
+    }
     if panel.cast.is_empty() {
       <p class="empty">"Nothing is in this panel yet. Edit it to say what appears."</p>
     }

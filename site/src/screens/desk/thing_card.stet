@@ -5,7 +5,9 @@ import ../../art/portrait { Portrait }
 import ../../forms/open_form
 import ../../parts/frame { PanelLink, Thumbnail }
 import ../../parts/hue { hue_of }
+import ../../parts/redrawn_button { RedrawnButton }
 import ../../rules/checklist { Item, items }
+import ../../rules/contradictions { Contradiction, Problem }
 import ../../rules/edits
 import ../../rules/looks { look_at, out_of_shot }
 import ../../rules/references { references }
@@ -48,13 +50,7 @@ pub view ThingCard(at: Size, thing: Thing) {
       for index, found in studio.contradictions
           if found.at == at and found.thing == thing.id
           key index {
-        <p class="problem">
-          <Icon name={icons.triangle_alert}/>
-          <span>
-            <b>"{wording.headline(found.problem)}."</b>
-            " {wording.explanation(studio.series, studio.story, thing, found.problem)}"
-          </span>
-        </p>
+        <Flag thing={thing} problem={found.problem}/>
       }
       <ul>
         for index, item in items(studio.story, at, thing) key index {
@@ -69,6 +65,31 @@ pub view ThingCard(at: Size, thing: Thing) {
       <References at={at} thing={thing}/>
     </div>
   </article>
+}
+
+// A thing that has been taken off the list has nothing to tick, but has yet to be painted out.
+pub view LeftoverCard(found: Contradiction) {
+  thing = studio.series.thing(found.thing) else return
+  drawn = studio.story.get(found.at)?.drawn(thing.id) else return
+
+  <article style.--hue={hue_of(thing.id)} aria-label={thing.name}>
+    <div class="side"><Portrait thing={thing} look={drawn}/></div>
+    <div class="facts">
+      <h3><a href={address.of_thing(thing.id)}>{thing.name}</a></h3>
+      <Flag thing={thing} problem={found.problem}/>
+      <div><RedrawnButton found={found}/></div>
+    </div>
+  </article>
+}
+
+view Flag(thing: Thing, problem: Problem) {
+  <p class="problem">
+    <Icon name={icons.triangle_alert}/>
+    <span>
+      <b>"{wording.headline(problem)}."</b>
+      " {wording.explanation(studio.series, studio.story, thing, problem)}"
+    </span>
+  </p>
 }
 
 fn tick(panel: Str, fact: Fact, is_ticked: Bool) {
