@@ -1,4 +1,5 @@
-import test_tabs { css, open_tab, role }
+import test_tabs { BrowserTab, css, open_tab, role }
+import ./panel_steps { list, unlist }
 
 with test_tabs
 
@@ -104,4 +105,47 @@ test "a form is still saved if another tab has only inked its panel" {
   second.click("Mark as inked")
   first.click("Save")
   expect second.texts(css(".caption, .progress")) == ["A new caption", "Inked"]
+}
+
+fn dropped(tab: BrowserTab) -> List<Text> { tab.texts(css("dialog .dropped li")) }
+
+fn open_without(panel: Str, name: Str) -> BrowserTab {
+  tab = open_tab("/?panel={panel}")
+  tab.click("Edit panel")
+  unlist(tab, name)
+  tab
+}
+
+test "the form names the changes that would leave with a thing, and Cancel keeps them" {
+  tab = open_without("1.2.3", "Ren")
+  expect dropped(tab) == ["Ren: Left sleeve torn · Cheek cut"]
+  list(tab, "Ren")
+  expect tab.count(css(".dropped")) == 0
+  unlist(tab, "Ren")
+  tab.click("Cancel")
+  expect tab.is_disabled("Undo") and tab.is_visible("Left sleeve torn")
+}
+
+test "it names a handover and a death too, and nothing for a thing that nothing happens to" {
+  set_time_limit(2m)
+  expect dropped(open_without("2.3.3", "Moon lantern")) == ["Moon lantern: Paper patched · To Mio"]
+  expect dropped(open_without("2.2.3", "Master Iwao")) == ["Master Iwao: Robe sooty · Dies"]
+  expect open_without("1.2.2", "Willow Bridge").count(css(".dropped")) == 0
+}
+
+test "a form doesn't drop a change that another tab has recorded since it opened" {
+  set_time_limit(2m)
+  (first, second) = (open_without("1.1.3", "Moon lantern"), open_tab("/?panel=1.1.3"))
+  second.click("Change Moon lantern here")
+  match each(0..3) {
+    0 => second.type("Paper", "ripped")
+    1 => second.click("Changes hands here")
+    else => second.click("Is destroyed here")
+  }
+
+  second.click("Save")
+  saved = second.stored(:unsent, "series")
+  first.click("Save")
+  expect saved is not none and first.stored(:unsent, "series") == saved
+  expect first.is_visible("Another tab has changed this meanwhile. Cancel, and open it again.")
 }
