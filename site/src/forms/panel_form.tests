@@ -1,4 +1,7 @@
+import json
 import test_tabs { BrowserTab, css, open_tab, role }
+import ../rules/series { Series }
+import ../sample/sample
 import ./panel_steps { list, unlist }
 
 with test_tabs
@@ -148,4 +151,27 @@ test "a form doesn't drop a change that another tab has recorded since it opened
   first.click("Save")
   expect saved is not none and first.stored(:unsent, "series") == saved
   expect first.is_visible("Another tab has changed this meanwhile. Cancel, and open it again.")
+}
+
+fn all_events(tale: Series) -> List<Text> {
+  tale.story().flat_map(panel => wording.events(tale, panel).map(line => "{panel.id} {line}"))
+}
+
+test "whatever is taken out of a panel, the form names just what the saved story then lacks" {
+  set_time_limit(4m)
+  tale = sample.series()
+  tab = open_tab("/")
+  for panel in tale.story() {
+    if wording.events(tale, panel).is_empty() { continue }
+    tab.visit("/?panel={panel.id}")
+    for cut in 0..panel.cast.size {
+      tab.click("Edit panel")
+      for id in panel.cast[cut..] { unlist(tab, wording.name_of(tale, id)) }
+      named = dropped(tab).map(line => "{panel.id} {line}")
+      tab.click("Save")
+      kept = all_events(json.decode<Series>(tab.stored(:unsent, "series") else ""))
+      expect named == all_events(tale).filter(line => not kept.has(line))
+      tab.click("Undo")
+    }
+  }
 }
