@@ -103,6 +103,8 @@ The proofs stop at the rules' answers, and say nothing of a call that panics. Th
 - That the forms and buttons call the right edit with the right values, adding a thing, renaming the
   series, Undo, saving, two tabs at once, and files. That includes the refusal of an overtaken form
   for the title, a scene, **Change** or **As inked**, and of one whose scene has gone.
+- That before Save, a panel's form names each change, handover and end that would leave with the
+  things that it takes out, and that it's refused if another tab has changed those.
 - The rest of the check that a series hangs together, and that good edits always pass it. Random
   edits are also compared with a plain replay of the story, in rules/model.tests.
 - That no contradiction is listed twice, and the order of the looks on a sheet.
@@ -133,7 +135,8 @@ The page can't read a drawing. It knows only what has been recorded about one.
 - Deleting a character turns "held by them" into "held by nobody" in the story. A panel that was
   inked with the prop in their hands is flagged, and is no reference for it until it's redrawn.
 - A form is refused if another tab has meanwhile changed what it edits. For **Change** and
-  **As inked**, that includes the thing's details and their states.
+  **As inked**, that includes the thing's details and their states. For a panel, it includes what
+  happens there to the things that the form takes out.
 - A flashback is any panel that happens before one that's printed earlier. After an opening that
   jumps ahead, that's everything until the story catches up. It only affects the border and labels.
 

@@ -288,7 +288,7 @@ A file is opened though it doesn't hang together
 
 Change is saved over another tab's handover
   file:  rules/overtaking.stet
-  right: and before.handovers.get(id) == after.handovers.get(id)
+  right: and before.handovers.get(thing.id) == after.handovers.get(thing.id)
   wrong:
   tests: forms/open_form.tests
 

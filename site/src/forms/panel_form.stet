@@ -6,6 +6,7 @@ import widgets/combobox { MultiSelect, Option }
 import widgets/toasts
 import ../address
 import ../rules/edits
+import ../rules/overtaking
 import ../rules/series { Id, Number, Panel, Place }
 import ../rules/staging { Effect, Shot }
 import ../studio
@@ -58,7 +59,7 @@ view PanelForm(original: Panel, original_scene: Id, is_new: Bool) {
 
     (caption, dialogue) = (unicode.trim(@draft.caption), unicode.trim(@draft.dialogue))
     panel = Panel { ..@draft, place, caption, dialogue }
-    @problem = if is_new { add(panel, @scene) } else { revise(panel, @scene) }
+    @problem = if is_new { add(panel, @scene) } else { revise(original, panel, @scene) }
   }
 
   <Form title={if is_new { "New panel" } else { "Edit panel" }} problem={@problem} on.save={save()}>
@@ -76,6 +77,7 @@ view PanelForm(original: Panel, original_scene: Id, is_new: Bool) {
       <label>"Panel" <input inputmode="numeric" value={edit @number}/></label>
     </div>
     <SketchFields draft={edit @draft}/>
+    <Dropped draft={@draft}/>
     view extra() {
       if not is_new {
         <button type="button" class="danger" on.click={delete(original)}>"Delete panel"</button>
@@ -84,8 +86,11 @@ view PanelForm(original: Panel, original_scene: Id, is_new: Bool) {
   </Form>
 }
 
-fn revise(take draft: Panel, take scene: Id) -> Text? {
-  open_form.submit(series => edits.revise_panel(edit series, scene, draft))
+fn revise(take original: Panel, take draft: Panel, take scene: Id) -> Text? {
+  open_form.submit(series => {
+    overtaking.check_leavers(original, series, draft)
+    edits.revise_panel(edit series, scene, draft)
+  })
 }
 
 fn add(take panel: Panel, take scene: Id) -> Text? {
@@ -117,6 +122,24 @@ view CastField(edit cast: List<Id>) {
       on.change={@cast = value.map(option => option.value)}
     />
   </div>
+}
+
+// What happens in the panel to the things that the draft takes out.
+view Dropped(draft: Panel) {
+  panel = studio.story.first_where(it => it.id == draft.id) else return
+  leavers = panel.cast.filter(id => not draft.cast.has(id))
+  lines = wording.events(studio.series, Panel { ..panel, cast: leavers })
+
+  if not lines.is_empty() {
+    <div class="alert warning dropped" role="alert">
+      <div>
+        <p>"Saving drops this from the story:"</p>
+        <ul>
+          for index, line in lines key index { <li>{line}</li> }
+        </ul>
+      </div>
+    </div>
+  }
 }
 
 view SketchFields(edit draft: Panel) {

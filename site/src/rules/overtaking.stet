@@ -11,7 +11,7 @@ pub fn check_scene(was: Series, now: Series, id: Str) {
   check_same(before.title == after.title and before.time == after.time)
 }
 
-// An old cast would also erase the changes and the art of whatever had been added to it.
+// An old cast would also erase the changes of whatever had been added to it.
 pub fn check_panel(was: Series, now: Series, id: Str) {
   claim succeeds
     == (position(was, id) is some(from)
@@ -33,15 +33,23 @@ pub fn check_panel(was: Series, now: Series, id: Str) {
   )
 }
 
+// A draft also writes over all that happens to the things that it leaves out. `original` is the
+// panel as it was when the draft was begun.
+pub fn check_leavers(original: Panel, now: Series, draft: Panel) {
+  after = find_panel(now, draft.id)
+  check_same(now.things.all(it => draft.cast.has(it.id) or has_same_events(original, after, it)))
+}
+
 // The details count too, or a state that's typed in could repeat one that has just been added.
 pub fn check_events(was: Series, now: Series, panel: Str, id: Str) {
   (before, after, thing) = (find_panel(was, panel), find_panel(now, panel), find_thing(now, id))
-  check_same(
-    find_thing(was, id).details == thing.details
-      and thing.details.all(it => before.changes.get(it.id) == after.changes.get(it.id))
-      and before.handovers.get(id) == after.handovers.get(id)
-      and before.exits.has(id) == after.exits.has(id)
-  )
+  check_same(find_thing(was, id).details == thing.details and has_same_events(before, after, thing))
+}
+
+fn has_same_events(before: Panel, after: Panel, thing: Thing) -> Bool {
+  thing.details.all(it => before.changes.get(it.id) == after.changes.get(it.id))
+    and before.handovers.get(thing.id) == after.handovers.get(thing.id)
+    and before.exits.has(thing.id) == after.exits.has(thing.id)
 }
 
 pub fn check_art(was: Series, now: Series, panel: Str, id: Str) {
