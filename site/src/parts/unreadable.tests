@@ -76,3 +76,74 @@ test "a discard takes only the text that was asked about, whatever another tab s
   first.click("Discard")
   expect offered(first) == ["[1]"] and offered(second) == ["[1]"]
 }
+
+// A tab that's frozen only finds the damage when it next saves.
+type Step =
+  | damage(Text)
+  | damage_while_frozen(Text, is_undo: Bool)
+  | edit_series
+  | undo
+  | start_afresh
+  | reload
+  | set_full(Bool)
+  | discard
+
+fn edit_series(tab: BrowserTab) {
+  for label in ["Series", "Rename…"] { tab.click(label) }
+  tab.type("Title", "{tab.value("Title")}!")
+  tab.click("Save")
+}
+
+// `kept` has each text that has been saved and not discarded.
+fn take_step(tab: BrowserTab, step: Step, edit kept: Set<Text>) {
+  // Whatever does the damage isn't the page, so it's kept from writing over earlier damage.
+  is_damaged = tab.stored(:unsent, "series") is some(saved) and kept.has(saved)
+  match step {
+    :damage(_) | :damage_while_frozen(_, _) if is_damaged => {}
+    :damage(text) => {
+      tab.store(:unsent, "series", text)
+      kept.add(text)
+    }
+    :damage_while_frozen(text, is_undo) => {
+      tab.store(:unsent, "series", text, is_heard: false)
+      kept.add(text)
+      if is_undo and not tab.is_disabled("Undo") { tab.click("Undo") } else { edit_series(tab) }
+    }
+    :edit_series => edit_series(tab)
+    :undo => tab.press("ctrl+z")
+    :start_afresh => start_afresh(tab)
+    :reload => tab.reload()
+    :set_full(is_full) => tab.set_storage_full(is_full)
+    :discard => {
+      kept.swap_remove(offered(tab).first() else return)
+      discard_first(tab)
+    }
+  }
+}
+
+type Steps = List<Step> where it.size <= 10
+
+test "whatever is done, just the unreadable texts that weren't discarded are offered" (
+  steps: Steps,
+) {
+  set_time_limit(4m)
+  tab = open_tab("/?screen=contradictions")
+  var kept = Set<Text>()
+  for step in steps {
+    take_step(tab, step, edit kept)
+    texts = offered(tab)
+    expect texts.size == kept.size and Set.of(texts) == kept
+  }
+}
+
+test "many such texts are all kept, each to the byte" {
+  set_time_limit(2m)
+  tab = open_tab("/?screen=contradictions")
+  texts = List.filled_by(12, number => "\u{feff} 月\r\n\u{0}{number}\n") + [Text("")]
+  for text in texts {
+    tab.store(:unsent, "series", text)
+    edit_series(tab)
+  }
+
+  expect offered(tab).sorted() == texts.sorted()
+}
