@@ -10,13 +10,6 @@ mistakes to find.
 
 It's written in Stet, whose pages are experimental. It has only been tried in Chromium.
 
-## Open questions
-
-Each of these can mislead an assistant or lose work, and is the owner's to decide.
-
-1. **Should a saved series that can't be read be offered as a download?** Now the first edit to the
-   sample ends the warning, and that series is left where only the browser's own tools can reach it.
-
 ## Using it
 
 - **Desk** centers a panel, with a thread from each thing to its previous and next appearance, in
@@ -30,6 +23,10 @@ Each of these can mislead an assistant or lose work, and is the owner's to decid
 The keys are ← and → to step, O to switch order, / to search, and Ctrl+Z or ⌘Z to undo. Work is
 saved in this browser. The menu under the series' title downloads it as one file, scans included.
 If a scan can't be put in the file, or restored from it, the page says so.
+
+If the saved series can't be read, the page shows the sample, and a warning that offers the saved
+text as a download, exactly as it was. Each such text has its own warning, which stays until you
+discard it and confirm.
 
 ## The rules, and what's proved
 
@@ -90,6 +87,8 @@ here, and one that's refused changes nothing.
   with nobody, and keeps all else. Art that has a prop in its hands never passes for the prop lying
   loose.
 
+It's also proved that the page only discards an unreadable series after a confirmation.
+
 The claim on inking supposes that no two things share an id. That a series hangs together is checked
 at run time, at every edit and whenever one is opened. It's proved that one which passes has no two
 things, details, scenes or panels with one id, no two panels in one place, and no panel whose cast,
@@ -105,6 +104,8 @@ The proofs stop at the rules' answers, and say nothing of a call that panics. Th
   for the title, a scene, **Change** or **As inked**, and of one whose scene has gone.
 - That before Save, a panel's form names each change, handover and end that would leave with the
   things that it takes out, and that it's refused if another tab has changed those.
+- That an unreadable series is kept and offered until then, and that a discard takes no other. This
+  relies on Stet's storage, which sets such a text aside before it saves.
 - The rest of the check that a series hangs together, and that good edits always pass it. Random
   edits are also compared with a plain replay of the story, in rules/model.tests.
 - That no contradiction is listed twice, and the order of the looks on a sheet.
@@ -149,6 +150,10 @@ offered as a reference on whichever side of the end the story now puts it.
 The browser keeps one series at a time, in about 5 MB, and 1,000 panels took 0.3 to 0.6 MB. At that
 size the desk answered within a quarter of a second, and a screen that sketches every panel took up
 to a second and a half. At 4,000 panels, an edit took 0.6 seconds and such a screen took 3.
+
+An unreadable series counts toward those 5 MB until it's discarded, and twice over while it's being
+set aside. If there's no room for that, it stays where it is, and the page says that edits can't be
+saved. Discarding it then saves what's on the screen.
 
 Scans are stored apart from that, and one that's removed goes on taking up room until the site's
 data is cleared. `slow/large_backup.py` takes 440 MB of them into a file and back, in a few minutes.

@@ -7,6 +7,8 @@ import ./address
 import ./commands
 import ./forms/open_form { OpenForm }
 import ./parts/top_bar { TopBar }
+import ./parts/unreadable { Unreadable }
+import ./pictures
 import ./screens/cast { Cast }
 import ./screens/contradictions { Contradictions }
 import ./screens/desk/desk { Desk }
@@ -17,14 +19,17 @@ import ./studio
 
 const config = site.Config { base: "./" }
 
+// A series that can't be read is only discarded once that's been confirmed. Nothing else writes to
+// storage, but for the scans, and the slot, which sets such a text aside before it saves.
+claim before studio.discard(_) { dialog.confirm returned true }
+claim never uses Storage.set except [
+  studio.discard, studio.try_change, studio.undo, studio.redo, pictures.attach, pictures.unpack,
+]
+
 view Page() {
   <div class="shell" on.keydown={commands.press(event)}>
     <TopBar/>
-    if studio.is_unreadable {
-      <p class="alert warning unreadable" role="alert">
-        "The series that's saved in this browser can't be read, so this is the sample."
-      </p>
-    }
+    if not studio.unreadable.is_empty() { <Unreadable/> }
     match address.screen {
       :desk => <Desk/>
       :story => <Story/>

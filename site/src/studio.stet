@@ -12,12 +12,17 @@ import ./sample/sample
 import ./wording
 
 const undo_steps = 100
+const slot_key = "series"
+
+// Before the slot saves over a text that it can't read, it copies that to a key that begins like
+// this. If there's no room for the copy, it doesn't save.
+const set_aside_prefix = "series.unread"
 
 var history = undo.History<Series>.new(undo_steps)
 
 // Undoing past another tab's change would erase its work.
 live store = storage.slot(
-  "series",
+  slot_key,
   sample.series(),
   from_text: read_saved,
   area: :unsent,
@@ -25,7 +30,7 @@ live store = storage.slot(
 )
 
 pub live series = @store.value
-pub live is_unreadable = @store.is_unreadable
+pub live is_stand_in = @store.found is none
 pub live can_undo = @history.can_undo()
 pub live can_redo = @history.can_redo()
 
@@ -34,6 +39,17 @@ pub live reading_route = order.route(@story, :reading)
 pub live flashbacks = order.flashbacks(@story)
 pub live contradictions = in_story(@story, @series.things)
 pub live flagged = Set.of(@contradictions.map(found => found.at))
+
+// Each saved text that can't be read, whether it's still in the slot or has been set aside.
+pub var unreadable: List<Text> = []
+
+live other_tabs = storage.watch(slot_key, on.outside_change: find_unreadable())
+
+task follow_slot {
+  restart on @store.is_unreadable
+
+  find_unreadable()
+}
 
 fn read_saved(text: Str) -> Series? {
   saved = try json.try_decode<Series>(text)
@@ -49,6 +65,7 @@ pub fn try_change(make_change: pure fn(edit Series) fails Refusal) fails Refusal
     was
   })
 
+  find_unreadable()
   if before != @series { @history.record(before) }
 }
 
@@ -79,10 +96,45 @@ fn restore(restored: Series) {
     true
   })
 
+  find_unreadable()
   if not is_restored {
     toasts.show(
       "Another tab has changed the series, so there's nothing to undo or redo.",
       kind: :warning,
     )
   }
+}
+
+fn set_aside_keys() -> List<Text> {
+  Storage.keys(:unsent).filter(key => key.starts_with(set_aside_prefix))
+}
+
+fn find_unreadable() {
+  var texts = List<Text>()
+  for key in set_aside_keys() {
+    if Storage.get(:unsent, key) is some(text) and not texts.has(text) { texts.push(text) }
+  }
+
+  // The slot can be behind what's saved, as it is after a save that failed. Reading the text again
+  // is too slow for every edit, so that's kept for when there's a sign of trouble.
+  if (@store.is_unreadable or @store.has_failed) and Storage.get(:unsent, slot_key) is some(text) {
+    if read_saved(text) is none and not texts.has(text) { texts.push(text) }
+  }
+
+  @unreadable = texts
+}
+
+// It goes by the text, since another tab may have moved that, or put something else in its place.
+pub fn discard(text: Str) {
+  for key in set_aside_keys() {
+    if Storage.get(:unsent, key) == text { _ = Storage.set(:unsent, key, none) }
+  }
+
+  // What's shown takes its place, since that may have work that there was no room to save.
+  shown = copy @series
+  if Storage.get(:unsent, slot_key) == text and Storage.set(:unsent, slot_key, none) {
+    @store.set(shown)
+  }
+
+  find_unreadable()
 }

@@ -1,4 +1,4 @@
-import test_tabs { BrowserTab, css, open_tab }
+import test_tabs { BrowserTab, css, open_tab, wait }
 
 with test_tabs
 
@@ -16,6 +16,7 @@ fn offered(tab: BrowserTab) -> List<Text> {
   before = tab.downloads().size
   for number in 1..=tab.count(css(".unreadable")) {
     tab.click(css(".unreadable:nth-child({number}) button", text: "Download it"))
+    wait(1s)  // A browser drops downloads that come in a burst.
   }
 
   tab.downloads()[before..].map(file => file.text())
@@ -77,6 +78,15 @@ test "a discard takes only the text that was asked about, whatever another tab s
   expect offered(first) == ["[1]"] and offered(second) == ["[1]"]
 }
 
+test "a frozen tab whose last save failed still finds the damage" {
+  tab = open_tab("/?panel=1.4.2")
+  tab.set_storage_full(true)
+  tab.click("Mark as inked")
+  tab.store(:unsent, "series", half, is_heard: false)
+  tab.click("Back to pencil")
+  expect offered(tab) == [half]
+}
+
 // A tab that's frozen only finds the damage when it next saves.
 type Step =
   | damage(Text)
@@ -126,7 +136,7 @@ type Steps = List<Step> where it.size <= 10
 test "whatever is done, just the unreadable texts that weren't discarded are offered" (
   steps: Steps,
 ) {
-  set_time_limit(4m)
+  set_time_limit(6m)
   tab = open_tab("/?screen=contradictions")
   var kept = Set<Text>()
   for step in steps {
