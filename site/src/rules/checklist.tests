@@ -21,3 +21,11 @@ test "a prop's last item says who has it, and since when" {
   expect items(story, 1, lamp()).last()
     == Item { fact: :holder("lamp", "mio"), since: 0, not_yet: 2 }
 }
+
+test "with no change in sight, the warning names the last printed panel that shows the result" {
+  story = [
+    panel(5), changing(8, "sleeve", "torn"), panel(2), panel(1), Panel { ..panel(3), cast: [] },
+    changing(9, "sleeve", "whole"), panel(4),
+  ]
+  expect items(story, 0, ren()).map(it => it.not_yet) == [2, none]
+}

@@ -194,3 +194,37 @@ test "a flashback is warned that a prop hasn't been put down yet" {
   tab.visit("/?panel=1.4.2")
   expect read(tab, "lantern", ".not-yet b").last() == "Not put down yet."
 }
+
+test "the moments before a scar are warned of it, and the other warnings stay as they were" {
+  set_time_limit(2m)
+  tab = open_tab("/?screen=cast&thing=ren")
+  for label in ["Edit", "Add a detail"] { tab.click(label) }
+  tab.type(css("[aria-label='Detail '] .name"), "Brow")
+  tab.type(css("[aria-label='Detail Brow'] .state input"), "smooth")
+  tab.click("Save")
+  tab.visit("/?panel=2.2.2")
+  tab.click("Change Ren here")
+  tab.type("Brow", "Something new…")
+  tab.type("New state", "scarred")
+  tab.click("Save")
+
+  tab.visit("/?panel=1.4.2")
+  expect read(tab, "ren", ".fact").last() == "Brow smooth"
+  expect read(tab, "ren", ".not-yet") == [
+    "Not torn yet. The reader saw that in 1.2.3, but it happens later.",
+    "Not cut yet. The reader saw that in 1.2.3, but it happens later.",
+    "Not scarred yet. The reader saw that in 1.3.3, but it happens later.",
+  ]
+  tab.visit("/?panel=2.4.1")
+  expect read(tab, "ren", ".not-yet").last()
+    == "Not scarred yet. The reader saw that in 2.2.2, but it happens later."
+}
+
+test "a prop that the reader has only seen in later hands is warned of" {
+  tab = open_tab("/?panel=1.3.1")
+  for label in ["Change Moon lantern here", "Changes hands here", "Save"] { tab.click(label) }
+  tab.visit("/?panel=1.4.1")
+  expect read(tab, "lantern", ".fact").last() == "Held by Master Iwao"
+  expect read(tab, "lantern", ".not-yet").last()
+    == "Not held by Ren yet. The reader saw that in 1.3.1, but it happens later."
+}
