@@ -22,8 +22,14 @@ const config = site.Config { base: "./" }
 // A series that can't be read is only discarded once that's been confirmed. Nothing else writes to
 // storage, but for the scans, and the slot, which sets such a text aside before it saves.
 claim before studio.discard(_) { dialog.confirm returned true }
+
 claim never uses Storage.set except [
-  studio.discard, studio.try_change, studio.undo, studio.redo, pictures.attach, pictures.unpack,
+  studio.discard,
+  studio.try_change,
+  studio.undo,
+  studio.redo,
+  pictures.attach,
+  pictures.unpack,
 ]
 
 view Page() {
