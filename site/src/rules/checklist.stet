@@ -1,5 +1,5 @@
 // What an assistant has to get right about one thing in one panel.
-import ./looks { last_change, last_handover, look_at }
+import ./looks { holder_after, last_change, last_handover, look_at, state_after }
 import ./order { is_before }
 import ./series { Fact, Panel, Thing }
 
@@ -25,6 +25,12 @@ pub fn items(story: [Panel], at: Size, thing: Thing) -> List<Item> {
   }
 
   claim every item in result { is_dated(story, at, item) and is_warned(story, at, item) }
+
+  // No line goes without a warning once the reader has seen it as it will be later.
+  claim every line, item in result {
+    item.not_yet is not none
+      or every other in 0..story.size { not shows_otherwise(story, at, other, thing, line) }
+  }
 
   (past, look) = (story[..at + 1], look_at(story, at, thing))
   var found = List.filled_by(thing.details.size, index => {
@@ -96,6 +102,26 @@ spec fn could_mislead(story: [Panel], at: Size, other: Size, fact: Fact) -> Bool
     and is_before(story, :reading, other, at)
     and as_changed(story[other], fact) is some(changed)
     and changed != fact
+}
+
+// The other panel happens later but is printed earlier, and has the thing with this line different.
+spec fn shows_otherwise(story: [Panel], at: Size, other: Size, thing: Thing, line: Size) -> Bool {
+  at < other < story.size
+    and is_before(story, :reading, other, at)
+    and story[other].cast.has(thing.id)
+    and line_differs(story, at, other, thing, line)
+}
+
+// The line after the details' is the holder's.
+spec fn line_differs(story: [Panel], at: Size, other: Size, thing: Thing, line: Size) -> Bool {
+  require at < story.size and other < story.size
+
+  (here, there) = (story[..at + 1], story[..other + 1])
+  if thing.details.get(line) is some(detail) {
+    state_after(there, detail) != state_after(here, detail)
+  } else {
+    holder_after(there, thing) != holder_after(here, thing)
+  }
 }
 
 // Of the changes that happen after this panel but are printed before it, the one that's printed
