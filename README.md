@@ -55,8 +55,10 @@ The rules are in site/src/rules, which has no vars or views. These are proved fo
   recorded with that look, and its end doesn't come between. If the art there is wrong or lacks the
   thing, it says just that. Otherwise a link across the end says whether the thing has ended there.
 - **The checklist** has a line for each detail and for a prop's holder, and each agrees with the
-  look. "Since" is the panel that last changed the line. "Not yet" is the last one to change it to
-  something else that's printed earlier and happens later, and is only missing if there's none.
+  look. "Since" is the panel that last changed the line. "Not yet" names a panel that's printed
+  earlier and happens later: the last printed that changes the line to something else, or if there's
+  none, the last printed that has the thing with that line different by the story. It's only missing
+  if there's neither.
 - **A thing's sheet** has every appearance, under the look that the thing has there.
 - **Each contradiction that's listed is real, and none is left out,** however many there are. For
   each thing in each panel, they are: art that differs from the story or lacks the thing, a

@@ -1,7 +1,7 @@
 // Looks and contradictions, in words.
 import ./rules/contradictions { Problem }
 import ./rules/edits { Refusal }
-import ./rules/looks { Life }
+import ./rules/looks { Life, holder_after, state_after }
 import ./rules/series { Detail, Fact, Id, Kind, Look, Panel, Series, Thing }
 
 pub fn name_of(series: Series, id: Id?) -> Text {
@@ -41,12 +41,15 @@ pub fn fact(series: Series, thing: Thing, line: Fact) -> (Text, Text) {
   }
 }
 
-// What a line of the checklist turns into in a panel that changes it, as in "torn".
-pub fn outcome(series: Series, thing: Thing, line: Fact, panel: Panel) -> Text {
+// What a line of the checklist has turned into by the end of these panels, as in "torn".
+pub fn outcome(series: Series, thing: Thing, line: Fact, past: [Panel]) -> Text {
   match line {
-    :state(id, _) => fact(series, thing, :state(id, panel.changes[id])).1
-    :holder(prop, _) => {
-      taker = panel.handovers[prop].to else return "put down"
+    :state(id, _) => {
+      detail = thing.detail(id) else panic("a line is about one of its thing's details")
+      state_name(detail, state_after(past, detail))
+    }
+    :holder(_, _) => {
+      taker = holder_after(past, thing) else return "put down"
       "held by {name_of(series, taker)}"
     }
   }

@@ -1,5 +1,7 @@
 // What an assistant has to get right about one thing in one panel.
-import ./looks { holder_after, last_change, last_handover, look_at, state_after }
+import ./looks {
+  holder_after, holders_through, last_change, last_handover, look_at, state_after, states_through,
+}
 import ./order { is_before }
 import ./series { Fact, Panel, Thing }
 
@@ -7,7 +9,8 @@ pub data Item {
   fact: Fact,
   // The panel that made this true, unless it has been true from the start.
   since: Size?,
-  // A later change that the reader has already seen, which is the easiest to draw by mistake.
+  // A later panel in which the reader has already seen this otherwise, which is the easiest thing
+  // to draw by mistake.
   not_yet: Size?,
 }
 
@@ -24,7 +27,8 @@ pub fn items(story: [Panel], at: Size, thing: Thing) -> List<Item> {
     result[thing.details.size].fact == :holder(thing.id, due.holder)
   }
 
-  claim every item in result { is_dated(story, at, item) and is_warned(story, at, item) }
+  claim every item in result { is_dated(story, at, item) }
+  claim every line, item in result { is_warned(story, at, thing, line, item) }
 
   // No line goes without a warning once the reader has seen it as it will be later.
   claim every line, item in result {
@@ -32,29 +36,30 @@ pub fn items(story: [Panel], at: Size, thing: Thing) -> List<Item> {
       or every other in 0..story.size { not shows_otherwise(story, at, other, thing, line) }
   }
 
+  // And no warning is of what should be drawn here.
+  claim every line, item in result {
+    if item.not_yet is some(seen) {
+      at < seen < story.size and line_differs(story, at, seen, thing, line)
+    }
+  }
+
   (past, look) = (story[..at + 1], look_at(story, at, thing))
   var found = List.filled_by(thing.details.size, index => {
     (detail, state) = (thing.details[index].id, look.states[index])
+    states = states_through(story, thing.details[index])
     Item {
       fact: :state(detail, state),
       since: last_change(past, detail),
-      not_yet: seen_too_soon(
-        story,
-        at,
-        panel => panel.changes.get(detail) is some(it) and it != state,
-      ),
+      not_yet: warning(story, at, thing.id, states, panel => panel.changes.has(detail)),
     }
   })
 
   if thing.kind == :prop {
+    holders = holders_through(story, thing)
     found.push(Item {
       fact: :holder(thing.id, look.holder),
       since: last_handover(past, thing.id),
-      not_yet: seen_too_soon(
-        story,
-        at,
-        panel => panel.handovers.get(thing.id) is some(it) and it.to != look.holder,
-      ),
+      not_yet: warning(story, at, thing.id, holders, panel => panel.handovers.has(thing.id)),
     })
   }
 
@@ -82,17 +87,26 @@ spec fn is_dated(story: [Panel], at: Size, item: Item) -> Bool {
   }
 }
 
-// "Not yet" names the last printed of the panels that could mislead, and is only missing if there's
-// none.
-spec fn is_warned(story: [Panel], at: Size, item: Item) -> Bool {
+// "Not yet" names the last printed of the panels that could mislead by a change. If there's none,
+// it names the last printed that shows the line otherwise.
+spec fn is_warned(story: [Panel], at: Size, thing: Thing, line: Size, item: Item) -> Bool {
   require at < story.size
 
-  if item.not_yet is some(seen) {
-    could_mislead(story, at, seen, item.fact) and every other in 0..story.size {
-      not (could_mislead(story, at, other, item.fact) and is_before(story, :reading, seen, other))
+  if any other in 0..story.size { could_mislead(story, at, other, item.fact) } {
+    is_last_printed(story, item.not_yet, other => could_mislead(story, at, other, item.fact))
+  } else {
+    is_last_printed(story, item.not_yet, other => shows_otherwise(story, at, other, thing, line))
+  }
+}
+
+// It's only missing if there's no such panel.
+spec fn is_last_printed(story: [Panel], found: Size?, is_such: fn(Size) -> Bool) -> Bool {
+  if found is some(seen) {
+    seen < story.size and is_such(seen) and every other in 0..story.size {
+      not (is_such(other) and is_before(story, :reading, seen, other))
     }
   } else {
-    every other in 0..story.size { not could_mislead(story, at, other, item.fact) }
+    every other in 0..story.size { not is_such(other) }
   }
 }
 
@@ -124,22 +138,47 @@ spec fn line_differs(story: [Panel], at: Size, other: Size, thing: Thing, line: 
   }
 }
 
-// Of the changes that happen after this panel but are printed before it, the one that's printed
-// last.
-fn seen_too_soon(story: [Panel], at: Size, is_change: fn(Panel) -> Bool) -> Size? {
+// The panel to warn of, for a line that has these values through the story. One that changes the
+// line comes before one that only shows the result.
+fn warning<T: Equal>(
+  story: [Panel],
+  at: Size,
+  thing: Str,
+  values: [T],
+  is_change: fn(Panel) -> Bool,
+) -> Size? {
+  seen_too_soon(story, at, values, is_change)
+    else seen_too_soon(story, at, values, panel => panel.cast.has(thing))
+}
+
+// Of such panels that have another value, and happen after this one but are printed before it, the
+// one that's printed last.
+fn seen_too_soon<T: Equal>(
+  story: [Panel],
+  at: Size,
+  values: [T],
+  is_such: fn(Panel) -> Bool,
+) -> Size? {
+  require at < story.size and values.size == story.size
   claim if result is some(found) {
-    at < found < story.size and is_change(story[found]) and is_before(story, :reading, found, at)
+    at < found < story.size
+      and values[found] != values[at]
+      and is_such(story[found])
+      and is_before(story, :reading, found, at)
   }
 
   claim every other in at + 1..story.size {
-    if is_change(story[other]) and is_before(story, :reading, other, at) {
+    if values[other] != values[at]
+        and is_such(story[other])
+        and is_before(story, :reading, other, at) {
       result is some(found) and not is_before(story, :reading, found, other)
     }
   }
 
   var freshest: Size? = none
   for later in at + 1..story.size {
-    if not is_change(story[later]) or not is_before(story, :reading, later, at) { continue }
+    if values[later] == values[at] or not is_such(story[later]) { continue }
+    if not is_before(story, :reading, later, at) { continue }
     if freshest is some(best) and is_before(story, :reading, later, best) { continue }
     freshest = later
   }

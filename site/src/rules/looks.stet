@@ -64,6 +64,34 @@ pub fn holder_after(past: [Panel], prop: Thing) -> Id? {
   past[at].handovers[prop.id].to
 }
 
+// The detail's state in each panel, worked out in one pass.
+pub fn states_through(story: [Panel], detail: Detail) -> List<Id> {
+  claim result.size == story.size
+  claim every at, state in result { state == state_after(story[..at + 1], detail) }
+
+  var states = List<Id>(), state = detail.start()
+  for panel in story {
+    if panel.changes.get(detail.id) is some(changed) { state = changed }
+    states.push(state)
+  }
+
+  states
+}
+
+// The prop's holder in each panel, in the same way.
+pub fn holders_through(story: [Panel], prop: Thing) -> List<Id?> {
+  claim result.size == story.size
+  claim every at, holder in result { holder == holder_after(story[..at + 1], prop) }
+
+  var holders = List<Id?>(), holder = prop.first_holder
+  for panel in story {
+    if panel.handovers.get(prop.id) is some(handover) { holder = handover.to }
+    holders.push(holder)
+  }
+
+  holders
+}
+
 pub fn look_after(past: [Panel], thing: Thing) -> Look {
   claim result.states == thing.details.map(detail => state_after(past, detail))
   claim result.holder == holder_after(past, thing) and result.deleted_holder is none

@@ -119,10 +119,11 @@ view Line(at: Size, thing: Thing, item: Item) {
       }
     </small>
     if item.not_yet is some(later) {
+      outcome = wording.outcome(studio.series, thing, item.fact, studio.story[..later + 1])
       <p class="not-yet">
         <Icon name={icons.history}/>
         <span>
-          <b>"Not {wording.outcome(studio.series, thing, item.fact, studio.story[later])} yet."</b>
+          <b>"Not {outcome} yet."</b>
           " The reader saw that in " <PanelLink at={later}/> ", but it happens later."
         </span>
       </p>
