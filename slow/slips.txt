@@ -309,3 +309,41 @@ A file's scans are lost but for the last
   right: line.strip_suffix(",") else line
   wrong: line
   tests: pictures.tests
+
+# Ends, what's left over in the art, and a series that can't be read.
+
+A link calls a dead man destroyed
+  file:  screens/desk/stage.stet
+  right: wording.life(thing.kind, it)
+  wrong: wording.life(:prop, it)
+  tests: screens/desk/checklist.tests
+
+A warning names the state from before the panel that the reader saw
+  file:  screens/desk/thing_card.stet
+  right: studio.story[..later + 1]
+  wrong: studio.story[..later]
+  tests: screens/desk/checklist.tests
+
+The sketch loses what's left over in the art
+  file:  art/blocking.stet
+  right: filter(id => panel.has_leftover(id))
+  wrong: filter(id => id.is_empty())
+  tests: screens/desk/leftovers.tests
+
+As inked isn't told that the thing has left the list
+  file:  rules/overtaking.stet
+  right: and before.cast.has(id) == after.cast.has(id)
+  wrong:
+  tests: screens/desk/leftovers.tests
+
+A panel's form names what stays as dropped
+  file:  forms/panel_form.stet
+  right: Panel { ..panel, cast: leavers }
+  wrong: Panel { ..panel, cast: if leavers.is_empty() { leavers } else { panel.cast } }
+  tests: forms/panel_form.tests
+
+A discard takes whatever is in the slot
+  file:  studio.stet
+  right: Storage.get(:unsent, slot_key) == text and
+  wrong: Storage.get(:unsent, slot_key) is not none and
+  tests: parts/unreadable.tests
