@@ -15,6 +15,8 @@ It's written in Stet, whose pages are experimental. It has only been tried in Ch
 - **Desk** centers a panel, with a thread from each thing to its previous and next appearance, in
   story order or reading order. Tick off the checklist, and mark the panel as inked. **Change**
   records an injury, a repair, a handover or a death. **As inked** says what the art really shows.
+  A thing that's taken out of an inked panel is "Still in the inked art" until you mark it as
+  redrawn, put it back or go back to pencil.
 - **Story** sets story time. Move a scene or drag a panel, and every look follows.
 - **Pages** has the panels as they're printed. Each is a generated sketch until you add a scan.
 - **Cast** has each thing's details, and a sheet of the looks that it goes through.
@@ -106,8 +108,8 @@ The proofs stop at the rules' answers, and say nothing of a call that panics. Th
   for the title, a scene, **Change** or **As inked**, and of one whose scene has gone.
 - That before Save, a panel's form names each change, handover and end that would leave with the
   things that it takes out, and that it's refused if another tab has changed those.
-- That an unreadable series is kept and offered until then, and that a discard takes no other. This
-  relies on Stet's storage, which sets such a text aside before it saves.
+- That an unreadable series is kept and offered until it's discarded, and that a discard takes no
+  other. This relies on Stet's storage, which sets such a text aside before it saves.
 - The rest of the check that a series hangs together, and that good edits always pass it. Random
   edits are also compared with a plain replay of the story, in rules/model.tests.
 - That no contradiction is listed twice, and the order of the looks on a sheet.
@@ -146,8 +148,8 @@ The page can't read a drawing. It knows only what has been recorded about one.
 ## Limits
 
 An end goes by the story alone, and isn't part of the art's record. So if a death or a destruction
-is added, removed or moved after a panel was inked, that art isn't flagged as inked differently. It's
-offered as a reference on whichever side of the end the story now puts it.
+is added, removed or moved after a panel was inked, that art isn't flagged as inked differently.
+It's offered as a reference on whichever side of the end the story now puts it.
 
 The browser keeps one series at a time, in about 5 MB, and 1,000 panels took 0.3 to 0.6 MB. At that
 size the desk answered within a quarter of a second, and a screen that sketches every panel took up
