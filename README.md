@@ -19,7 +19,9 @@ It's written in Stet, whose pages are experimental. It has only been tried in Ch
   redrawn, put it back or go back to pencil.
 - **Story** sets story time. Move a scene or drag a panel, and every look follows.
 - **Pages** has the panels as they're printed. Each is a generated sketch until you add a scan.
-- **Cast** has each thing's details, and a sheet of the looks that it goes through.
+- **Script** takes a whole chapter as text, or gives you one to revise. Its form is below.
+- **Cast** has each thing's details, and a sheet of the looks that it goes through. A new look
+  starts at the thing's end, and those from there on are marked "Dead" or "Destroyed".
 - **Contradictions** lists what can't be true, with a way to put each right.
 
 The keys are ← and → to step, O to switch order, / to search, and Ctrl+Z or ⌘Z to undo. Work is
@@ -29,6 +31,68 @@ If a scan can't be put in the file, or restored from it, the page says so.
 If the saved series can't be read, the page shows the sample, and a warning that offers the saved
 text as a download, exactly as it was. Each such text has its own warning, which stays until you
 discard it and confirm.
+
+## Scripts
+
+    Scene: The road north
+    When: Two days later
+    Before: The shrine steps
+
+    3.1.1 Ren takes the lantern.
+    Was: 2.1.3
+    With: Ren, Mio, Moon lantern, Gray sword, Workshop
+    Says: My turn.
+    - Ren: Cheek = scarred
+    - Moon lantern: to Ren
+    - Gray sword: from Ren to nobody
+    - Mio: dies
+    - Workshop: destroyed
+
+Three rules must always hold. Taking in a chapter's own script, unedited, changes nothing. A script
+goes in whole and just as previewed, or not at all. No script changes what any art is recorded to
+show.
+
+- **`Scene:`** names the scene of the panels below it, and may come again later. An unknown title
+  makes a new scene, last in the story. `When:` sets its label, which an empty `When:` clears. If
+  there are several, the last counts. `Before:` moves it to just before another scene, which may be
+  new anywhere in the script. The moves are made in the order that they're written.
+- **A place** begins a panel, which is new and in pencil. With `Was:`, it's the panel that has that
+  place before the script goes in. That keeps its art, scan, ticks, shot and effect, and all else
+  becomes what the script says. A panel's lines may come in any order. A script deletes no panel.
+- **A panel that joins a scene** happens straight after the one there that's printed last before it,
+  or first if there's none. That goes by the scenes and places that they all end up with.
+- **Without `from`,** the giver is whoever has the prop by story order, once the whole script is in.
+  Neither the giver nor the taker has to be in `With:`.
+- **An unknown state** is added to its detail. It's sketched as a tear, as in the form, until you
+  choose another mark under Cast.
+- **Case, blank lines and indents** don't count, and no name or title is ever respelled.
+- **Quotes** go round a name that has a comma, a colon, `=`, a quote or the word "to" in it, and a
+  quote inside them is doubled: `"Mio, ""the fox"""`. A bare `nobody` in a handover is no one, so a
+  character of that name is `"nobody"`. A title or a state only needs quotes if it begins with one.
+- **Two scenes with one title** are `"Two strays" #1` and `"Two strays" #2`, counted in story order
+  before the script goes in. The title alone is then a mistake. If a series file has two things,
+  details or states with one name, they're numbered likewise, in the order that they were added.
+- **What happens, `Says:` and `When:`** are taken as they're written, quotes and all. A line break
+  from a series file is shown as a space, and is kept unless you change those words.
+
+Besides a line that can't be read, these are mistakes:
+
+- an unknown thing, detail, `Before:` scene or `Was:` panel, or a scene that's before itself
+- a panel, `When:` or `Before:` with no scene above it, or a panel's line with no panel above it
+- a second `Was:`, `With:` or `Says:` in a panel, one detail changed twice, or one prop handed over
+  twice
+- a change to a thing that isn't in `With:`, or `dies` and `destroyed` for the wrong kind of thing
+- one panel claimed twice, or two that would end up in one place
+- a new scene or state with no name, a number over 9999, a handover of anything but a prop, or a
+  giver or taker who isn't a character
+- a prop that goes to whoever gives it, unless the panel already records just that. Deleting a
+  character can leave such a handover, from nobody to nobody.
+
+**Preview** lists the mistakes, or else all that would change. A change that's replaced by another
+counts as dropped. A contradiction that stays on the same thing in the same panel neither appears
+nor goes, even if the panel is renumbered or the particulars differ. **Take it in** is one step of
+Undo, and empties the box. If the series has changed since the preview, it shows a fresh one
+instead. The box is saved in this browser, and is the same in every tab.
 
 ## The rules, and what's proved
 
