@@ -125,7 +125,8 @@ The rules are in site/src/rules, which has no vars or views. These are proved fo
   earlier and happens later: the last printed that changes the line to something else, or if there's
   none, the last printed that has the thing with that line different by the story. It's only missing
   if there's neither.
-- **A thing's sheet** has every appearance, under the look that the thing has there.
+- **A thing's sheet** has every appearance, under the look that the thing has there. No look
+  reaches across the thing's end, and each has the side of it that it's on.
 - **Each contradiction that's listed is real, and none is left out,** however many there are. For
   each thing in each panel, they are: art that differs from the story or lacks the thing, a
   handover from someone who didn't have it, a detail that's changed to the state it was in, an

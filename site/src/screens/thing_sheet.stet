@@ -40,6 +40,9 @@ view EraCard(thing: Thing, era: Era) {
   <li class="era">
     <Portrait thing={thing} look={era.look}/>
     <h2 class="rubric">"From {studio.series.scene_of(studio.story[first].id)?.title else ""}"</h2>
+    if era.life == :ended {
+      <p><span class="badge warning">{wording.life(thing.kind, era.life)}</span></p>
+    }
     <div>
       for index, item in checklist.items(studio.story, first, thing) key index {
         (subject, value) = wording.fact(studio.series, thing, item.fact)

@@ -22,3 +22,18 @@ test "a prop's sheet follows it from hand to hand" {
   expect tab.texts(css(".new strong"))
     == ["Ren", "lit", "ripped", "unlit", "The Heron", "patched", "Mio", "lit"]
 }
+
+test "a sheet starts a new look at the thing's end, and marks each from there on" {
+  tab = open_tab("/?panel=1.2.3")
+  for label in ["Change Gray sword here", "Is destroyed here", "Save"] { tab.click(label) }
+  tab.visit("/?screen=cast&thing=sword")
+  expect tab.count(css(".era")) == 3
+  expect [1, 2, 3].map(n => tab.texts(css(".era:nth-child({n}) :is(.badge, .place)")).join(" "))
+    == ["1.2.2", "Destroyed 1.2.3 2.3.1", "Destroyed 2.3.2"]
+}
+
+test "a character's looks are marked from the panel of their death" {
+  tab = open_tab("/?screen=cast&thing=iwao")
+  expect tab.texts(css(".era :is(.badge, .place)"))
+    == ["2.4.2", "1.4.1", "1.4.2", "1.4.3", "Dead", "2.2.3", "2.4.3"]
+}
