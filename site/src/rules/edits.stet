@@ -38,11 +38,11 @@ fn locate(series: Series, id: Str) -> (Size, Size) {
   fail Refusal.missing
 }
 
-fn scene_position(series: Series, id: Str) -> Size {
+pub fn scene_position(series: Series, id: Str) -> Size {
   series.scenes.find_where(scene => scene.id == id) else fail Refusal.missing
 }
 
-fn change_panel(edit series: Series, id: Str, change: fn(edit Panel) fails Refusal) {
+pub fn change_panel(edit series: Series, id: Str, change: fn(edit Panel) fails Refusal) {
   (scene, at) = locate(series, id)
   spec was = series.scenes
   change(edit series.scenes[scene].panels[at])

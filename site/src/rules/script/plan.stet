@@ -1,0 +1,95 @@
+// What a script does to a series, once its names have been turned into ids.
+import ../edits { change_panel, move_panel, put_scene, scene_position }
+import ../looks { holder_after }
+import ../series { Id, Panel, Series, State }
+
+pub data Plan {
+  scenes: Map<Id, Label> = Map(),
+  moves: List<Move> = [],
+  // The states to add, by detail.
+  states: Map<Id, List<State>> = Map(),
+  drafts: List<Draft> = [],
+}
+
+pub data Label { title: Text, time: Text = "" }
+pub data Move { scene: Id, before: Id }
+
+// A panel's place, words, cast and events. It's a new panel if no other has its id. `without_giver`
+// has the props that come from whoever turns out to have them.
+pub data Draft { scene: Id, panel: Panel, without_giver: List<Id> = [] }
+
+pub fn carry_out(edit series: Series, plan: Plan) {
+  for id, label in plan.scenes { put_scene(edit series, id, label.title, label.time) }
+  for move in plan.moves { move_scene(edit series, move) }
+  put_drafts(edit series, plan.drafts)
+  name_givers(edit series, plan.drafts)
+  add_states(edit series, plan.states)
+}
+
+fn move_scene(edit series: Series, move: Move) {
+  (from, next) = (scene_position(series, move.scene), scene_position(series, move.before))
+  moved = series.scenes.remove(from)
+  series.scenes.insert(if from < next { next - 1 } else { next }, moved)
+}
+
+// Those that join a scene wait at its end until every panel has its place. They're then settled in
+// reading order, so the one that each has to follow is already where it belongs.
+fn put_drafts(edit series: Series, drafts: [Draft]) {
+  var joiners = List<Draft>()
+  for draft in drafts {
+    if series.scene_of(draft.panel.id)?.id != draft.scene {
+      send_to_end(edit series, draft)
+      joiners.push(draft)
+    }
+
+    change_panel(edit series, draft.panel.id, panel => rewrite(edit panel, draft.panel))
+  }
+
+  for draft in joiners.sorted_by(it => it.panel.place) { settle(edit series, draft) }
+}
+
+fn send_to_end(edit series: Series, draft: Draft) {
+  id = draft.panel.id
+  if series.scene_of(id) is not none { return move_panel(edit series, id, draft.scene, none) }
+  at = scene_position(series, draft.scene)
+  series.scenes[at].panels.push(Panel { id, place: draft.panel.place })
+}
+
+fn rewrite(edit panel: Panel, draft: Panel) {
+  (panel.place, panel.cast) = (draft.place, draft.cast)
+  (panel.caption, panel.dialogue) = (draft.caption, draft.dialogue)
+  (panel.changes, panel.handovers, panel.exits) = (draft.changes, draft.handovers, draft.exits)
+}
+
+fn settle(edit series: Series, draft: Draft) {
+  panels = series.scenes[scene_position(series, draft.scene)].panels
+  var landing = 0
+  for at, other in panels {
+    if other.place >= draft.panel.place { continue }
+    if landing == 0 or panels[landing - 1].place < other.place { landing = at + 1 }
+  }
+
+  next: Id? = panels.get(landing)?.id
+  if next != draft.panel.id { move_panel(edit series, draft.panel.id, draft.scene, next) }
+}
+
+fn name_givers(edit series: Series, drafts: [Draft]) {
+  story = series.story()
+  for draft in drafts {
+    for id in draft.without_giver {
+      at = story.find_where(it => it.id == draft.panel.id) else fail edits.Refusal.missing
+      giver = holder_after(story[..at], series.thing(id) else fail edits.Refusal.missing)
+      change_panel(edit series, draft.panel.id, panel => {
+        if edit panel.handovers.get(id) is some(handover) { handover.from = giver }
+      })
+    }
+  }
+}
+
+fn add_states(edit series: Series, states: Map<Id, List<State>>) {
+  for edit thing in series.things {
+    for edit detail in thing.details {
+      if states.get(detail.id) is some(added) { detail.states = detail.states + added }
+    }
+  }
+}
