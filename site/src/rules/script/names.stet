@@ -60,7 +60,8 @@ pub fn Directory.add(edit self, name: Str) {
 pub type Lookup = found(Size) | unknown | unclear(count: Size)
 
 pub fn Directory.find(self, name: Name) -> Lookup {
-  namesakes = @positions.get(key_of(name.text)) else return :unknown
+  namesakes = @positions.get(key_of(name.text)) else []
+  if name.number is none and namesakes.is_empty() { return :unknown }
   if name.number is none and namesakes.size > 1 { return :unclear(namesakes.size) }
   :found(namesakes.get((name.number else 1) - 1) else return :unclear(namesakes.size))
 }

@@ -38,7 +38,7 @@ pub type Event =
   | destroyed
 
 // Gives up on a line.
-data Unreadable { why: Text }
+pub data Fault { why: Text }
 
 const place_form = "A place is a chapter, a page and a panel, each from 0 to 9999, as in 3.1.1."
 
@@ -46,7 +46,7 @@ pub fn read_script(text: Str) -> Script {
   var script = Script {}
   for index, written in text.lines() {
     line = index + 1
-    script.read_line(line, unicode.trim(written)) catch Unreadable(it) {
+    script.read_line(line, unicode.trim(written)) catch Fault(it) {
       script.mistakes.push(Mistake { line, text: it.why })
     }
   }
@@ -73,14 +73,14 @@ fn Script.read_line(edit self, line: Int, text: Str) {
     "was" => @entries[@open_entry()].read_was(line, value)
     "with" => @entries[@open_entry()].read_with(line, value)
     "says" => @entries[@open_entry()].read_says(value)
-    else => fail Unreadable {
+    else => fail Fault {
       why: "This can't be read. Begin with a place, a dash, Scene:, When:, Before:, Was:, With: or Says:.",
     }
   }
 }
 
 fn Script.open_heading(self) -> Size {
-  Size.of(@headings.size - 1) else fail Unreadable { why: "This needs a “Scene:” line above it." }
+  Size.of(@headings.size - 1) else fail Fault { why: "This needs a “Scene:” line above it." }
 }
 
 fn Script.open_entry(self) -> Size {
@@ -88,7 +88,7 @@ fn Script.open_entry(self) -> Size {
     return @entries.size - 1
   }
 
-  fail Unreadable { why: "This needs a panel above it, which begins with a place such as 3.1.1." }
+  fail Fault { why: "This needs a panel above it, which begins with a place such as 3.1.1." }
 }
 
 // Even a faulty line begins a panel, so that the lines below it aren't blamed for that.
@@ -96,13 +96,13 @@ fn Script.begin_panel(edit self, line: Int, text: Str) {
   (word, caption) = first_word(text)
   place = read_place(word)
   @entries.push(Entry { line, heading: Size.of(@headings.size - 1), place, caption })
-  if place is none { fail Unreadable { why: place_form } }
+  if place is none { fail Fault { why: place_form } }
   _ = @open_heading()
 }
 
 fn Entry.read_was(edit self, line: Int, value: Str) {
   if @was is not none { fail repeated("Was") }
-  @was = Origin { line, place: read_place(value) else fail Unreadable { why: place_form } }
+  @was = Origin { line, place: read_place(value) else fail Fault { why: place_form } }
 }
 
 // The names on a second line still count, so that their changes aren't blamed too.
@@ -124,8 +124,8 @@ fn Entry.read_says(edit self, value: Str) {
   @dialogue = Text(value)
 }
 
-fn repeated(keyword: Str) -> Unreadable {
-  Unreadable { why: "This panel already has a “{keyword}:” line." }
+fn repeated(keyword: Str) -> Fault {
+  Fault { why: "This panel already has a “{keyword}:” line." }
 }
 
 fn first_word(text: Str) -> (Str, Str) {
@@ -146,7 +146,7 @@ fn read_number(text: Str) -> Number? { Number.of(try text.bytes.parse_digits(10)
 
 fn read_change(line: Int, text: Str) -> Change {
   (thing, rest) = cut_unquoted(text, ":")
-  event = read_event(rest else "") else fail Unreadable {
+  event = read_event(rest else "") else fail Fault {
     why: "This can't be read. After the thing and a colon comes “Cheek = cut”, “to Ren”, “from Mio to Ren”, “dies” or “destroyed”.",
   }
 

@@ -1,0 +1,45 @@
+// A script is worked out in full on a copy of the series. That copy is what the preview describes,
+// and what's then saved.
+import ../edits { Refusal }
+import ../series { Series }
+import ./plan { carry_out }
+import ./planner { Pass, plan_script }
+import ./reading { Mistake, read_script }
+
+pub type Proposal { pub readonly before: Series, pub readonly after: Series }
+
+// The mistakes are in the order of their lines.
+pub type Outcome = ready(Proposal) | faulty(List<Mistake>)
+
+// The id of everything that's new begins with `stem`, which mustn't have been used before.
+pub fn propose(series: Series, text: Str, stem: Str) -> Outcome {
+  script = read_script(text)
+  planned = plan_script(series, script, stem)
+  var after = series
+  carry_out(edit after, planned.plan) catch _ { panic("a plan only names what's there") }
+  mistakes = script.mistakes + planned.mistakes + idle_passes(after, planned.passes)
+  if not mistakes.is_empty() { return :faulty(mistakes.sorted_by(it => it.line)) }
+  :ready(Proposal { before: series, after })
+}
+
+// The forms refuse a handover from someone to themselves. But deleting a character can leave one
+// from nobody to nobody, and the chapter's own script still has to go in.
+fn idle_passes(after: Series, passes: [Pass]) -> List<Mistake> {
+  handovers = Map.of(after.story(), panel => (panel.id, panel.handovers))
+  passes.filter_map(pass => {
+    handover = handovers[pass.panel][pass.prop]
+    if handover.from != handover.to or pass.recorded == handover { return none }
+    holder = if handover.to is some(id) { after.thing(id)?.name else id } else { "nobody" }
+    Mistake {
+      line: pass.line,
+      text: "It has to go to someone else, since it comes from {holder} here.",
+    }
+  })
+}
+
+pub fn take_in(edit series: Series, proposal: Proposal) {
+  if series != proposal.before { fail Refusal.changed_elsewhere }
+
+  // Equal maps can differ in their order, which would still be saved.
+  if series != proposal.after { series = proposal.after }
+}
