@@ -10,7 +10,7 @@ import ./series { Detail, Handover, Id, Look, Panel, Place, Series, State, Thing
 import ./soundness { is_sound }
 
 // Each number picks a panel, a scene, a thing or a state, and wraps round.
-type Step =
+pub type Step =
   | move(panel: u8, scene: u8)
   | shift(scene: u8, is_earlier: Bool)
   | reprint(panel: u8, place: Place)
@@ -27,11 +27,11 @@ type Step =
   | paint_out(panel: u8, thing: u8)
   | toggle_detail(thing: u8, detail: u8, is_added: Bool)
 
-fn pick<T: Copy>(items: [T], number: u8) -> T? {
+pub fn pick<T: Copy>(items: [T], number: u8) -> T? {
   if items.is_empty() { none } else { items[Int(number) % items.size] }
 }
 
-fn apply(edit series: Series, step: Step) {
+pub fn apply(edit series: Series, step: Step) {
   story = series.story()
   match step {
     :move(panel, scene) => {
