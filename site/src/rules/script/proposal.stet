@@ -1,12 +1,13 @@
 // A script is worked out in full on a copy of the series. That copy is what the preview describes,
 // and what's then saved.
 import ../edits { Refusal }
-import ../series { Series }
+import ../series { Id, Series }
 import ./plan { carry_out }
 import ./planner { Pass, plan_script }
 import ./reading { Mistake, read_script }
 
-pub type Proposal { pub readonly before: Series, pub readonly after: Series }
+// `sent` has the scenes that have a `Before:` line.
+pub type Proposal { pub readonly before: Series, pub readonly after: Series, pub readonly sent: Set<Id> }
 
 // The mistakes are in the order of their lines.
 pub type Outcome = ready(Proposal) | faulty(List<Mistake>)
@@ -19,7 +20,7 @@ pub fn propose(series: Series, text: Str, stem: Str) -> Outcome {
   carry_out(edit after, planned.plan) catch _ { panic("a plan only names what's there") }
   mistakes = script.mistakes + planned.mistakes + idle_passes(after, planned.passes)
   if not mistakes.is_empty() { return :faulty(mistakes.sorted_by(it => it.line)) }
-  :ready(Proposal { before: series, after })
+  :ready(Proposal { before: series, after, sent: Set.of(planned.plan.moves.map(it => it.scene)) })
 }
 
 // The forms refuse a handover from someone to themselves. But deleting a character can leave one
