@@ -6,6 +6,7 @@ pub table Screen | label: Str {
   desk           | "Desk"
   story          | "Story"
   pages          | "Pages"
+  script         | "Script"
   cast           | "Cast"
   contradictions | "Contradictions"
 }

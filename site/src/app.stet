@@ -13,6 +13,8 @@ import ./screens/cast { Cast }
 import ./screens/contradictions { Contradictions }
 import ./screens/desk/desk { Desk }
 import ./screens/pages { Pages }
+import ./screens/script/box
+import ./screens/script/script { Script }
 import ./screens/story { Story }
 import ./screens/thing_sheet { ThingSheet }
 import ./studio
@@ -20,7 +22,7 @@ import ./studio
 const config = site.Config { base: "./" }
 
 // A series that can't be read is only discarded once that's been confirmed. Nothing else writes to
-// storage, but for the scans, and the slot, which sets such a text aside before it saves.
+// storage, but for the scans, the script's box, and the slot, which sets such a text aside before it saves.
 claim before studio.discard(_) { dialog.confirm returned true }
 
 claim never uses Storage.set except [
@@ -30,6 +32,7 @@ claim never uses Storage.set except [
   studio.redo,
   pictures.attach,
   pictures.unpack,
+  box.save,
 ]
 
 view Page() {
@@ -40,6 +43,7 @@ view Page() {
       :desk => <Desk/>
       :story => <Story/>
       :pages => <Pages/>
+      :script => <Script/>
       :cast => if studio.series.thing(address.thing else "") is some(thing) {
         <ThingSheet thing={thing}/>
       } else {

@@ -4,7 +4,7 @@ with test_tabs
 
 test "no screen is wider than a phone or a tablet" {
   set_time_limit(2m)
-  screens = ["desk", "story", "pages", "cast", "cast&thing=ren", "contradictions"]
+  screens = ["desk", "story", "pages", "script", "cast", "cast&thing=ren", "contradictions"]
   tab = open_blank_tab()
   for width in [360, 820] {
     tab.resize(width, 800)

@@ -10,6 +10,7 @@ table icon_for(screen: Screen) -> icons.Drawing {
   :desk           => icons.pen_tool
   :story          => icons.hourglass
   :pages          => icons.book_open
+  :script         => icons.scroll_text
   :cast           => icons.users
   :contradictions => icons.triangle_alert
 }

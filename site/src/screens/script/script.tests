@@ -1,0 +1,40 @@
+import test_tabs { BrowserTab, css, open_tab }
+import ../../rules/script/cases
+
+with test_tabs
+
+const field = "Your script"
+
+fn open_previewing(text: Str) -> BrowserTab {
+  tab = open_tab("/?screen=script")
+  tab.type(field, text)
+  tab.click("Preview")
+  tab
+}
+
+test "mistakes are listed by line, and a reload keeps the text and leaves the series alone" {
+  tab = open_previewing(cases.five_mistakes)
+  lines: List<Text> = ["Line 3:", "Line 4:", "Line 5:", "Line 7:", "Line 8:"]
+  expect tab.texts(css(".mistakes b")) == lines
+  expect tab.texts(css(".mistakes li"))[0] == "Line 3: Nothing under Cast is called “Moi”."
+  tab.reload()
+  expect tab.value(field) == cases.five_mistakes and tab.texts(css(".mistakes b")) == lines
+  expect tab.stored(:unsent, "series") is none
+}
+
+test "the text outlasts a visit to Cast, and is then read afresh" {
+  tab = open_previewing(cases.five_mistakes)
+  for label in ["Cast", "New character"] { tab.click(label) }
+  tab.type("Name", "Moi")
+  for label in ["Save", "Script"] { tab.click(label) }
+  expect tab.value(field) == cases.five_mistakes
+  expect tab.texts(css(".mistakes b")) == ["Line 4:", "Line 5:", "Line 7:", "Line 8:"]
+}
+
+test "every tab has the same text, even if it was only changed by Enter or Tab" {
+  (first, second) = (open_tab("/?screen=script"), open_tab("/?screen=script"))
+  first.type(field, "  Scene: A")
+  expect second.value(field) == "  Scene: A"
+  second.press_in(field, each("enter", "tab"))
+  expect first.value(field) != "  Scene: A" and first.value(field) == second.value(field)
+}
