@@ -56,7 +56,7 @@ pub fn outcome(series: Series, thing: Thing, line: Fact, past: [Panel]) -> Text 
 }
 
 // What happens in a panel, as in "Ren: Left sleeve torn".
-pub fn events(series: Series, panel: Panel) -> List<Text> {
+pub fn events(series: Series, panel: Panel, names_giver: Bool = false) -> List<Text> {
   var lines = List<Text>()
   for thing in series.cast_of(panel) {
     var phrases = thing.details.filter_map(detail => {
@@ -64,9 +64,13 @@ pub fn events(series: Series, panel: Panel) -> List<Text> {
     })
 
     if panel.handovers.get(thing.id) is some(handover) {
-      phrases.push(
-        if handover.to is none { "Put down" } else { "To {name_of(series, handover.to)}" }
-      )
+      phrases.push(if names_giver {
+        "From {name_of(series, handover.from)} to {name_of(series, handover.to)}"
+      } else if handover.to is none {
+        "Put down"
+      } else {
+        "To {name_of(series, handover.to)}"
+      })
     }
 
     if panel.exits.has(thing.id) { phrases.push(exit(thing)) }

@@ -4,6 +4,7 @@ import ../../rules/script/reading { Mistake }
 import ../../rules/script/proposal { Outcome, propose }
 import ../../studio
 import ./box { Contents }
+import ./preview { Preview }
 
 // What this text came to when it was last previewed.
 data Shown { text: Text, outcome: Outcome }
@@ -45,8 +46,12 @@ pub view Script() {
           <button disabled={@text.is_blank()} on.click={@shown = work_out(@text)}>"Preview"</button>
         </div>
       </div>
-      <div class="stack">
-        if not @mistakes.is_empty() { <Mistakes mistakes={@mistakes}/> }
+      <div class="stack outcome" class.stale={not @is_current}>
+        match @shown?.outcome {
+          some(:ready(proposal)) => <Preview proposal={proposal}/>
+          some(:faulty(found)) => <Mistakes mistakes={found}/>
+          none => <p class="empty">"Press Preview to see what your script would do."</p>
+        }
       </div>
     </div>
   </main>

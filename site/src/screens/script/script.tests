@@ -3,9 +3,9 @@ import ../../rules/script/cases
 
 with test_tabs
 
-const field = "Your script"
+pub const field = "Your script"
 
-fn open_previewing(text: Str) -> BrowserTab {
+pub fn open_previewing(text: Str) -> BrowserTab {
   tab = open_tab("/?screen=script")
   tab.type(field, text)
   tab.click("Preview")
