@@ -31,6 +31,7 @@ live store = storage.slot(
 
 pub live series = @store.value
 pub live is_stand_in = @store.found is none
+pub live is_unsaved = @store.has_failed
 pub live can_undo = @history.can_undo()
 pub live can_redo = @history.can_redo()
 

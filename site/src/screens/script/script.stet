@@ -1,17 +1,39 @@
 // A chapter as text, which is previewed and then taken in as one step.
 import extra/code_view { CodeField }
+import widgets/toasts
 import ../../rules/script/reading { Mistake }
-import ../../rules/script/proposal { Outcome, propose }
+import ../../rules/script/proposal { Outcome, Proposal, propose, take_in }
 import ../../studio
 import ./box { Contents }
 import ./preview { Preview }
 
-// What this text came to when it was last previewed.
-data Shown { text: Text, outcome: Outcome }
+// What this text came to when it was last previewed. It's `is_retaken` if that was in place of
+// taking in a preview that had gone stale.
+data Shown { text: Text, outcome: Outcome, is_retaken: Bool }
 
-fn work_out(text: Str) -> Shown? {
+fn work_out(text: Str, is_retaken: Bool = false) -> Shown? {
   if text.is_blank() { return none }
-  Shown { text, outcome: propose(studio.series, text, studio.new_id()) }
+  Shown { text, outcome: propose(studio.series, text, studio.new_id()), is_retaken }
+}
+
+// Returns false if the series has changed since the preview.
+fn save(take proposal: Proposal, text: Str) -> Bool {
+  studio.try_change(series => take_in(edit series, proposal)) catch _ { return false }
+  if proposal.after == proposal.before {
+    toasts.show("That script changed nothing.")
+  } else if studio.is_unsaved {
+    toasts.show(
+      "The script is in, but this browser couldn't save the series. Your text is kept in case you reload.",
+      kind: :warning,
+      duration: 0s,
+    )
+    return true
+  } else {
+    toasts.show("The script is in. Undo reverses that.")
+  }
+
+  _ = box.save(Contents {}, over: Text(text))
+  true
 }
 
 pub view Script() {
@@ -19,6 +41,14 @@ pub view Script() {
   var shown = work_out(box.contents.text)
   live is_current = @shown?.text == @text
   live mistakes: List<Mistake> = if @shown?.outcome is some(:faulty(found)) { found } else { [] }
+
+  live is_ready = @is_current and @shown?.outcome is some(:ready(_))
+  live is_overtaken = @shown?.outcome is some(:ready(it)) and it.before != studio.series
+
+  fn accept() {
+    some(:ready(proposal)) = copy @shown?.outcome else return
+    @shown = if save(proposal, @text) { none } else { work_out(@text, is_retaken: true) }
+  }
 
   task follow_box {
     restart on box.contents
@@ -44,9 +74,22 @@ pub view Script() {
         />
         <div class="row">
           <button disabled={@text.is_blank()} on.click={@shown = work_out(@text)}>"Preview"</button>
+          // A double click counts once, or its second half would take in a fresh preview unseen.
+          <button class="primary" disabled={not @is_ready} on.click={if event.click_count < 2 { accept() }}>
+            "Take it in"
+          </button>
         </div>
       </div>
-      <div class="stack outcome" class.stale={not @is_current}>
+      <div class="stack outcome" class.stale={not @is_current or @is_overtaken}>
+        if @shown is not none and not @is_current {
+          <p class="alert notice" role="status">"The text has changed since this preview."</p>
+        } else if @is_overtaken {
+          <p class="alert notice" role="status">"The series has changed since this preview."</p>
+        } else if @shown?.is_retaken == true {
+          <p class="alert warning notice" role="alert">
+            "The series had changed, so nothing was taken in. This is a fresh preview."
+          </p>
+        }
         match @shown?.outcome {
           some(:ready(proposal)) => <Preview proposal={proposal}/>
           some(:faulty(found)) => <Mistakes mistakes={found}/>

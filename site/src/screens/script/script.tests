@@ -17,6 +17,7 @@ test "mistakes are listed by line, and a reload keeps the text and leaves the se
   lines: List<Text> = ["Line 3:", "Line 4:", "Line 5:", "Line 7:", "Line 8:"]
   expect tab.texts(css(".mistakes b")) == lines
   expect tab.texts(css(".mistakes li"))[0] == "Line 3: Nothing under Cast is called “Moi”."
+  expect tab.is_disabled("Take it in")
   tab.reload()
   expect tab.value(field) == cases.five_mistakes and tab.texts(css(".mistakes b")) == lines
   expect tab.stored(:unsent, "series") is none
