@@ -1,10 +1,15 @@
 // A chapter as text, which is previewed and then taken in as one step.
+import icons { Icon }
 import extra/code_view { CodeField }
+import widgets/dialog
+import widgets/menus { Menu, MenuItem }
 import widgets/toasts
 import ../../rules/script/reading { Mistake }
 import ../../rules/script/proposal { Outcome, Proposal, propose, take_in }
+import ../../rules/script/writing { chapter_script }
 import ../../studio
 import ./box { Contents }
+import ./guide { Guide }
 import ./preview { Preview }
 
 // What this text came to when it was last previewed. It's `is_retaken` if that was in place of
@@ -36,6 +41,24 @@ fn save(take proposal: Proposal, text: Str) -> Bool {
   true
 }
 
+// If another tab changes the text meanwhile, this asks again.
+fn fill_box(chapter: Int) -> Bool {
+  loop {
+    seen = copy box.contents
+    if seen.is_typed and not seen.text.is_blank() and not await may_replace(chapter) { return false }
+    if box.save(Contents { text: chapter_script(studio.series, chapter) }, over: seen.text) { return true }
+  }
+}
+
+fn may_replace(chapter: Int) -> Bool {
+  await dialog.confirm(
+    "Replace your text with chapter {chapter}?",
+    detail: "What you've typed hasn't been taken in, and Undo won't bring it back.",
+    accept: "Replace",
+    is_destructive: true,
+  )
+}
+
 pub view Script() {
   var text = box.contents.text
   var shown = work_out(box.contents.text)
@@ -44,6 +67,14 @@ pub view Script() {
 
   live is_ready = @is_current and @shown?.outcome is some(:ready(_))
   live is_overtaken = @shown?.outcome is some(:ready(it)) and it.before != studio.series
+
+  live chapters = Set.of(studio.reading_route.map(at => studio.story[at].place.chapter))
+
+  action fill(chapter: Int) {
+    skip if running
+
+    if await fill_box(chapter) { @shown = work_out(box.contents.text) }
+  }
 
   fn accept() {
     some(:ready(proposal)) = copy @shown?.outcome else return
@@ -62,6 +93,14 @@ pub view Script() {
         <h1>"Script"</h1>
         <p>"Type or paste a chapter. The series doesn't change until you take it in."</p>
       </hgroup>
+      if not @chapters.is_empty() {
+        <Menu>
+          view label() { "Fill with a chapter" <Icon name={icons.chevron_down}/> }
+          for chapter in @chapters {
+            <MenuItem on.click={fill(chapter)}>"Chapter {chapter}"</MenuItem>
+          }
+        </Menu>
+      }
     </header>
     <div class="halves">
       <div class="stack writing">
@@ -96,6 +135,7 @@ pub view Script() {
           none => <p class="empty">"Press Preview to see what your script would do."</p>
         }
       </div>
+      <div><Guide/></div>
     </div>
   </main>
 }
