@@ -1,5 +1,5 @@
 .title { max-width: 11rem; overflow: hidden; text-overflow: ellipsis; white-space: nowrap; }
 
-@media (width < 74rem) {
+@media (width < 80rem) {
   .title { display: none; }
 }

@@ -6,3 +6,9 @@ nav .badge { padding-inline: 0.45rem; border-radius: 1rem; background: #c8321e; 
 @media (width < 62rem) {
   .brand { max-width: 8.5rem; font-size: 0.95rem; line-height: 1.05; white-space: normal; }
 }
+
+/* On a tablet, the screens' names only fit in the bar without their icons. */
+@media (48rem < width < 68rem) {
+  nav :global(svg) { display: none; }
+  nav a { padding-inline: 0.4rem; }
+}
