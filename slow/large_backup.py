@@ -166,4 +166,5 @@ def main(count):
         print(f"All {count} scans came back from a file of {backup.stat().st_size >> 20} MB.")
 
 
-main(int(sys.argv[1]) if sys.argv[1:] else 110)
+if __name__ == "__main__":
+    main(int(sys.argv[1]) if sys.argv[1:] else 110)
