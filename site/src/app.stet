@@ -22,7 +22,8 @@ import ./studio
 const config = site.Config { base: "./" }
 
 // A series that can't be read is only discarded once that's been confirmed. Nothing else writes to
-// storage, but for the scans, the script's box, and the slot, which sets such a text aside before it saves.
+// storage, but for the scans, the script's box, and the slot, which sets such a text aside before
+// it saves.
 claim before studio.discard(_) { dialog.confirm returned true }
 
 claim never uses Storage.set except [

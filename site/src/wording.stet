@@ -64,13 +64,15 @@ pub fn events(series: Series, panel: Panel, names_giver: Bool = false) -> List<T
     })
 
     if panel.handovers.get(thing.id) is some(handover) {
-      phrases.push(if names_giver {
-        "From {name_of(series, handover.from)} to {name_of(series, handover.to)}"
-      } else if handover.to is none {
-        "Put down"
-      } else {
-        "To {name_of(series, handover.to)}"
-      })
+      phrases.push(
+        if names_giver {
+          "From {name_of(series, handover.from)} to {name_of(series, handover.to)}"
+        } else if handover.to is none {
+          "Put down"
+        } else {
+          "To {name_of(series, handover.to)}"
+        }
+      )
     }
 
     if panel.exits.has(thing.id) { phrases.push(exit(thing)) }

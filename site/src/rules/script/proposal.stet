@@ -7,7 +7,11 @@ import ./planner { Pass, plan_script }
 import ./reading { Mistake, read_script }
 
 // `sent` has the scenes that have a `Before:` line.
-pub type Proposal { pub readonly before: Series, pub readonly after: Series, pub readonly sent: Set<Id> }
+pub type Proposal {
+  pub readonly before: Series,
+  pub readonly after: Series,
+  pub readonly sent: Set<Id>,
+}
 
 // The mistakes are in the order of their lines.
 pub type Outcome = ready(Proposal) | faulty(List<Mistake>)

@@ -124,9 +124,7 @@ fn Entry.read_says(edit self, value: Str) {
   @dialogue = Text(value)
 }
 
-fn repeated(keyword: Str) -> Fault {
-  Fault { why: "This panel already has a “{keyword}:” line." }
-}
+fn repeated(keyword: Str) -> Fault { Fault { why: "This panel already has a “{keyword}:” line." } }
 
 fn first_word(text: Str) -> (Str, Str) {
   (word, rest) = unicode.split_prefix_where(unicode.trim(text), it => not it.is_space())

@@ -10,7 +10,8 @@ live store = storage.slot("script", Contents {}, area: :unsent)
 
 pub live contents = @store.value
 
-// With `over`, it only replaces that text, since a tab that was frozen may not have seen the newest.
+// With `over`, it only replaces that text, since a tab that was frozen may not have seen the
+// newest.
 pub fn save(take next: Contents, take over: Text? = none) -> Bool {
   @store.change(current => {
     if over is some(text) and current.text != text { return false }

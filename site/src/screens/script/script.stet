@@ -45,8 +45,13 @@ fn save(take proposal: Proposal, text: Str) -> Bool {
 fn fill_box(chapter: Int) -> Bool {
   loop {
     seen = copy box.contents
-    if seen.is_typed and not seen.text.is_blank() and not await may_replace(chapter) { return false }
-    if box.save(Contents { text: chapter_script(studio.series, chapter) }, over: seen.text) { return true }
+    if seen.is_typed and not seen.text.is_blank() and not await may_replace(chapter) {
+      return false
+    }
+
+    if box.save(Contents { text: chapter_script(studio.series, chapter) }, over: seen.text) {
+      return true
+    }
   }
 }
 
@@ -114,7 +119,11 @@ pub view Script() {
         <div class="row">
           <button disabled={@text.is_blank()} on.click={@shown = work_out(@text)}>"Preview"</button>
           // A double click counts once, or its second half would take in a fresh preview unseen.
-          <button class="primary" disabled={not @is_ready} on.click={if event.click_count < 2 { accept() }}>
+          <button
+            class="primary"
+            disabled={not @is_ready}
+            on.click={if event.click_count < 2 { accept() }}
+          >
             "Take it in"
           </button>
         </div>
