@@ -64,3 +64,11 @@ pub proof fn neighbors_swap(was: [Scene], now: [Scene], at: Int) {
   splits_at_scene(was[at + 1..], 0)
   splits_at_scene(now[at + 1..], 0)
 }
+
+// One more scene is its panels more in the story.
+pub proof fn one_scene_more(fewer: [Scene], more: [Scene], at: Int) {
+  require 0 <= at < more.size and identical(fewer, more.without(at))
+  claim is_permutation(panels_of(more), panels_of(fewer) + more[at].panels)
+
+  splits_at_scene(more, at)
+}

@@ -2,6 +2,8 @@
 import ../edits { change_panel, move_panel, put_scene, scene_position }
 import ../looks { holder_after }
 import ../series { Id, Panel, Series, State }
+import ../story_lemmas { one_scene_more }
+import ./keeping { keeps_art, only_gains_states, only_restages }
 
 pub data Plan {
   scenes: Map<Id, Label> = Map(),
@@ -19,6 +21,8 @@ pub data Move { scene: Id, before: Id }
 pub data Draft { scene: Id, panel: Panel, without_giver: List<Id> = [] }
 
 pub fn carry_out(edit series: Series, plan: Plan) {
+  claim keeps_art(old series, series)
+
   for id, label in plan.scenes { put_scene(edit series, id, label.title, label.time) }
   for move in plan.moves { move_scene(edit series, move) }
   put_drafts(edit series, plan.drafts)
@@ -27,16 +31,27 @@ pub fn carry_out(edit series: Series, plan: Plan) {
 }
 
 fn move_scene(edit series: Series, move: Move) {
+  claim only_restages(old series, series)
+
   (from, next) = (scene_position(series, move.scene), scene_position(series, move.before))
+  spec was = series.scenes
   moved = series.scenes.remove(from)
-  series.scenes.insert(if from < next { next - 1 } else { next }, moved)
+  spec lifted = series.scenes
+  proof one_scene_more(lifted, was, from)
+  landing = if from < next { next - 1 } else { next }
+  series.scenes.insert(landing, moved)
+  proof one_scene_more(lifted, series.scenes, landing)
 }
 
 // Those that join a scene wait at its end until every panel has its place. They're then settled in
 // reading order, so the one that each has to follow is already where it belongs.
 fn put_drafts(edit series: Series, drafts: [Draft]) {
+  claim only_restages(old series, series)
+
   var joiners = List<Draft>()
   for draft in drafts {
+    invariant only_restages(old series, series)
+
     if series.scene_of(draft.panel.id)?.id != draft.scene {
       send_to_end(edit series, draft)
       joiners.push(draft)
@@ -45,10 +60,16 @@ fn put_drafts(edit series: Series, drafts: [Draft]) {
     change_panel(edit series, draft.panel.id, panel => rewrite(edit panel, draft.panel))
   }
 
-  for draft in joiners.sorted_by(it => it.panel.place) { settle(edit series, draft) }
+  for draft in joiners.sorted_by(it => it.panel.place) {
+    invariant only_restages(old series, series)
+
+    settle(edit series, draft)
+  }
 }
 
 fn send_to_end(edit series: Series, draft: Draft) {
+  claim only_restages(old series, series)
+
   id = draft.panel.id
   if series.scene_of(id) is not none { return move_panel(edit series, id, draft.scene, none) }
   at = scene_position(series, draft.scene)
@@ -62,6 +83,8 @@ fn rewrite(edit panel: Panel, draft: Panel) {
 }
 
 fn settle(edit series: Series, draft: Draft) {
+  claim only_restages(old series, series)
+
   panels = series.scenes[scene_position(series, draft.scene)].panels
   var landing = 0
   for at, other in panels {
@@ -74,6 +97,8 @@ fn settle(edit series: Series, draft: Draft) {
 }
 
 fn name_givers(edit series: Series, drafts: [Draft]) {
+  claim only_restages(old series, series)
+
   story = series.story()
   for draft in drafts {
     for id in draft.without_giver {
@@ -87,6 +112,10 @@ fn name_givers(edit series: Series, drafts: [Draft]) {
 }
 
 fn add_states(edit series: Series, states: Map<Id, List<State>>) {
+  claim identical(series, Series { ..old series, things: series.things })
+  claim series.things.size == old series.things.size
+  claim every at, was in old series.things { only_gains_states(was, series.things[at]) }
+
   for edit thing in series.things {
     for edit detail in thing.details {
       if states.get(detail.id) is some(added) { detail.states = detail.states + added }

@@ -2,6 +2,7 @@
 // and what's then saved.
 import ../edits { Refusal }
 import ../series { Id, Series }
+import ./keeping { keeps_art }
 import ./plan { carry_out }
 import ./planner { Pass, plan_script }
 import ./reading { Mistake, read_script }
@@ -12,12 +13,16 @@ pub type Proposal {
   pub readonly after: Series,
   pub readonly sent: Set<Id>,
 }
+  // No script deletes a panel, or changes what any art is recorded to show.
+  claim keeps_art(@before, @after)
 
 // The mistakes are in the order of their lines.
 pub type Outcome = ready(Proposal) | faulty(List<Mistake>)
 
 // The id of everything that's new begins with `stem`, which mustn't have been used before.
 pub fn propose(series: Series, text: Str, stem: Str) -> Outcome {
+  claim if result is :ready(proposal) { identical(proposal.before, series) }
+
   script = read_script(text)
   planned = plan_script(series, script, stem)
   var after = series
@@ -43,6 +48,10 @@ fn idle_passes(after: Series, passes: [Pass]) -> List<Mistake> {
 }
 
 pub fn take_in(edit series: Series, proposal: Proposal) {
+  // It goes in whole, into just the series that it was previewed on, or not at all.
+  claim succeeds == (old series == proposal.before)
+  claim if succeeds { series == proposal.after } else { identical(series, old series) }
+
   if series != proposal.before { fail Refusal.changed_elsewhere }
 
   // Equal maps can differ in their order, which would still be saved.

@@ -78,6 +78,14 @@ fn changed_panels(before: Series, after: Series) -> List<PanelChange> {
 
 // The panel with only those of its changes, handovers and ends that `other` lacks.
 pub fn events_beyond(panel: Panel, other: Panel) -> Panel {
+  claim every id: Id {
+    (change, handover) = (panel.changes.get(id), panel.handovers.get(id))
+    result.changes.get(id) == (if change == other.changes.get(id) { none } else { change })
+      and result.handovers.get(id)
+        == (if handover == other.handovers.get(id) { none } else { handover })
+      and result.exits.has(id) == (panel.exits.has(id) and not other.exits.has(id))
+  }
+
   var beyond = panel
   beyond.changes.retain((detail, state) => other.changes.get(detail) != state)
   beyond.handovers.retain((prop, handover) => other.handovers.get(prop) != handover)
