@@ -26,6 +26,22 @@ pub data Sited { panel: Panel, scene: Id, follows: Place? }
 pub data NewState { thing: Text, detail: Text, state: Text }
 
 pub fn summarize(proposal: Proposal) -> Summary {
+  spec old_story = proposal.before.story()
+  spec new_story = proposal.after.story()
+  spec old_found = in_story(old_story, proposal.before.things)
+  spec new_found = in_story(new_story, proposal.after.things)
+
+  // It lists just the contradictions that are in one series and not the other, in any chapter.
+  claim every it: Contradiction {
+    result.appearing.has(it)
+      == (new_found.has(it) and not is_among(new_story, it, old_story, old_found))
+  }
+
+  claim every it: Contradiction {
+    result.going.has(it)
+      == (old_found.has(it) and not is_among(old_story, it, new_story, new_found))
+  }
+
   (before, after) = (proposal.before, proposal.after)
   (was, now) = (before.story(), after.story())
   (old_flags, new_flags) = (in_story(was, before.things), in_story(now, after.things))
@@ -35,6 +51,20 @@ pub fn summarize(proposal: Proposal) -> Summary {
     states: new_states(before.things, after.things),
     appearing: only_in(now, new_flags, was, old_flags).sorted_by(it => now[it.at].place),
     going: only_in(was, old_flags, now, new_flags).sorted_by(it => was[it.at].place),
+  }
+}
+
+// The other story has the same sort of trouble with the same thing in the same panel.
+spec fn is_among(
+  story: [Panel],
+  found: Contradiction,
+  other_story: [Panel],
+  others: [Contradiction],
+) -> Bool {
+  any other in others {
+    other_story.get(other.at)?.id == story.get(found.at)?.id
+      and other.thing == found.thing
+      and trouble(other.problem) == trouble(found.problem)
   }
 }
 
@@ -133,6 +163,10 @@ fn only_in(
   other_story: [Panel],
   other_flags: [Contradiction],
 ) -> List<Contradiction> {
+  claim every it: Contradiction {
+    result.has(it) == (flags.has(it) and not is_among(story, it, other_story, other_flags))
+  }
+
   known = Set.of(other_flags.map(it => identity(other_story, it)))
   flags.filter(it => not known.has(identity(story, it)))
 }
