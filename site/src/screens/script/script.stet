@@ -24,19 +24,19 @@ fn work_out(text: Str, is_retaken: Bool = false) -> Shown? {
 // Returns false if the series has changed since the preview.
 fn save(take proposal: Proposal, text: Str) -> Bool {
   studio.try_change(series => take_in(edit series, proposal)) catch _ { return false }
-  if proposal.after == proposal.before {
-    toasts.show("That script changed nothing.")
-  } else if studio.is_unsaved {
+  if studio.is_unsaved {
     toasts.show(
       "The script is in, but this browser couldn't save the series. Your text is kept in case you reload.",
       kind: :warning,
       duration: 0s,
     )
     return true
-  } else {
-    toasts.show("The script is in. Undo reverses that.")
   }
 
+  is_idle = proposal.after == proposal.before
+  toasts.show(
+    if is_idle { "That script changed nothing." } else { "The script is in. Undo reverses that." }
+  )
   _ = box.save(Contents {}, over: Text(text))
   true
 }
@@ -90,6 +90,7 @@ pub view Script() {
     restart on box.contents
 
     @text = box.contents.text
+    if @text.is_blank() { @shown = none }
   }
 
   <main class="screen">

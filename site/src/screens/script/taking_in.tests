@@ -140,3 +140,21 @@ test "one script after another makes up ids of its own" {
   for label in ["Preview", "Take it in", "Pages"] { tab.click(label) }
   expect tab.texts(css("[aria-label='Chapter 3'] .place")) == ["3.1.1", "3.1.2"]
 }
+
+test "a script that one tab takes in leaves the other's box and preview too" {
+  set_time_limit(2m)
+  (tab, other) = (open_previewing(cases.the_roof), open_tab("/?screen=script"))
+  expect other.count(css(".outcome section")) == 4
+  tab.click("Take it in")
+  expect other.value(field) == "" and other.count(css(".outcome section")) == 0
+}
+
+test "the text stays for as long as what it did is unsaved, though it has nothing more to do" {
+  set_time_limit(2m)
+  tab = open_previewing(cases.the_river)
+  tab.set_storage_full(true)
+  for label in ["Take it in", "Preview"] { tab.click(label) }
+  expect tab.is_visible("Nothing would change.")
+  tab.click("Take it in")
+  expect tab.value(field) == cases.the_river
+}
