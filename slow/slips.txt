@@ -347,3 +347,71 @@ A discard takes whatever is in the slot
   right: Storage.get(:unsent, slot_key) == text and
   wrong: Storage.get(:unsent, slot_key) is not none and
   tests: parts/unreadable.tests
+
+# Scripts.
+
+A sheet marks the looks from before the end
+  file:  screens/thing_sheet.stet
+  right: if era.life == :ended {
+  wrong: if era.life != :ended {
+  tests: screens/thing_sheet.tests
+
+A panel joins after the last in its scene that's printed earlier, and not the last printed
+  file:  rules/script/plan.stet
+  right: if landing == 0 or panels[landing - 1].place < other.place {
+  wrong: if landing <= at {
+  tests: rules/script/script_model.tests
+
+Panels join a scene in the script's order
+  file:  rules/script/plan.stet
+  right: joiners.sorted_by(it => it.panel.place)
+  wrong: joiners
+  tests: rules/script/script_model.tests
+
+A giver is whoever has the prop afterward
+  file:  rules/script/plan.stet
+  right: holder_after(story[..at],
+  wrong: holder_after(story[..at + 1],
+  tests: rules/script/script_model.tests
+
+A chapter's own script trims its words
+  file:  rules/script/planner.stet
+  right: if one_line(was) == typed { was } else { typed }
+  wrong: if was == typed { was } else { typed }
+  tests: rules/script/writing.tests
+
+A chapter's own script reorders a panel's ends
+  file:  rules/script/planner.stet
+  right: if Set.of(draft.panel.exits) == Set.of(was.exits) {
+  wrong: if draft.panel.exits == was.exits {
+  tests: rules/script/writing.tests
+
+A preview leaves out a panel that only changes scene
+  file:  rules/script/summary.stet
+  right: it.scene == now.scene and it.panel == now.panel
+  wrong: it.panel == now.panel
+  tests: rules/script/summary.tests
+
+A preview names what's recorded as dropped
+  file:  screens/script/preview.stet
+  right: events_beyond(was, change.now.panel)
+  wrong: events_beyond(change.now.panel, was)
+  tests: screens/script/preview.tests
+
+A double click takes in a fresh preview
+  file:  screens/script/script.stet
+  right: event.click_count < 2
+  wrong: event.click_count < 3
+  tests: screens/script/taking_in.tests
+
+Text that has changed can be taken in by its old preview
+  file:  screens/script/script.stet
+  right: is_ready = @is_current and
+  wrong: is_ready =
+  tests: screens/script/taking_in.tests
+
+Filling the box doesn't ask about text that another tab has typed
+  file:  screens/script/script.stet
+  right: , over: seen.text)
+  wrong: )
+  tests: screens/script/revising.tests

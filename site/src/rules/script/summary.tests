@@ -57,3 +57,10 @@ test "an event that's replaced is dropped, and one that's repeated isn't" {
   dropped = events_beyond(was, of_sample(text).panels[0].now.panel)
   expect dropped.changes.keys() == ["flame"] and dropped.handovers == was.handovers
 }
+
+test "a panel that only changes scene is altered" {
+  text =
+    chapter_script(sample.series(), 1).replace("1.3.3 Ren", "Scene: Needle and thread\n1.3.3 Ren")
+  expect of_sample(text).panels.map(it => (it.was?.scene, it.now.scene, it.now.follows))
+    == [("ambush", "mending", none)]
+}

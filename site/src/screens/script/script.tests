@@ -39,3 +39,10 @@ test "every tab has the same text, even if it was only changed by Enter or Tab" 
   second.press_in(field, each("enter", "tab"))
   expect first.value(field) != "  Scene: A" and first.value(field) == second.value(field)
 }
+
+test "each faulty line is marked whole, however many mistakes it has" {
+  text = "Scene: 道\n\n3.1.1\nWith: ミオ, Rne\nSays: Hm.\n3.1.1"
+  expect open_previewing(text).texts(css(".mistakes b")) == ["Line 4:", "Line 4:", "Line 6:"]
+  expect marks(text, [Mistake { line: 4, text: "" }])
+    == [code_view.Mark { line: 4, start: 0, end: "With: ミオ, Rne".size }]
+}
