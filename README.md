@@ -92,7 +92,8 @@ Besides a line that can't be read, these are mistakes:
 counts as dropped. A contradiction that stays on the same thing in the same panel neither appears
 nor goes, even if the panel is renumbered or the particulars differ. **Take it in** is one step of
 Undo, and empties the box. If the series has changed since the preview, it shows a fresh one
-instead. The box is saved in this browser, and is the same in every tab.
+instead. The box is saved in this browser, and is the same in every tab. If there's no room to save
+the series, the script is in on the screen like any other edit, and its text stays in the box.
 
 ## The rules, and what's proved
 
@@ -156,6 +157,17 @@ here, and one that's refused changes nothing.
   with nobody, and keeps all else. Art that has a prop in its hands never passes for the prop lying
   loose.
 
+These are proved for every script that has no mistakes:
+
+- **No script changes what any art is recorded to show.** Every panel is still there, with the art,
+  scan, ticks, shot and effect that it had, and any other is in pencil. The things are as they were,
+  but for states that are added after the others.
+- **A script goes in whole or not at all.** It's worked out on a copy of the series. Taking it in
+  gives just that copy if the series is still the one that it was made from, and otherwise changes
+  nothing. That the preview describes all of that copy is only tested, apart from the next line.
+- **The contradictions that would appear or go** are just those that one of the two series has and
+  the other lacks, going by their panel, their thing and their sort.
+
 It's also proved that the page only discards an unreadable series after a confirmation.
 
 The claim on inking supposes that no two things share an id. That a series hangs together is checked
@@ -175,12 +187,16 @@ The proofs stop at the rules' answers, and say nothing of a call that panics. Th
   things that it takes out, and that it's refused if another tab has changed those.
 - That an unreadable series is kept and offered until it's discarded, and that a discard takes no
   other. This relies on Stet's storage, which sets such a text aside before it saves.
+- That a chapter's own script changes nothing. It's tried after drawn edits, with drawn names and
+  words that are made of quotes, commas, keywords and line breaks.
+- How a script is read, which mistakes it has, where its panels and scenes land, and who its givers
+  are. Drawn scripts are compared with a plain model, in rules/script/script_model.tests.
 - The rest of the check that a series hangs together, and that good edits always pass it. Random
   edits are also compared with a plain replay of the story, in rules/model.tests.
 - That no contradiction is listed twice, and the order of the looks on a sheet.
 
 `slow/plant_slips.py` tries the tests themselves. It plants each slip of slow/slips.txt in a copy of
-the views, and fails unless a test catches it. That takes five to ten minutes, so the gate leaves it
+the views, and fails unless a test catches it. That takes ten minutes or more, so the gate leaves it
 out.
 
 The page can't read a drawing. It knows only what has been recorded about one.
@@ -220,6 +236,10 @@ The browser keeps one series at a time, in about 5 MB, and 1,000 panels took 0.3
 size the desk answered within a quarter of a second, and a screen that sketches every panel took up
 to a second and a half. At 4,000 panels, an edit took 0.6 seconds and such a screen took 3.
 
+A script of 95 panels was previewed in under a tenth of a second on top of the sample, in a quarter
+of a second on top of 1,000 panels, and in 2.3 seconds on top of 4,000. `slow/large_script.py` times
+that. The box's text counts toward the 5 MB, and isn't in a downloaded file.
+
 An unreadable series counts toward those 5 MB until it's discarded, and twice over while it's being
 set aside. If there's no room for that, it stays where it is, and the page says that edits can't be
 saved. Discarding it then saves what's on the screen.
@@ -232,9 +252,10 @@ page then says so.
 ## Stet's parts
 
 It uses the look, icons, dialog, toasts, menus, tooltips, shortcuts, MultiSelect, uploads, sortable,
-zoomable and undo. These were left:
+zoomable, undo and code_view's field. These were left:
 
 - data_table, since every list here is of pictures, and there's no table.
+- diff_view for a script's preview, since that tells of panels and contradictions, and not of lines.
 - tabs, since the screens are links that Back should retrace.
 - tree_view and panes, since scenes are one level deep and the desk's columns need no resizing.
 - sortable for the scenes themselves, which move by buttons, since each holds a list that's dragged.

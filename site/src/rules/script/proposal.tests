@@ -143,3 +143,41 @@ test "a proposal only goes into the series that it was made for" {
   take_in(edit series, proposal)
   expect series == proposal.after and series.story().size == 25
 }
+
+// Most of these are only right in the company of some of the others.
+const loose_lines: List<Text> = [
+  "Scene: The fire",
+  "Scene: Next",
+  "Scene:",
+  `Scene: "Next" #2`,
+  "When: Now",
+  "Before: Next",
+  "Before: The fire",
+  "3.1.1",
+  "3.1.2",
+  "2.2.1",
+  "3.x",
+  "Was: 2.2.1",
+  "Was: 1.3.1",
+  "Was: 3.1.1",
+  "With: Ren, Moon lantern",
+  "With: Moi",
+  "- Ren: Cheek = new",
+  "- Ren: dies",
+  "- Ren: to Mio",
+  "- Moon lantern: to Ren",
+  "- Moon lantern: to Moi",
+  "- Moon lantern: from Workshop to nobody",
+]
+
+test "any jumble of lines has mistakes, or makes a series that hangs together" (
+  picks: List<u8>,
+  stray: Text,
+) {
+  set_time_limit(2m)
+  text = picks.map(it => loose_lines.get(it % 23) else stray).join("\n")
+  match propose(sample.series(), text, "new") {
+    :ready(proposal) => expect is_sound(proposal.after)
+    :faulty(found) => expect found.all(it => 1 <= it.line <= text.lines().size)
+  }
+}
