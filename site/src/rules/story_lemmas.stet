@@ -69,6 +69,4 @@ pub proof fn neighbors_swap(was: [Scene], now: [Scene], at: Int) {
 pub proof fn one_scene_more(fewer: [Scene], more: [Scene], at: Int) {
   require 0 <= at < more.size and identical(fewer, more.without(at))
   claim is_permutation(panels_of(more), panels_of(fewer) + more[at].panels)
-
-  splits_at_scene(more, at)
 }

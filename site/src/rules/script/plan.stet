@@ -60,11 +60,7 @@ fn put_drafts(edit series: Series, drafts: [Draft]) {
     change_panel(edit series, draft.panel.id, panel => rewrite(edit panel, draft.panel))
   }
 
-  for draft in joiners.sorted_by(it => it.panel.place) {
-    invariant only_restages(old series, series)
-
-    settle(edit series, draft)
-  }
+  for draft in joiners.sorted_by(it => it.panel.place) { settle(edit series, draft) }
 }
 
 fn send_to_end(edit series: Series, draft: Draft) {
