@@ -196,7 +196,7 @@ The proofs stop at the rules' answers, and say nothing of a call that panics. Th
 - That no contradiction is listed twice, and the order of the looks on a sheet.
 
 `slow/plant_slips.py` tries the tests themselves. It plants each slip of slow/slips.txt in a copy of
-the views, and fails unless a test catches it. That takes ten minutes or more, so the gate leaves it
+the views, and fails unless a test catches it. That takes five to ten minutes, so the gate leaves it
 out.
 
 The page can't read a drawing. It knows only what has been recorded about one.
