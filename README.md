@@ -16,7 +16,7 @@ It's written in Stet, whose pages are experimental. It has only been tried in Ch
   story order or reading order. Tick off the checklist, and mark the panel as inked. **Change**
   records an injury, a repair, a handover or a death. **As inked** says what the art really shows.
   A thing that's taken out of an inked panel is "Still in the inked art" until you mark it as
-  redrawn, put it back or go back to pencil.
+  redrawn, put it back or go back to pencil. A star marks a favorite drawing, as described below.
 - **Story** sets story time. Move a scene or drag a panel, and every look follows.
 - **Pages** has the panels as they're printed. Each is a generated sketch until you add a scan.
 - **Script** takes a whole chapter as text, or gives you one to revise. Its form is below.
@@ -31,6 +31,25 @@ If a scan can't be put in the file, or restored from it, the page says so.
 If the saved series can't be read, the page shows the sample, and a warning that offers the saved
 text as a download, exactly as it was. Each such text has its own warning, which stays until you
 discard it and confirm.
+
+## Favorites
+
+In an inked panel, each thing's card has a star, which makes that drawing of it a favorite. Each
+press is one step of Undo. Stars are saved with the series, and an older one opens with none.
+
+Two rules must always hold. A star changes no checklist, link, contradiction or record of any art.
+It only reorders "Copy from", so no panel is lost from that or is in it twice.
+
+- **"Copy from"** has the thing's favorites first, and then the others. In each group the nearest in
+  the story comes first, or the earlier of two that are as near. A favorite has a small star, there
+  and on the thing's sheet.
+- **A favorite still has to match exactly,** as the brief asks of every reference. So it isn't
+  offered where the thing has another look, or while its own art is wrong. The sheet still stars it.
+- **A star stays** when its panel is moved or renumbered, and when the thing's art is corrected, by
+  **As inked** or by marking it as redrawn.
+- **A thing that's off a panel's list** shows no star there, and has it again if it's put back.
+- **A star goes** when its panel goes back to pencil, when the thing is deleted, or when it's marked
+  as redrawn while it's off the list. Inking the panel again doesn't bring it back.
 
 ## Scripts
 
