@@ -168,6 +168,9 @@ spec fn erases(was: Panel, now: Panel, thing: Thing) -> Bool {
     and not now.handovers.has(thing.id)
     and not now.exits.has(thing.id)
     and (every id: Id {
+      now.favorites.has(id) == (id != thing.id and was.favorites.has(id))
+    })
+    and (every id: Id {
       now.changes.get(id) == if has_detail(thing, id) { none } else { was.changes.get(id) }
     })
     and every id: Id {

@@ -48,3 +48,10 @@ test "removing a thing flags only the art that has a prop in its hands" {
     expect found.all(it => it.thing == "lamp" and it.problem is :misdrawn(_, _))
   }
 }
+
+test "a thing that's deleted takes only its own stars" {
+  var series = tale()
+  for thing in ["ren", "lamp"] { edits.set_favorite(edit series, "p1", thing, true) }
+  remove_thing(edit series, "ren")
+  expect is_sound(series) and series.story()[0].favorites == ["lamp"]
+}

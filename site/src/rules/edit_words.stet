@@ -81,14 +81,15 @@ pub spec fn forgets(was: Panel, now: Panel, things: [Thing]) -> Bool {
     }
 }
 
-// The art no longer has the thing, and has all else as it was.
+// The art no longer has the thing or its star, and has all else as it was.
 pub spec fn is_painted_out(was: Panel, now: Panel, thing: Str) -> Bool {
   (now.inked is none) == (was.inked is none) and every id: Id {
     now.drawn(id) == if id == thing { none } else { was.drawn(id) }
+      and now.favorites.has(id) == (id != thing and was.favorites.has(id))
   }
 }
 
-// They're the same, apart from the art and what happens in them.
+// They're the same, apart from the art, its stars and what happens in them.
 pub spec fn same_setup(a: Panel, b: Panel) -> Bool {
   identical(a, Panel {
     ..b,
@@ -96,5 +97,6 @@ pub spec fn same_setup(a: Panel, b: Panel) -> Bool {
     handovers: a.handovers,
     exits: a.exits,
     inked: a.inked,
+    favorites: a.favorites,
   })
 }

@@ -125,7 +125,7 @@ pub fn record_art(edit series: Series, id: Str, thing: Str, look: Look) {
 pub fn paint_out(edit series: Series, id: Str, thing: Str) {
   claim succeeds == has_panel(old series, id)
   claim revises(old series, series, id, (was, now) => {
-    identical(now, Panel { ..was, inked: now.inked })
+    identical(now, Panel { ..was, inked: now.inked, favorites: now.favorites })
       and if was.cast.has(thing) { identical(now, was) } else { is_painted_out(was, now, thing) }
   })
 
@@ -136,9 +136,37 @@ pub fn paint_out(edit series: Series, id: Str, thing: Str) {
 
 pub fn return_to_pencil(edit series: Series, id: Str) {
   claim succeeds == has_panel(old series, id)
-  claim revises(old series, series, id, (was, now) => identical(now, Panel { ..was, inked: none }))
+  claim revises(old series, series, id, (was, now) => {
+    identical(now, Panel { ..was, inked: none, favorites: [] })
+  })
 
-  set_art(edit series, id, none)
+  change_panel(edit series, id, panel => {
+    panel.inked = none
+    panel.favorites.clear()
+  })
+}
+
+// Sets or clears one thing's star in a panel that's been inked, and that lists it.
+pub fn set_favorite(edit series: Series, id: Str, thing: Str, is_favorite: Bool) {
+  claim succeeds
+    == (position(old series, id) is some(at)
+      and (old series).story()[at].inked is not none
+      and (old series).story()[at].cast.has(thing))
+  claim if fails { identical(series, old series) }
+  claim if succeeds {
+    revises(old series, series, id, (was, now) => {
+      identical(now, Panel { ..was, favorites: now.favorites }) and every other: Id {
+        now.favorites.has(other)
+          == if other == thing { is_favorite } else { was.favorites.has(other) }
+      }
+    })
+  }
+
+  change_panel(edit series, id, panel => {
+    if not panel.is_inked() or not panel.cast.has(thing) { fail Refusal.missing }
+    panel.favorites.retain(other => other != thing)
+    if is_favorite { panel.favorites.push(thing) }
+  })
 }
 
 pub fn set_picture(edit series: Series, id: Str, picture: Id?) {
@@ -311,6 +339,7 @@ spec fn is_redrafted(was: Panel, now: Panel, draft: Panel, absent: [Thing]) -> B
   same_setup(now, Panel { ..draft, picture: was.picture, ticked: was.ticked })
     and forgets(was, now, absent)
     and identical(now.inked, was.inked)
+    and now.favorites == was.favorites
 }
 
 fn redraft(edit series: Series, draft: Panel) {
@@ -369,6 +398,7 @@ pub fn record_events(edit series: Series, id: Str, thing_id: Str, events: Events
 spec fn records(was: Panel, now: Panel, thing: Thing, events: Events) -> Bool {
   same_setup(now, was)
     and identical(now.inked, was.inked)
+    and now.favorites == was.favorites
     and (every id: Id {
       now.changes.get(id)
         == if events.states.get(id) is some(state) {
@@ -464,6 +494,7 @@ pub fn leave_out(edit panel: Panel, thing: Thing) {
 
 fn clear_art(edit panel: Panel, thing: Str) {
   if edit panel.inked is some(art) { art.retain((id, _) => id != thing) }
+  panel.favorites.retain(id => id != thing)
 }
 
 fn clear_events(edit panel: Panel, thing: Thing) {

@@ -89,3 +89,38 @@ test "recording a change leaves the art, and a refused one adds no state" {
   expect look_at(tale.story(), 2, tale.things[0]).states == ["soaked", "clear"]
   expect drawn_states(tale, 2, "ren") == ["torn", "clear"]
 }
+
+fn with_two_stars() -> Series {
+  var tale = two_scenes()
+  ink(edit tale, "p2")
+  for thing in ["ren", "mio"] { set_favorite(edit tale, "p2", thing, true) }
+  tale
+}
+
+fn stars(tale: Series) -> List<Text> { tale.story().map(it => it.favorites.join(" ")) }
+
+test "a star is for one thing in one inked panel that lists it" {
+  var tale = with_two_stars()
+  expect set_favorite(edit tale, "p1", "ren", true) fails Refusal.missing
+  expect set_favorite(edit tale, "p2", "ghost", true) fails Refusal.missing
+  set_favorite(edit tale, "p2", "mio", true)
+  expect stars(tale) == ["", "", "ren mio"]
+  set_favorite(edit tale, "p2", "ren", false)
+  expect stars(tale) == ["", "", "mio"]
+}
+
+test "going back to pencil clears the stars for good" {
+  var tale = with_two_stars()
+  return_to_pencil(edit tale, "p2")
+  ink(edit tale, "p2")
+  expect stars(tale) == ["", "", ""]
+}
+
+test "a star outlasts a move, a correction and leaving the list, but not being painted out" {
+  var tale = with_two_stars()
+  revise_panel(edit tale, "past", Panel { ..panel(5), id: "p2", cast: ["ren"] })
+  record_art(edit tale, "p2", "ren", Look { states: ["whole", "clear"] })
+  expect stars(tale) == ["", "ren mio", ""]
+  paint_out(edit tale, "p2", "mio")
+  expect stars(tale) == ["", "ren", ""]
+}

@@ -26,6 +26,7 @@ pub type Step =
   | pencil(panel: u8)
   | paint_out(panel: u8, thing: u8)
   | toggle_detail(thing: u8, detail: u8, is_added: Bool)
+  | star(panel: u8, thing: u8)
 
 pub fn pick<T: Copy>(items: [T], number: u8) -> T? {
   if items.is_empty() { none } else { items[Int(number) % items.size] }
@@ -96,6 +97,11 @@ pub fn apply(edit series: Series, step: Step) {
     :toggle_detail(thing, detail, is_added) => {
       original = pick(series.things, thing) else return
       cast_edits.revise_thing(edit series, original, toggled(original, detail, is_added))
+    }
+    :star(panel, thing) => {
+      target = pick(story.filter(it => it.is_inked()), panel) else return
+      id = pick(target.cast, thing) else return
+      edits.set_favorite(edit series, target.id, id, not target.favorites.has(id))
     }
   }
 }

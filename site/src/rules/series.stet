@@ -53,6 +53,8 @@ pub data Panel {
   inked: Map<Id, Look>? = none,
   // A tick names the whole fact, so it lapses if the story comes to call for something else.
   ticked: List<Fact> = [],
+  // The things whose drawing here has a star. Like its art, a star outlasts a place in the cast.
+  favorites: List<Id> = [],
 }
 
 // A none stands for nobody, as when a prop is picked up or put down.

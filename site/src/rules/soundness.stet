@@ -21,6 +21,11 @@ pub fn is_sound(series: Series) -> Bool {
     every panel in series.story() { draws_only(panel, series.things) }
   }
 
+  // A panel in pencil has no star for inking to bring back, and no star is for a missing thing.
+  claim if result {
+    every panel in series.story() { stars_only(panel, series.things) }
+  }
+
   // Whoever has a prop is a character, so it's on somebody's checklist.
   claim if result {
     (every thing in series.things { is_nobody_or_a_character(thing.first_holder, series.things) })
@@ -63,6 +68,12 @@ spec fn draws_only(panel: Panel, things: [Thing]) -> Bool {
   }
 }
 
+spec fn stars_only(panel: Panel, things: [Thing]) -> Bool {
+  every id in panel.favorites {
+    panel.inked is not none and things.any(thing => thing.id == id)
+  }
+}
+
 spec fn hands_to_characters(panel: Panel, things: [Thing]) -> Bool {
   every _, handover in panel.handovers {
     is_nobody_or_a_character(handover.from, things)
@@ -99,7 +110,9 @@ fn is_sound_panel(series: Series, panel: Panel) -> Bool {
   }
 
   claim if result {
-    hands_to_characters(panel, series.things) and draws_only(panel, series.things)
+    hands_to_characters(panel, series.things)
+      and draws_only(panel, series.things)
+      and stars_only(panel, series.things)
   }
 
   cast = series.cast_of(panel)
@@ -109,6 +122,7 @@ fn is_sound_panel(series: Series, panel: Panel) -> Bool {
 
   cast.size == panel.cast.size
     and panel.exits.all(id => panel.cast.has(id))
+    and panel.favorites.all(id => panel.is_inked() and series.thing(id) is not none)
     and panel.changes.all((detail, state) => cast.any(thing => has_state(thing, detail, state)))
     and panel.handovers.all((id, handover) => cast.any(prop => {
       prop.id == id

@@ -49,3 +49,9 @@ test "two things can't share a detail, and a character can't be held" {
   expect not is_sound(Series { title: "", things: [Thing { ..ren(), first_holder: "ren" }] })
   expect not is_sound(Series { title: "", things: [lamp()] })
 }
+
+test "a star needs an inked panel and a thing, which may be off the list" {
+  expect is_sound(with_panels([inked(Panel { ..panel(1), cast: ["mio"], favorites: ["ren"] })]))
+  expect not is_sound(with_panels([Panel { ..panel(1), favorites: ["ren"] }]))
+  expect not is_sound(with_panels([inked(Panel { ..panel(1), favorites: ["ghost"] })]))
+}

@@ -28,6 +28,7 @@ pub spec fn keeps_panels(before: [Panel], after: [Panel]) -> Bool {
 pub spec fn has_same_art(was: Panel, now: Panel) -> Bool {
   now.id == was.id
     and identical(now.inked, was.inked)
+    and now.favorites == was.favorites
     and now.picture == was.picture
     and now.ticked == was.ticked
     and now.shot == was.shot
