@@ -55,7 +55,7 @@ pub fn ink(edit series: Series, id: Str) {
   claim succeeds == has_panel(old series, id)
   claim revises(old series, series, id, (was, now) => {
     now.inked is some(art)
-      and identical(now, Panel { ..was, inked: art })
+      and identical(now, with_art(was, art))
       and every thing, _ in art { was.cast.has(thing) }
   })
 
@@ -83,7 +83,7 @@ pub fn ink(edit series: Series, id: Str) {
   }
 
   prove position(series, id) == at
-  spec inked = Panel { ..story[at], inked: art }
+  spec inked = with_art(story[at], art)
   set_art(edit series, id, art)
   spec now = panels_of(series.scenes)
   prove identical(now, story.with_item_at(at, inked))
@@ -92,11 +92,19 @@ pub fn ink(edit series: Series, id: Str) {
   }
 }
 
-fn set_art(edit series: Series, id: Str, inked: Map<Id, Look>?) {
-  claim succeeds == has_panel(old series, id)
-  claim revises(old series, series, id, (was, now) => identical(now, Panel { ..was, inked }))
+// A tab that has fallen behind can ink a panel again. What was left over then goes, star and all.
+spec fn with_art(panel: Panel, art: Map<Id, Look>) -> Panel {
+  Panel { ..panel, inked: art, favorites: panel.favorites.filter(id => panel.cast.has(id)) }
+}
 
-  change_panel(edit series, id, panel => panel.inked = inked)
+fn set_art(edit series: Series, id: Str, art: Map<Id, Look>) {
+  claim succeeds == has_panel(old series, id)
+  claim revises(old series, series, id, (was, now) => identical(now, with_art(was, art)))
+
+  change_panel(edit series, id, panel => {
+    panel.inked = art
+    panel.favorites = panel.favorites.filter(thing => panel.cast.has(thing))
+  })
 }
 
 // Corrects the record of how one thing came out in a panel that's been inked, and that lists it.

@@ -124,3 +124,10 @@ test "a star outlasts a move, a correction and leaving the list, but not being p
   paint_out(edit tale, "p2", "mio")
   expect stars(tale) == ["", "ren", ""]
 }
+
+test "inking over a thing that was left over takes its star, and no other" {
+  var tale = with_two_stars()
+  revise_panel(edit tale, "now", Panel { ..panel(2), cast: ["ren"] })
+  ink(edit tale, "p2")
+  expect stars(tale) == ["", "", "ren"]
+}

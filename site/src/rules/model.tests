@@ -179,10 +179,24 @@ fn check_thing(series: Series, thing: Thing) {
   ended = replay_ends(story, thing)
   for at in appearances {
     expect look_at(story, at, thing) == expected[at]
-    expect references(story, at, thing).sorted() == well_inked.filter(other => {
-      other != at and expected[other] == expected[at] and ended[other] == ended[at]
+    expect references(story, at, thing) == offering_order(story, at, thing).filter(other => {
+      well_inked.has(other) and expected[other] == expected[at] and ended[other] == ended[at]
     })
   }
+}
+
+// Walks outward from the panel, once for the thing's favorites and again for the other panels.
+fn offering_order(story: [Panel], at: Size, thing: Thing) -> List<Size> {
+  var found = List<Size>()
+  for is_favorite in [true, false] {
+    for distance in 1..story.size {
+      for other in [Int(at) - distance, Int(at) + distance] {
+        if story.get(other)?.favorites.has(thing.id) == is_favorite { found.push(other) }
+      }
+    }
+  }
+
+  found
 }
 
 // Plays the story forward, and checks what everyone has in each panel, whoever is in it.
@@ -254,6 +268,17 @@ fn check_art(before: Series, after: Series) {
   }
 }
 
+// Unless it's pressed, a star lasts for just as long as the drawing that it was put on.
+fn check_stars(before: Series, after: Series) {
+  for was in before.story() {
+    now = after.story().first_where(it => it.id == was.id) else continue
+    expect now.favorites.all(id => was.favorites.has(id))
+    for id in was.favorites.filter(it => was.drawn(it) is not none) {
+      expect now.favorites.has(id) == (now.drawn(id) is not none)
+    }
+  }
+}
+
 // Any other step has to leave the art's record alone.
 table may_touch_art(step: Step) -> Bool {
   :ink(_) or :misdraw(_, _, _) or :pencil(_) or :paint_out(_, _) => true
@@ -270,6 +295,7 @@ test "after any edits the series hangs together, and agrees with a replay" (step
     expect is_sound(series)
     if step is not (:ink(_) | :misdraw(_, _, _)) { check_hands(before, series) }
     if not may_touch_art(step) { check_art(before, series) }
+    if step is not :star(_, _) { check_stars(before, series) }
   }
 
   expect json.try_decode<Series>(json.encode(series)) == series

@@ -2,8 +2,8 @@
 import ./looks { exit_in, has_ended, look_at }
 import ./series { Panel, Thing }
 
-// The other panels that show the thing just as this one should, with the nearest in the story
-// first.
+// The other panels that show the thing just as this one should. Its favorites come first, and
+// then the rest, each with the nearest in the story first.
 pub fn references(story: [Panel], at: Size, thing: Thing) -> List<Size> {
   require at < story.size
   spec needed = look_at(story, at, thing)
@@ -29,9 +29,11 @@ pub fn references(story: [Panel], at: Size, thing: Thing) -> List<Size> {
     if is_match(story, at, other, thing) { result.has(other) }
   }
 
-  // Each is offered once, and the nearest come first.
+  // Each is offered once, and in its turn.
   claim result.all_distinct(other => other)
-  claim every rank in 1..result.size { (result[rank - 1] - at).abs() <= (result[rank] - at).abs() }
+  claim every later in 0..result.size {
+    every earlier in 0..later { outranks(story, at, result[earlier], result[later], thing) }
+  }
 
   wanted = look_at(story, at, thing)
   end = exit_in(story, thing.id) else story.size
@@ -48,8 +50,21 @@ pub fn references(story: [Panel], at: Size, thing: Thing) -> List<Size> {
     }
   }
 
-  found.sort_by(other => (Int(other) - at).abs())
+  found.sort_by(other => (not story[other].favorites.has(thing.id), (Int(other) - at).abs(), other))
   found
+}
+
+// A favorite beats any other, however far away it is. Failing that the nearer wins, or the earlier.
+spec fn outranks(story: [Panel], at: Size, a: Size, b: Size, thing: Thing) -> Bool {
+  require a < story.size and b < story.size
+
+  if story[a].favorites.has(thing.id) != story[b].favorites.has(thing.id) {
+    story[a].favorites.has(thing.id)
+  } else if (a - at).abs() != (b - at).abs() {
+    (a - at).abs() < (b - at).abs()
+  } else {
+    a < b
+  }
 }
 
 spec fn is_match(story: [Panel], at: Size, other: Size, thing: Thing) -> Bool {

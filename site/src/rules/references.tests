@@ -40,3 +40,23 @@ test "only a thing's first end divides its references, wherever the panels are p
   expect references(story, 2, lamp()) == [3, 4]
   expect references(story, 2, ren()) == [1, 3, 0, 4]
 }
+
+fn starring(take original: Panel, thing: Str) -> Panel { Panel { ..original, favorites: [thing] } }
+
+test "a thing's own favorites come first, nearest first, and the earlier wins a tie" {
+  var story = List.filled_by(7, at => inked(panel(at)))
+  for at in [0, 5, 6] { story[at].favorites = ["ren"] }
+  expect references(story, 3, ren()) == [5, 0, 6, 2, 4, 1]
+  expect references(story, 3, lamp()) == [2, 4, 1, 5, 0, 6]
+}
+
+test "a favorite isn't offered for itself, for another look, with wrong art or across an end" {
+  story = [
+    starring(inked(panel(1)), "ren"),
+    starring(inked(panel(2), sleeve: "torn"), "ren"),
+    inked(panel(3)),
+    starring(inked(changing(4, "sleeve", "torn"), sleeve: "torn"), "ren"),
+    starring(inked(Panel { ..changing(5, "sleeve", "whole"), exits: ["ren"] }), "ren"),
+  ]
+  expect references(story, 0, ren()) == [2]
+}
