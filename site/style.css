@@ -10,6 +10,7 @@
   --desk: light-dark(#f5f1e8, #171513);
   --highlighter: light-dark(#fdf1cf, #3b3015);
   --frame: light-dark(#1b1a1f, #8b857c);
+  --gold: #f5b82e;
 }
 
 body { background: var(--desk); }

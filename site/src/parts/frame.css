@@ -57,3 +57,16 @@
   color: white;
   font: 700 0.7rem/1.5 var(--font-sans);
 }
+
+.star {
+  position: absolute;
+  top: 0;
+  left: 0;
+  display: grid;
+  padding: 3px;
+  background: #1b1a1f;
+  color: var(--gold);
+  font-size: 0.7rem;
+}
+
+.star :global(svg) { fill: var(--gold); }

@@ -28,17 +28,20 @@ view Rough(at: Size) {
   if not panel.dialogue.is_empty() { <span class="balloon">{panel.dialogue}</span> }
 }
 
-pub view Thumbnail(at: Size) {
+// `is_favorite` is for a list that's about one thing, whose drawing here has a star.
+pub view Thumbnail(at: Size, is_favorite: Bool = false) {
   panel = studio.story.get(at) else return
+  praise = if is_favorite { ", a favorite" } else { "" }
   warning = if studio.flagged.has(at) { ", which has a contradiction" } else { "" }
 
   <a
     class="thumbnail"
     href={address.of_panel(panel.id)}
-    aria-label="Panel {panel.place.short()}{warning}"
+    aria-label="Panel {panel.place.short()}{praise}{warning}"
     data-tip={if not panel.caption.is_empty() { panel.caption }}
   >
     <Frame at={at}/>
+    if is_favorite { <span class="star"><Icon name={icons.star}/></span> }
     <span class="place">{panel.place.short()}</span>
   </a>
 }

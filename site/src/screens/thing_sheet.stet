@@ -50,7 +50,9 @@ view EraCard(thing: Thing, era: Era) {
       }
     </div>
     <div class="panels">
-      for at in era.panels { <Thumbnail at={at}/> }
+      for at in era.panels {
+        <Thumbnail at={at} is_favorite={studio.story[at].favorites.has(thing.id)}/>
+      }
     </div>
   </li>
 }

@@ -12,6 +12,9 @@ article {
 .side button { padding-inline: 0; font-size: 0.82rem; }
 .side > :global(.portrait) { border: 2px solid var(--thread); }
 .facts { display: grid; grid-template-columns: minmax(0, 1fr); gap: 0.35rem; }
+.title { display: flex; align-items: center; justify-content: space-between; gap: 0.5rem; }
+.title :global(button) { flex: none; margin-block: -0.35rem; }
+.title :global([aria-pressed="true"] svg) { fill: var(--gold); }
 h3 { color: var(--thread); font-size: 1.15rem; }
 h3 a { color: inherit; text-decoration: none; }
 h3 a:hover { text-decoration: underline; }

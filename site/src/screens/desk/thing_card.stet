@@ -5,13 +5,14 @@ import ../../art/portrait { Portrait }
 import ../../forms/open_form
 import ../../parts/frame { PanelLink, Thumbnail }
 import ../../parts/hue { hue_of }
+import ../../parts/icon_button { IconButton }
 import ../../parts/redrawn_button { RedrawnButton }
 import ../../rules/checklist { Item, items }
 import ../../rules/contradictions { Contradiction, Problem }
 import ../../rules/edits
 import ../../rules/looks { look_at, out_of_shot }
 import ../../rules/references { references }
-import ../../rules/series { Fact, Thing }
+import ../../rules/series { Fact, Panel, Thing }
 import ../../studio
 import ../../wording
 
@@ -42,7 +43,10 @@ pub view ThingCard(at: Size, thing: Thing) {
       }
     </div>
     <div class="facts">
-      <h3><a href={address.of_thing(thing.id)}>{thing.name}</a></h3>
+      <div class="title">
+        <h3><a href={address.of_thing(thing.id)}>{thing.name}</a></h3>
+        if panel.is_inked() { <Star panel={panel} thing={thing}/> }
+      </div>
       if panel.exits.has(thing.id) {
         <p><span class="badge warning">"{wording.exit(thing)} here"</span></p>
       }
@@ -80,6 +84,21 @@ pub view LeftoverCard(found: Contradiction) {
       <div><RedrawnButton found={found}/></div>
     </div>
   </article>
+}
+
+fn set_favorite(panel: Str, thing: Str, is_favorite: Bool) {
+  studio.change(series => edits.set_favorite(edit series, panel, thing, is_favorite))
+}
+
+view Star(panel: Panel, thing: Thing) {
+  is_favorite = panel.favorites.has(thing.id)
+
+  <IconButton
+    icon={icons.star}
+    label="Favorite drawing of {thing.name}"
+    aria-pressed={is_favorite}
+    on.click={set_favorite(panel.id, thing.id, not is_favorite)}
+  />
 }
 
 view Flag(thing: Thing, problem: Problem) {
@@ -142,12 +161,12 @@ view References(at: Size, thing: Thing) {
       <h4 class="rubric">"Copy from"</h4>
       <div>
         for rank, other in @found if @shows_all or rank < most_references key other {
-          <Thumbnail at={other}/>
+          <Thumbnail at={other} is_favorite={studio.story[other].favorites.has(thing.id)}/>
         }
       </div>
       if @found.size > most_references {
         <button class="link" on.click={@shows_all = not @shows_all}>
-          if @shows_all { "Show the nearest" } else { "Show all {@found.size}" }
+          if @shows_all { "Show fewer" } else { "Show all {@found.size}" }
         </button>
       }
     }

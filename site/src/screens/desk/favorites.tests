@@ -1,0 +1,106 @@
+// The stars on a thing's best drawings. A panel that shows one is written here as "1.2.1★".
+import test_tabs { BrowserTab, css, open_tab }
+import ../script/taking_in { count_flagged }
+
+with test_tabs
+
+const ren_star = "Favorite drawing of Ren"
+
+fn press_star(tab: BrowserTab, panel: Str, name: Str) {
+  tab.visit("/?panel={panel}")
+  tab.click("Favorite drawing of {name}")
+}
+
+fn open_starring(name: Str, panels: [Str]) -> BrowserTab {
+  tab = open_tab("/")
+  for panel in panels { press_star(tab, panel, name) }
+  tab
+}
+
+fn thumbnails(tab: BrowserTab, within: Str) -> List<Text> {
+  starred = tab.texts(css("{within} .star ~ .place"))
+  expect tab.texts(css("{within} [aria-label*='a favorite'] .place")) == starred
+  tab.texts(css("{within} .place")).map(it => if starred.has(it) { "{it}★" } else { "{it}" })
+}
+
+fn offered(tab: BrowserTab, thing: Str) -> Text {
+  thumbnails(tab, "[data-card={thing}] .references").join(" ")
+}
+
+fn offered_in(tab: BrowserTab, panel: Str, thing: Str) -> Text {
+  tab.visit("/?panel={panel}")
+  offered(tab, thing)
+}
+
+fn stars_on_sheet(tab: BrowserTab, thing: Str) -> List<Text> {
+  tab.visit("/?screen=cast&thing={thing}")
+  thumbnails(tab, ".era").filter(it => it.ends_with("★"))
+}
+
+// A visit would load the page again, and so forget what there is to undo.
+fn go_to(tab: BrowserTab, panel: Str) {
+  for label in ["Pages", "Panel {panel}"] { tab.click(label) }
+}
+
+test "a favorite comes first however far away it is, until one Undo" {
+  set_time_limit(2m)
+  tab = open_tab("/")
+  expect offered_in(tab, "1.4.2", "ren") == "2.4.1 2.2.2 1.1.2 1.1.3"
+  press_star(tab, "1.2.1", "Ren")
+  expect tab.attribute(ren_star, "aria-pressed") == "true"
+  expect tab.count(css("[data-card] [aria-pressed=true]")) == 1
+  go_to(tab, "1.4.2")
+  tab.click("Show all 5")
+  expect offered(tab, "ren") == "1.2.1★ 2.4.1 2.2.2 1.1.2 1.1.3"
+  tab.click("Show fewer")
+  expect offered(tab, "ren") == "1.2.1★ 2.4.1 2.2.2 1.1.2" and count_flagged(tab) == "3"
+  tab.click("Undo")
+  expect offered(tab, "ren") == "2.4.1 2.2.2 1.1.2 1.1.3" and tab.is_disabled("Undo")
+}
+
+test "favorites go nearest first, aren't offered for themselves, and are starred on the sheet" {
+  set_time_limit(2m)
+  tab = open_starring("Ren", ["1.2.1", "1.1.2"])
+  tab.visit("/?panel=1.4.2")
+  tab.click("Show all 5")
+  expect offered(tab, "ren") == "1.1.2★ 1.2.1★ 2.4.1 2.2.2 1.1.3"
+  expect offered_in(tab, "1.1.2", "ren") == "1.2.1★ 1.1.3 2.2.2 2.4.1"
+  expect stars_on_sheet(tab, "ren") == ["1.1.2★", "1.2.1★"]
+  expect stars_on_sheet(tab, "bridge").is_empty()
+}
+
+test "a star is for one thing alone, and a second press clears it" {
+  set_time_limit(2m)
+  tab = open_starring("The Heron", ["2.3.1", "1.2.2"])
+  expect offered_in(tab, "1.3.1", "heron") == "1.2.2★ 2.3.1★ 1.2.3 2.2.1"
+  expect offered(tab, "bridge") == "1.2.3 1.2.2 1.2.1"
+  press_star(tab, "1.2.2", "The Heron")
+  expect offered_in(tab, "1.3.1", "heron") == "2.3.1★ 1.2.3 1.2.2 2.2.1"
+}
+
+test "the earlier of two favorites wins a tie, after a reload and in another browser too" {
+  set_time_limit(2m)
+  (tab, other) = (open_starring("Ren", ["2.1.1", "1.3.2"]), open_tab("/", browser: "studio"))
+  for label in ["Series", "Download this series"] { tab.click(label) }
+  other.add_file("series.json", "application/json", tab.downloads()[0].body)
+  other.click("Open a series file")
+  other.type(css("header input[type=file]"), "series.json")
+  other.click("Replace")
+  tab.reload()
+  for either in [tab, other] {
+    expect offered_in(either, "1.3.3", "ren") == "1.3.2★ 2.1.1★ 1.3.1 1.2.3"
+    expect offered_in(either, "1.2.3", "ren") == "1.3.2★ 2.1.1★ 1.3.1 1.3.3"
+  }
+}
+
+test "a panel in pencil has no stars, and inking it again doesn't bring them back" {
+  set_time_limit(2m)
+  tab = open_starring("Ren", ["1.2.1"])
+  tab.click("Back to pencil")
+  expect tab.count(css("[aria-label^='Favorite drawing']")) == 0
+  tab.click("Mark as inked")
+  expect tab.attribute(ren_star, "aria-pressed") == "false"
+  tab.visit("/?panel=1.4.2")
+  tab.click("Show all 5")
+  expect offered(tab, "ren") == "2.4.1 2.2.2 1.1.2 1.1.3 1.2.1"
+}
