@@ -1,5 +1,7 @@
 // The stars on a thing's best drawings. A panel that shows one is written here as "1.2.1★".
 import test_tabs { BrowserTab, css, open_tab }
+import ../../forms/panel_steps { list, unlist }
+import ../script/script { field }
 import ../script/taking_in { count_flagged }
 
 with test_tabs
@@ -103,4 +105,71 @@ test "a panel in pencil has no stars, and inking it again doesn't bring them bac
   tab.visit("/?panel=1.4.2")
   tab.click("Show all 5")
   expect offered(tab, "ren") == "2.4.1 2.2.2 1.1.2 1.1.3 1.2.1"
+}
+
+test "a star is no change to a script, and stays with a panel that one renumbers" {
+  set_time_limit(2m)
+  tab = open_starring("Ren", ["1.2.1"])
+  for label in ["Script", "Fill with a chapter", "Chapter 1"] { tab.click(label) }
+  expect tab.is_visible("Nothing would change.")
+  text = tab.value(field).replace("\n1.2.1 ", "\n1.1.4 ")
+  tab.type(field, "")
+  tab.paste(field, text)
+  for label in ["Preview", "Take it in"] { tab.click(label) }
+  expect offered_in(tab, "1.4.2", "ren") == "1.1.4★ 2.4.1 2.2.2 1.1.2"
+}
+
+test "a form that moves and renumbers a panel keeps a star that another tab has just set" {
+  set_time_limit(2m)
+  (first, second) = (open_tab("/?panel=1.2.1"), open_tab("/?panel=1.2.1"))
+  first.click("Edit panel")
+  first.type("Page", "9")
+  first.type("Scene", "fire")
+  second.click(ren_star)
+  first.click("Save")
+  expect offered_in(second, "1.4.2", "ren") == "1.9.1★ 2.4.1 2.2.2 1.1.2"
+}
+
+test "a favorite whose art is wrong is on the sheet, but isn't offered until it's redrawn" {
+  set_time_limit(2m)
+  tab = open_starring("Ren", ["1.4.3"])
+  expect offered_in(tab, "1.4.2", "ren") == "2.4.1 2.2.2 1.1.2 1.1.3"
+  expect stars_on_sheet(tab, "ren") == ["1.4.3★"]
+  tab.visit("/?screen=contradictions")
+  tab.click("Mark as redrawn")
+  expect offered_in(tab, "1.4.2", "ren") == "1.4.3★ 2.4.1 2.2.2 1.1.2"
+}
+
+test "a thing that's off the list shows no star, and has it again once it's put back" {
+  set_time_limit(2m)
+  tab = open_starring("Ren", ["1.2.1"])
+  watcher = open_tab("/?panel=1.4.2")
+  tab.click("Edit panel")
+  unlist(tab, "Ren")
+  tab.click("Save")
+  expect not tab.is_visible(ren_star) and offered(watcher, "ren") == "2.4.1 2.2.2 1.1.2 1.1.3"
+  tab.click("Edit panel")
+  list(tab, "Ren")
+  tab.click("Save")
+  expect offered(watcher, "ren") == "1.2.1★ 2.4.1 2.2.2 1.1.2"
+}
+
+test "a star in a tab that has fallen behind does what it showed, unless the art has gone" {
+  set_time_limit(2m)
+  (tab, other) = (open_tab("/?panel=1.2.1"), open_tab("/?panel=1.2.1", browser: "studio"))
+  other.click(each(ren_star, "Back to pencil"))
+  saved = other.stored(:unsent, "series") else panic("it has been changed")
+  tab.store(:unsent, "series", saved, is_heard: false)
+  tab.click(ren_star)
+  expect tab.stored(:unsent, "series") == saved
+}
+
+test "a series from before there were stars opens with none" {
+  set_time_limit(2m)
+  tab = open_tab("/?panel=1.2.1")
+  panel = `{"id":"1.2.1","place":{"chapter":1,"page":2,"number":1},"cast":["ren"],"inked":{"ren":{"states":[]}}}`
+  things = `"things":[{"id":"ren","kind":"character","name":"Ren"}]`
+  scenes = `"scenes":[{"id":"s","title":"","panels":[` + panel + "]}]"
+  tab.store(:unsent, "series", `{"title":"Older",` + "{things},{scenes}}")
+  expect tab.is_visible("Older") and tab.attribute(ren_star, "aria-pressed") == "false"
 }
