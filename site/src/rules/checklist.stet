@@ -89,7 +89,7 @@ spec fn is_dated(story: [Panel], at: Size, item: Item) -> Bool {
 
 // "Not yet" names the last printed of the panels that could mislead by a change. If there's none,
 // it names the last printed that shows the line otherwise.
-spec fn is_warned(story: [Panel], at: Size, thing: Thing, line: Size, item: Item) -> Bool {
+pub spec fn is_warned(story: [Panel], at: Size, thing: Thing, line: Size, item: Item) -> Bool {
   require at < story.size
 
   if any other in 0..story.size { could_mislead(story, at, other, item.fact) } {
@@ -111,7 +111,7 @@ spec fn is_last_printed(story: [Panel], found: Size?, is_such: fn(Size) -> Bool)
 }
 
 // The other panel happens later but is printed earlier, and changes the line to something else.
-spec fn could_mislead(story: [Panel], at: Size, other: Size, fact: Fact) -> Bool {
+pub spec fn could_mislead(story: [Panel], at: Size, other: Size, fact: Fact) -> Bool {
   at < other < story.size
     and is_before(story, :reading, other, at)
     and as_changed(story[other], fact) is some(changed)
@@ -119,7 +119,13 @@ spec fn could_mislead(story: [Panel], at: Size, other: Size, fact: Fact) -> Bool
 }
 
 // The other panel happens later but is printed earlier, and has the thing with this line different.
-spec fn shows_otherwise(story: [Panel], at: Size, other: Size, thing: Thing, line: Size) -> Bool {
+pub spec fn shows_otherwise(
+  story: [Panel],
+  at: Size,
+  other: Size,
+  thing: Thing,
+  line: Size,
+) -> Bool {
   at < other < story.size
     and is_before(story, :reading, other, at)
     and story[other].cast.has(thing.id)
