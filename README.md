@@ -76,8 +76,9 @@ show.
   there are several, the last counts. `Before:` moves it to just before another scene, which may be
   new anywhere in the script. The moves are made in the order that they're written.
 - **A place** begins a panel, which is new and in pencil. With `Was:`, it's the panel that has that
-  place before the script goes in. That keeps its art, scan, ticks, shot and effect, and all else
-  becomes what the script says. A panel's lines may come in any order. A script deletes no panel.
+  place before the script goes in. That keeps its art, stars, scan, ticks, shot and effect, and all
+  else becomes what the script says. A panel's lines may come in any order. A script deletes no
+  panel.
 - **A panel that joins a scene** happens straight after the one there that's printed last before it,
   or first if there's none. That goes by the scenes and places that they all end up with.
 - **Without `from`,** the giver is whoever has the prop by story order, once the whole script is in.
@@ -133,7 +134,10 @@ The rules are in site/src/rules, which has no vars or views. These are proved fo
   the thing just the look that's needed, which is its details' states and its holder. The thing has
   also ended in both panels, or in neither. It has ended in the panel that records its first death
   or destruction, and in every later one in story order. Every other panel that matches in that way
-  is offered, once, with the nearest in the story first.
+  is offered, once. The thing's favorites come first, and within those and the rest, the nearest in
+  the story, or the earlier of two that are as near.
+- **Stars only reorder references.** Two stories that differ only in their stars have the same
+  checklists, links and contradictions, and offer the same panels.
 - **A link goes to the nearest appearance** in the chosen order, and is only missing if there's
   none. Reading order has every panel once, by chapter, page and number, and the flashbacks are just
   the panels that happen before one that's printed earlier.
@@ -157,10 +161,14 @@ The rules are in site/src/rules, which has no vars or views. These are proved fo
 The edits are proved too. Each is made so long as what it names is there, unless a reason is given
 here, and one that's refused changes nothing.
 
-- **Inking records the look that's due** for each thing in the panel, and changes nothing else.
-  Correcting the art needs an inked panel that lists the thing, and changes only that thing's record
-  there. Marking a thing that's off the list as redrawn drops only its record, and going back to
-  pencil clears only that panel's. Ticks and scans leave the art alone.
+- **Inking records the look that's due** for each thing in the panel, and changes nothing else,
+  except to drop the star of a thing that's off the list. Correcting the art needs an inked panel
+  that lists the thing, and changes only that thing's record there. Marking a thing that's off the
+  list as redrawn drops only its record and its star, and going back to pencil clears only that
+  panel's records and stars. Ticks and scans leave the art alone.
+- **Setting or clearing a star** needs an inked panel that lists the thing, and changes only that
+  star. Moving or editing a panel, recording a change and editing a thing all keep every star.
+  Deleting a thing takes only its own.
 - **Moving a scene or a panel only reorders the story.** It lands where it was sent, the others keep
   their order, and every panel keeps all of its art and its changes. Adding or deleting one leaves
   the others as they were.
@@ -179,8 +187,8 @@ here, and one that's refused changes nothing.
 These are proved for every script that has no mistakes:
 
 - **No script changes what any art is recorded to show.** Every panel is still there, with the art,
-  scan, ticks, shot and effect that it had, and any other is in pencil. The things are as they were,
-  but for states that are added after the others.
+  stars, scan, ticks, shot and effect that it had, and any other is in pencil. The things are as they
+  were, but for states that are added after the others.
 - **A script goes in whole or not at all.** It's worked out on a copy of the series. Taking it in
   gives just that copy if the series is still the one that it was made from, and otherwise changes
   nothing. That the preview describes all of that copy is only tested, apart from the next line.
@@ -193,7 +201,8 @@ The claim on inking supposes that no two things share an id. That a series hangs
 at run time, at every edit and whenever one is opened. It's proved that one which passes has no two
 things, details, scenes or panels with one id, no two panels in one place, and no panel whose cast,
 changes, handovers or deaths name a thing or a state that's missing, or whose art has a thing that
-is. Whoever starts with a prop, gives it or takes it is a character.
+is. Whoever starts with a prop, gives it or takes it is a character. No star is in a panel in
+pencil, or is for a thing that's missing.
 
 The proofs stop at the rules' answers, and say nothing of a call that panics. These are only tested:
 
@@ -202,6 +211,7 @@ The proofs stop at the rules' answers, and say nothing of a call that panics. Th
 - That the forms and buttons call the right edit with the right values, adding a thing, renaming the
   series, Undo, saving, two tabs at once, and files. That includes the refusal of an overtaken form
   for the title, a scene, **Change** or **As inked**, and of one whose scene has gone.
+- That the stars that are shown are the thing's own, and that an older series opens with none.
 - That before Save, a panel's form names each change, handover and end that would leave with the
   things that it takes out, and that it's refused if another tab has changed those.
 - That an unreadable series is kept and offered until it's discarded, and that a discard takes no

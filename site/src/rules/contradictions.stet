@@ -93,6 +93,7 @@ pub fn in_story(story: [Panel], things: [Thing]) -> List<Contradiction> {
 
   var found = List<Contradiction>()
   for at, panel in story {
+    // Nothing has been left out in the panels so far.
     invariant every seen in 0..at {
       every thing in things { lists_all(found, story, seen, thing) }
     }

@@ -7,6 +7,7 @@ import ./looks { look_at, only_the_past_counts }
 import ./series {
   Detail, Fact, Handover, Id, Look, Panel, Place, Scene, Series, State, Thing, panel_count,
 }
+import ./star_lemmas { same_but_for_stars }
 import ./story_lemmas {
   neighbors_swap, one_panel_changes, one_panel_more, panels_of, splits_at_scene,
 }
@@ -169,6 +170,9 @@ pub fn set_favorite(edit series: Series, id: Str, thing: Str, is_favorite: Bool)
       }
     })
   }
+
+  // So it changes no art, and by star_lemmas no checklist, link or contradiction.
+  claim same_but_for_stars((old series).story(), series.story())
 
   change_panel(edit series, id, panel => {
     if not panel.is_inked() or not panel.cast.has(thing) { fail Refusal.missing }

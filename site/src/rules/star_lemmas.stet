@@ -3,7 +3,7 @@ import ./checklist { Item, could_mislead, is_warned, items, shows_otherwise }
 import ./contradictions { Contradiction, Problem, in_story, is_real }
 import ./likeness { likeness }
 import ./looks { has_ended, holder_after, look_at, out_of_shot, state_after }
-import ./order { Order, is_before, next_appearance, previous_appearance }
+import ./order { Order, next_appearance, previous_appearance }
 import ./references { references }
 import ./series { Panel, Thing }
 
