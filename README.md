@@ -187,8 +187,8 @@ here, and one that's refused changes nothing.
 These are proved for every script that has no mistakes:
 
 - **No script changes what any art is recorded to show.** Every panel is still there, with the art,
-  stars, scan, ticks, shot and effect that it had, and any other is in pencil. The things are as they
-  were, but for states that are added after the others.
+  stars, scan, ticks, shot and effect that it had, and any other is in pencil. The things are as
+  they were, but for states that are added after the others.
 - **A script goes in whole or not at all.** It's worked out on a copy of the series. Taking it in
   gives just that copy if the series is still the one that it was made from, and otherwise changes
   nothing. That the preview describes all of that copy is only tested, apart from the next line.
@@ -263,7 +263,9 @@ It's offered as a reference on whichever side of the end the story now puts it.
 
 The browser keeps one series at a time, in about 5 MB, and 1,000 panels took 0.3 to 0.6 MB. At that
 size the desk answered within a quarter of a second, and a screen that sketches every panel took up
-to a second and a half. At 4,000 panels, an edit took 0.6 seconds and such a screen took 3.
+to a second and a half. At 4,000 panels, an edit took 0.6 seconds and such a screen took 3. Those
+times doubled when all 4,000 were inked with the same four things and half were starred. A star
+takes as long as any other edit.
 
 A script of 95 panels was previewed in under a tenth of a second on top of the sample, in a quarter
 of a second on top of 1,000 panels, and in 2.3 seconds on top of 4,000. `slow/large_script.py` times

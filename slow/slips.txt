@@ -415,3 +415,29 @@ Filling the box doesn't ask about text that another tab has typed
   right: , over: seen.text)
   wrong: )
   tests: screens/script/revising.tests
+
+# Favorites.
+
+A star can't be cleared
+  file:  screens/desk/thing_card.stet
+  right: thing.id, not is_favorite)
+  wrong: thing.id, true)
+  tests: screens/desk/favorites.tests
+
+One star lights up every card
+  file:  screens/desk/thing_card.stet
+  right: panel.favorites.has(thing.id)
+  wrong: not panel.favorites.is_empty()
+  tests: screens/desk/favorites.tests
+
+A reference shows another thing's star
+  file:  screens/desk/thing_card.stet
+  right: studio.story[other].favorites.has(thing.id)
+  wrong: not studio.story[other].favorites.is_empty()
+  tests: screens/desk/favorites.tests
+
+A sheet shows another thing's star
+  file:  screens/thing_sheet.stet
+  right: studio.story[at].favorites.has(thing.id)
+  wrong: not studio.story[at].favorites.is_empty()
+  tests: screens/desk/favorites.tests
