@@ -64,6 +64,7 @@ fn Model.write_panel(edit self, sketch: Sketch, title: Str) {
   kept = was else Panel { id: caption, place }
   var panel = Panel { id: kept.id, place, caption, shot: kept.shot, effect: kept.effect }
   (panel.inked, panel.picture, panel.ticked) = (kept.inked, kept.picture, kept.ticked)
+  panel.favorites = kept.favorites
   var names = List<Text>()
   for act in sketch.acts {
     thing = pick(@series.things.filter(it => not panel.cast.has(it.id)), act.thing) else break
