@@ -264,8 +264,8 @@ It's offered as a reference on whichever side of the end the story now puts it.
 The browser keeps one series at a time, in about 5 MB, and 1,000 panels took 0.3 to 0.6 MB. At that
 size the desk answered within a quarter of a second, and a screen that sketches every panel took up
 to a second and a half. At 4,000 panels, an edit took 0.6 seconds and such a screen took 3. Those
-times doubled when all 4,000 were inked with the same four things and half were starred. A star
-takes as long as any other edit.
+times doubled when all 4,000 were inked with the same four things. Pressing a star takes as long as
+any other edit.
 
 A script of 95 panels was previewed in under a tenth of a second on top of the sample, in a quarter
 of a second on top of 1,000 panels, and in 2.3 seconds on top of 4,000. `slow/large_script.py` times
