@@ -117,7 +117,12 @@ the series, the script is in on the screen like any other edit, and its text sta
 
 ## The rules, and what's proved
 
-The rules are in site/src/rules, which has no vars or views. These are proved for every story:
+A *thing* is a character, a prop or a room. Its *look* is the state of each of its details, and for
+a prop, its holder. It has *ended* in the panel that records its first death or destruction, and in
+every later one in story order. A panel's *list* has the things that should be in it. Its *art* is
+what's recorded about the inked drawing, since the page can't read a drawing or a scan.
+
+The rules are in site/src/rules. These are proved for every story:
 
 - **The story is in scene order.** It has each scene's panels in their own order, straight after
   those of the scenes before it, and nothing else.
@@ -127,15 +132,14 @@ The rules are in site/src/rules, which has no vars or views. These are proved fo
 - **A prop has at most one holder.** It stays with whoever was last given it, and is never among
   the things that two characters are carrying.
 - **A destroyed prop isn't carried.** In every later panel of the story it's left out of the things
-  that a character is carrying, even if it's handed over afterward. Every other prop that they hold
-  is among those, so a flashback to before its end still has it. What they have out of shot is just
-  those of them that aren't in the panel.
-- **A reference matches exactly.** Both its place in the story and the record of its inked art give
-  the thing just the look that's needed, which is its details' states and its holder. The thing has
-  also ended in both panels, or in neither. It has ended in the panel that records its first death
-  or destruction, and in every later one in story order. Every other panel that matches in that way
-  is offered, once. The thing's favorites come first, and within those and the rest, the nearest in
-  the story, or the earlier of two that are as near.
+  that a character is carrying, even if it's handed over afterward. They carry every other prop that
+  they hold, so a flashback to before its end still has it. "Out of shot" has just the carried props
+  that aren't in the panel.
+- **A reference matches exactly.** It shows the thing with just the look that's needed, both by the
+  story and in its art. The thing has ended in both panels, or in neither. Every other panel that
+  lists the thing and matches is offered, once.
+- **Favorites come first among references.** Within the favorites, and within the rest, the nearest
+  in the story comes first, or the earlier of two that are as near.
 - **Stars only reorder references.** Two stories that differ only in their stars have the same
   checklists, links and contradictions, and offer the same panels.
 - **A link goes to the nearest appearance** in the chosen order, and is only missing if there's
@@ -145,12 +149,12 @@ The rules are in site/src/rules, which has no vars or views. These are proved fo
   recorded with that look, and its end doesn't come between. If the art there is wrong or lacks the
   thing, it says just that. Otherwise a link across the end says whether the thing has ended there.
 - **The checklist** has a line for each detail and for a prop's holder, and each agrees with the
-  look. "Since" is the panel that last changed the line. "Not yet" names a panel that's printed
-  earlier and happens later: the last printed that changes the line to something else, or if there's
-  none, the last printed that has the thing with that line different by the story. It's only missing
-  if there's neither.
-- **A thing's sheet** has every appearance, under the look that the thing has there. No look
-  reaches across the thing's end, and each has the side of it that it's on.
+  look. "Since" is the panel that last changed the line.
+- **"Not yet"** warns of a panel that's printed earlier but happens later. Of those, it names the
+  last printed that changes the line to something else. If none does, it names the last printed that
+  shows the thing with that line different by the story. It's only missing if there's neither.
+- **A thing's sheet** has every appearance, under the look that the thing has there. Appearances
+  before and after its end are in separate groups, and each group says whether it has ended.
 - **Each contradiction that's listed is real, and none is left out,** however many there are. For
   each thing in each panel, they are: art that differs from the story or lacks the thing, a
   handover from someone who didn't have it, a detail that's changed to the state it was in, an
@@ -158,8 +162,8 @@ The rules are in site/src/rules, which has no vars or views. These are proved fo
   list is flagged there just if it's still in the inked art. That panel is no appearance of it, and
   no reference for it.
 
-The edits are proved too. Each is made so long as what it names is there, unless a reason is given
-here, and one that's refused changes nothing.
+These edits are proved too. Each is refused only if what it names is missing, or for a reason that's
+given here. A refused edit changes nothing.
 
 - **Inking records the look that's due** for each thing in the panel, and changes nothing else,
   except to drop the star of a thing that's off the list. Correcting the art needs an inked panel
@@ -171,7 +175,7 @@ here, and one that's refused changes nothing.
   Deleting a thing takes only its own.
 - **Moving a scene or a panel only reorders the story.** It lands where it was sent, the others keep
   their order, and every panel keeps all of its art and its changes. Adding or deleting one leaves
-  the others as they were.
+  the others as they were, except that a deleted scene takes its panels with it.
 - **Recording a change** replaces what happens to that thing in that panel. It never touches the
   art, or the state that a detail begins in.
 - **Editing a panel** never changes what its art is recorded to show, so a thing that's put back has
@@ -179,9 +183,11 @@ here, and one that's refused changes nothing.
   A panel can't be added or edited into another's place on the page. The check that its form makes
   passes only if the panel's scene, place, words, staging and cast are as they were when it opened.
 - **Editing a thing** keeps the state that each remaining detail was drawn in, and every other
-  thing's art. It's refused if it would drop a state that's in use, or if the thing has changed
-  since its form opened. Deleting one takes it out of every panel and its art, leaves what it held
-  with nobody, and keeps all else. Art that has a prop in its hands never passes for the prop lying
+  thing's art. It's refused if a remaining detail would lose a state that's in use, or if the thing
+  has changed since its form opened. A whole detail can be removed even while it's in use. Its
+  changes and its record in the art then go too.
+- **Deleting a thing** takes it out of every panel and its art, leaves what it held with nobody, and
+  keeps all else. Art of a prop in a deleted character's hands never passes for the prop lying
   loose.
 
 These are proved for every script that has no mistakes:
@@ -189,28 +195,33 @@ These are proved for every script that has no mistakes:
 - **No script changes what any art is recorded to show.** Every panel is still there, with the art,
   stars, scan, ticks, shot and effect that it had, and any other is in pencil. The things are as
   they were, but for states that are added after the others.
-- **A script goes in whole or not at all.** It's worked out on a copy of the series. Taking it in
-  gives just that copy if the series is still the one that it was made from, and otherwise changes
-  nothing. That the preview describes all of that copy is only tested, apart from the next line.
+- **A script goes in whole or not at all.** It's worked out on a copy of the series. The proved part
+  is that taking it in gives just that copy, or changes nothing if the series has changed meanwhile.
+  That the copy has all that the script says is only tested. So is the preview, but for the next
+  rule.
 - **The contradictions that would appear or go** are just those that one of the two series has and
   the other lacks, going by their panel, their thing and their sort.
 
 It's also proved that the page only discards an unreadable series after a confirmation.
 
-The claim on inking supposes that no two things share an id. That a series hangs together is checked
-at run time, at every edit and whenever one is opened. It's proved that one which passes has no two
-things, details, scenes or panels with one id, no two panels in one place, and no panel whose cast,
-changes, handovers or deaths name a thing or a state that's missing, or whose art has a thing that
-is. Whoever starts with a prop, gives it or takes it is a character. No star is in a panel in
-pencil, or is for a thing that's missing.
+The page checks that a series hangs together at every edit, and whenever one is opened. These are
+proved of a series that passes:
+
+- No two things, details, scenes or panels share an id. The proof of inking relies on that.
+- No two panels are in one place.
+- No panel's list, changes, handovers or ends name a thing or a state that's missing, and no art or
+  star is of a missing thing.
+- Whoever starts with a prop, gives it or takes it is a character.
+- A panel in pencil has no stars.
 
 The proofs stop at the rules' answers, and say nothing of a call that panics. These are only tested:
 
 - What the screens show and draw. One test steps through the sample in both orders, and compares the
   desk with the rules at every panel.
 - That the forms and buttons call the right edit with the right values, adding a thing, renaming the
-  series, Undo, saving, two tabs at once, and files. That includes the refusal of an overtaken form
-  for the title, a scene, **Change** or **As inked**, and of one whose scene has gone.
+  series, Undo, saving, two tabs at once, and files. That includes refusing a form for the title, a
+  scene, **Change** or **As inked** if another tab has changed what it edits, and refusing a form
+  whose scene has gone. REVIEWS.md has a known bug in saving, and one in opening a file.
 - That the stars that are shown are the thing's own, and that an older series opens with none.
 - That before Save, a panel's form names each change, handover and end that would leave with the
   things that it takes out, and that it's refused if another tab has changed those.
@@ -227,8 +238,6 @@ The proofs stop at the rules' answers, and say nothing of a call that panics. Th
 `slow/plant_slips.py` tries the tests themselves. It plants each slip of slow/slips.txt in a copy of
 the views, and fails unless a test catches it. That takes five to ten minutes, so the gate leaves it
 out.
-
-The page can't read a drawing. It knows only what has been recorded about one.
 
 ## Where the brief was silent
 
