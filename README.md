@@ -32,6 +32,17 @@ If the saved series can't be read, the page shows the sample, and a warning that
 text as a download, exactly as it was. Each such text has its own warning, which stays until you
 discard it and confirm.
 
+## Saving
+
+One rule must always hold. A tab never shows an edit that isn't saved without saying so.
+
+- **If there's no room,** a warning stays under the bar, and can't be dismissed. Once there's room,
+  the next edit saves everything.
+- **If another tab has saved meanwhile,** the warning says so, and this tab saves nothing over that.
+  It offers to download this tab's series, or to go on from the saved one. That drops the unsaved
+  edits at one press, and empties Undo.
+- **The script's box** has a warning of its own, on every screen, which works in the same way.
+
 ## Favorites
 
 In an inked panel, each thing's card has a star, which makes that drawing of it a favorite. Each
@@ -221,7 +232,9 @@ The proofs stop at the rules' answers, and say nothing of a call that panics. Th
 - That the forms and buttons call the right edit with the right values, adding a thing, renaming the
   series, Undo, saving, two tabs at once, and files. That includes refusing a form for the title, a
   scene, **Change** or **As inked** if another tab has changed what it edits, and refusing a form
-  whose scene has gone. REVIEWS.md has a known bug in saving, and one in opening a file.
+  whose scene has gone. REVIEWS.md has a known bug in opening a file.
+- That a tab warns of whatever it hasn't saved, and never saves over another's work. Drawn edits in
+  two tabs, with and without room, are compared with a plain model in parts/unsaved.tests.
 - That the stars that are shown are the thing's own, and that an older series opens with none.
 - That before Save, a panel's form names each change, handover and end that would leave with the
   things that it takes out, and that it's refused if another tab has changed those.

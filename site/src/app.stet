@@ -8,6 +8,7 @@ import ./commands
 import ./forms/open_form { OpenForm }
 import ./parts/top_bar { TopBar }
 import ./parts/unreadable { Unreadable }
+import ./parts/unsaved { Unsaved }
 import ./pictures
 import ./screens/cast { Cast }
 import ./screens/contradictions { Contradictions }
@@ -28,17 +29,19 @@ claim before studio.discard(_) { dialog.confirm returned true }
 
 claim never uses Storage.set except [
   studio.discard,
-  studio.try_change,
-  studio.undo,
-  studio.redo,
+  studio.save,
+  studio.drop_edits,
   pictures.attach,
   pictures.unpack,
   box.save,
+  box.save_again,
+  box.drop_edits,
 ]
 
 view Page() {
   <div class="shell" on.keydown={commands.press(event)}>
     <TopBar/>
+    <Unsaved/>
     if not studio.unreadable.is_empty() { <Unreadable/> }
     match address.screen {
       :desk => <Desk/>

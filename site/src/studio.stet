@@ -9,6 +9,8 @@ import ./rules/order
 import ./rules/series { Id, Series }
 import ./rules/soundness { is_sound }
 import ./sample/sample
+import ./saving
+import ./screens/script/box
 import ./wording
 
 const undo_steps = 100
@@ -26,12 +28,15 @@ live store = storage.slot(
   sample.series(),
   from_text: read_saved,
   area: :unsent,
+  shows_notice: false,
   on.outside_change: @history.clear(),
 )
 
+live saver = saving.saver(@store, slot_key, series_in)
+
 pub live series = @store.value
 pub live is_stand_in = @store.found is none
-pub live is_unsaved = @store.has_failed
+pub live standing = @saver.standing
 pub live can_undo = @history.can_undo()
 pub live can_redo = @history.can_redo()
 
@@ -57,16 +62,19 @@ fn read_saved(text: Str) -> Series? {
   if is_sound(saved) { saved } else { none }
 }
 
+fn series_in(saved: Text?) -> Series {
+  read_saved(saved else return sample.series()) else sample.series()
+}
+
 // Makes a change as one step that Undo reverses. If it's refused, nothing is changed.
 pub fn try_change(make_change: pure fn(edit Series) fails Refusal) fails Refusal {
-  before = @store.change(current => {
+  before = save(current => {
     was = copy current
     make_change(edit current)
     if not is_sound(current) { fail Refusal.missing }
     was
   })
 
-  find_unreadable()
   if before != @series { @history.record(before) }
 }
 
@@ -91,19 +99,33 @@ pub fn redo() {
 // A tab that was frozen may only now hear of another's work, which the slot's `set` would erase.
 fn restore(restored: Series) {
   shown = copy @series
-  is_restored = @store.change(current => {
+  is_restored = save(current => {
     if current != shown { return false }
     current = copy restored
     true
   })
 
-  find_unreadable()
   if not is_restored {
     toasts.show(
       "Another tab has changed the series, so there's nothing to undo or redo.",
       kind: :warning,
     )
   }
+}
+
+// The room that this finds may also do for a script that had none.
+fn save<R: Owned, E>(make_change: pure fn(edit Series) -> R fails E) -> R fails E {
+  answer = @saver.change(make_change)
+  box.save_again()
+  find_unreadable()
+  answer
+}
+
+// Goes on from the saved series. Undo would bring back the old one, over the other tab's work.
+pub fn drop_edits() {
+  @saver.drop_edits()
+  @history.clear()
+  find_unreadable()
 }
 
 fn set_aside_keys() -> List<Text> {
@@ -134,7 +156,7 @@ pub fn discard(text: Str) {
   // What's shown takes its place, since that may have work that there was no room to save.
   shown = copy @series
   if Storage.get(:unsent, slot_key) == text and Storage.set(:unsent, slot_key, none) {
-    @store.set(shown)
+    @saver.set(shown)
   }
 
   find_unreadable()

@@ -1,5 +1,6 @@
 import json
-import test_tabs { BrowserTab, css, open_tab }
+import random
+import test_tabs { BrowserTab, css, open_tab, wait }
 import ../screens/script/box { Contents }
 import ../screens/script/script { field }
 import ../steps { downloaded, go_to, pick, saved_series, series_in, star, stars_in }
@@ -75,75 +76,133 @@ fn saved(tab: BrowserTab, work: Work) -> Text {
 }
 
 fn write(tab: BrowserTab, work: Work, text: Str) {
-  if work == :script { return tab.paste(field, text) }
+  if work == :script { return tab.type(field, text) }
   pick(tab, "Rename…")
-  tab.paste("Title", text)
+  tab.type("Title", text)
   tab.click("Save")
 }
 
-type Step = write(tab: Bool) | write_with_no_room(tab: Bool) | go_on(tab: Bool) | reload(tab: Bool)
-type Steps = List<Step> where it.size <= 7
+type Step = write | write_with_no_room | go_on | reload
+
+const odds: List<Step> = [
+  :write, :write, :write_with_no_room, :write_with_no_room, :go_on, :go_on, :reload,
+]
 
 // A tab with edits of its own that aren't saved. It's overtaken once the other has saved.
 data Behind { text: Text, is_overtaken: Bool = false }
 
-fn check_steps(work: Work, steps: [Step]) {
-  tabs = [open_tab("/?screen=script"), open_tab("/?screen=script")]
+// It's a few long walks, since opening two tabs takes longer than many steps do.
+test "whatever two tabs do, each shows what's saved or warns, and neither saves over the other" {
+  set_time_limit(6m)
+  work = each(Work.series, Work.script)
+  address = if work == :script { "/?screen=script" } else { "/?screen=contradictions" }
+  tabs = [open_tab(address), open_tab(address)]
+  var dice = random.new(each(1, 2)), times_gone_on = 0
   var kept = saved(tabs[0], work), behind: List<Behind?> = [none, none]
-  for number, step in steps {
+  for number in 0..50 {
+    (at, step) = (dice.below(2), odds[dice.below(odds.size)])
+    is_overtaken = behind[at]?.is_overtaken == true
     match step {
-      :write(is_second) | :write_with_no_room(is_second) => {
-        at = Int(is_second)
-        tabs[at].set_storage_full(step is :write_with_no_room(_))
-        write(tabs[at], work, "{number}")
+      :write | :write_with_no_room => {
+        text = "{number}"
+        tabs[at].set_storage_full(step == :write_with_no_room)
+        write(tabs[at], work, text)
         tabs[at].set_storage_full(false)
-        text = shown(tabs[at], work)
-        expect text.contains("{number}")
-        is_overtaken = behind[at]?.is_overtaken == true
-        if is_overtaken or step is :write_with_no_room(_) {
+        if is_overtaken or step == :write_with_no_room {
           behind[at] = Behind { text, is_overtaken }
         } else {
           (kept, behind[at]) = (text, none)
           if edit behind[1 - at] is some(other) { other.is_overtaken = true }
         }
       }
-      :go_on(is_second) => if behind[Int(is_second)]?.is_overtaken == true {
-        tabs[Int(is_second)].click("Go on from the saved {work.name}")
-        behind[Int(is_second)] = none
+      :go_on => if is_overtaken {
+        tabs[at].click("Go on from the saved {work.name}")
+        behind[at] = none
+        times_gone_on += 1
       }
-      :reload(is_second) => {
-        tabs[Int(is_second)].reload()
-        behind[Int(is_second)] = none
+      :reload => {
+        tabs[at].reload()
+        behind[at] = none
       }
     }
 
     expect saved(tabs[0], work) == kept
-    for at, tab in tabs {
-      expect shown(tab, work) == (behind[at]?.text else kept)
-      expect tab.count(css(".unsaved")) == Int(behind[at] is not none)
-      expect warnings(tab).contains("another tab") == (behind[at]?.is_overtaken == true)
+    for index, tab in tabs {
+      expect shown(tab, work) == (behind[index]?.text else kept)
+      expect tab.count(css(".unsaved")) == Int(behind[index] is not none)
+      expect warnings(tab).contains("another tab") == (behind[index]?.is_overtaken == true)
     }
   }
+
+  expect times_gone_on > 0
 }
 
-test "whatever two tabs do, each shows what's saved or warns, and neither saves over the other" (
-  work: Work,
-  steps: Steps,
-) {
-  set_time_limit(6m)
-  check_steps(work, steps)
-}
-
-test "so it is when each in turn is overtaken" {
+test "going on from the saved series needs no room, and works in a tab that was frozen" {
   set_time_limit(2m)
-  check_steps(each(Work.series, Work.script), [
-    :write_with_no_room(false),
-    :write(true),
-    :write(false),
-    :write_with_no_room(true),
-    :go_on(false),
-    :write(false),
-    :go_on(true),
-    :write(true),
-  ])
+  tab = open_tab("/?panel=1.4.2")
+  tab.click("Robe clean")
+  renamed = (tab.stored(:unsent, "series") else "").replace("The Moon Lantern", "Volume one")
+  tab.set_storage_full(true)
+  tab.click("Mark as inked")
+  tab.store(:unsent, "series", renamed, is_heard: false)
+  tab.click("Favorite drawing of Ren")
+  tab.click(go_on)
+  expect tab.is_visible("Volume one") and warnings(tab) == "" and tab.is_disabled("Undo")
+  expect tab.stored(:unsent, "series") == renamed
+}
+
+test "the warning goes if the edit that wasn't saved is undone" {
+  tab = open_tab("/?panel=1.4.2")
+  tab.set_storage_full(true)
+  tab.click("Robe clean")
+  expect warnings(tab) != ""
+  tab.click("Undo")
+  expect warnings(tab) == ""
+}
+
+test "a script that there was no room for is warned of on every screen, and saved by any edit" {
+  set_time_limit(2m)
+  tab = open_tab("/?screen=script")
+  tab.set_storage_full(true)
+  tab.type(field, "Scene: Mine")
+  tab.click("Desk")
+  expect warnings(tab).contains("couldn't store the script")
+  tab.set_storage_full(false)
+  tab.click("Robe clean")
+  expect warnings(tab) == "" and saved(tab, :script) == "Scene: Mine"
+}
+
+test "a script that another tab has overtaken can be downloaded" {
+  tab = open_tab("/?screen=script")
+  tab.set_storage_full(true)
+  tab.type(field, "Scene: 道")
+  tab.store(:unsent, "script", `{"text":"Scene: Theirs","is_typed":true}`)
+  expect downloaded(tab, () => tab.click("Download this tab's script")) == "Scene: 道"
+}
+
+test "an overtaken tab that takes back its edit follows the other, and can't undo that" {
+  set_time_limit(2m)
+  tab = open_tab("/?panel=1.4.2")
+  tab.click("Robe clean")
+  renamed = (tab.stored(:unsent, "series") else "").replace("The Moon Lantern", "Volume one")
+  tab.set_storage_full(true)
+  tab.click("Left sleeve intact")
+  tab.set_storage_full(false)
+  tab.store(:unsent, "series", renamed)
+  tab.click(each("Left sleeve intact", "Undo"))
+  expect tab.is_visible("Volume one") and warnings(tab) == ""
+  expect tab.is_disabled("Undo") and tab.is_disabled("Redo")
+  expect tab.stored(:unsent, "series") == renamed
+}
+
+test "the warning stays in sight down a long screen, and leaves the bar clear" {
+  set_time_limit(2m)
+  tab = open_overtaken().0
+  tab.resize(each(390, 1280), 600)
+  tab.click("Pages")
+  tab.scroll_by(css("h1"), 0.0, 400.0)
+  wait(1s)
+  bar = tab.bounding_box(css(".shell > header"))
+  expect tab.bounding_box(css("h1")).y < 0.0
+  expect tab.bounding_box(css(".unsaved")).y == bar.y + bar.height
 }

@@ -24,7 +24,7 @@ fn work_out(text: Str, is_retaken: Bool = false) -> Shown? {
 // Returns false if the series has changed since the preview.
 fn save(take proposal: Proposal, text: Str) -> Bool {
   studio.try_change(series => take_in(edit series, proposal)) catch _ { return false }
-  if studio.is_unsaved {
+  if studio.standing != :saved {
     toasts.show(
       "The script is in, but this browser couldn't save the series. Your text is kept in case you reload.",
       kind: :warning,
