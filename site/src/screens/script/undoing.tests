@@ -1,6 +1,7 @@
 // What Undo and Redo of a script do to the box.
-import test_tabs { BrowserTab, css, open_tab }
-import ../../steps { go_to, saved_series }
+import random
+import test_tabs { BrowserTab, open_tab }
+import ../../steps { go_to, pick, saved_series }
 import ./script { field, open_previewing }
 
 with test_tabs
@@ -44,4 +45,71 @@ test "neither touches text that has been typed since" {
   expect state(tab) == (24, "Scene: Later")
   tab.click("Redo")
   expect state(tab) == (25, "Scene: Later")
+}
+
+type Step = take_in | type_in | clear | fill | other_edit | undo | redo
+
+const odds: List<Step> = [
+  :take_in, :take_in, :type_in, :clear, :clear, :fill, :other_edit, :undo, :undo, :undo, :redo,
+  :redo,
+]
+
+test "through any edits, Undos and Redos, the box gets each undone script and loses no typing" {
+  set_time_limit(6m)
+  tab = open_tab("/?screen=script")
+  var dice = random.new(each(1, 2))
+
+  // Each step that can be undone or redone, with its script if it took one in.
+  var done = List<Text?>(), undone = List<Text?>()
+  var text = "", is_typed = false, times_put_back = 0
+  for number in 1..=50 {
+    match odds[dice.below(odds.size)] {
+      :take_in => {
+        script = " scene:  道 {number}\n\n3.1.{number} "
+        tab.type(field, script)
+        done.push(tab.value(field))
+        for label in ["Preview", "Take it in"] { tab.click(label) }
+        (undone, text, is_typed) = ([], "", false)
+      }
+      :type_in => {
+        (text, is_typed) = ("Scene: {number}", true)
+        tab.type(field, text)
+      }
+      :clear => {
+        (text, is_typed) = ("", false)
+        tab.type(field, text)
+      }
+      :fill => {
+        for label in ["Fill with a chapter", "Chapter 1"] { tab.click(label) }
+        if is_typed { tab.click("Replace") }
+        (text, is_typed) = (tab.value(field), false)
+      }
+      :other_edit => {
+        pick(tab, "Rename…")
+        tab.type("Title", "{number}")
+        tab.click("Save")
+        done.push(none)
+        undone = []
+      }
+      :undo => if done.pop() is some(step) {
+        tab.click("Undo")
+        if step is some(script) and not is_typed {
+          (text, is_typed) = (script, true)
+          times_put_back += 1
+        }
+
+        undone.push(step)
+      }
+      :redo => if undone.pop() is some(step) {
+        tab.click("Redo")
+        if step == text { (text, is_typed) = ("", false) }
+        done.push(step)
+      }
+    }
+
+    expect tab.value(field) == text
+    expect saved_series(tab).story().size == 24 + done.count(step => step is not none)
+  }
+
+  expect times_put_back > 0
 }
