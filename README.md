@@ -126,6 +126,11 @@ Undo, and empties the box. If the series has changed since the preview, it shows
 instead. The box is saved in this browser, and is the same in every tab. If there's no room to save
 the series, the script is in on the screen like any other edit, and its text stays in the box.
 
+**Undo** of that step puts the script back in the box as typed text, from any screen. It replaces a
+blank box or a chapter that only filled it, but leaves typed text alone, and that includes a later
+script that Undo has put back. **Redo** empties the box if it has just that script, and if the
+series could be saved.
+
 ## The rules, and what's proved
 
 A *thing* is a character, a prop or a room. Its *look* is the state of each of its details, and for
@@ -235,6 +240,8 @@ The proofs stop at the rules' answers, and say nothing of a call that panics. Th
   whose scene has gone. REVIEWS.md has a known bug in opening a file.
 - That a tab warns of whatever it hasn't saved, and never saves over another's work. Drawn edits in
   two tabs, with and without room, are compared with a plain model in parts/unsaved.tests.
+- What Undo and Redo do to the script's box. Drawn steps are compared with a plain model, in
+  screens/script/undoing.tests.
 - That the stars that are shown are the thing's own, and that an older series opens with none.
 - That before Save, a panel's form names each change, handover and end that would leave with the
   things that it takes out, and that it's refused if another tab has changed those.

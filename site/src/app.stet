@@ -34,6 +34,7 @@ claim never uses Storage.set except [
   pictures.attach,
   pictures.unpack,
   box.save,
+  box.put_back,
   box.save_again,
   box.drop_edits,
 ]

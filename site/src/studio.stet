@@ -20,7 +20,11 @@ const slot_key = "series"
 // this. If there's no room for the copy, it doesn't save.
 const set_aside_prefix = "series.unread"
 
-var history = undo.History<Series>.new(undo_steps)
+// The series after a step, and the script that the step took in, if it was one.
+data Version { series: Series, script: Text? }
+
+var history = undo.History<Version>.new(undo_steps)
+var latest_script: Text? = none
 
 // Undoing past another tab's change would erase its work.
 live store = storage.slot(
@@ -66,8 +70,10 @@ fn series_in(saved: Text?) -> Series {
   read_saved(saved else return sample.series()) else sample.series()
 }
 
-// Makes a change as one step that Undo reverses. If it's refused, nothing is changed.
-pub fn try_change(make_change: pure fn(edit Series) fails Refusal) fails Refusal {
+// Makes a change as one step that Undo reverses. If it's refused, nothing is changed. If it takes
+// in a `script`, Undo gives that text back.
+pub fn try_change(make_change: pure fn(edit Series) fails Refusal, take script: Text? = none)
+    fails Refusal {
   before = save(current => {
     was = copy current
     make_change(edit current)
@@ -75,7 +81,9 @@ pub fn try_change(make_change: pure fn(edit Series) fails Refusal) fails Refusal
     was
   })
 
-  if before != @series { @history.record(before) }
+  if before == @series { return }
+  @history.record(Version { series: before, script: @latest_script })
+  @latest_script = script
 }
 
 // The same, for a button that has nowhere of its own to say why it was refused.
@@ -87,30 +95,39 @@ pub fn change(make_change: pure fn(edit Series) fails Refusal) {
 pub fn new_id() -> Id { Random.below(1 << 48).hex(12) }
 
 pub fn undo() {
-  var restored = copy @series
-  if @history.undo(edit restored) { restore(restored) }
+  undone = copy @latest_script
+  var version = Version { series: @series, script: undone }
+  if not @history.undo(edit version) or not restore(version) { return }
+  if undone is some(script) { box.put_back(script) }
 }
 
 pub fn redo() {
-  var restored = copy @series
-  if @history.redo(edit restored) { restore(restored) }
+  var version = Version { series: @series, script: @latest_script }
+  if not @history.redo(edit version) or not restore(version) { return }
+
+  // As when it was first taken in, the text stays until the series is saved.
+  if version.script is some(script) and @standing == :saved { box.take_out(script) }
 }
 
 // A tab that was frozen may only now hear of another's work, which the slot's `set` would erase.
-fn restore(restored: Series) {
+fn restore(version: Version) -> Bool {
   shown = copy @series
   is_restored = save(current => {
     if current != shown { return false }
-    current = copy restored
+    current = copy version.series
     true
   })
 
-  if not is_restored {
+  if is_restored {
+    @latest_script = copy version.script
+  } else {
     toasts.show(
       "Another tab has changed the series, so there's nothing to undo or redo.",
       kind: :warning,
     )
   }
+
+  is_restored
 }
 
 // The room that this finds may also do for a script that had none.

@@ -9,6 +9,9 @@ const slot_key = "script"
 pub data Contents { text: Text = "", is_typed: Bool = false }
 pub Contents is Json
 
+// Whether it has words that would be lost if it were replaced.
+pub fn Contents.has_typing(self) -> Bool { @is_typed and not @text.is_blank() }
+
 live store = storage.slot(slot_key, Contents {}, area: :unsent, shows_notice: false)
 live saver = saving.saver(@store, slot_key, contents_in)
 
@@ -26,6 +29,15 @@ pub fn save(take next: Contents, take over: Text? = none) -> Bool {
     if over is some(text) and current.text != text { return false }
     current = copy next
     true
+  })
+}
+
+// Empties the box if it has just this script.
+pub fn take_out(script: Str) { _ = save(Contents {}, over: Text(script)) }
+
+pub fn put_back(script: Str) {
+  @saver.change(current => {
+    if not current.has_typing() { current = Contents { text: script, is_typed: true } }
   })
 }
 

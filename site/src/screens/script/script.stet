@@ -23,7 +23,7 @@ fn work_out(text: Str, is_retaken: Bool = false) -> Shown? {
 
 // Returns false if the series has changed since the preview.
 fn save(take proposal: Proposal, text: Str) -> Bool {
-  studio.try_change(series => take_in(edit series, proposal)) catch _ { return false }
+  studio.try_change(series => take_in(edit series, proposal), script: Text(text)) catch _ { return false }
   if studio.standing != :saved {
     toasts.show(
       "The script is in, but this browser couldn't save the series. Your text is kept in case you reload.",
@@ -37,7 +37,7 @@ fn save(take proposal: Proposal, text: Str) -> Bool {
   toasts.show(
     if is_idle { "That script changed nothing." } else { "The script is in. Undo reverses that." }
   )
-  _ = box.save(Contents {}, over: Text(text))
+  box.take_out(text)
   true
 }
 
@@ -45,7 +45,7 @@ fn save(take proposal: Proposal, text: Str) -> Bool {
 fn fill_box(chapter: Int) -> Bool {
   loop {
     seen = copy box.contents
-    if seen.is_typed and not seen.text.is_blank() and not await may_replace(chapter) {
+    if seen.has_typing() and not await may_replace(chapter) {
       return false
     }
 

@@ -113,3 +113,28 @@ test "through any edits, Undos and Redos, the box gets each undone script and lo
 
   expect times_put_back > 0
 }
+
+test "Redo leaves the text in the box if there's no room to save the series" {
+  set_time_limit(2m)
+  tab = open_having_taken_in()
+  tab.click("Undo")
+  tab.set_storage_full(true)
+  tab.click("Redo")
+  tab.reload()
+  expect state(tab) == (24, road)
+}
+
+test "a tab that was frozen doesn't put a script over another's typing, or if its Undo is refused" {
+  set_time_limit(2m)
+  tab = open_having_taken_in()
+  if each(true, false) {
+    tab.store(:unsent, "script", `{"text":"Scene: Theirs","is_typed":true}`, is_heard: false)
+    tab.click("Undo")
+    expect state(tab) == (24, "Scene: Theirs")
+  } else {
+    renamed = (tab.stored(:unsent, "series") else "").replace("The Moon Lantern", "Volume one")
+    tab.store(:unsent, "series", renamed, is_heard: false)
+    tab.click("Undo")
+    expect state(tab) == (25, "")
+  }
+}
