@@ -1,6 +1,6 @@
 // Steps that the tests of saving and of files share.
 import json
-import test_tabs { BrowserTab, becomes_true }
+import test_tabs { BrowserTab, becomes_true, css }
 import ./rules/series { Series }
 import ./sample/sample
 
@@ -12,7 +12,7 @@ pub fn pick(tab: BrowserTab, item: Str) {
 // A visit would load the page again, and so forget what's unsaved and what there is to undo.
 pub fn go_to(tab: BrowserTab, panel: Str) {
   tab.click("Pages")
-  tab.click(test_tabs.css(".thumbnail", showing: panel))
+  tab.click(css(".thumbnail", showing: panel))
 }
 
 pub fn star(tab: BrowserTab, panel: Str, name: Str) {
@@ -39,3 +39,20 @@ pub fn downloaded(tab: BrowserTab, steps: fn()) -> Text {
 }
 
 pub fn series_in(file: Str) -> Series { json.parse(file).at("series").decode<Series>() }
+
+pub fn download(tab: BrowserTab) -> Text {
+  downloaded(tab, () => pick(tab, "Download this series"))
+}
+
+pub fn choose_file(tab: BrowserTab, bytes: [u8]) {
+  tab.add_file("series.json", "application/json", bytes)
+  tab.click("Open a series file")
+  tab.type(css("header input[type=file]"), "series.json")
+}
+
+pub fn open_file(tab: BrowserTab, bytes: [u8]) {
+  choose_file(tab, bytes)
+  expect becomes_true(10s, () => tab.is_visible("Replace"))
+  tab.click("Replace")
+  expect becomes_true(10s, () => tab.count(css("dialog")) == 0)
+}
