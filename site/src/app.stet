@@ -39,6 +39,9 @@ claim never uses Storage.set except [
   box.drop_edits,
 ]
 
+// No scan that's stored is ever written over or removed, so Undo finds each one as it was.
+claim before Storage.set_file(key, _) { Storage.get_file(key) returned :missing }
+
 view Page() {
   <div class="shell" on.keydown={commands.press(event)}>
     <TopBar/>

@@ -2,6 +2,8 @@
 import codec
 import json
 import test_tabs { BrowserTab, css, open_tab }
+import ./pictures { Packed }
+import ./rules/series { Panel, Place, Scene, Series }
 import ./steps { download, open_file, saved_series, series_in }
 
 with test_tabs
@@ -64,4 +66,69 @@ test "Undo after opening a file that's just like the series gives back the serie
   open_file(tab, backup)
   tab.click("Undo")
   expect download(tab) == backup
+}
+
+// There are few of each, so that files often give one id to different scans, or one scan two ids.
+// The first two drawings are the same size.
+type Name = a | b | c
+type Drawing = ink | pen | brush
+
+// With no drawing, the file names a scan and lacks it.
+data Sheet { name: Name, drawing: Drawing? }
+type Sheets = List<Sheet> where it.size <= 3
+data Round { sheets: Sheets, is_undone: Bool }
+type Rounds = List<Round> where it.size <= 4
+
+// The file, and what it has for each panel.
+fn file_of(sheets: [Sheet]) -> (Text, List<Text?>) {
+  var panels = List<Panel>(), scans = Map<Text, Packed>()
+  for page, sheet in sheets {
+    place = Place { chapter: 1, page, number: 1 }
+    panels.push(Panel { id: "{page}", place, picture: Text(sheet.name.name) })
+    if sheet.drawing is some(drawing) {
+      scans[sheet.name.name] = Packed { content_type: "image/png", bytes: drawing.name.bytes }
+    }
+  }
+
+  series = Series { title: "Drawn", scenes: [Scene { id: "s", title: "S", panels }] }
+  file = json.fill(`{"series":?,"pictures":?}`, series, scans)
+  (file, sheets.map(it => scans.get(it.name.name).map(scan => scan.bytes.utf8_lossy())))
+}
+
+// Each panel's scan, as its id and what's stored under that.
+fn stored_scans(tab: BrowserTab) -> List<(Text, Text?)> {
+  ids = saved_series(tab).story().filter_map(panel => panel.picture)
+  ids.map(id => (id, tab.stored_file("pictures/{id}")?.text()))
+}
+
+test "whatever files are opened, each has its own scans, and Undo gives back the ones before" (
+  rounds: Rounds,
+) {
+  set_time_limit(6m)
+  tab = open_tab("/?screen=contradictions")
+  var kept = Map<Text, Text>()
+  for round in rounds {
+    (before, scans_before) = (saved_series(tab), stored_scans(tab))
+    (file, expected) = file_of(round.sheets)
+    open_file(tab, file)
+    scans = stored_scans(tab)
+    expect scans.size == expected.size
+    for at, (id, stored) in scans {
+      drawing = expected[at] else continue
+      expect stored == drawing
+
+      // One that the browser had already takes no more room.
+      expect kept.has(id) == kept.values().has(drawing)
+    }
+
+    for (id, stored) in scans {
+      if stored is some(drawing) { _ = kept.get_or_insert(id, drawing) }
+    }
+
+    expect kept.all((id, drawing) => tab.stored_file("pictures/{id}")?.text() == drawing)
+    if round.is_undone {
+      tab.click("Undo")
+      expect saved_series(tab) == before and stored_scans(tab) == scans_before
+    }
+  }
 }
