@@ -43,6 +43,16 @@ One rule must always hold. A tab never shows an edit that isn't saved without sa
   edits at one press, and empties Undo.
 - **The script's box** has a warning of its own, on every screen, which works in the same way.
 
+## Opening a file
+
+One rule must always hold. Opening a file and then pressing Undo gives back the series as it was,
+with every scan byte for byte. So opening is a step of Undo even if the file is just like the series.
+
+- **The series that's opened has the file's scans,** damaged or not, and the one that it replaces
+  keeps its own. A scan that the browser already has takes no more room, whatever its id in the file.
+- **If the file lacks a scan,** the page warns, and the panel shows any that the browser has under
+  that id.
+
 ## Favorites
 
 In an inked panel, each thing's card has a star, which makes that drawing of it a favorite. Each
@@ -218,7 +228,9 @@ These are proved for every script that has no mistakes:
 - **The contradictions that would appear or go** are just those that one of the two series has and
   the other lacks, going by their panel, their thing and their sort.
 
-It's also proved that the page only discards an unreadable series after a confirmation.
+It's also proved that the page only discards an unreadable series after a confirmation, and only
+stores a scan under an id that it has just found free. So it never writes over a scan or removes one,
+unless two tabs store the same id at the same moment.
 
 The page checks that a series hangs together at every edit, and whenever one is opened. These are
 proved of a series that passes:
@@ -240,6 +252,8 @@ The proofs stop at the rules' answers, and say nothing of a call that panics. Th
   whose scene has gone. REVIEWS.md has a known bug in opening a file.
 - That a tab warns of whatever it hasn't saved, and never saves over another's work. Drawn edits in
   two tabs, with and without room, are compared with a plain model in parts/unsaved.tests.
+- That an opened series points to the file's scans, and that none is stored a second time. Drawn
+  files whose ids clash are tried in opening_scans.tests.
 - What Undo and Redo do to the script's box. Drawn steps are compared with a plain model, in
   screens/script/undoing.tests.
 - That the stars that are shown are the thing's own, and that an older series opens with none.

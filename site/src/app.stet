@@ -31,8 +31,7 @@ claim never uses Storage.set except [
   studio.discard,
   studio.save,
   studio.drop_edits,
-  pictures.attach,
-  pictures.unpack,
+  pictures.store,
   box.save,
   box.put_back,
   box.save_again,

@@ -3,7 +3,7 @@
 // its own, and they're written and read one at a time.
 import browser { Blob }
 import json { Json }
-import ./pictures { Packed }
+import ./pictures { Packed, Shelf }
 import ./rules/series { Id, Series }
 
 data SeriesFile { series: Series, pictures: Map<Id, Packed> = Map() }
@@ -52,26 +52,40 @@ pub fn open(file: File) -> Opened? {
   Opened { contents, unread: Files.slice(file, 0, 0) }
 }
 
-// Stores the file's scans in this browser, and returns how many of the series' weren't restored.
-pub fn restore_scans(opened: Opened) -> Int {
-  var lost = scans_of(opened.series()), unread = opened.unread
-  await unpack_all(opened.contents.pictures, edit lost)
+// Stores the file's scans beside those of the series that it's to replace. Returns its series, with
+// the ids that they have here, and how many of them weren't restored.
+pub fn restore_scans(opened: Opened, replaced: Series) -> (Series, Int) {
+  wanted = scans_of(opened.series())
+  var shelf = await pictures.shelf(scans_of(replaced)), ids = Map<Id, Id>(), unread = opened.unread
+  await unpack_all(opened.contents.pictures, wanted, edit shelf, edit ids)
   while Files.size(unread) > 0 {
     line = await take_line(edit unread)
     entry = line.strip_suffix(",") else line
 
     // A line that's damaged leaves its scan among the lost.
     scans = json.try_decode<Map<Id, Packed>>("\{{entry}}") else continue
-    await unpack_all(scans, edit lost)
+    await unpack_all(scans, wanted, edit shelf, edit ids)
   }
 
-  lost.size
+  (with_scans(opened.series(), ids), wanted.size - ids.size)
 }
 
-fn unpack_all(scans: Map<Id, Packed>, edit lost: Set<Id>) {
+fn unpack_all(scans: Map<Id, Packed>, wanted: Set<Id>, edit shelf: Shelf, edit ids: Map<Id, Id>) {
   for id, packed in scans {
-    if await pictures.unpack(id, packed) { lost.swap_remove(id) }
+    if wanted.has(id) and await pictures.unpack(edit shelf, id, packed) is some(here) {
+      ids[id] = here
+    }
   }
+}
+
+fn with_scans(take series: Series, ids: Map<Id, Id>) -> Series {
+  for edit scene in series.scenes {
+    for edit panel in scene.panels {
+      if panel.picture is some(id) and ids.get(id) is some(here) { panel.picture = here }
+    }
+  }
+
+  series
 }
 
 // A line that can't be read comes back empty.

@@ -68,6 +68,17 @@ test "Undo after opening a file that's just like the series gives back the serie
   expect download(tab) == backup
 }
 
+test "a scan that the series lacked shows once a file brings it, and goes again at Undo" {
+  set_time_limit(2m)
+  (backup, other) = (with_backup().1, open_tab("/", browser: "studio"))
+  open_file(other, backup[..backup.size - 20])
+  expect other.is_visible("Zoom") and other.count(css("figure .frame img")) == 0
+  open_file(other, backup)
+  expect other.count(css("figure .frame img")) == 1
+  other.click("Undo")
+  expect other.is_visible("Zoom") and other.count(css("figure .frame img")) == 0
+}
+
 // There are few of each, so that files often give one id to different scans, or one scan two ids.
 // The first two drawings are the same size.
 type Name = a | b | c

@@ -30,12 +30,13 @@ pub action open(file: File) {
   opened = await file_format.open(file) else return refuse(file)
   if not is_sound(opened.series()) { return refuse(file) }
   if not await may_replace("Open “{opened.series().title}”?") { return }
-  lost = await file_format.restore_scans(opened)
+  (series, lost) = await file_format.restore_scans(opened, copy studio.series)
   if lost > 0 {
     warn("{lost.with_noun("scan", "scans")} couldn't be restored from the file.")
   }
 
-  replace_with(opened.series())
+  studio.open(series)
+  router.push(address.home)
 }
 
 pub action open_sample() {

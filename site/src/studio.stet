@@ -81,14 +81,23 @@ pub fn try_change(make_change: pure fn(edit Series) fails Refusal, take script: 
     was
   })
 
-  if before == @series { return }
-  @history.record(Version { series: before, script: @latest_script })
-  @latest_script = script
+  if before != @series { record(before, script) }
 }
 
 // The same, for a button that has nowhere of its own to say why it was refused.
 pub fn change(make_change: pure fn(edit Series) fails Refusal) {
   try_change(make_change) catch refusal { toasts.show(wording.refusal(refusal), kind: :error) }
+}
+
+// Puts a file's series in this one's place. That's a step even if they're alike, or Undo would take
+// back the edit before it.
+pub fn open(opened: Series) {
+  record(save(current => replace(edit current, copy opened)), none)
+}
+
+fn record(take before: Series, take script: Text?) {
+  @history.record(Version { series: before, script: @latest_script })
+  @latest_script = script
 }
 
 // Ids are random, so that two tabs never pick the same one.
