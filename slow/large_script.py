@@ -3,19 +3,18 @@
 
     slow/large_script.py [PANELS]
 """
-import functools
-import http.server
 import json
 import subprocess
 import sys
 import tempfile
-import threading
 import time
 from contextlib import closing
 from pathlib import Path
 
+PROJECT = Path(__file__).resolve().parent.parent
 sys.dont_write_bytecode = True
-from large_backup import PROJECT, Browser, QuietHandler
+sys.path.append(str(PROJECT / "test"))
+from driver import Browser, serve
 
 CHAPTER_SIZE = 95
 
@@ -73,10 +72,7 @@ def take_in(browser, chapter, count):
 
 def main(count):
     subprocess.run(["stet", "build"], cwd=PROJECT, check=True, capture_output=True)
-    handler = functools.partial(QuietHandler, directory=PROJECT / "site/tmp/site")
-    server = http.server.ThreadingHTTPServer(("127.0.0.1", 0), handler)
-    threading.Thread(target=server.serve_forever, daemon=True).start()
-    url = f"http://127.0.0.1:{server.server_port}/?screen=script"
+    url = serve(PROJECT / "site/tmp/site") + "?screen=script"
     with tempfile.TemporaryDirectory(ignore_cleanup_errors=True) as name:
         with closing(Browser(Path(name) / "profile", url)) as browser:
             browser.find("Preview")
