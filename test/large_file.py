@@ -29,16 +29,40 @@ HOLD_READS = """(() => {
     }
 })()"""
 
+# Presses every control of every screen, and whatever saves or deletes in a dialog that it opens. It
+# calls `click`, which also reaches a control that's covered. It gives the first to change the series.
+PRESS_EVERYTHING = """(async () => {
+    const all = selector => [...document.querySelectorAll(selector)]
+    const name = control => control.ariaLabel ?? control.textContent
+    const series = () => Object.values(localStorage).find(text => text.includes('"scenes":'))
+    const press = async control => { control?.click(); await new Promise(resolve => setTimeout(resolve)) }
+    const controls = ":is(main, .tools) :is(button, [type=checkbox], [role=menuitem])"
+    const before = series()
+    for (const link of all("nav a")) {
+        await press(link)
+        for (let at = 0; at < all(controls).length; at++) {
+            const control = all(controls)[at]
+            if (/Download|Search|Open a series file/.test(name(control))) continue
+            await press(control)
+            for (const answer of [/^Delete/, /^(Save|Replace)$/, /^Cancel$/]) {
+                await press(all("dialog button").find(it => answer.test(name(it))))
+            }
+            if (series() != before) return `${name(control)}, under ${name(link)}`
+        }
+    }
+    return "nothing"
+})()"""
 
-def write_file(path):
+
+def write_file(path, count):
     panels = [
         {"id": f"{at}", "place": {"chapter": 1, "page": at, "number": 1}, "picture": f"scan{at}"}
-        for at in range(SCANS)
+        for at in range(count)
     ]
     series = {"title": "Large", "scenes": [{"id": "all", "title": "All", "panels": panels}]}
     with path.open("w") as file:
         file.write(f'{{"series":{json.dumps(series)},"pictures":{{')
-        for at in range(SCANS):
+        for at in range(count):
             scan = base64.b64encode(random.Random(at).randbytes(SCAN_SIZE)).decode()
             file.write(f'{"," if at else ""}\n"scan{at}":{{"content_type":"image/png","bytes":"{scan}"}}')
         file.write("\n}}")
@@ -121,14 +145,28 @@ def check_page_asks_again(browser, path, url):
         browser.wait_for("an edit", lambda: bool(stars(saved(browser))) != was_starred)
 
 
+def check_nothing_gets_through(browser, path, url):
+    browser.open_tab(url)
+    for label in [STAR, "Back to pencil", "Undo"]:
+        browser.click(label)
+    browser.choose("Open a series file", path)
+    with held(browser, "Replace"):
+        culprit = browser.evaluate(PRESS_EVERYTHING)
+        assert culprit == "nothing", f"the series was changed by {culprit}"
+
+    browser.wait_for("the file", lambda: browser.title() == "Large")
+
+
 def main():
     url = serve(os.environ["SITE"]) + "?panel=1.2.1"
     with tempfile.TemporaryDirectory(ignore_cleanup_errors=True) as name:
-        path = Path(name) / "large.json"
-        write_file(path)
+        large, small = Path(name) / "large.json", Path(name) / "small.json"
+        write_file(large, SCANS)
+        write_file(small, 1)
         with closing(Browser(Path(name) / "profile", url)) as browser:
-            check_tab_waits(browser, path)
-            check_page_asks_again(browser, path, url)
+            check_tab_waits(browser, large)
+            check_page_asks_again(browser, large, url)
+            check_nothing_gets_through(browser, small, url)
 
 
 main()

@@ -1,17 +1,7 @@
-import test_tabs { BrowserTab, css, open_tab, role }
+import test_tabs { css, open_tab, role }
+import ./steps { choose_file, download, pick }
 
 with test_tabs
-
-fn pick(tab: BrowserTab, item: Str) {
-  tab.click("Series")
-  tab.click(item)
-}
-
-fn open_bytes(tab: BrowserTab, bytes: [u8]) {
-  tab.add_file("series.json", "application/json", bytes)
-  tab.click("Open a series file")
-  tab.type(css("header input[type=file]"), "series.json")
-}
 
 test "a downloaded series opens in another browser" {
   tab = open_tab("/")
@@ -23,7 +13,7 @@ test "a downloaded series opens in another browser" {
   expect tab.downloads().map(file => file.name) == ["Volume one.json"]
 
   other = open_tab("/", browser: "studio")
-  open_bytes(other, tab.downloads()[0].body)
+  choose_file(other, tab.downloads()[0].body)
   other.click("Replace")
   expect other.texts(css("h1")) == ["Chapter 2, page 1, panel 3"]
   expect other.is_visible("Volume one")
@@ -34,7 +24,7 @@ test "a file that isn't a sound series changes nothing" {
   stray = `{"id":"a","kind":"room","name":"A","first_holder":"b"}`
   for text in ["", "[1]", `{"series":{"title":"","things":[` + stray + "]}}"] {
     tab = open_tab("/")
-    open_bytes(tab, text)
+    choose_file(tab, text)
     expect tab.is_visible("“series.json” isn't a series that this page can read.")
     expect tab.is_disabled("Undo")
   }
@@ -76,4 +66,36 @@ test "a series can be begun from nothing" {
   tab.click(role(:option, "Aki"))
   tab.click("Save")
   expect tab.texts(css("h1, .fact")) == ["Chapter 1, page 1, panel 1", "Glasses intact"]
+}
+
+// A change that this tab hasn't heard of stands in here for one that's made while a file opens.
+// test/large_file.py tries the real thing.
+test "a file only replaces another tab's work after a question that's asked since that work" {
+  set_time_limit(3m)
+  tab = open_tab("/?panel=1.4.2")
+  file = download(tab).replace("The Moon Lantern", "From the file")
+  tab.click("Robe clean")
+  mine = tab.stored(:unsent, "series") else ""
+  is_frozen = each(true, false)
+  choose_file(tab, file)
+  var theirs = ""
+  for number in 1..=each(1, 2) {
+    theirs = mine.replace("The Moon Lantern", "Volume {number}")
+    tab.store(:unsent, "series", theirs, is_heard: number > 1 and not is_frozen)
+    tab.click("Replace")
+    expect tab.stored(:unsent, "series") == theirs
+    expect tab.has_text(css("dialog"), "It takes the place of “Volume {number}”")
+  }
+
+  if each(true, false) {
+    tab.click("Cancel")
+  } else {
+    tab.click("Replace")
+    expect tab.is_visible("From the file")
+    tab.click("Undo")
+  }
+
+  expect tab.stored(:unsent, "series") == theirs and tab.count(css("dialog")) == 0
+  tab.click("Mark as inked")
+  expect tab.is_visible("Back to pencil")
 }
