@@ -48,6 +48,9 @@ One rule must always hold. A tab never shows an edit that isn't saved without sa
 One rule must always hold. Opening a file and then pressing Undo gives back the series as it was,
 with every scan byte for byte. So opening is a step of Undo even if the file is just like the series.
 
+- **From Replace until the file is in,** a dialog says that it's opening, and that tab takes no edit,
+  Undo or other replacement. If another tab changes the series meanwhile, the page asks again, as
+  often as that happens. Cancel keeps that tab's work.
 - **The series that's opened has the file's scans,** damaged or not, and the one that it replaces
   keeps its own. A scan that the browser already has takes no more room, whatever its id in the file.
 - **If the file lacks a scan,** the page warns, and the panel shows any that the browser has under
@@ -254,6 +257,8 @@ The proofs stop at the rules' answers, and say nothing of a call that panics. Th
   two tabs, with and without room, are compared with a plain model in parts/unsaved.tests.
 - That an opened series points to the file's scans, and that none is stored a second time. Drawn
   files whose ids clash are tried in opening_scans.tests.
+- That nothing gets through while a file opens. `test/large_file.py` holds a file half open in
+  Chromium, presses every screen's controls, and edits in a second tab.
 - What Undo and Redo do to the script's box. Drawn steps are compared with a plain model, in
   screens/script/undoing.tests.
 - That the stars that are shown are the thing's own, and that an older series opens with none.
@@ -318,8 +323,9 @@ An unreadable series counts toward those 5 MB until it's discarded, and twice ov
 set aside. If there's no room for that, it stays where it is, and the page says that edits can't be
 saved. Discarding it then saves what's on the screen.
 
-Scans are stored apart from that, and one that's removed goes on taking up room until the site's
-data is cleared. `slow/large_backup.py` takes 440 MB of them into a file and back, in a few minutes.
+Scans are stored apart from that. One that's removed goes on taking up room until the site's data
+is cleared, and so do those of a file that's canceled at the second question.
+`slow/large_backup.py` takes 440 MB of them into a file and back, in a few minutes.
 For a minute or so after it starts, Chromium may have no room to make a file of over 500 MB, and the
 page then says so.
 

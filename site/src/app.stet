@@ -18,6 +18,7 @@ import ./screens/script/box
 import ./screens/script/script { Script }
 import ./screens/story { Story }
 import ./screens/thing_sheet { ThingSheet }
+import ./series_file { Opening }
 import ./studio
 
 const config = site.Config { base: "./" }
@@ -59,6 +60,7 @@ view Page() {
       :contradictions => <Contradictions/>
     }
     <OpenForm/>
+    <Opening/>
     <commands.Search/>
     <dialog.ConfirmDialog/>
     <tooltips.Tooltips/>

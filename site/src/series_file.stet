@@ -29,14 +29,36 @@ pub action open(file: File) {
 
   opened = await file_format.open(file) else return refuse(file)
   if not is_sound(opened.series()) { return refuse(file) }
-  if not await may_replace("Open “{opened.series().title}”?") { return }
+  title = copy opened.series().title
+  if not await may_replace("Open “{title}”?") { return }
+
+  studio.set_opening(title)
+  on_exit(() => studio.set_opening(none))
+  var seen = studio.see()
   (series, lost) = await file_format.restore_scans(opened, copy studio.series)
+  while not studio.open(series, seen) {
+    seen = studio.see()
+    if not await may_replace("Another tab has changed the series. Still open “{title}”?") { return }
+  }
+
   if lost > 0 {
     warn("{lost.with_noun("scan", "scans")} couldn't be restored from the file.")
   }
 
-  studio.open(series)
   router.push(address.home)
+}
+
+pub view Opening() {
+  title = studio.opening else return
+
+  <dialog.AlertDialog aria-label="Opening “{title}”" on.close={}>
+    <div class="stack">
+      <h2>"Opening “{title}”…"</h2>
+      <p class="row">
+        <span class="spinner"></span>"This tab takes no edits until the file is in."
+      </p>
+    </div>
+  </dialog.AlertDialog>
 }
 
 pub action open_sample() {

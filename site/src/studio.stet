@@ -26,6 +26,9 @@ data Version { series: Series, script: Text? }
 var history = undo.History<Version>.new(undo_steps)
 var latest_script: Text? = none
 
+// The title of the file that's opening. Until that's over, this tab makes no other change.
+pub var opening: Text? = none
+
 // Undoing past another tab's change would erase its work.
 live store = storage.slot(
   slot_key,
@@ -41,8 +44,8 @@ live saver = saving.saver(@store, slot_key, series_in)
 pub live series = @store.value
 pub live is_stand_in = @store.found is none
 pub live standing = @saver.standing
-pub live can_undo = @history.can_undo()
-pub live can_redo = @history.can_redo()
+pub live can_undo = @history.can_undo() and @opening is none
+pub live can_redo = @history.can_redo() and @opening is none
 
 pub live story = @series.story()
 pub live reading_route = order.route(@story, :reading)
@@ -74,6 +77,7 @@ fn series_in(saved: Text?) -> Series {
 // in a `script`, Undo gives that text back.
 pub fn try_change(make_change: pure fn(edit Series) fails Refusal, take script: Text? = none)
     fails Refusal {
+  if @opening is not none { fail Refusal.file_opening }
   before = save(current => {
     was = copy current
     make_change(edit current)
@@ -89,10 +93,25 @@ pub fn change(make_change: pure fn(edit Series) fails Refusal) {
   try_change(make_change) catch refusal { toasts.show(wording.refusal(refusal), kind: :error) }
 }
 
-// Puts a file's series in this one's place. That's a step even if they're alike, or Undo would take
-// back the edit before it.
-pub fn open(opened: Series) {
-  record(save(current => replace(edit current, copy opened)), none)
+pub fn set_opening(take title: Text?) { @opening = title }
+
+// What someone has agreed to replace. The two differ in a tab that's behind or has unsaved edits.
+pub type Seen { shown: Series, saved: Text? }
+
+pub fn see() -> Seen { Seen { shown: @series, saved: Storage.get(:unsent, slot_key) } }
+
+// Puts a file's series in this one's place, or returns false if another tab has changed that since
+// it was seen. It's a step even if they're alike, or Undo would take back the edit before it.
+pub fn open(opened: Series, seen: Seen) -> Bool {
+  is_untouched = Storage.get(:unsent, slot_key) == seen.saved
+  is_opened = save(current => {
+    if not is_untouched or current != seen.shown { return false }
+    current = copy opened
+    true
+  })
+
+  if is_opened { record(copy seen.shown, none) }
+  is_opened
 }
 
 fn record(take before: Series, take script: Text?) {
@@ -104,15 +123,19 @@ fn record(take before: Series, take script: Text?) {
 pub fn new_id() -> Id { Random.below(1 << 48).hex(12) }
 
 pub fn undo() {
+  if not @can_undo { return }
   undone = copy @latest_script
   var version = Version { series: @series, script: undone }
-  if not @history.undo(edit version) or not restore(version) { return }
+  @history.undo(edit version)
+  if not restore(version) { return }
   if undone is some(script) { box.put_back(script) }
 }
 
 pub fn redo() {
+  if not @can_redo { return }
   var version = Version { series: @series, script: @latest_script }
-  if not @history.redo(edit version) or not restore(version) { return }
+  @history.redo(edit version)
+  if not restore(version) { return }
 
   // As when it was first taken in, the text stays until the series is saved.
   if version.script is some(script) and @standing == :saved { box.take_out(script) }

@@ -148,6 +148,7 @@ pub fn refusal(reason: Refusal) -> Text {
     :missing => "That couldn't be saved, since something that it needs has been deleted."
     :place_taken(place) => "There's already a panel {place.short()}. Choose another number."
     :changed_elsewhere => "Another tab has changed this meanwhile. Cancel, and open it again."
+    :file_opening => "Nothing was changed, since a file is still opening."
     :state_in_use(name, place) => "“{name}” can't be removed, since panel {place.short()} uses it."
   }
 }

@@ -16,6 +16,7 @@ import ./story_lemmas {
 pub type Refusal =
   | missing
   | changed_elsewhere
+  | file_opening
   | place_taken(Place)
   | state_in_use(name: Text, place: Place)
 
