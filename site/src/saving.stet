@@ -47,5 +47,7 @@ pub helper saver<T: Json + Copy + Owned + Equal>(
   // Only a save makes the slot give up its own edits, so this saves just what's there already.
   pub fn drop_edits() { set(value_of(Storage.get(:unsent, key))) }
 
-  fn look_again() { @latest = if slot.has_failed { Storage.get(:unsent, key) } else { none } }
+  fn look_again() {
+    @latest = if slot.has_failed { Storage.get(:unsent, key) } else { none }
+  }
 }

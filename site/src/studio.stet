@@ -98,7 +98,9 @@ pub fn set_opening(take title: Text?) { @opening = title }
 // What someone has agreed to replace. The two differ in a tab that's behind or has unsaved edits.
 pub type Seen { shown: Series, saved: Text? }
 
-pub fn see() -> Seen { Seen { shown: @series, saved: Storage.get(:unsent, slot_key) } }
+pub fn see() -> Seen {
+  Seen { shown: @series, saved: Storage.get(:unsent, slot_key) }
+}
 
 // Puts a file's series in this one's place, or returns false if another tab has changed that since
 // it was seen. It's a step even if they're alike, or Undo would take back the edit before it.

@@ -42,7 +42,9 @@ pub fn put_back(script: Str) {
 }
 
 pub fn save_again() {
-  if @standing == :unsaved { @saver.change(_ => {}) }
+  if @standing == :unsaved {
+    @saver.change(_ => {})
+  }
 }
 
 pub fn drop_edits() { @saver.drop_edits() }

@@ -23,7 +23,10 @@ fn work_out(text: Str, is_retaken: Bool = false) -> Shown? {
 
 // Returns false if the series has changed since the preview.
 fn save(take proposal: Proposal, text: Str) -> Bool {
-  studio.try_change(series => take_in(edit series, proposal), script: Text(text)) catch _ { return false }
+  studio.try_change(series => take_in(edit series, proposal), script: Text(text)) catch _ {
+    return false
+  }
+
   if studio.standing != :saved {
     toasts.show(
       "The script is in, but this browser couldn't save the series. Your text is kept in case you reload.",
@@ -45,9 +48,7 @@ fn save(take proposal: Proposal, text: Str) -> Bool {
 fn fill_box(chapter: Int) -> Bool {
   loop {
     seen = copy box.contents
-    if seen.has_typing() and not await may_replace(chapter) {
-      return false
-    }
+    if seen.has_typing() and not await may_replace(chapter) { return false }
 
     if box.save(Contents { text: chapter_script(studio.series, chapter) }, over: seen.text) {
       return true
