@@ -45,9 +45,12 @@ One rule must always hold. A tab never shows an edit that isn't saved without sa
 
 ## Opening a file
 
-One rule must always hold. Opening a file and then pressing Undo gives back the series as it was,
-with every scan byte for byte. So opening is a step of Undo even if the file is just like the series.
+Two rules must always hold. A file opens with all of its cast and panels, or changes nothing. Opening
+a file and then pressing Undo gives back the series as it was, with every scan byte for byte. So
+opening is a step of Undo even if the file is just like the series.
 
+- **A file that's cut** anywhere before its scans begin is refused. One that's cut among them opens
+  with those before the cut, and a warning. Line breaks make no difference, wherever JSON allows one.
 - **From Replace until the file is in,** a dialog says that it's opening, and that tab takes no edit,
   Undo or other replacement. If another tab changes the series meanwhile, the page asks again, as
   often as that happens. Cancel keeps that tab's work.
@@ -252,13 +255,14 @@ The proofs stop at the rules' answers, and say nothing of a call that panics. Th
 - That the forms and buttons call the right edit with the right values, adding a thing, renaming the
   series, Undo, saving, two tabs at once, and files. That includes refusing a form for the title, a
   scene, **Change** or **As inked** if another tab has changed what it edits, and refusing a form
-  whose scene has gone. REVIEWS.md has a known bug in opening a file.
+  whose scene has gone.
 - That a tab warns of whatever it hasn't saved, and never saves over another's work. Drawn edits in
   two tabs, with and without room, are compared with a plain model in parts/unsaved.tests.
 - That an opened series points to the file's scans, and that none is stored a second time. Drawn
   files whose ids clash are tried in opening_scans.tests.
 - That nothing gets through while a file opens. `test/large_file.py` holds a file half open in
   Chromium, presses every screen's controls, and edits in a second tab.
+- That a file opens whole or not at all. Its line breaks and cuts are drawn in file_format.tests.
 - What Undo and Redo do to the script's box. Drawn steps are compared with a plain model, in
   screens/script/undoing.tests.
 - That the stars that are shown are the thing's own, and that an older series opens with none.

@@ -1,3 +1,4 @@
+import json
 import test_tabs { BrowserTab, css, open_tab }
 import ./sample/sample
 import ./steps { choose_file, download, open_file, saved_series, series_in }
@@ -112,4 +113,20 @@ test "so it is with any line breaks" (breaks: List<Gap>, cut: u16) {
   set_time_limit(6m)
   texts = laid_out(breaks, "\n")
   check_opening(texts, Int(cut) * 37 % texts.join("").size)
+}
+
+test "any one wrong letter in a scan's line loses no other scan" {
+  set_time_limit(6m)
+  (tab, texts) = (open_tab("/?screen=contradictions"), laid_out([], ""))
+  var line = copy texts[1].bytes
+  marks = List.filled_by(line.size, at => at).filter(at => `"{}:2`.has(line[at]))
+  line[marks[each(0..marks.size)]] = each('x', '"', '\\', '{', '\n')
+  open_file(tab, concat([texts[0], "\n", line, ",\n", texts[2][1..], "\n}}"]))
+  expect tab.stored_file("pictures/b}")?.text() == "two"
+}
+
+test "a file whose scans come first opens whole too" {
+  (tab, file) = (open_tab("/?screen=contradictions"), laid_out([], "").join(""))
+  open_file(tab, json.sort_keys(file) else panic("it's JSON"))
+  expect saved_series(tab) == series_in(file) and tab.stored_file("pictures/a")?.text() == "one"
 }
