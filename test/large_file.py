@@ -1,5 +1,6 @@
 #!/usr/bin/env python3
-"""Works in the built page while a file of 200 print-size scans, in 350 MB, is opening.
+"""Works in the built page while a file of 200 print-size scans, in 350 MB, is opening, and
+while a download is being made.
 
 A page test can't, since it finishes all of a file's reading within one step.
 """
@@ -157,6 +158,21 @@ def check_nothing_gets_through(browser, path, url):
     browser.wait_for("the file", lambda: browser.title() == "Large")
 
 
+def check_each_download_arrives(browser):
+    def titles():
+        files = browser.downloads.glob("*.json")
+        return sorted(json.loads(file.read_bytes())["series"]["title"] for file in files)
+
+    browser.click("Series")
+    with held(browser, "Download this series"):
+        for label in ["Series", "Download this series", "Undo", "Series", "Download this series", "Redo"]:
+            browser.click(label)
+
+    browser.wait_for("the first download", titles)
+    browser.wait_for("the second download", lambda: len(titles()) > 1)
+    assert titles() == ["Large", "The Moon Lantern"]
+
+
 def main():
     url = serve(os.environ["SITE"]) + "?panel=1.2.1"
     with tempfile.TemporaryDirectory(ignore_cleanup_errors=True) as name:
@@ -167,6 +183,7 @@ def main():
             check_tab_waits(browser, large)
             check_page_asks_again(browser, large, url)
             check_nothing_gets_through(browser, small, url)
+            check_each_download_arrives(browser)
 
 
 main()
