@@ -26,7 +26,8 @@ It's written in Stet, whose pages are experimental. It has only been tried in Ch
 
 The keys are ← and → to step, O to switch order, / to search, and Ctrl+Z or ⌘Z to undo. Work is
 saved in this browser. The menu under the series' title downloads it as one file, scans included.
-If a scan can't be put in the file, or restored from it, the page says so.
+If a scan can't be put in the file, or restored from it, the page says so. A download has the series
+as it was at the press, even if it has to wait for an earlier one.
 
 If the saved series can't be read, the page shows the sample, and a warning that offers the saved
 text as a download, exactly as it was. Each such text has its own warning, which stays until you

@@ -1,5 +1,8 @@
 # Reviews
 
+The six bugs below have since been fixed. Of the owner's questions, a failed save now has a warning
+that stays, and Undo gives a script's text back. On the rest, the owner has kept today's behavior.
+
 ## 2027-01-09, at ccb5f92
 
 I tried the built page in Chromium, and found two bugs. Neither is in the continuity rules or stars.

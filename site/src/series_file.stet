@@ -9,10 +9,19 @@ import ./rules/soundness { is_sound }
 import ./sample/sample
 import ./studio
 
-pub action download() {
-  skip if running
+var last_downloaded: Series? = none
 
-  (file, lost) = await file_format.write(copy studio.series) else return toasts.show(
+// A press is only ignored if a file of just this series is already on its way.
+pub fn download() {
+  if make_download.running and @last_downloaded == studio.series { return }
+  @last_downloaded = studio.series
+  make_download(studio.series)
+}
+
+action make_download(series: Series) {
+  queue if running
+
+  (file, lost) = await file_format.write(series) else return toasts.show(
     "This browser couldn't find room to make the file.",
     kind: :error,
     duration: 0s,

@@ -1,5 +1,5 @@
 import test_tabs { css, open_tab, role }
-import ./steps { choose_file, download, pick }
+import ./steps { choose_file, pick }
 
 with test_tabs
 
@@ -73,7 +73,7 @@ test "a series can be begun from nothing" {
 test "a file only replaces another tab's work after a question that's asked since that work" {
   set_time_limit(3m)
   tab = open_tab("/?panel=1.4.2")
-  file = download(tab).replace("The Moon Lantern", "From the file")
+  file = steps.download(tab).replace("The Moon Lantern", "From the file")
   tab.click("Robe clean")
   mine = tab.stored(:unsent, "series") else ""
   is_frozen = each(true, false)
