@@ -329,7 +329,8 @@ set aside. If there's no room for that, it stays where it is, and the page says 
 saved. Discarding it then saves what's on the screen.
 
 Scans are stored apart from that. One that's removed goes on taking up room until the site's data
-is cleared, and so do those of a file that's canceled at the second question.
+is cleared, and so do those of a file that's canceled at the second question. A file of 200
+scans in 350 MB opens in six to ten seconds.
 `slow/large_backup.py` takes 440 MB of them into a file and back, in a few minutes.
 For a minute or so after it starts, Chromium may have no room to make a file of over 500 MB, and the
 page then says so.

@@ -276,8 +276,8 @@ Undo reaches back past another tab's change
 
 A change that does nothing is a step to undo
   file:  studio.stet
-  right: if before != @series { @history.record(before) }
-  wrong: @history.record(before)
+  right: if before != @series { record(before, script) }
+  wrong: record(before, script)
   tests: studio.tests
 
 A file is opened though it doesn't hang together
@@ -298,16 +298,16 @@ As inked is refused whenever anything in its panel has changed
   wrong: before == after
   tests: forms/open_form.tests
 
-Redo erases work that this tab hasn't heard of
+Undo or Redo erases work that this tab hasn't heard of
   file:  studio.stet
-  right: if @history.redo(edit restored) { restore(restored) }
-  wrong: if @history.redo(edit restored) { @store.set(restored) }
+  right: if current != shown { return false }
+  wrong: _ = shown
   tests: studio.tests
 
-A file's scans are lost but for the last
+A file's scans are lost but for the first
   file:  file_format.stet
-  right: line.strip_suffix(",") else line
-  wrong: line
+  right: text.trim().strip_prefix(",") else text
+  wrong: text
   tests: pictures.tests
 
 # Ends, what's left over in the art, and a series that can't be read.
@@ -441,3 +441,47 @@ A sheet shows another thing's star
   right: studio.story[at].favorites.has(thing.id)
   wrong: not studio.story[at].favorites.is_empty()
   tests: screens/desk/favorites.tests
+
+# Work that's lost without a word.
+
+An overtaken tab doesn't say so until its next edit
+  file:  saving.stet
+  right: storage.watch(key, on.outside_change: look_again())
+  wrong: storage.watch(key, on.outside_change: {})
+  tests: parts/unsaved.tests
+
+Undo brings dropped edits back, over the other tab's work
+  file:  studio.stet
+  right: @saver.drop_edits()
+  wrong: @saver.drop_edits(); if @standing == :saved { return }
+  tests: parts/unsaved.tests
+
+Undo puts a script over text that's been typed since
+  file:  screens/script/box.stet
+  right: not current.has_typing()
+  wrong: current.text != script
+  tests: screens/script/undoing.tests
+
+Redo empties the box though the series wasn't saved
+  file:  studio.stet
+  right: some(script) and @standing == :saved
+  wrong: some(script)
+  tests: screens/script/undoing.tests
+
+An opened series keeps the ids of its file, and so shows the replaced series' scans
+  file:  file_format.stet
+  right: ids[id] = here
+  wrong: ids[id] = if here == id { here } else { id }
+  tests: opening_scans.tests
+
+A scan that comes under another id is stored again
+  file:  pictures.stet
+  right: shelf.checksums[other] == checksum
+  wrong: shelf.checksums[other] != checksum
+  tests: opening_scans.tests
+
+A file is taken whether or not its scans have begun
+  file:  file_format.stet
+  right: between.words().list().join("") == `,"pictures":{`
+  wrong: between.size >= 0
+  tests: file_format.tests

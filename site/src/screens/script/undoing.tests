@@ -120,6 +120,7 @@ test "Redo leaves the text in the box if there's no room to save the series" {
   tab.click("Undo")
   tab.set_storage_full(true)
   tab.click("Redo")
+  expect tab.value(field) == road
   tab.reload()
   expect state(tab) == (24, road)
 }
