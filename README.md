@@ -46,9 +46,9 @@ One rule must always hold. A tab never shows an edit that isn't saved without sa
 
 ## Opening a file
 
-Two rules must always hold. A file opens with all of its cast and panels, or changes nothing. Opening
-a file and then pressing Undo gives back the series as it was, with every scan byte for byte. So
-opening is a step of Undo even if the file is just like the series.
+Two rules must always hold. A file opens with all of its cast and panels, or changes nothing.
+Opening a file and then pressing Undo gives back the series as it was, with every scan byte for
+byte. So opening is a step of Undo even if the file is just like the series.
 
 - **A file that's cut** anywhere before its scans begin is refused. One that's cut among them opens
   with those before the cut, and a warning. Line breaks make no difference, wherever JSON allows one.
@@ -262,7 +262,8 @@ The proofs stop at the rules' answers, and say nothing of a call that panics. Th
 - That an opened series points to the file's scans, and that none is stored a second time. Drawn
   files whose ids clash are tried in opening_scans.tests.
 - That nothing gets through while a file opens. `test/large_file.py` holds a file half open in
-  Chromium, presses every screen's controls, and edits in a second tab.
+  Chromium, presses every screen's controls, and edits in a second tab. It also asks for a download
+  while another is being made.
 - That a file opens whole or not at all. Its line breaks and cuts are drawn in file_format.tests.
 - What Undo and Redo do to the script's box. Drawn steps are compared with a plain model, in
   screens/script/undoing.tests.
@@ -329,11 +330,10 @@ set aside. If there's no room for that, it stays where it is, and the page says 
 saved. Discarding it then saves what's on the screen.
 
 Scans are stored apart from that. One that's removed goes on taking up room until the site's data
-is cleared, and so do those of a file that's canceled at the second question. A file of 200
-scans in 350 MB opens in six to ten seconds.
-`slow/large_backup.py` takes 440 MB of them into a file and back, in a few minutes.
-For a minute or so after it starts, Chromium may have no room to make a file of over 500 MB, and the
-page then says so.
+is cleared, and so do those of a file that's canceled at the second question. A file of 200 scans
+in 350 MB opened in six to ten seconds. `slow/large_backup.py` takes 440 MB of scans into a file and
+back, in a few minutes. For a minute or so after it starts, Chromium may have no room to make a file
+of over 500 MB, and the page then says so.
 
 ## Stet's parts
 

@@ -41,6 +41,7 @@ claim never uses Storage.set except [
 
 // No scan that's stored is ever written over or removed, so Undo finds each one as it was.
 claim before Storage.set_file(key, _) { Storage.get_file(key) returned :missing }
+claim never uses Storage.set_file except [pictures.store]
 
 view Page() {
   <div class="shell" on.keydown={commands.press(event)}>
