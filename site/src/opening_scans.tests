@@ -1,10 +1,9 @@
 // What opening a file does to the scans of the series that it replaces, and to its own.
-import codec
 import json
 import test_tabs { BrowserTab, css, open_tab }
 import ./pictures { Packed }
 import ./rules/series { Panel, Place, Scene, Series }
-import ./steps { download, open_file, saved_series, series_in }
+import ./steps { choose_scan, download, open_file, saved_series, series_in }
 
 with test_tabs
 
@@ -16,8 +15,7 @@ const damaged = "{good[..30]}Z{good[31..]}"
 // The sample with a scan in 1.4.2, and its download.
 fn with_backup() -> (BrowserTab, Text) {
   tab = open_tab("/?panel=1.4.2")
-  tab.add_file("scan", "image/png", codec.from_base64(good) else panic("it's base64"))
-  tab.type(css(".stage input[type=file]"), "scan")
+  choose_scan(tab, "image/png", good)
   (tab, download(tab))
 }
 

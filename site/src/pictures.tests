@@ -1,15 +1,9 @@
-import codec
-import json
 import test_tabs { BrowserTab, becomes_true, css, open_tab }
-import ./rules/series { Series }
+import ./steps { choose_scan, download, open_file, saved_series }
 
 with test_tabs
 
-fn choose_scan(tab: BrowserTab, content_type: Str) {
-  dot = "R0lGODlhAQABAIAAAAAAAP///yH5BAEAAAAALAAAAAABAAEAAAIBRAA7"
-  tab.add_file("scan", content_type, codec.from_base64(dot) else panic("it's base64"))
-  tab.type(css(".stage input[type=file]"), "scan")
-}
+const dot = "R0lGODlhAQABAIAAAAAAAP///yH5BAEAAAAALAAAAAABAAEAAAIBRAA7"
 
 fn shows_scan(tab: BrowserTab) -> Bool {
   becomes_true(10s, () => tab.count(css("figure .frame img")) == 1)
@@ -17,7 +11,7 @@ fn shows_scan(tab: BrowserTab) -> Bool {
 
 test "a scan takes the sketch's place, outlasts a reload, and comes back at Undo" {
   tab = open_tab("/?panel=1.4.1")
-  choose_scan(tab, "image/gif")
+  choose_scan(tab, "image/gif", dot)
   expect shows_scan(tab)
   tab.reload()
   expect shows_scan(tab)
@@ -35,25 +29,17 @@ test "a scan takes the sketch's place, outlasts a reload, and comes back at Undo
 
 test "a file that isn't a picture is refused" {
   tab = open_tab("/")
-  choose_scan(tab, "text/html")
+  choose_scan(tab, "text/html", dot)
   expect tab.is_visible("Choose a PNG, JPEG, WebP, GIF or AVIF picture.")
     and tab.is_disabled("Undo")
 }
 
 test "scans travel in the series file" {
   tab = open_tab("/?panel=1.4.2")
-  choose_scan(tab, "image/gif")
+  choose_scan(tab, "image/gif", dot)
   expect shows_scan(tab)
-  tab.click("Series")
-  tab.click("Download this series")
-  expect becomes_true(10s, () => tab.downloads().size == 1)
-
   other = open_tab("/", browser: "studio")
-  other.add_file("series.json", "application/json", tab.downloads()[0].body)
-  other.click("Open a series file")
-  other.type(css("header input[type=file]"), "series.json")
-  expect becomes_true(2s, () => other.is_visible("Replace"))
-  other.click("Replace")
+  open_file(other, download(tab))
   expect shows_scan(other)
 }
 
@@ -66,27 +52,15 @@ test "a download that lacks a scan says so" {
   expect tab.is_visible("The file lacks 1 scan, which this browser couldn't read.")
 }
 
-fn download(tab: BrowserTab) -> List<u8> {
-  tab.click("Series")
-  tab.click("Download this series")
-  expect becomes_true(10s, () => tab.downloads().size == 1)
-  tab.downloads()[0].body
-}
-
 fn open_elsewhere(bytes: [u8]) -> BrowserTab {
   other = open_tab("/?screen=cast", browser: "studio")
-  other.add_file("series.json", "application/json", bytes)
-  other.click("Open a series file")
-  other.type(css("header input[type=file]"), "series.json")
-  expect becomes_true(10s, () => other.is_visible("Replace"))
-  other.click("Replace")
+  open_file(other, bytes)
   expect becomes_true(10s, () => other.is_visible("Drawing checklist"))
   other
 }
 
 fn scan_of(tab: BrowserTab, panel: Str) -> Text {
-  saved = json.decode<Series>(tab.stored(:unsent, "series") else "")
-  key_of(saved.story().first_where(it => it.id == panel)?.picture else "")
+  key_of(saved_series(tab).story().first_where(it => it.id == panel)?.picture else "")
 }
 
 test "each scan either reaches the other browser, or is counted in a warning at both ends" {
@@ -114,7 +88,7 @@ fn with_two_scans() -> BrowserTab {
   tab = open_tab("/")
   for panel in ["1.4.1", "1.4.2"] {
     tab.visit("/?panel={panel}")
-    choose_scan(tab, "image/gif")
+    choose_scan(tab, "image/gif", dot)
     expect shows_scan(tab)
   }
 
@@ -124,7 +98,7 @@ fn with_two_scans() -> BrowserTab {
 test "a file can be read a line at a time, and one that's cut short keeps the scans before the cut" {
   set_time_limit(4m)
   tab = with_two_scans()
-  lines = download(tab).utf8_lossy().lines().map(line => Text(line))
+  lines = download(tab).lines().map(line => Text(line))
   expect lines.map(line => line.contains(`"bytes"`)) == [false, true, true, false]
 
   kept = each(0..2)

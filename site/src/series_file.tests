@@ -1,20 +1,17 @@
 import test_tabs { css, open_tab, role }
-import ./steps { choose_file, pick }
+import ./steps { choose_file, open_file, pick, rename, rename_in_other_tab, start_afresh }
 
 with test_tabs
 
 test "a downloaded series opens in another browser" {
   tab = open_tab("/")
   tab.click("Mark as inked")
-  pick(tab, "Rename…")
-  tab.type("Title", "Volume one")
-  tab.click("Save")
-  pick(tab, "Download this series")
-  expect tab.downloads().map(file => file.name) == ["Volume one.json"]
+  rename(tab, "Volume one")
+  file = steps.download(tab)
+  expect tab.downloads().map(it => it.name) == ["Volume one.json"]
 
   other = open_tab("/", browser: "studio")
-  choose_file(other, tab.downloads()[0].body)
-  other.click("Replace")
+  open_file(other, file)
   expect other.texts(css("h1")) == ["Chapter 2, page 1, panel 3"]
   expect other.is_visible("Volume one")
 }
@@ -35,8 +32,7 @@ test "replacing the series can be declined, or undone" {
   pick(tab, "Start a new series…")
   tab.click("Cancel")
   expect tab.is_disabled("Undo")
-  pick(tab, "Start a new series…")
-  tab.click("Replace")
+  start_afresh(tab)
   expect tab.texts(css("h1")) == ["A blank page"]
   tab.click("Undo")
   expect tab.texts(css("h1")) == ["Chapter 1, page 4, panel 2"]
@@ -44,8 +40,7 @@ test "replacing the series can be declined, or undone" {
 
 test "a series can be begun from nothing" {
   tab = open_tab("/")
-  pick(tab, "Start a new series…")
-  tab.click("Replace")
+  start_afresh(tab)
   for screen in ["Story", "Pages", "Cast", "Contradictions"] {
     tab.click(role(:link, screen))
     expect tab.texts(css("h1")) == [screen]
@@ -75,13 +70,11 @@ test "a file only replaces another tab's work after a question that's asked sinc
   tab = open_tab("/?panel=1.4.2")
   file = steps.download(tab).replace("The Moon Lantern", "From the file")
   tab.click("Robe clean")
-  mine = tab.stored(:unsent, "series") else ""
   is_frozen = each(true, false)
   choose_file(tab, file)
   var theirs = ""
   for number in 1..=each(1, 2) {
-    theirs = mine.replace("The Moon Lantern", "Volume {number}")
-    tab.store(:unsent, "series", theirs, is_heard: number > 1 and not is_frozen)
+    theirs = rename_in_other_tab(tab, "Volume {number}", is_heard: number > 1 and not is_frozen)
     tab.click("Replace")
     expect tab.stored(:unsent, "series") == theirs
     expect tab.has_text(css("dialog"), "It takes the place of “Volume {number}”")

@@ -1,4 +1,5 @@
-// Steps that the tests of saving and of files share.
+// Steps that the page tests share.
+import codec
 import json
 import test_tabs { BrowserTab, becomes_true, css }
 import ./rules/series { Series }
@@ -7,6 +8,17 @@ import ./sample/sample
 pub fn pick(tab: BrowserTab, item: Str) {
   tab.click("Series")
   tab.click(item)
+}
+
+pub fn rename(tab: BrowserTab, title: Str) {
+  pick(tab, "Rename…")
+  tab.type("Title", title)
+  tab.click("Save")
+}
+
+pub fn start_afresh(tab: BrowserTab) {
+  pick(tab, "Start a new series…")
+  tab.click("Replace")
 }
 
 // A visit would load the page again, and so forget what's unsaved and what there is to undo.
@@ -23,6 +35,15 @@ pub fn star(tab: BrowserTab, panel: Str, name: Str) {
 // What a reload would show.
 pub fn saved_series(tab: BrowserTab) -> Series {
   json.decode<Series>(tab.stored(:unsent, "series") else return sample.series())
+}
+
+// Another tab gives the saved series a new title. This one only hears of that if it isn't frozen.
+// Returns the text that's then saved.
+pub fn rename_in_other_tab(tab: BrowserTab, title: Str, is_heard: Bool) -> Text {
+  saved = tab.stored(:unsent, "series") else panic("nothing has been saved yet")
+  renamed = saved.replace(saved_series(tab).title, title)
+  tab.store(:unsent, "series", renamed, is_heard: is_heard)
+  renamed
 }
 
 // Each is a panel's place and a thing's id, as in "1.2.1 ren".
@@ -42,6 +63,12 @@ pub fn series_in(file: Str) -> Series { json.parse(file).at("series").decode<Ser
 
 pub fn download(tab: BrowserTab) -> Text {
   downloaded(tab, () => pick(tab, "Download this series"))
+}
+
+// Adds a scan to the centered panel.
+pub fn choose_scan(tab: BrowserTab, content_type: Str, base64: Str) {
+  tab.add_file("scan", content_type, codec.from_base64(base64) else panic("it's base64"))
+  tab.type(css(".stage input[type=file]"), "scan")
 }
 
 pub fn choose_file(tab: BrowserTab, bytes: [u8]) {

@@ -1,4 +1,5 @@
 import test_tabs { BrowserTab, css, open_tab }
+import ./steps { rename_in_other_tab }
 
 with test_tabs
 
@@ -83,8 +84,7 @@ test "saving a form with nothing changed is no step to undo" {
 test "Undo in a tab that slept through another's work doesn't erase it" {
   tab = open_tab("/?panel=1.4.2")
   tab.click("Left sleeve intact")
-  renamed = (tab.stored(:unsent, "series") else "").replace("The Moon Lantern", "Volume one")
-  tab.store(:unsent, "series", renamed, is_heard: false)
+  renamed = rename_in_other_tab(tab, "Volume one", is_heard: false)
   tab.click("Undo")
   expect tab.stored(:unsent, "series") == renamed
   expect tab.is_visible("Volume one") and tab.is_disabled("Undo")
@@ -101,8 +101,7 @@ test "no two presses in a tab that has fallen behind erase another's work" {
     tab.set_storage_full(false)
   }
 
-  renamed = (tab.stored(:unsent, "series") else "").replace("The Moon Lantern", "Volume one")
-  tab.store(:unsent, "series", renamed, is_heard: not is_frozen)
+  _ = rename_in_other_tab(tab, "Volume one", is_heard: not is_frozen)
   for _ in 0..2 {
     match each(0..3) {
       0 => tab.press("ctrl+z")

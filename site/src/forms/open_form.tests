@@ -1,5 +1,6 @@
 // Tries every form that edits something against a second tab.
 import test_tabs { BrowserTab, css, open_blank_tab }
+import ../steps { rename_in_other_tab }
 
 with test_tabs
 
@@ -86,8 +87,7 @@ test "a tab that slept through another's work is refused once, and then catches 
   tab = open_blank_tab()
   tab.visit("/?panel=1.4.2")
   tab.click("Robe clean")
-  renamed = (saved(tab) else "").replace("The Moon Lantern", "Volume one")
-  tab.store(:unsent, "series", renamed, is_heard: false)
+  renamed = rename_in_other_tab(tab, "Volume one", is_heard: false)
   for label in ["Series", "Rename…", "Save"] { tab.click(label) }
   expect saved(tab) == renamed
   for label in ["Cancel", "Series", "Rename…"] { tab.click(label) }

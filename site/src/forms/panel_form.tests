@@ -1,7 +1,7 @@
-import json
 import test_tabs { BrowserTab, css, open_tab, role }
 import ../rules/series { Series }
 import ../sample/sample
+import ../steps { saved_series }
 import ./panel_steps { list, unlist }
 
 with test_tabs
@@ -169,7 +169,7 @@ test "whatever is taken out of a panel, the form names just what the saved story
       for id in panel.cast[cut..] { unlist(tab, wording.name_of(tale, id)) }
       named = dropped(tab).map(line => "{panel.id} {line}")
       tab.click("Save")
-      kept = all_events(json.decode<Series>(tab.stored(:unsent, "series") else ""))
+      kept = all_events(saved_series(tab))
       expect named == all_events(tale).filter(line => not kept.has(line))
       tab.click("Undo")
     }

@@ -1,4 +1,5 @@
 import test_tabs { BrowserTab, css, open_tab, wait }
+import ../steps { pick, start_afresh }
 
 with test_tabs
 
@@ -20,10 +21,6 @@ fn offered(tab: BrowserTab) -> List<Text> {
   }
 
   tab.downloads()[before..].map(file => file.text())
-}
-
-fn start_afresh(tab: BrowserTab) {
-  for label in ["Series", "Start a new series…", "Replace"] { tab.click(label) }
 }
 
 fn discard_first(tab: BrowserTab, answer: Str = "Discard") {
@@ -99,7 +96,7 @@ type Step =
   | discard
 
 fn edit_series(tab: BrowserTab) {
-  for label in ["Series", "Rename…"] { tab.click(label) }
+  pick(tab, "Rename…")
   tab.type("Title", "{tab.value("Title")}!")
   tab.click("Save")
 }

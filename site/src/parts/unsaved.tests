@@ -3,7 +3,9 @@ import random
 import test_tabs { BrowserTab, css, open_tab, wait }
 import ../screens/script/box { Contents }
 import ../screens/script/script { field }
-import ../steps { downloaded, go_to, pick, saved_series, series_in, star, stars_in }
+import ../steps {
+  downloaded, go_to, rename, rename_in_other_tab, saved_series, series_in, star, stars_in,
+}
 
 with test_tabs
 
@@ -76,10 +78,7 @@ fn saved(tab: BrowserTab, work: Work) -> Text {
 }
 
 fn write(tab: BrowserTab, work: Work, text: Str) {
-  if work == :script { return tab.type(field, text) }
-  pick(tab, "Rename…")
-  tab.type("Title", text)
-  tab.click("Save")
+  if work == :script { tab.type(field, text) } else { rename(tab, text) }
 }
 
 type Step = write | write_with_no_room | go_on | reload
@@ -141,10 +140,9 @@ test "going on from the saved series needs no room, and works in a tab that was 
   set_time_limit(2m)
   tab = open_tab("/?panel=1.4.2")
   tab.click("Robe clean")
-  renamed = (tab.stored(:unsent, "series") else "").replace("The Moon Lantern", "Volume one")
   tab.set_storage_full(true)
   tab.click("Mark as inked")
-  tab.store(:unsent, "series", renamed, is_heard: false)
+  renamed = rename_in_other_tab(tab, "Volume one", is_heard: false)
   tab.click("Favorite drawing of Ren")
   tab.click(go_on)
   expect tab.is_visible("Volume one") and warnings(tab) == "" and tab.is_disabled("Undo")
@@ -184,11 +182,10 @@ test "an overtaken tab that takes back its edit follows the other, and can't und
   set_time_limit(2m)
   tab = open_tab("/?panel=1.4.2")
   tab.click("Robe clean")
-  renamed = (tab.stored(:unsent, "series") else "").replace("The Moon Lantern", "Volume one")
   tab.set_storage_full(true)
   tab.click("Left sleeve intact")
   tab.set_storage_full(false)
-  tab.store(:unsent, "series", renamed)
+  renamed = rename_in_other_tab(tab, "Volume one", is_heard: true)
   tab.click(each("Left sleeve intact", "Undo"))
   expect tab.is_visible("Volume one") and warnings(tab) == ""
   expect tab.is_disabled("Undo") and tab.is_disabled("Redo")

@@ -1,6 +1,7 @@
 // The stars on a thing's best drawings. A panel that shows one is written here as "1.2.1★".
 import test_tabs { BrowserTab, css, open_tab }
 import ../../forms/panel_steps { list, unlist }
+import ../../steps { download, open_file }
 import ../script/script { field }
 import ../script/taking_in { count_flagged }
 
@@ -83,11 +84,7 @@ test "a star is for one thing alone, and a second press clears it" {
 test "the earlier of two favorites wins a tie, after a reload and in another browser too" {
   set_time_limit(2m)
   (tab, other) = (open_starring("Ren", ["2.1.1", "1.3.2"]), open_tab("/", browser: "studio"))
-  for label in ["Series", "Download this series"] { tab.click(label) }
-  other.add_file("series.json", "application/json", tab.downloads()[0].body)
-  other.click("Open a series file")
-  other.type(css("header input[type=file]"), "series.json")
-  other.click("Replace")
+  open_file(other, download(tab))
   tab.reload()
   for either in [tab, other] {
     expect offered_in(either, "1.3.3", "ren") == "1.3.2★ 2.1.1★ 1.3.1 1.2.3"

@@ -1,6 +1,7 @@
 // What's taken off an inked panel's list, but is still in its art.
 import test_tabs { BrowserTab, css, open_tab }
 import ../../forms/panel_steps { list, unlist }
+import ../../steps { download, open_file }
 
 with test_tabs
 
@@ -76,11 +77,7 @@ test "a room that's left over is no appearance and no reference, until it's put 
 test "what's left over is still flagged after a download, in another browser" {
   (tab, other) = (open_tab("/?panel=1.2.2"), open_tab("/", browser: "studio"))
   take_out(tab, "Willow Bridge")
-  for label in ["Series", "Download this series"] { tab.click(label) }
-  other.add_file("series.json", "application/json", tab.downloads()[0].body)
-  other.click("Open a series file")
-  other.type(css("header input[type=file]"), "series.json")
-  other.click("Replace")
+  open_file(other, download(tab))
   expect count_flagged(other) == "4"
 }
 

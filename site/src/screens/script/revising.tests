@@ -3,6 +3,7 @@ import test_tabs { BrowserTab, css, open_tab }
 import ../../rules/edits
 import ../../rules/series { Series }
 import ../../sample/sample
+import ../../steps { saved_series }
 import ./script { field }
 import ./taking_in { card, count_flagged }
 
@@ -62,8 +63,9 @@ test "a panel goes into the middle of a page by editing text" {
   for label in ["Take it in", "Story"] { tab.click(label) }
   expect tab.texts(css("[data-scene=ambush] .place"))
     == ["1.2.1", "1.2.2", "1.2.3", "1.2.4", "1.3.1", "1.3.2", "1.3.3"]
-  saved = json.decode<Series>(tab.stored(:unsent, "series") else "")
-  expect saved.scenes[4].panels.filter(it => not it.is_inked()).map(it => it.place.short())
+  expect saved_series(tab).scenes[4].panels
+      .filter(it => not it.is_inked())
+      .map(it => it.place.short())
     == ["1.2.2"]
   expect card(tab, "1.2.2", "bridge", ".references .place") == ["1.2.1", "1.2.3", "1.2.4", "1.3.1"]
   expect card(tab, "1.3.3", "ren", "li:first-child :is(.fact, .since)")

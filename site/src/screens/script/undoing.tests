@@ -1,7 +1,7 @@
 // What Undo and Redo of a script do to the box.
 import random
 import test_tabs { BrowserTab, open_tab }
-import ../../steps { go_to, pick, saved_series }
+import ../../steps { go_to, rename, rename_in_other_tab, saved_series }
 import ./script { field, open_previewing }
 
 with test_tabs
@@ -85,9 +85,7 @@ test "through any edits, Undos and Redos, the box gets each undone script and lo
         (text, is_typed) = (tab.value(field), false)
       }
       :other_edit => {
-        pick(tab, "Rename…")
-        tab.type("Title", "{number}")
-        tab.click("Save")
+        rename(tab, "{number}")
         done.push(none)
         undone = []
       }
@@ -133,8 +131,7 @@ test "a tab that was frozen doesn't put a script over another's typing, or if it
     tab.click("Undo")
     expect state(tab) == (24, "Scene: Theirs")
   } else {
-    renamed = (tab.stored(:unsent, "series") else "").replace("The Moon Lantern", "Volume one")
-    tab.store(:unsent, "series", renamed, is_heard: false)
+    _ = rename_in_other_tab(tab, "Volume one", is_heard: false)
     tab.click("Undo")
     expect state(tab) == (25, "")
   }
