@@ -1,7 +1,7 @@
 import json
 import test_tabs { BrowserTab, css, open_tab }
 import ./sample/sample
-import ./steps { choose_file, download, open_file, saved_series, series_in }
+import ./steps { choose_file, count_flagged, download, open_file, saved_series, series_in }
 
 with test_tabs
 
@@ -27,7 +27,7 @@ test "one that only has a line break there opens whole" {
   open_file(tab, file)
   opened = saved_series(tab)
   expect (opened.things.size, opened.story().size) == (9, 24) and opened == sample.series()
-  expect tab.texts(css("nav .badge")) == ["3"] and tab.is_enabled("Undo")
+  expect count_flagged(tab) == "3" and tab.is_enabled("Undo")
 }
 
 // A small file, with a · wherever JSON allows a line break. Its texts look like parts of a file.

@@ -1,9 +1,12 @@
-// Steps that the page tests share.
+// Steps that the page tests share. None of them reloads the page. A test does that with `visit` or
+// `reload`, which forget what's unsaved and what there is to undo.
 import codec
 import json
 import test_tabs { BrowserTab, becomes_true, css }
 import ./rules/series { Series }
 import ./sample/sample
+
+pub const script_field = "Your script"
 
 pub fn pick(tab: BrowserTab, item: Str) {
   tab.click("Series")
@@ -21,16 +24,23 @@ pub fn start_afresh(tab: BrowserTab) {
   tab.click("Replace")
 }
 
-// A visit would load the page again, and so forget what's unsaved and what there is to undo.
+// Centers a panel on the desk.
 pub fn go_to(tab: BrowserTab, panel: Str) {
   tab.click("Pages")
   tab.click(css(".thumbnail", showing: panel))
 }
 
-pub fn star(tab: BrowserTab, panel: Str, name: Str) {
-  go_to(tab, panel)
-  tab.click("Favorite drawing of {name}")
+// A part of a thing's card in the centered panel, such as ".fact" for its checklist.
+pub fn read_card(tab: BrowserTab, thing: Str, part: Str) -> List<Text> {
+  tab.texts(css("[data-card={thing}] {part}"))
 }
+
+pub fn press_star(tab: BrowserTab, name: Str) { tab.click("Favorite drawing of {name}") }
+
+// The number of contradictions in the bar, which is blank if there are none.
+pub fn count_flagged(tab: BrowserTab) -> Text { tab.texts(css("nav .badge")).join(" ") }
+
+pub fn shown_title(tab: BrowserTab) -> Text { tab.texts(css("header .title")).join(" ") }
 
 // What a reload would show.
 pub fn saved_series(tab: BrowserTab) -> Series {

@@ -1,5 +1,5 @@
 import test_tabs { BrowserTab, css, open_tab }
-import ./steps { rename_in_other_tab }
+import ./steps { count_flagged, read_card, rename_in_other_tab }
 
 with test_tabs
 
@@ -23,7 +23,7 @@ test "an inked panel stays centered, and becomes a reference" {
   expect tab.texts(css("h1")) == ["Chapter 1, page 4, panel 2"]
   expect progress(tab) == "Inked"
   tab.visit("/?panel=1.4.1")
-  expect tab.texts(css("[data-card=lantern] .references .place")) == ["1.4.2"]
+  expect read_card(tab, "lantern", ".references .place") == ["1.4.2"]
 }
 
 test "inking a panel again clears its contradiction, and Undo and Redo retrace that" {
@@ -31,10 +31,10 @@ test "inking a panel again clears its contradiction, and Undo and Redo retrace t
   expect tab.is_disabled("Undo")
   tab.click("Back to pencil")
   tab.click("Mark as inked")
-  expect tab.texts(css("nav .badge")) == ["2"]
+  expect count_flagged(tab) == "2"
   tab.click("Undo")
   tab.click("Undo")
-  expect tab.texts(css("nav .badge")) == ["3"] and tab.is_disabled("Undo")
+  expect count_flagged(tab) == "3" and tab.is_disabled("Undo")
   tab.click("Redo")
   expect progress(tab) == "0 of 7 ticked"
 }

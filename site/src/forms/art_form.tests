@@ -1,4 +1,5 @@
 import test_tabs { css, open_tab }
+import ../steps { read_card }
 
 with test_tabs
 
@@ -23,7 +24,7 @@ test "art that's been put right becomes a reference" {
   tab.click("Match the story")
   tab.click("Save")
   tab.visit("/?panel=1.4.2")
-  expect tab.texts(css("[data-card=ren] .references .place")).first() == "1.4.3"
+  expect read_card(tab, "ren", ".references .place").first() == "1.4.3"
 }
 
 test "the story that the art should match includes the panel's own changes" {

@@ -1,11 +1,7 @@
-import test_tabs { BrowserTab, css, open_tab }
+import test_tabs { css, open_tab }
+import ../steps { count_flagged, read_card }
 
 with test_tabs
-
-fn facts(tab: BrowserTab, panel: Str, thing: Str) -> List<Text> {
-  tab.visit("/?panel={panel}")
-  tab.texts(css("[data-card={thing}] .fact"))
-}
 
 test "a new injury shows from its panel on, and never in a flashback that's printed later" {
   set_time_limit(2m)
@@ -16,10 +12,14 @@ test "a new injury shows from its panel on, and never in a flashback that's prin
   expect tab.is_visible("Give the new state a name.")
   tab.type("New state", " scarred ")
   tab.click("Save")
-  expect facts(tab, "2.1.3", "ren") == ["Left sleeve patched", "Cheek scarred"]
-  expect facts(tab, "2.3.2", "ren") == ["Left sleeve patched", "Cheek scarred"]
-  expect facts(tab, "2.1.2", "ren") == ["Left sleeve patched", "Cheek bandaged"]
-  expect facts(tab, "2.4.2", "ren") == ["Left sleeve intact", "Cheek unmarked"]
+  tab.visit("/?panel=2.1.3")
+  expect read_card(tab, "ren", ".fact") == ["Left sleeve patched", "Cheek scarred"]
+  tab.visit("/?panel=2.3.2")
+  expect read_card(tab, "ren", ".fact") == ["Left sleeve patched", "Cheek scarred"]
+  tab.visit("/?panel=2.1.2")
+  expect read_card(tab, "ren", ".fact") == ["Left sleeve patched", "Cheek bandaged"]
+  tab.visit("/?panel=2.4.2")
+  expect read_card(tab, "ren", ".fact") == ["Left sleeve intact", "Cheek unmarked"]
 }
 
 test "a new state with an old one's name is the old one, and so finds its references" {
@@ -28,7 +28,7 @@ test "a new state with an old one's name is the old one, and so finds its refere
   tab.type("Blade", "Something new…")
   tab.type("New state", "KEEN")
   tab.click("Save")
-  expect tab.texts(css("[data-card=sword] .references .place")) == ["2.3.1", "1.2.3", "1.2.2"]
+  expect read_card(tab, "sword", ".references .place") == ["2.3.1", "1.2.3", "1.2.2"]
 }
 
 test "a change can be taken back, which leaves the others in its panel" {
@@ -49,7 +49,8 @@ test "a handover starts from whoever has the prop, and can't go to them" {
   expect tab.is_visible("It has to go to someone else.")
   tab.type("To", "Nobody")
   tab.click("Save")
-  expect facts(tab, "2.4.3", "lantern") == ["Paper patched", "Flame lit", "Held by nobody"]
+  tab.visit("/?panel=2.4.3")
+  expect read_card(tab, "lantern", ".fact") == ["Paper patched", "Flame lit", "Held by nobody"]
 }
 
 test "a tick lapses when its line changes" {
@@ -66,7 +67,7 @@ test "a character who no longer dies can appear later" {
   tab.click("Change Master Iwao here")
   tab.click(css("dialog [type=checkbox]"))
   tab.click("Save")
-  expect tab.texts(css("nav .badge")) == ["2"]
+  expect count_flagged(tab) == "2"
 }
 
 test "the form closes for good if another tab deletes its panel" {
@@ -84,7 +85,8 @@ test "saving the form as it opens keeps the panel's changes and its handover" {
   tab.click("Change Moon lantern here")
   tab.click("Save")
   expect tab.count(css("dialog")) == 0
-  expect facts(tab, "1.3.1", "lantern") == ["Paper ripped", "Flame unlit", "Held by The Heron"]
+  tab.visit("/?panel=1.3.1")
+  expect read_card(tab, "lantern", ".fact") == ["Paper ripped", "Flame unlit", "Held by The Heron"]
 }
 
 test "a handover can be taken back" {
@@ -92,7 +94,8 @@ test "a handover can be taken back" {
   tab.click("Change Moon lantern here")
   tab.click("Changes hands here")
   tab.click("Save")
-  expect facts(tab, "2.3.1", "lantern") == ["Paper ripped", "Flame unlit", "Held by Ren"]
+  tab.visit("/?panel=2.3.1")
+  expect read_card(tab, "lantern", ".fact") == ["Paper ripped", "Flame unlit", "Held by Ren"]
 }
 
 test "a handover in a flashback starts from whoever had the prop then" {
@@ -110,7 +113,7 @@ test "a form that another tab has overtaken doesn't erase the injury that it rec
   second.type("Left sleeve", "torn")
   second.click("Save")
   first.click("Save")
-  expect second.texts(css("[data-card=ren] .fact")) == ["Left sleeve torn", "Cheek bandaged"]
+  expect read_card(second, "ren", ".fact") == ["Left sleeve torn", "Cheek bandaged"]
   expect first.is_visible("Another tab has changed this meanwhile. Cancel, and open it again.")
 }
 

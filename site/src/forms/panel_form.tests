@@ -1,7 +1,7 @@
 import test_tabs { BrowserTab, css, open_tab, role }
 import ../rules/series { Series }
 import ../sample/sample
-import ../steps { saved_series }
+import ../steps { count_flagged, read_card, saved_series }
 import ./panel_steps { list, unlist }
 
 with test_tabs
@@ -57,9 +57,9 @@ test "choosing another scene moves the panel in story time" {
 test "taking the dead man out of the panel clears its contradiction" {
   tab = open_tab("/?panel=2.4.3")
   tab.click("Edit panel")
-  tab.click(css(".chip:nth-of-type(2) .chip-remove"))
+  unlist(tab, "Master Iwao")
   tab.click("Save")
-  expect tab.texts(css("nav .badge")) == ["2"]
+  expect count_flagged(tab) == "2"
 }
 
 test "a panel that another tab has deleted isn't brought back by saving its form" {
@@ -85,7 +85,7 @@ test "a form that another tab has overtaken doesn't erase what that tab recorded
   second.type("Right arm", "burned")
   second.click("Save")
   first.click("Save")
-  expect second.texts(css("[data-card=mio] .fact")) == ["Right arm burned"]
+  expect read_card(second, "mio", ".fact") == ["Right arm burned"]
   expect first.is_visible("Another tab has changed this meanwhile. Cancel, and open it again.")
 }
 

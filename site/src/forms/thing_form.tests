@@ -1,4 +1,5 @@
 import test_tabs { BrowserTab, css, open_tab }
+import ../steps { count_flagged, read_card }
 
 with test_tabs
 
@@ -16,7 +17,7 @@ test "a new prop is carried by its first holder from the start" {
   tab.type("Who has it when the story begins", "Mio")
   tab.click("Save")
   tab.visit("/?panel=2.4.1")
-  expect tab.texts(css("[data-card=mio] .carried")) == ["Also has, out of shot: Oilpaper umbrella"]
+  expect read_card(tab, "mio", ".carried") == ["Also has, out of shot: Oilpaper umbrella"]
 }
 
 test "blank and repeated names are refused" {
@@ -35,7 +36,7 @@ test "blank and repeated names are refused" {
   expect tab.is_visible("Give each state of “Gate” a name of its own.")
   tab.type("Can be", "fallen")
   tab.click("Save")
-  expect tab.texts(css(".fact")) == ["Gate intact"] and tab.texts(css("nav .badge")) == ["3"]
+  expect tab.texts(css(".fact")) == ["Gate intact"] and count_flagged(tab) == "3"
 }
 
 test "renaming a state renames it everywhere, and flags nothing" {
@@ -43,7 +44,7 @@ test "renaming a state renames it everywhere, and flags nothing" {
   tab.type(css(".state:nth-of-type(3) input"), "scalded")
   tab.click("Save")
   expect tab.texts(css(".fact strong")) == ["unhurt", "scalded", "wrapped"]
-  expect tab.texts(css("nav .badge")) == ["3"]
+  expect count_flagged(tab) == "3"
 }
 
 test "a state that's in use can't be removed, but its whole detail can" {
@@ -78,8 +79,8 @@ test "a prop that was inked in a deleted character's hands is no reference for i
   tab = editing("heron")
   tab.click("Delete character")
   tab.visit("/?panel=2.3.1")
-  expect tab.texts(css("[data-card=lantern] .fact")).last() == "Held by nobody"
-  expect tab.texts(css("[data-card=lantern] .references"))
+  expect read_card(tab, "lantern", ".fact").last() == "Held by nobody"
+  expect read_card(tab, "lantern", ".references")
     == ["No reference: no other inked panel matches exactly."]
-  expect tab.texts(css("[data-card=lantern] .problem b")) == ["Inked differently from the story."]
+  expect read_card(tab, "lantern", ".problem b") == ["Inked differently from the story."]
 }

@@ -2,9 +2,9 @@ import json
 import random
 import test_tabs { BrowserTab, css, open_tab, wait }
 import ../screens/script/box { Contents }
-import ../screens/script/script { field }
 import ../steps {
-  downloaded, go_to, rename, rename_in_other_tab, saved_series, series_in, star, stars_in,
+  downloaded, go_to, press_star, rename, rename_in_other_tab, saved_series, script_field, series_in,
+  shown_title, stars_in,
 }
 
 with test_tabs
@@ -19,13 +19,15 @@ test "a tab warns for as long as there's no room, and then its next edit saves e
   tab = open_tab("/")
   tab.set_storage_full(true)
   for (panel, name) in [("1.2.1", "Ren"), ("1.2.2", "The Heron")] {
-    star(tab, panel, name)
+    go_to(tab, panel)
+    press_star(tab, name)
     expect warnings(tab).contains("edits aren't saved")
     expect tab.count(css("[role=alert] button")) == 0
   }
 
   tab.set_storage_full(false)
-  star(tab, "1.2.3", "Ren")
+  go_to(tab, "1.2.3")
+  press_star(tab, "Ren")
   expect warnings(tab) == ""
   tab.reload()
   expect stars_in(saved_series(tab)) == ["1.2.1 ren", "1.2.2 heron", "1.2.3 ren"]
@@ -35,7 +37,8 @@ test "a tab warns for as long as there's no room, and then its next edit saves e
 fn open_overtaken() -> (BrowserTab, BrowserTab) {
   (first, second) = (open_tab("/"), open_tab("/?panel=1.2.2"))
   first.set_storage_full(true)
-  star(first, "1.2.1", "Ren")
+  go_to(first, "1.2.1")
+  press_star(first, "Ren")
   first.set_storage_full(false)
   second.click("Back to pencil")
   (first, second)
@@ -45,7 +48,8 @@ test "a tab that another has overtaken says so, and can download its edits or dr
   set_time_limit(2m)
   (first, second) = open_overtaken()
   saved = saved_series(second)
-  star(first, "1.3.2", "Ren")
+  go_to(first, "1.3.2")
+  press_star(first, "Ren")
   expect warnings(first).contains("edits aren't saved, and another tab has saved")
   file = downloaded(first, () => first.click(download))
   expect stars_in(series_in(file)) == ["1.2.1 ren", "1.3.2 ren"]
@@ -55,7 +59,8 @@ test "a tab that another has overtaken says so, and can download its edits or dr
   go_to(first, "1.2.2")
   expect first.is_visible("Mark as inked") and warnings(first) == ""
   expect saved_series(first) == saved and first.is_disabled("Undo")
-  star(first, "1.3.2", "Ren")
+  go_to(first, "1.3.2")
+  press_star(first, "Ren")
   first.reload()
   expect stars_in(saved_series(first)) == ["1.3.2 ren"] and second.is_visible("Mark as inked")
 }
@@ -65,8 +70,8 @@ type Work = series | script
 
 fn shown(tab: BrowserTab, work: Work) -> Text {
   match work {
-    :series => tab.texts(css("header .title")).join("")
-    :script => tab.value(field)
+    :series => shown_title(tab)
+    :script => tab.value(script_field)
   }
 }
 
@@ -78,7 +83,7 @@ fn saved(tab: BrowserTab, work: Work) -> Text {
 }
 
 fn write(tab: BrowserTab, work: Work, text: Str) {
-  if work == :script { tab.type(field, text) } else { rename(tab, text) }
+  if work == :script { tab.type(script_field, text) } else { rename(tab, text) }
 }
 
 type Step = write | write_with_no_room | go_on | reload
@@ -143,7 +148,7 @@ test "going on from the saved series needs no room, and works in a tab that was 
   tab.set_storage_full(true)
   tab.click("Mark as inked")
   renamed = rename_in_other_tab(tab, "Volume one", is_heard: false)
-  tab.click("Favorite drawing of Ren")
+  press_star(tab, "Ren")
   tab.click(go_on)
   expect tab.is_visible("Volume one") and warnings(tab) == "" and tab.is_disabled("Undo")
   expect tab.stored(:unsent, "series") == renamed
@@ -162,7 +167,7 @@ test "a script that there was no room for is warned of on every screen, and save
   set_time_limit(2m)
   tab = open_tab("/?screen=script")
   tab.set_storage_full(true)
-  tab.type(field, "Scene: Mine")
+  tab.type(script_field, "Scene: Mine")
   tab.click("Desk")
   expect warnings(tab).contains("couldn't store the script")
   tab.set_storage_full(false)
@@ -173,7 +178,7 @@ test "a script that there was no room for is warned of on every screen, and save
 test "a script that another tab has overtaken can be downloaded" {
   tab = open_tab("/?screen=script")
   tab.set_storage_full(true)
-  tab.type(field, "Scene: 道")
+  tab.type(script_field, "Scene: 道")
   tab.store(:unsent, "script", `{"text":"Scene: Theirs","is_typed":true}`)
   expect downloaded(tab, () => tab.click("Download this tab's script")) == "Scene: 道"
 }

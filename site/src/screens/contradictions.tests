@@ -1,10 +1,12 @@
 import test_tabs { BrowserTab, css, open_tab }
+import ../forms/panel_steps { unlist }
+import ../steps { count_flagged, read_card }
 
 with test_tabs
 
 test "each contradiction is explained, and counted in the bar" {
   tab = open_tab("/")
-  expect tab.texts(css("nav .badge")) == ["3"]
+  expect count_flagged(tab) == "3"
   tab.click(css("nav a:has(.badge)"))
   expect tab.texts(css("li .place")) == ["1.4.3", "2.3.3", "2.4.3"]
   expect tab.texts(css(".explanation")) == [
@@ -18,7 +20,7 @@ test "each contradiction is explained, and counted in the bar" {
 
 test "the desk flags a contradiction on the thing that it's about" {
   tab = open_tab("/?panel=2.4.3")
-  expect tab.texts(css("[data-card=iwao] .problem b")) == ["Appears after the end."]
+  expect read_card(tab, "iwao", ".problem b") == ["Appears after the end."]
   expect tab.count(css(".problem")) == 1
 }
 
@@ -29,9 +31,9 @@ test "all three can be put right from the list" {
   tab.type("From", "The Heron")
   tab.click("Save")
   tab.click("Edit the panel")
-  tab.click(css(".chip:nth-of-type(2) .chip-remove"))
+  unlist(tab, "Master Iwao")
   tab.click("Save")
-  expect tab.is_visible("Nothing to fix") and tab.count(css("nav .badge")) == 0
+  expect tab.is_visible("Nothing to fix") and count_flagged(tab) == ""
 }
 
 test "lighting the lantern years too early contradicts what follows" {
@@ -66,7 +68,7 @@ test "a prop in a dead man's hands is flagged, and names him" {
   tab.type("From", "Nobody")
   tab.type("To", "Master Iwao")
   tab.click("Save")
-  expect tab.texts(css("[data-card=lantern] .problem")) == [
+  expect read_card(tab, "lantern", ".problem") == [
     "Comes from the wrong hands. It's recorded as being picked up, but The Heron has it at this point.",
     "Held by someone who has died. Master Iwao died in 2.2.3, which is earlier in the story.",
   ]
@@ -74,7 +76,7 @@ test "a prop in a dead man's hands is flagged, and names him" {
   // Two of the panels have two each.
   tab.visit("/?screen=contradictions")
   expect tab.texts(css("li .place")) == ["1.4.3", "2.3.3", "2.3.3", "2.4.3", "2.4.3"]
-  expect tab.texts(css("nav .badge")) == ["5"]
+  expect count_flagged(tab) == "5"
 }
 
 test "marking a thing as redrawn counts the panel's own changes, and leaves the rest of its art" {

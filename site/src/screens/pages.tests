@@ -21,6 +21,7 @@ test "flashbacks and contradictions are picked out" {
   expect tab.texts(css("a:has(.flashback) .place"))
     == ["1.4.1", "1.4.2", "1.4.3", "2.2.1", "2.2.2", "2.2.3", "2.4.1", "2.4.2"]
   expect tab.texts(css("a:has(.flag) .place")) == ["1.4.3", "2.3.3", "2.4.3"]
+  expect tab.is_visible("Panel 1.4.2") and tab.is_visible("Panel 1.4.3, which has a contradiction")
 }
 
 test "a sketch shows the story's damage, and an inked panel shows what was drawn" {

@@ -1,22 +1,19 @@
 // The stars on a thing's best drawings. A panel that shows one is written here as "1.2.1★".
 import test_tabs { BrowserTab, css, open_tab }
 import ../../forms/panel_steps { list, unlist }
-import ../../steps { download, open_file }
-import ../script/script { field }
-import ../script/taking_in { count_flagged }
+import ../../steps { count_flagged, download, go_to, open_file, press_star, script_field }
 
 with test_tabs
 
 const ren_star = "Favorite drawing of Ren"
 
-fn press_star(tab: BrowserTab, panel: Str, name: Str) {
-  tab.visit("/?panel={panel}")
-  tab.click("Favorite drawing of {name}")
-}
-
 fn open_starring(name: Str, panels: [Str]) -> BrowserTab {
   tab = open_tab("/")
-  for panel in panels { press_star(tab, panel, name) }
+  for panel in panels {
+    tab.visit("/?panel={panel}")
+    press_star(tab, name)
+  }
+
   tab
 }
 
@@ -30,7 +27,7 @@ fn offered(tab: BrowserTab, thing: Str) -> Text {
   thumbnails(tab, "[data-card={thing}] .references").join(" ")
 }
 
-fn offered_in(tab: BrowserTab, panel: Str, thing: Str) -> Text {
+fn offered_after_reload(tab: BrowserTab, panel: Str, thing: Str) -> Text {
   tab.visit("/?panel={panel}")
   offered(tab, thing)
 }
@@ -40,16 +37,12 @@ fn stars_on_sheet(tab: BrowserTab, thing: Str) -> List<Text> {
   thumbnails(tab, ".era").filter(it => it.ends_with("★"))
 }
 
-// A visit would load the page again, and so forget what there is to undo.
-fn go_to(tab: BrowserTab, panel: Str) {
-  for label in ["Pages", "Panel {panel}"] { tab.click(label) }
-}
-
 test "a favorite comes first however far away it is, until one Undo" {
   set_time_limit(2m)
   tab = open_tab("/")
-  expect offered_in(tab, "1.4.2", "ren") == "2.4.1 2.2.2 1.1.2 1.1.3"
-  press_star(tab, "1.2.1", "Ren")
+  expect offered_after_reload(tab, "1.4.2", "ren") == "2.4.1 2.2.2 1.1.2 1.1.3"
+  tab.visit("/?panel=1.2.1")
+  press_star(tab, "Ren")
   expect tab.attribute(ren_star, "aria-pressed") == "true"
   expect tab.count(css("[data-card] [aria-pressed=true]")) == 1
   go_to(tab, "1.4.2")
@@ -67,7 +60,7 @@ test "favorites go nearest first, aren't offered for themselves, and are starred
   tab.visit("/?panel=1.4.2")
   tab.click("Show all 5")
   expect offered(tab, "ren") == "1.1.2★ 1.2.1★ 2.4.1 2.2.2 1.1.3"
-  expect offered_in(tab, "1.1.2", "ren") == "1.2.1★ 1.1.3 2.2.2 2.4.1"
+  expect offered_after_reload(tab, "1.1.2", "ren") == "1.2.1★ 1.1.3 2.2.2 2.4.1"
   expect stars_on_sheet(tab, "ren") == ["1.1.2★", "1.2.1★"]
   expect stars_on_sheet(tab, "bridge").is_empty()
 }
@@ -75,10 +68,11 @@ test "favorites go nearest first, aren't offered for themselves, and are starred
 test "a star is for one thing alone, and a second press clears it" {
   set_time_limit(2m)
   tab = open_starring("The Heron", ["2.3.1", "1.2.2"])
-  expect offered_in(tab, "1.3.1", "heron") == "1.2.2★ 2.3.1★ 1.2.3 2.2.1"
+  expect offered_after_reload(tab, "1.3.1", "heron") == "1.2.2★ 2.3.1★ 1.2.3 2.2.1"
   expect offered(tab, "bridge") == "1.2.3 1.2.2 1.2.1"
-  press_star(tab, "1.2.2", "The Heron")
-  expect offered_in(tab, "1.3.1", "heron") == "2.3.1★ 1.2.3 1.2.2 2.2.1"
+  tab.visit("/?panel=1.2.2")
+  press_star(tab, "The Heron")
+  expect offered_after_reload(tab, "1.3.1", "heron") == "2.3.1★ 1.2.3 1.2.2 2.2.1"
 }
 
 test "the earlier of two favorites wins a tie, after a reload and in another browser too" {
@@ -87,8 +81,8 @@ test "the earlier of two favorites wins a tie, after a reload and in another bro
   open_file(other, download(tab))
   tab.reload()
   for either in [tab, other] {
-    expect offered_in(either, "1.3.3", "ren") == "1.3.2★ 2.1.1★ 1.3.1 1.2.3"
-    expect offered_in(either, "1.2.3", "ren") == "1.3.2★ 2.1.1★ 1.3.1 1.3.3"
+    expect offered_after_reload(either, "1.3.3", "ren") == "1.3.2★ 2.1.1★ 1.3.1 1.2.3"
+    expect offered_after_reload(either, "1.2.3", "ren") == "1.3.2★ 2.1.1★ 1.3.1 1.3.3"
   }
 }
 
@@ -109,11 +103,11 @@ test "a star is no change to a script, and stays with a panel that one renumbers
   tab = open_starring("Ren", ["1.2.1"])
   for label in ["Script", "Fill with a chapter", "Chapter 1"] { tab.click(label) }
   expect tab.is_visible("Nothing would change.")
-  text = tab.value(field).replace("\n1.2.1 ", "\n1.1.4 ")
-  tab.type(field, "")
-  tab.paste(field, text)
+  text = tab.value(script_field).replace("\n1.2.1 ", "\n1.1.4 ")
+  tab.type(script_field, "")
+  tab.paste(script_field, text)
   for label in ["Preview", "Take it in"] { tab.click(label) }
-  expect offered_in(tab, "1.4.2", "ren") == "1.1.4★ 2.4.1 2.2.2 1.1.2"
+  expect offered_after_reload(tab, "1.4.2", "ren") == "1.1.4★ 2.4.1 2.2.2 1.1.2"
 }
 
 test "a form that moves and renumbers a panel keeps a star that another tab has just set" {
@@ -122,19 +116,19 @@ test "a form that moves and renumbers a panel keeps a star that another tab has 
   first.click("Edit panel")
   first.type("Page", "9")
   first.type("Scene", "fire")
-  second.click(ren_star)
+  press_star(second, "Ren")
   first.click("Save")
-  expect offered_in(second, "1.4.2", "ren") == "1.9.1★ 2.4.1 2.2.2 1.1.2"
+  expect offered_after_reload(second, "1.4.2", "ren") == "1.9.1★ 2.4.1 2.2.2 1.1.2"
 }
 
 test "a favorite whose art is wrong is on the sheet, but isn't offered until it's redrawn" {
   set_time_limit(2m)
   tab = open_starring("Ren", ["1.4.3"])
-  expect offered_in(tab, "1.4.2", "ren") == "2.4.1 2.2.2 1.1.2 1.1.3"
+  expect offered_after_reload(tab, "1.4.2", "ren") == "2.4.1 2.2.2 1.1.2 1.1.3"
   expect stars_on_sheet(tab, "ren") == ["1.4.3★"]
   tab.visit("/?screen=contradictions")
   tab.click("Mark as redrawn")
-  expect offered_in(tab, "1.4.2", "ren") == "1.4.3★ 2.4.1 2.2.2 1.1.2"
+  expect offered_after_reload(tab, "1.4.2", "ren") == "1.4.3★ 2.4.1 2.2.2 1.1.2"
 }
 
 test "a thing that's off the list shows no star, and has it again once it's put back" {
@@ -157,7 +151,7 @@ test "a star in a tab that has fallen behind does what it showed, unless the art
   other.click(each(ren_star, "Back to pencil"))
   saved = other.stored(:unsent, "series") else panic("it has been changed")
   tab.store(:unsent, "series", saved, is_heard: false)
-  tab.click(ren_star)
+  press_star(tab, "Ren")
   expect tab.stored(:unsent, "series") == saved
 }
 

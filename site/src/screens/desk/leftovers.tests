@@ -1,7 +1,7 @@
 // What's taken off an inked panel's list, but is still in its art.
 import test_tabs { BrowserTab, css, open_tab }
 import ../../forms/panel_steps { list, unlist }
-import ../../steps { download, open_file }
+import ../../steps { count_flagged, download, open_file, read_card }
 
 with test_tabs
 
@@ -18,8 +18,6 @@ fn put_back(tab: BrowserTab, name: Str) {
   list(tab, name)
   tab.click("Save")
 }
-
-fn count_flagged(tab: BrowserTab) -> Text { tab.texts(css("nav .badge")).join("") }
 
 fn open_with_iwao_left_over() -> BrowserTab {
   tab = open_tab("/?panel=2.4.3")
@@ -58,7 +56,7 @@ test "deleting him under Cast takes him out of the art too" {
 fn bridge_links(tab: BrowserTab) -> (List<Text>, List<Text>) {
   tab.visit("/?panel=1.2.1")
   next = tab.texts(css(".after [data-thing=bridge] .place"))
-  (tab.texts(css("[data-card=bridge] .references .place")), next)
+  (read_card(tab, "bridge", ".references .place"), next)
 }
 
 test "a room that's left over is no appearance and no reference, until it's put back" {

@@ -4,13 +4,13 @@ import ./script { open_previewing }
 
 with test_tabs
 
-fn read(tab: BrowserTab, part: Str) -> List<Text> { tab.texts(css(".outcome .{part} p")) }
+fn read_preview(tab: BrowserTab, part: Str) -> List<Text> { tab.texts(css(".outcome .{part} p")) }
 
 test "a new panel is shown in full, with the giver that's been worked out" {
   tab = open_previewing(cases.road_north)
-  expect read(tab, "scenes")
+  expect read_preview(tab, "scenes")
     == ["The road north New", "When: Two days later", "Happens: last in the story"]
-  expect read(tab, "panels") == [
+  expect read_preview(tab, "panels") == [
     "3.1.1 New",
     "What happens: Ren takes the lantern.",
     "Scene: The road north, first",
@@ -25,18 +25,18 @@ test "a new panel is shown in full, with the giver that's been worked out" {
 
 test "a flashback's preview names its new state, and the art that it would spoil" {
   tab = open_previewing(cases.the_roof)
-  expect read(tab, "states") == ["Ren: Cheek “grazed”"]
-  expect read(tab, "scenes") == ["The roof New", "Happens: just before “The last lesson”"]
+  expect read_preview(tab, "states") == ["Ren: Cheek “grazed”"]
+  expect read_preview(tab, "scenes") == ["The roof New", "Happens: just before “The last lesson”"]
   expect tab.texts(css(".appearing b"))
     == ["1.1.2 · Ren", "1.1.3 · Ren", "1.2.1 · Ren", "2.2.2 · Ren"]
-  expect read(tab, "appearing")[1]
+  expect read_preview(tab, "appearing")[1]
     == "Inked differently from the story: The art has “Cheek unmarked”, but the story calls for “Cheek grazed”."
-  expect read(tab, "going").is_empty()
+  expect read_preview(tab, "going").is_empty()
 }
 
 test "a revised panel shows what it was, and what would be dropped" {
   tab = open_previewing(cases.the_river)
-  expect read(tab, "dropped") == ["1.3.2", "Drops: Willow Bridge: Railing broken"]
+  expect read_preview(tab, "dropped") == ["1.3.2", "Drops: Willow Bridge: Railing broken"]
   expect tab.texts(css(".panels del"))
     == ["Ren is thrown against the railing.", "Ren, Willow Bridge"]
   expect tab.texts(css(".appearing :is(b, .muted)")) == [
@@ -59,17 +59,17 @@ test "dropped ends and handovers are named, as are moves and the contradictions 
     2.3.3 Mio mends the lantern.
     Was: 2.3.3
     """)
-  expect read(tab, "dropped") == [
+  expect read_preview(tab, "dropped") == [
     "2.2.4, which was 2.2.3",
     "Drops: Master Iwao: Robe sooty · Dies",
     "2.3.3",
     "Drops: Moon lantern: Paper patched · From Ren to Mio",
   ]
   expect tab.texts(css(".going b")) == ["2.3.3 · Moon lantern", "2.4.3 · Master Iwao"]
-  expect read(tab, "scenes") == [
+  expect read_preview(tab, "scenes") == [
     "The fire Altered",
     "When: Three years ago, that night (nothing)",
     "Happens: just before “The last lesson”",
   ]
-  expect read(tab, "panels").has("Scene: The shrine steps The fire, straight after 2.2.4")
+  expect read_preview(tab, "panels").has("Scene: The shrine steps The fire, straight after 2.2.4")
 }

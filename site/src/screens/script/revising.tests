@@ -3,9 +3,7 @@ import test_tabs { BrowserTab, css, open_tab }
 import ../../rules/edits
 import ../../rules/series { Series }
 import ../../sample/sample
-import ../../steps { saved_series }
-import ./script { field }
-import ./taking_in { card, count_flagged }
+import ../../steps { count_flagged, go_to, read_card, saved_series, script_field }
 
 with test_tabs
 
@@ -23,10 +21,10 @@ test "a chapter's own script changes nothing, and is no step to undo" {
   set_time_limit(2m)
   tab = open_tab("/?screen=script")
   fill(tab, 2)
-  expect tab.value(field).contains("Paper = patched\n- Moon lantern: from Ren to Mio\n")
+  expect tab.value(script_field).contains("Paper = patched\n- Moon lantern: from Ren to Mio\n")
   expect tab.is_visible("Nothing would change.")
   tab.click("Take it in")
-  expect tab.value(field) == "" and tab.is_disabled("Undo")
+  expect tab.value(script_field) == "" and tab.is_disabled("Undo")
 }
 
 test "so it is with awkward names and words, once they've been through the box" {
@@ -40,7 +38,7 @@ test "so it is with awkward names and words, once they've been through the box" 
   for chapter in [1, 2] {
     fill(tab, chapter)
     expect tab.is_visible("Nothing would change.")
-    tab.paste(field, "\n")
+    tab.paste(script_field, "\n")
     tab.click("Preview")
     expect tab.is_visible("Nothing would change.")
     tab.click("Take it in")
@@ -52,11 +50,11 @@ test "a panel goes into the middle of a page by editing text" {
   set_time_limit(2m)
   tab = open_tab("/?screen=script")
   fill(tab, 1)
-  text = tab.value(field)
+  text = tab.value(script_field)
     .replace("1.2.3 One", "1.2.4 One")
     .replace("1.2.2 Someone", "1.2.2 A plank creaks.\nWith: Willow Bridge\n1.2.3 Someone")
-  tab.type(field, "")
-  tab.paste(field, text)
+  tab.type(script_field, "")
+  tab.paste(script_field, text)
   tab.click("Preview")
   expect tab.texts(css(".outcome b"))
     == ["1.2.2", "1.2.3, which was 1.2.2", "1.2.4, which was 1.2.3"]
@@ -67,8 +65,10 @@ test "a panel goes into the middle of a page by editing text" {
       .filter(it => not it.is_inked())
       .map(it => it.place.short())
     == ["1.2.2"]
-  expect card(tab, "1.2.2", "bridge", ".references .place") == ["1.2.1", "1.2.3", "1.2.4", "1.3.1"]
-  expect card(tab, "1.3.3", "ren", "li:first-child :is(.fact, .since)")
+  go_to(tab, "1.2.2")
+  expect read_card(tab, "bridge", ".references .place") == ["1.2.1", "1.2.3", "1.2.4", "1.3.1"]
+  go_to(tab, "1.3.3")
+  expect read_card(tab, "ren", "li:first-child :is(.fact, .since)")
     == ["Left sleeve torn", "since 1.2.4"]
   expect count_flagged(tab) == "3"
 }
@@ -77,15 +77,15 @@ test "it only asks before replacing text that's been typed, and remembers that a
   set_time_limit(2m)
   tab = open_tab("/?screen=script")
   for chapter in [1, 2] { fill(tab, chapter) }
-  expect tab.value(field).starts_with("Scene: Needle and thread")
-  tab.type(field, "Scene: Mine")
+  expect tab.value(script_field).starts_with("Scene: Needle and thread")
+  tab.type(script_field, "Scene: Mine")
   tab.reload()
   fill(tab, 1)
   tab.click("Cancel")
-  expect tab.value(field) == "Scene: Mine"
+  expect tab.value(script_field) == "Scene: Mine"
   fill(tab, 1)
   tab.click("Replace")
-  expect tab.value(field).starts_with("Scene: Setting out")
+  expect tab.value(script_field).starts_with("Scene: Setting out")
 }
 
 test "it asks in a tab that slept through the typing, too" {
@@ -94,16 +94,16 @@ test "it asks in a tab that slept through the typing, too" {
   tab.store(:unsent, "script", `{"text":"Scene: Mine","is_typed":true}`, is_heard: false)
   fill(tab, 1)
   tab.click("Cancel")
-  expect tab.value(field) == "Scene: Mine"
+  expect tab.value(script_field) == "Scene: Mine"
 }
 
 test "the box can be typed in and filled while there's no room to save it" {
   set_time_limit(2m)
   tab = open_tab("/?screen=script")
-  tab.type(field, "Scene: Saved")
+  tab.type(script_field, "Scene: Saved")
   tab.set_storage_full(true)
-  tab.type(field, "Scene: Not saved")
-  expect tab.value(field) == "Scene: Not saved"
+  tab.type(script_field, "Scene: Not saved")
+  expect tab.value(script_field) == "Scene: Not saved"
   fill(tab, 1)
   tab.click("Replace")
   expect tab.is_visible("Nothing would change.")
@@ -113,7 +113,7 @@ test "a series with no panels has no chapter to offer, and takes a script" {
   set_time_limit(2m)
   tab = open_with(Series { title: "Blank" })
   expect not tab.is_visible("Fill with a chapter") and tab.is_visible("How to write a script")
-  tab.type(field, "Scene: Dawn\n1.1.1")
+  tab.type(script_field, "Scene: Dawn\n1.1.1")
   for label in ["Preview", "Take it in"] { tab.click(label) }
   expect tab.is_visible("Fill with a chapter")
 }

@@ -1,13 +1,12 @@
 import test_tabs { BrowserTab, css, open_tab }
 import ../../rules/script/cases
+import ../../steps { script_field }
 
 with test_tabs
 
-pub const field = "Your script"
-
 pub fn open_previewing(text: Str) -> BrowserTab {
   tab = open_tab("/?screen=script")
-  tab.type(field, text)
+  tab.type(script_field, text)
   tab.click("Preview")
   tab
 }
@@ -19,7 +18,7 @@ test "mistakes are listed by line, and a reload keeps the text and leaves the se
   expect tab.texts(css(".mistakes li"))[0] == "Line 3: Nothing under Cast is called “Moi”."
   expect tab.is_disabled("Take it in")
   tab.reload()
-  expect tab.value(field) == cases.five_mistakes and tab.texts(css(".mistakes b")) == lines
+  expect tab.value(script_field) == cases.five_mistakes and tab.texts(css(".mistakes b")) == lines
   expect tab.stored(:unsent, "series") is none
 }
 
@@ -28,16 +27,17 @@ test "the text outlasts a visit to Cast, and is then read afresh" {
   for label in ["Cast", "New character"] { tab.click(label) }
   tab.type("Name", "Moi")
   for label in ["Save", "Script"] { tab.click(label) }
-  expect tab.value(field) == cases.five_mistakes
+  expect tab.value(script_field) == cases.five_mistakes
   expect tab.texts(css(".mistakes b")) == ["Line 4:", "Line 5:", "Line 7:", "Line 8:"]
 }
 
 test "every tab has the same text, even if it was only changed by Enter or Tab" {
   (first, second) = (open_tab("/?screen=script"), open_tab("/?screen=script"))
-  first.type(field, "  Scene: A")
-  expect second.value(field) == "  Scene: A"
-  second.press_in(field, each("enter", "tab"))
-  expect first.value(field) != "  Scene: A" and first.value(field) == second.value(field)
+  first.type(script_field, "  Scene: A")
+  expect second.value(script_field) == "  Scene: A"
+  second.press_in(script_field, each("enter", "tab"))
+  expect first.value(script_field) != "  Scene: A"
+    and first.value(script_field) == second.value(script_field)
 }
 
 test "each faulty line is marked whole, however many mistakes it has" {

@@ -1,23 +1,16 @@
 import test_tabs { BrowserTab, css, open_tab }
 import ../../rules/script/cases
-import ./script { field, open_previewing }
+import ../../steps { count_flagged, go_to, read_card, script_field }
+import ./script { open_previewing }
 
 with test_tabs
 
 const retaken = "The series had changed, so nothing was taken in. This is a fresh preview."
 
-pub fn count_flagged(tab: BrowserTab) -> Text { tab.texts(css("nav .badge")).join("") }
-
-pub fn card(tab: BrowserTab, panel: Str, thing: Str, part: Str) -> List<Text> {
-  tab.click("Pages")
-  tab.click(css(".thumbnail", showing: panel))
-  tab.texts(css("[data-card={thing}] {part}"))
-}
-
 fn open_having_taken_in(text: Str) -> BrowserTab {
   tab = open_previewing(text)
   tab.click("Take it in")
-  expect tab.value(field) == "" and tab.is_disabled("Take it in")
+  expect tab.value(script_field) == "" and tab.is_disabled("Take it in")
   tab
 }
 
@@ -25,12 +18,13 @@ test "a new scene goes last, and its panel gets its checklist and references" {
   set_time_limit(2m)
   tab = open_having_taken_in(cases.road_north)
   tab.reload()
-  expect tab.value(field) == ""
+  expect tab.value(script_field) == ""
   tab.click("Story")
   expect tab.texts(css(".scene:last-child :is(.rubric, h2, .events small)"))
     == ["Two days later", "The road north", "Ren: Cheek scarred", "Moon lantern: To Ren"]
-  expect card(tab, "3.1.1", "ren", ".fact") == ["Left sleeve patched", "Cheek scarred"]
-  expect tab.texts(css("[data-card=mio] .references .place")) == ["2.1.2", "2.1.1", "1.1.2"]
+  go_to(tab, "3.1.1")
+  expect read_card(tab, "ren", ".fact") == ["Left sleeve patched", "Cheek scarred"]
+  expect read_card(tab, "mio", ".references .place") == ["2.1.2", "2.1.1", "1.1.2"]
   tab.click("Change Moon lantern here")
   expect (tab.value("From"), tab.value("To"), count_flagged(tab)) == ("mio", "ren", "3")
 }
@@ -38,7 +32,8 @@ test "a new scene goes last, and its panel gets its checklist and references" {
 test "a scene that's put before another is a flashback" {
   set_time_limit(2m)
   tab = open_having_taken_in(cases.left_behind)
-  expect card(tab, "3.1.2", "sword", ".not-yet")
+  go_to(tab, "3.1.2")
+  expect read_card(tab, "sword", ".not-yet")
     == ["Not held by Mio yet. The reader saw that in 3.1.1, but it happens later."]
   expect count_flagged(tab) == "3"
 }
@@ -47,8 +42,10 @@ test "one Undo takes away the panel, the scene and the state" {
   set_time_limit(2m)
   tab = open_having_taken_in(cases.the_roof)
   expect count_flagged(tab) == "7"
-  expect card(tab, "2.4.2", "ren", ".fact")[1] == "Cheek unmarked"
-  expect card(tab, "1.4.2", "ren", "li:nth-child(2) :is(.fact, .since)")
+  go_to(tab, "2.4.2")
+  expect read_card(tab, "ren", ".fact")[1] == "Cheek unmarked"
+  go_to(tab, "1.4.2")
+  expect read_card(tab, "ren", "li:nth-child(2) :is(.fact, .since)")
     == ["Cheek grazed", "since 3.1.1"]
   tab.click("Undo")
   saved = tab.stored(:unsent, "series") else ""
@@ -61,7 +58,8 @@ test "a revision leaves the art as it was, which is then flagged" {
   set_time_limit(2m)
   tab = open_having_taken_in(cases.the_river)
   expect count_flagged(tab) == "5"
-  expect card(tab, "1.3.2", "bridge", ".problem b") == ["Inked differently from the story."]
+  go_to(tab, "1.3.2")
+  expect read_card(tab, "bridge", ".problem b") == ["Inked differently from the story."]
   expect tab.texts(css("[aria-label=Ren] .problem b")) == ["Still in the inked art."]
   tab.click("Pages")
   expect tab.count(css(".thumbnail")) == 24
@@ -84,7 +82,7 @@ test "so it is in a tab that slept through the other's work, which is kept" {
   set_time_limit(2m)
   tab = open_tab("/?panel=1.4.2")
   for label in ["Left sleeve intact", "Script"] { tab.click(label) }
-  tab.type(field, cases.road_north)
+  tab.type(script_field, cases.road_north)
   tab.click("Preview")
   renamed = (tab.stored(:unsent, "series") else "").replace(`"Mio"`, `"MIO"`)
   tab.store(:unsent, "series", renamed, is_heard: false)
@@ -96,12 +94,12 @@ test "so it is in a tab that slept through the other's work, which is kept" {
   tab.store(:unsent, "script", `{"text":"Scene: Next","is_typed":true}`, is_heard: false)
   tab.click("Take it in")
   expect (tab.stored(:unsent, "series") else "").contains("scarred")
-  expect tab.value(field) == "Scene: Next"
+  expect tab.value(script_field) == "Scene: Next"
 }
 
 test "text that has changed since its preview can't be taken in" {
   tab = open_previewing(cases.road_north)
-  tab.type(field, cases.the_roof)
+  tab.type(script_field, cases.the_roof)
   expect tab.is_disabled("Take it in")
     and tab.is_visible("The text has changed since this preview.")
 }
@@ -111,12 +109,12 @@ test "the text is kept if there's no room to save the series" {
   tab = open_previewing(cases.the_roof)
   tab.set_storage_full(true)
   tab.click("Take it in")
-  expect count_flagged(tab) == "7" and tab.value(field) == cases.the_roof
+  expect count_flagged(tab) == "7" and tab.value(script_field) == cases.the_roof
   tab.set_storage_full(false)
   tab.reload()
   expect count_flagged(tab) == "3"
   tab.click("Take it in")
-  expect count_flagged(tab) == "7" and tab.value(field) == ""
+  expect count_flagged(tab) == "7" and tab.value(script_field) == ""
 }
 
 test "a script goes in after an edit that there was no room to save" {
@@ -127,7 +125,7 @@ test "a script goes in after an edit that there was no room to save" {
   tab.click("Robe clean")
   tab.set_storage_full(false)
   tab.click("Script")
-  tab.type(field, cases.the_roof)
+  tab.type(script_field, cases.the_roof)
   for label in ["Preview", "Take it in"] { tab.click(label) }
   tab.reload()
   expect count_flagged(tab) == "7"
@@ -136,7 +134,7 @@ test "a script goes in after an edit that there was no room to save" {
 test "one script after another makes up ids of its own" {
   set_time_limit(2m)
   tab = open_having_taken_in(cases.the_roof)
-  tab.type(field, cases.road_north.replace("3.1.1", "3.1.2"))
+  tab.type(script_field, cases.road_north.replace("3.1.1", "3.1.2"))
   for label in ["Preview", "Take it in", "Pages"] { tab.click(label) }
   expect tab.texts(css("[aria-label='Chapter 3'] .place")) == ["3.1.1", "3.1.2"]
 }
@@ -146,7 +144,7 @@ test "a script that one tab takes in leaves the other's box and preview too" {
   (tab, other) = (open_previewing(cases.the_roof), open_tab("/?screen=script"))
   expect other.count(css(".outcome section")) == 4
   tab.click("Take it in")
-  expect other.value(field) == "" and other.count(css(".outcome section")) == 0
+  expect other.value(script_field) == "" and other.count(css(".outcome section")) == 0
 }
 
 test "the text stays for as long as what it did is unsaved, though it has nothing more to do" {
@@ -156,5 +154,5 @@ test "the text stays for as long as what it did is unsaved, though it has nothin
   for label in ["Take it in", "Preview"] { tab.click(label) }
   expect tab.is_visible("Nothing would change.")
   tab.click("Take it in")
-  expect tab.value(field) == cases.the_river
+  expect tab.value(script_field) == cases.the_river
 }

@@ -1,8 +1,8 @@
 // What Undo and Redo of a script do to the box.
 import random
 import test_tabs { BrowserTab, open_tab }
-import ../../steps { go_to, rename, rename_in_other_tab, saved_series }
-import ./script { field, open_previewing }
+import ../../steps { go_to, rename, rename_in_other_tab, saved_series, script_field }
+import ./script { open_previewing }
 
 with test_tabs
 
@@ -10,7 +10,7 @@ const road = "Scene: The road north\n3.1.1 Ren walks.\nWith: Ren"
 
 fn state(tab: BrowserTab) -> (Int, Text) {
   tab.click("Script")
-  (saved_series(tab).story().size, tab.value(field))
+  (saved_series(tab).story().size, tab.value(script_field))
 }
 
 fn open_having_taken_in() -> BrowserTab {
@@ -40,7 +40,7 @@ test "Undo puts a script back in the box as typed text, from any screen, and Red
 test "neither touches text that has been typed since" {
   set_time_limit(2m)
   tab = open_having_taken_in()
-  tab.type(field, "Scene: Later")
+  tab.type(script_field, "Scene: Later")
   tab.click("Undo")
   expect state(tab) == (24, "Scene: Later")
   tab.click("Redo")
@@ -66,23 +66,23 @@ test "through any edits, Undos and Redos, the box gets each undone script and lo
     match odds[dice.below(odds.size)] {
       :take_in => {
         script = " scene:  道 {number}\n\n3.1.{number} "
-        tab.type(field, script)
-        done.push(tab.value(field))
+        tab.type(script_field, script)
+        done.push(tab.value(script_field))
         for label in ["Preview", "Take it in"] { tab.click(label) }
         (undone, text, is_typed) = ([], "", false)
       }
       :type_in => {
         (text, is_typed) = ("Scene: {number}", true)
-        tab.type(field, text)
+        tab.type(script_field, text)
       }
       :clear => {
         (text, is_typed) = ("", false)
-        tab.type(field, text)
+        tab.type(script_field, text)
       }
       :fill => {
         for label in ["Fill with a chapter", "Chapter 1"] { tab.click(label) }
         if is_typed { tab.click("Replace") }
-        (text, is_typed) = (tab.value(field), false)
+        (text, is_typed) = (tab.value(script_field), false)
       }
       :other_edit => {
         rename(tab, "{number}")
@@ -105,7 +105,7 @@ test "through any edits, Undos and Redos, the box gets each undone script and lo
       }
     }
 
-    expect tab.value(field) == text
+    expect tab.value(script_field) == text
     expect saved_series(tab).story().size == 24 + done.count(step => step is not none)
   }
 
@@ -118,7 +118,7 @@ test "Redo leaves the text in the box if there's no room to save the series" {
   tab.click("Undo")
   tab.set_storage_full(true)
   tab.click("Redo")
-  expect tab.value(field) == road
+  expect tab.value(script_field) == road
   tab.reload()
   expect state(tab) == (24, road)
 }
