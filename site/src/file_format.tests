@@ -18,7 +18,7 @@ test "a file that's cut just before its cast or its scenes is refused" {
   expect is_refused(tab)
 }
 
-test "one that only has a line break there opens whole" {
+test "a file with a line break just before its cast or its scenes opens whole" {
   set_time_limit(2m)
   tab = open_tab("/")
   file = download(tab)
@@ -109,7 +109,7 @@ test "wherever a file is cut, it opens with all of its cast and panels or change
   check_opening(texts, size)
 }
 
-test "so it is with any line breaks" (breaks: List<Gap>, cut: u16) {
+test "a cut file opens with all of its series or changes nothing, wherever its line breaks are" (breaks: List<Gap>, cut: u16) {
   set_time_limit(6m)
   texts = laid_out(breaks, "\n")
   check_opening(texts, Int(cut) * 37 % texts.join("").size)
@@ -125,7 +125,7 @@ test "any one wrong letter in a scan's line loses no other scan" {
   expect tab.stored_file("pictures/b}")?.text() == "two"
 }
 
-test "a file whose scans come first opens whole too" {
+test "a file whose scans come before its series opens whole" {
   (tab, file) = (open_tab("/?screen=contradictions"), laid_out([], "").join(""))
   open_file(tab, json.sort_keys(file) else panic("it's JSON"))
   expect saved_series(tab) == series_in(file) and tab.stored_file("pictures/a")?.text() == "one"

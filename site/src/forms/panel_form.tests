@@ -129,7 +129,7 @@ test "the form names the changes that would leave with a thing, and Cancel keeps
   expect tab.is_disabled("Undo") and tab.is_visible("Left sleeve torn")
 }
 
-test "it names a handover and a death too, and nothing for a thing that nothing happens to" {
+test "the form names a handover or a death that would leave, and is silent if nothing would" {
   set_time_limit(2m)
   expect dropped(open_without("2.3.3", "Moon lantern")) == ["Moon lantern: Paper patched · To Mio"]
   expect dropped(open_without("2.2.3", "Master Iwao")) == ["Master Iwao: Robe sooty · Dies"]

@@ -47,7 +47,7 @@ test "a series that can't be read is offered through edits and reloads, until it
   expect tab.stored(:unsent, "series") == saved
 }
 
-test "one that's discarded before any edit doesn't come back" {
+test "an unreadable series that's discarded before any edit doesn't come back" {
   tab = open_with_saved(half)
   discard_first(tab)
   tab.click("Mark as inked")
@@ -55,7 +55,7 @@ test "one that's discarded before any edit doesn't come back" {
   expect tab.count(css(".unreadable")) == 0 and tab.is_visible("Back to pencil")
 }
 
-test "one that there's no room to set aside isn't saved over, and discarding it keeps the work" {
+test "an unreadable series stays if there's no room to set it aside, and a discard keeps the work" {
   tab = open_with_saved(half)
   tab.set_storage_full(true)
   tab.click("Mark as inked")
@@ -143,7 +143,7 @@ test "whatever is done, just the unreadable texts that weren't discarded are off
   }
 }
 
-test "many such texts are all kept, each to the byte" {
+test "many unreadable texts are all kept, each to the byte" {
   set_time_limit(2m)
   tab = open_tab("/?screen=contradictions")
   texts = List.filled_by(12, number => "\u{feff} 月\r\n\u{0}{number}\n") + [Text("")]

@@ -1,6 +1,6 @@
 import ./tales { changing, handing, inked, lamp, mio, panel, ren, things }
 
-test "a story that agrees with itself has none" {
+test "a story that agrees with itself has no contradictions" {
   story = [
     inked(panel(9)),
     inked(changing(1, "sleeve", "torn"), sleeve: "torn"),
@@ -12,19 +12,19 @@ test "a story that agrees with itself has none" {
   expect in_story([], []).is_empty()
 }
 
-test "a flashback that was inked with later damage" {
+test "a flashback that was inked with later damage is flagged" {
   story = [inked(panel(9), sleeve: "torn"), changing(1, "sleeve", "torn")]
   (drawn, due) = (Look { states: ["torn", "clear"] }, Look { states: ["whole", "clear"] })
   expect in_story(story, things())
     == [Contradiction { at: 0, thing: "ren", problem: :misdrawn(drawn, due) }]
 }
 
-test "a prop that was inked in the wrong hands" {
+test "a prop that was inked in the wrong hands is flagged" {
   story = [handing(1, "ren", "mio"), inked(panel(2))]
   expect problems(story, 1, lamp()) is [:misdrawn(_, _)]
 }
 
-test "a thing that the inked art has no record of" {
+test "a thing that the inked art has no record of is flagged" {
   expect problems([Panel { ..panel(1), inked: Map<Id, Look>() }], 0, mio()) == [:left_out]
 }
 
@@ -34,7 +34,7 @@ test "a prop can't be given away twice, or picked up while it's held" {
   expect problems(story, 2, lamp()) == [:wrong_giver(none, "mio")]
 }
 
-test "a repair that comes before the damage" {
+test "a repair that comes before the damage is flagged" {
   story = [changing(2, "sleeve", "whole"), changing(1, "sleeve", "torn")]
   expect problems(story, 0, ren()) == [:no_change("sleeve")]
   expect problems(story, 1, ren()).is_empty()

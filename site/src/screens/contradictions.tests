@@ -24,7 +24,7 @@ test "the desk flags a contradiction on the thing that it's about" {
   expect tab.count(css(".problem")) == 1
 }
 
-test "all three can be put right from the list" {
+test "the sample's three contradictions can be put right from the list" {
   tab = open_tab("/?screen=contradictions")
   tab.click("Mark as redrawn")
   tab.click("Edit the change")

@@ -1,4 +1,4 @@
-// The scripts of the ticket's cases, and the steps that their tests share.
+// Scripts for the sample, and the steps that their tests share.
 import ../series { Panel, Series }
 import ./proposal { Proposal, propose }
 

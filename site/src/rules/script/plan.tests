@@ -36,7 +36,7 @@ test "a panel joins straight after the one that's printed last before it, or fir
   expect pages(each(drafts, drafts.reversed())) == [[1, 6, 7, 8, 2, 3, 5], [4], []]
 }
 
-test "it goes by the scenes and places that the panels end up with" {
+test "where a panel joins goes by the scenes and places that the panels end up with" {
   expect pages([joining("a", 7), joining("b", 6)]) == [[2, 7], [4, 6], []]
   expect pages([joining("a", 3), renumbered("a", 2, 9)]) == [[3, 6, 9], [4], []]
 }

@@ -1,5 +1,5 @@
 // Draws scripts for an edited sample, and compares what they propose with a plain reading of the
-// ticket's words.
+// rules that README.md gives for them.
 import ../../sample/sample
 import ../contradictions { in_story }
 import ../model { Step, apply, pick }
@@ -185,7 +185,7 @@ fn check_summary(made: Proposal) {
     == made.before.scenes.filter(it => untold.any(kept => kept.id == it.id)).map(it => it.heading())
 }
 
-test "any script does just what the ticket says, and its summary tells of all that" (
+test "any script does just what a plain model does, and its summary tells of all that" (
   steps: List<Step>,
   blocks: List<Block>,
 ) {

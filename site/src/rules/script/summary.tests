@@ -30,7 +30,7 @@ test "a contradiction goes when it's put right, and not when its panel is renumb
   expect summary.panels.map(it => it.now.panel.place.short()) == ["2.3.3", "2.5.1"]
 }
 
-test "the same script spoils nothing once the panel is back in pencil" {
+test "a script spoils no art in a panel that's back in pencil" {
   expect of_sample(cases.the_river).appearing.size == 2
   var series = sample.series()
   edits.return_to_pencil(edit series, "1.3.2")

@@ -64,7 +64,7 @@ test "awkward names, a shared title and a dragged panel all come back unchanged"
   expect chapter_script(series, 2).contains("Scene: \"Two strays\" #2\nWhen: That night")
 }
 
-test "so does a handover that deleted characters have left from nobody to nobody" {
+test "a handover that deleted characters have left from nobody to nobody comes back unchanged" {
   var series = sample.series()
   for id in ["ren", "mio"] { cast_edits.remove_thing(edit series, id) }
   expect chapter_script(series, 2).contains("- Moon lantern: from nobody to nobody")

@@ -54,7 +54,7 @@ test "a link to a panel that has gone says so" {
   expect heading(open_tab("/?panel=gone")) == "That panel isn't in this series"
 }
 
-test "the next appearance follows the chosen order too" {
+test "the next appearance follows the chosen order" {
   tab = open_tab("/?panel=1.3.3")
   expect tab.texts(css(".after .place")) == ["2.1.1"]
   tab.click("Reading order")

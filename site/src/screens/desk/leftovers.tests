@@ -36,7 +36,7 @@ test "a dead man who's taken off the list is flagged on the desk until he's pain
   expect count_flagged(tab) == "2" and tab.count(css(".problem")) == 0
 }
 
-test "he's listed under Contradictions too, and marking him as redrawn leaves the rest" {
+test "what's left over is listed under Contradictions, and marking it as redrawn leaves the rest" {
   tab = open_with_iwao_left_over()
   tab.visit("/?screen=contradictions")
   expect tab.texts(css("li:last-child :is(.rubric, h2, button)"))
@@ -45,7 +45,7 @@ test "he's listed under Contradictions too, and marking him as redrawn leaves th
   expect tab.texts(css("li .place")) == ["1.4.3", "2.3.3"]
 }
 
-test "deleting him under Cast takes him out of the art too" {
+test "deleting a leftover character under Cast takes him out of the art" {
   tab = open_with_iwao_left_over()
   tab.visit("/?screen=cast&thing=iwao")
   for label in ["Edit", "Delete character"] { tab.click(label) }

@@ -27,7 +27,7 @@ test "a chapter's own script changes nothing, and is no step to undo" {
   expect tab.value(script_field) == "" and tab.is_disabled("Undo")
 }
 
-test "so it is with awkward names and words, once they've been through the box" {
+test "a chapter's own script with awkward words changes nothing, once it's been through the box" {
   set_time_limit(2m)
   var awkward = sample.series()
   (awkward.things[1].name, awkward.things[3].name) = (`Mio, "the fox": a = b`, "nobody")
@@ -73,7 +73,7 @@ test "a panel goes into the middle of a page by editing text" {
   expect count_flagged(tab) == "3"
 }
 
-test "it only asks before replacing text that's been typed, and remembers that after a reload" {
+test "filling the box only asks before replacing typed text, which it still knows after a reload" {
   set_time_limit(2m)
   tab = open_tab("/?screen=script")
   for chapter in [1, 2] { fill(tab, chapter) }
@@ -88,7 +88,7 @@ test "it only asks before replacing text that's been typed, and remembers that a
   expect tab.value(script_field).starts_with("Scene: Setting out")
 }
 
-test "it asks in a tab that slept through the typing, too" {
+test "filling the box asks first in a tab that slept through another's typing" {
   set_time_limit(2m)
   tab = open_tab("/?screen=script")
   tab.store(:unsent, "script", `{"text":"Scene: Mine","is_typed":true}`, is_heard: false)

@@ -78,7 +78,7 @@ test "a preview that another tab has overtaken is shown afresh, even after a dou
   expect other.is_visible("The river runs on.") and count_flagged(other) == "3"
 }
 
-test "so it is in a tab that slept through the other's work, which is kept" {
+test "a tab that slept through another's work keeps that, and shows its preview afresh" {
   set_time_limit(2m)
   tab = open_tab("/?panel=1.4.2")
   for label in ["Left sleeve intact", "Script"] { tab.click(label) }

@@ -37,7 +37,7 @@ test "Undo puts a script back in the box as typed text, from any screen, and Red
   expect tab.is_visible("Replace your text with chapter 1?")
 }
 
-test "neither touches text that has been typed since" {
+test "neither Undo nor Redo touches text that has been typed since the script went in" {
   set_time_limit(2m)
   tab = open_having_taken_in()
   tab.type(script_field, "Scene: Later")
