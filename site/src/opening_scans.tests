@@ -3,7 +3,7 @@ import json
 import test_tabs { BrowserTab, css, open_tab }
 import ./pictures { Packed }
 import ./rules/series { Panel, Place, Scene, Series }
-import ./steps { choose_scan, download, open_file, saved_series, series_in }
+import ./steps { choose_scan, download, go_to, open_file, saved_series, series_in }
 
 with test_tabs
 
@@ -140,4 +140,17 @@ test "whatever files are opened, each has its own scans, and Undo gives back the
       expect saved_series(tab) == before and stored_scans(tab) == scans_before
     }
   }
+}
+
+test "a file's scan that isn't an image is left out with a warning, and its panel keeps a sketch" {
+  set_time_limit(2m)
+  (backup, other) = (with_backup().1, open_tab("/", browser: "studio"))
+  open_file(other, backup.replace("image/png", "text/html"))
+  expect saved_series(other).story().size == 24
+  expect other.is_visible("1 scan couldn't be restored from the file.")
+  go_to(other, "1.4.2")
+  expect other.count(css("figure .frame img")) == 0
+    and other.count(css("figure .frame svg.art")) == 1
+  other.click("Zoom")
+  expect other.is_visible("This browser doesn't have the scan.")
 }

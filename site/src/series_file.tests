@@ -1,5 +1,7 @@
 import test_tabs { css, open_tab, role }
-import ./steps { choose_file, open_file, pick, rename, rename_in_other_tab, start_afresh }
+import ./steps {
+  choose_file, download_as, open_file, pick, rename, rename_in_other_tab, start_afresh,
+}
 
 with test_tabs
 
@@ -68,7 +70,7 @@ test "a series can be begun from nothing" {
 test "a file only replaces another tab's work after a question that's asked since that work" {
   set_time_limit(3m)
   tab = open_tab("/?panel=1.4.2")
-  file = steps.download(tab).replace("The Moon Lantern", "From the file")
+  file = download_as(tab, "From the file")
   tab.click("Robe clean")
   is_frozen = each(true, false)
   choose_file(tab, file)

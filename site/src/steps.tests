@@ -40,6 +40,9 @@ pub fn press_star(tab: BrowserTab, name: Str) { tab.click("Favorite drawing of {
 // The number of contradictions in the bar, which is blank if there are none.
 pub fn count_flagged(tab: BrowserTab) -> Text { tab.texts(css("nav .badge")).join(" ") }
 
+// The warnings of what this tab shows and hasn't saved.
+pub fn unsaved_warnings(tab: BrowserTab) -> Text { tab.texts(css(".unsaved")).join(" ") }
+
 pub fn shown_title(tab: BrowserTab) -> Text { tab.texts(css("header .title")).join(" ") }
 
 // What a reload would show.
@@ -73,6 +76,11 @@ pub fn series_in(file: Str) -> Series { json.parse(file).at("series").decode<Ser
 
 pub fn download(tab: BrowserTab) -> Text {
   downloaded(tab, () => pick(tab, "Download this series"))
+}
+
+// The file of this tab's series, under another title.
+pub fn download_as(tab: BrowserTab, title: Str) -> Text {
+  download(tab).replace(shown_title(tab), title)
 }
 
 // Adds a scan to the centered panel.

@@ -1,5 +1,5 @@
 import test_tabs { BrowserTab, css, open_tab }
-import ./steps { count_flagged, read_card, rename_in_other_tab }
+import ./steps { count_flagged, press_star, read_card, rename_in_other_tab, saved_series, stars_in }
 
 with test_tabs
 
@@ -111,4 +111,12 @@ test "no two presses in a tab that has fallen behind erase another's work" {
 
     expect (tab.stored(:unsent, "series") else "").contains("Volume one")
   }
+}
+
+test "Undo goes back 100 steps, and no further" {
+  set_time_limit(4m)
+  tab = open_tab("/?panel=1.2.1")
+  for _ in 0..101 { press_star(tab, "Ren") }
+  for _ in 0..100 { tab.click("Undo") }
+  expect tab.is_disabled("Undo") and stars_in(saved_series(tab)) == ["1.2.1 ren"]
 }

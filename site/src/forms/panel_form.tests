@@ -1,7 +1,7 @@
 import test_tabs { BrowserTab, css, open_tab, role }
 import ../rules/series { Series }
 import ../sample/sample
-import ../steps { count_flagged, read_card, saved_series }
+import ../steps { count_flagged, go_to, read_card, saved_series }
 import ./panel_steps { list, unlist }
 
 with test_tabs
@@ -174,4 +174,18 @@ test "whatever is taken out of a panel, the form names just what the saved story
       tab.click("Undo")
     }
   }
+}
+
+test "a form that takes one thing out is saved beside another tab's change to a thing that stays" {
+  set_time_limit(2m)
+  (first, second) = (open_without("1.2.3", "Ren"), open_tab("/?panel=1.2.3"))
+  second.click("Change Gray sword here")
+  second.type("Blade", "chipped")
+  second.click("Save")
+  first.click("Save")
+  expect first.count(css("dialog")) == 0
+    and read_card(first, "sword", ".fact")[0] == "Blade chipped"
+  expect first.texts(css("[aria-label=Ren] .problem b")) == ["Still in the inked art."]
+  go_to(first, "1.3.2")
+  expect read_card(first, "ren", ".fact") == ["Left sleeve intact", "Cheek unmarked"]
 }

@@ -31,6 +31,7 @@ test "blank and repeated names are refused" {
   expect tab.is_visible("Give each detail a name of its own.")
   tab.type("Detail", "Gate")
   tab.click("Add a state")
+  expect tab.value(css(".state:nth-of-type(3) select")) == "tear"
   tab.type("Can be", "Intact")
   tab.click("Save")
   expect tab.is_visible("Give each state of “Gate” a name of its own.")

@@ -1,5 +1,6 @@
 import test_tabs { BrowserTab, css, open_tab, wait }
-import ../steps { pick, start_afresh }
+import ../sample/sample
+import ../steps { pick, press_star, saved_series, stars_in, start_afresh, unsaved_warnings }
 
 with test_tabs
 
@@ -153,4 +154,22 @@ test "many unreadable texts are all kept, each to the byte" {
   }
 
   expect offered(tab).sorted() == texts.sorted()
+}
+
+test "a tab with unsaved edits goes on from the sample if what's saved can't be read, and keeps that" {
+  set_time_limit(2m)
+  tab = open_tab("/?panel=1.2.1")
+  press_star(tab, "Moon lantern")
+  tab.set_storage_full(true)
+  press_star(tab, "Ren")
+  tab.set_storage_full(false)
+  tab.store(:unsent, "series", "[1]")
+  expect tab.count(css(".unsaved")) == 1 and tab.count(css(".unreadable")) == 1
+  tab.click("Go on from the saved series")
+  expect saved_series(tab) == sample.series()
+    and tab.count(css("[data-card] [aria-pressed=true]")) == 0
+  press_star(tab, "Willow Bridge")
+  tab.reload()
+  expect stars_in(saved_series(tab)) == ["1.2.1 bridge"]
+  expect unsaved_warnings(tab) == "" and offered(tab) == ["[1]"]
 }

@@ -3,16 +3,14 @@ import random
 import test_tabs { BrowserTab, css, open_tab, wait }
 import ../screens/script/box { Contents }
 import ../steps {
-  downloaded, go_to, press_star, rename, rename_in_other_tab, saved_series, script_field, series_in,
-  shown_title, stars_in,
+  download_as, downloaded, go_to, open_file, press_star, rename, rename_in_other_tab, saved_series,
+  script_field, series_in, shown_title, stars_in, unsaved_warnings,
 }
 
 with test_tabs
 
 const download = "Download this tab's series"
 const go_on = "Go on from the saved series"
-
-fn warnings(tab: BrowserTab) -> Text { tab.texts(css(".unsaved")).join(" ") }
 
 test "a tab warns for as long as there's no room, and then its next edit saves everything" {
   set_time_limit(2m)
@@ -21,14 +19,14 @@ test "a tab warns for as long as there's no room, and then its next edit saves e
   for (panel, name) in [("1.2.1", "Ren"), ("1.2.2", "The Heron")] {
     go_to(tab, panel)
     press_star(tab, name)
-    expect warnings(tab).contains("edits aren't saved")
+    expect unsaved_warnings(tab).contains("edits aren't saved")
     expect tab.count(css("[role=alert] button")) == 0
   }
 
   tab.set_storage_full(false)
   go_to(tab, "1.2.3")
   press_star(tab, "Ren")
-  expect warnings(tab) == ""
+  expect unsaved_warnings(tab) == ""
   tab.reload()
   expect stars_in(saved_series(tab)) == ["1.2.1 ren", "1.2.2 heron", "1.2.3 ren"]
 }
@@ -50,14 +48,14 @@ test "a tab that another has overtaken says so, and can download its edits or dr
   saved = saved_series(second)
   go_to(first, "1.3.2")
   press_star(first, "Ren")
-  expect warnings(first).contains("edits aren't saved, and another tab has saved")
+  expect unsaved_warnings(first).contains("edits aren't saved, and another tab has saved")
   file = downloaded(first, () => first.click(download))
   expect stars_in(series_in(file)) == ["1.2.1 ren", "1.3.2 ren"]
-  expect second.is_visible("Mark as inked") and warnings(second) == ""
+  expect second.is_visible("Mark as inked") and unsaved_warnings(second) == ""
 
   first.click(go_on)
   go_to(first, "1.2.2")
-  expect first.is_visible("Mark as inked") and warnings(first) == ""
+  expect first.is_visible("Mark as inked") and unsaved_warnings(first) == ""
   expect saved_series(first) == saved and first.is_disabled("Undo")
   go_to(first, "1.3.2")
   press_star(first, "Ren")
@@ -134,7 +132,7 @@ test "whatever two tabs do, each shows what's saved or warns, and neither saves 
     for index, tab in tabs {
       expect shown(tab, work) == (behind[index]?.text else kept)
       expect tab.count(css(".unsaved")) == Int(behind[index] is not none)
-      expect warnings(tab).contains("another tab") == (behind[index]?.is_overtaken == true)
+      expect unsaved_warnings(tab).contains("another tab") == (behind[index]?.is_overtaken == true)
     }
   }
 
@@ -150,7 +148,7 @@ test "going on from the saved series needs no room, and works in a tab that was 
   renamed = rename_in_other_tab(tab, "Volume one", is_heard: false)
   press_star(tab, "Ren")
   tab.click(go_on)
-  expect tab.is_visible("Volume one") and warnings(tab) == "" and tab.is_disabled("Undo")
+  expect tab.is_visible("Volume one") and unsaved_warnings(tab) == "" and tab.is_disabled("Undo")
   expect tab.stored(:unsent, "series") == renamed
 }
 
@@ -158,9 +156,9 @@ test "the warning goes if the edit that wasn't saved is undone" {
   tab = open_tab("/?panel=1.4.2")
   tab.set_storage_full(true)
   tab.click("Robe clean")
-  expect warnings(tab) != ""
+  expect unsaved_warnings(tab) != ""
   tab.click("Undo")
-  expect warnings(tab) == ""
+  expect unsaved_warnings(tab) == ""
 }
 
 test "a script that there was no room for is warned of on every screen, and saved by any edit" {
@@ -169,10 +167,10 @@ test "a script that there was no room for is warned of on every screen, and save
   tab.set_storage_full(true)
   tab.type(script_field, "Scene: Mine")
   tab.click("Desk")
-  expect warnings(tab).contains("couldn't store the script")
+  expect unsaved_warnings(tab).contains("couldn't store the script")
   tab.set_storage_full(false)
   tab.click("Robe clean")
-  expect warnings(tab) == "" and saved(tab, :script) == "Scene: Mine"
+  expect unsaved_warnings(tab) == "" and saved(tab, :script) == "Scene: Mine"
 }
 
 test "a script that another tab has overtaken can be downloaded" {
@@ -192,7 +190,7 @@ test "an overtaken tab that takes back its edit follows the other, and can't und
   tab.set_storage_full(false)
   renamed = rename_in_other_tab(tab, "Volume one", is_heard: true)
   tab.click(each("Left sleeve intact", "Undo"))
-  expect tab.is_visible("Volume one") and warnings(tab) == ""
+  expect tab.is_visible("Volume one") and unsaved_warnings(tab) == ""
   expect tab.is_disabled("Undo") and tab.is_disabled("Redo")
   expect tab.stored(:unsent, "series") == renamed
 }
@@ -207,4 +205,37 @@ test "the warning stays in sight down a long screen, and leaves the bar clear" {
   bar = tab.bounding_box(css(".shell > header"))
   expect tab.bounding_box(css("h1")).y < 0.0
   expect tab.bounding_box(css(".unsaved")).y == bar.y + bar.height
+}
+
+test "a file that there's no room for is warned of until Undo, and Redo saves it once there's room" {
+  set_time_limit(2m)
+  tab = open_tab("/")
+  file = download_as(tab, "Volume two")
+  tab.set_storage_full(true)
+  open_file(tab, file)
+  expect shown_title(tab) == "Volume two" and unsaved_warnings(tab).contains("edits aren't saved")
+  tab.click("Undo")
+  expect shown_title(tab) == "The Moon Lantern" and unsaved_warnings(tab) == ""
+  tab.set_storage_full(false)
+  tab.click("Redo")
+  expect shown_title(tab) == "Volume two" and unsaved_warnings(tab) == ""
+  tab.reload()
+  expect shown_title(tab) == "Volume two"
+}
+
+test "a file opens in an overtaken tab, which still warns, and isn't saved over the other's work" {
+  set_time_limit(2m)
+  file = download_as(open_tab("/", browser: "studio"), "Volume two")
+  (first, second) = open_overtaken()
+  theirs = second.stored(:unsent, "series")
+  open_file(first, file)
+  expect shown_title(first) == "Volume two"
+  expect unsaved_warnings(first).contains("another tab has saved")
+  expect shown_title(second) == "The Moon Lantern" and second.is_visible("Mark as inked")
+  expect theirs is not none and second.stored(:unsent, "series") == theirs
+
+  first.click(go_on)
+  go_to(first, "1.2.2")
+  expect shown_title(first) == "The Moon Lantern" and first.is_visible("Mark as inked")
+  expect unsaved_warnings(first) == ""
 }

@@ -156,3 +156,27 @@ test "the text stays for as long as what it did is unsaved, though it has nothin
   tab.click("Take it in")
   expect tab.value(script_field) == cases.the_river
 }
+
+test "a new state is sketched as a tear, whether a form or a script adds it, and is added once" {
+  set_time_limit(2m)
+  tab = open_tab("/?panel=2.1.3")
+  tab.click("Change Ren here")
+  tab.type("Cheek", "Something new…")
+  tab.type("New state", "Muddy")
+  expect tab.value("Sketched as") == "tear"
+  for label in ["Save", "Script"] { tab.click(label) }
+  tab.type(script_field, """
+    Scene: Dawn
+    Before: Needle and thread
+    3.1.1
+    With: Ren
+    - Ren: Cheek = MUDDY
+    - Ren: Left sleeve = soaked
+    """)
+  tab.click("Preview")
+  expect tab.texts(css(".outcome .states p")) == ["Ren: Left sleeve “soaked”"]
+  tab.click("Take it in")
+  go_to(tab, "3.1.1")
+  expect read_card(tab, "ren", ".fact") == ["Left sleeve soaked", "Cheek Muddy"]
+  expect tab.count(css(".problem")) == 0 and tab.count(css(".portrait [data-mark=tear]")) == 2
+}

@@ -1,7 +1,10 @@
 // What Undo and Redo of a script do to the box.
 import random
 import test_tabs { BrowserTab, open_tab }
-import ../../steps { go_to, rename, rename_in_other_tab, saved_series, script_field }
+import ../../steps {
+  download_as, go_to, open_file, press_star, rename, rename_in_other_tab, saved_series,
+  script_field, shown_title, stars_in,
+}
 import ./script { open_previewing }
 
 with test_tabs
@@ -134,5 +137,29 @@ test "a tab that was frozen doesn't put a script over another's typing, or if it
     _ = rename_in_other_tab(tab, "Volume one", is_heard: false)
     tab.click("Undo")
     expect state(tab) == (25, "")
+  }
+}
+
+test "a script stays with its own step, under a star and a file that were added after it" {
+  set_time_limit(2m)
+  (tab, dawn) = (open_tab("/?screen=script"), "Scene: Dawn\n3.1.1 Mio wakes.")
+  file = download_as(tab, "Volume two")
+  tab.type(script_field, dawn)
+  for label in ["Preview", "Take it in"] { tab.click(label) }
+  go_to(tab, "1.2.1")
+  press_star(tab, "Ren")
+  open_file(tab, file)
+  tab.click("Script")
+  for (button, title, panels, stars, text) in [
+    ("Undo", "The Moon Lantern", 25, "1.2.1 ren", ""),
+    ("Undo", "The Moon Lantern", 25, "", ""),
+    ("Undo", "The Moon Lantern", 24, "", dawn),
+    ("Redo", "The Moon Lantern", 25, "", ""),
+    ("Redo", "The Moon Lantern", 25, "1.2.1 ren", ""),
+    ("Redo", "Volume two", 24, "", ""),
+  ] {
+    tab.click(button)
+    expect shown_title(tab) == title and stars_in(saved_series(tab)).join(" ") == stars
+    expect state(tab) == (panels, Text(text))
   }
 }
