@@ -18,8 +18,8 @@ The braid's labels are all as wide as each other
 
 A card's portrait has the look that the story begins with
   file:  screens/desk/thing_card.stet
-  right: look={look_at(studio.story, at, thing)}
-  wrong: look={look_at(studio.story, 0, thing)}
+  right: look={look_at(continuity.story, at, thing)}
+  wrong: look={look_at(continuity.story, 0, thing)}
   tests: screens/desk/checklist.tests
 
 A left sleeve is drawn on the right arm
@@ -30,8 +30,8 @@ A left sleeve is drawn on the right arm
 
 The next appearance ignores the chosen order
   file:  screens/desk/stage.stet
-  right: order.next_appearance(studio.story, by,
-  wrong: order.next_appearance(studio.story, :story,
+  right: order.next_appearance(continuity.story, by,
+  wrong: order.next_appearance(continuity.story, :story,
   tests: screens/desk/desk.tests
 
 A panel that's moved always goes to the end of its scene
@@ -43,15 +43,15 @@ A panel that's moved always goes to the end of its scene
 Every portrait on a sheet has the look that the story ends with
   file:  screens/thing_sheet.stet
   right: look={era.look}
-  wrong: look={history.eras(studio.story, thing).last()?.look else era.look}
+  wrong: look={history.eras(continuity.story, thing).last()?.look else era.look}
   tests: screens/thing_sheet.tests
 
 # The desk.
 
 The previous appearance ignores the chosen order
   file:  screens/desk/stage.stet
-  right: order.previous_appearance(studio.story, by,
-  wrong: order.previous_appearance(studio.story, :story,
+  right: order.previous_appearance(continuity.story, by,
+  wrong: order.previous_appearance(continuity.story, :story,
   tests: screens/desk/desk.tests
 
 A link says how the thing looks here, and not there
@@ -62,8 +62,8 @@ A link says how the thing looks here, and not there
 
 What's had out of shot is a panel behind
   file:  screens/desk/thing_card.stet
-  right: out_of_shot(studio.story, at,
-  wrong: out_of_shot(studio.story, max(at, 1) - 1,
+  right: out_of_shot(continuity.story, at,
+  wrong: out_of_shot(continuity.story, max(at, 1) - 1,
   tests: screens/desk/checklist.tests
 
 A card has the contradictions of every panel
@@ -75,7 +75,7 @@ A card has the contradictions of every panel
 A card has only the first of its contradictions
   file:  screens/desk/thing_card.stet
   right: if found.at == at and found.thing == thing.id
-  wrong: if studio.contradictions.find_where(it => it.at == at and it.thing == thing.id) == index
+  wrong: if continuity.contradictions.find_where(it => it.at == at and it.thing == thing.id) == index
   tests: screens/contradictions.tests
 
 Everyone in a panel is said to die when one does
@@ -104,8 +104,8 @@ A tick that has lapsed is still counted
 
 The desk opens at the first panel to happen that needs inking
   file:  screens/desk/desk.stet
-  right: none => studio.reading_route.first_where(
-  wrong: none => order.route(studio.story, :story).first_where(
+  right: none => continuity.reading_route.first_where(
+  wrong: none => order.route(continuity.story, :story).first_where(
   tests: screens/desk/desk.tests
 
 A prop that will be put down is warned of as held
@@ -118,7 +118,7 @@ A prop that will be put down is warned of as held
 
 The contradictions are listed in story order
   file:  screens/contradictions.stet
-  right: found => studio.story[found.at].place
+  right: found => continuity.story[found.at].place
   wrong: found => found.at
   tests: screens/contradictions.tests
 
@@ -130,14 +130,14 @@ Marking one thing as redrawn inks the whole panel again
 
 Marking as redrawn records the look before the panel's own changes
   file:  parts/redrawn_button.stet
-  right: look_at(studio.story, found.at,
-  wrong: look_at(studio.story, max(found.at, 1) - 1,
+  right: look_at(continuity.story, found.at,
+  wrong: look_at(continuity.story, max(found.at, 1) - 1,
   tests: screens/contradictions.tests
 
 The bar counts the flagged panels, and not the contradictions
   file:  parts/top_bar.stet
-  right: {studio.contradictions.size}
-  wrong: {studio.flagged.size}
+  right: {continuity.contradictions.size}
+  wrong: {continuity.flagged.size}
   tests: screens/contradictions.tests
 
 A dead holder is explained as the prop's own end
@@ -184,8 +184,8 @@ The pages of a chapter run together
 
 The braid picks out the flashbacks by their place in the reading
   file:  parts/braid.stet
-  right: studio.flashbacks.has(at)
-  wrong: studio.flashbacks.has(step)
+  right: continuity.flashbacks.has(at)
+  wrong: continuity.flashbacks.has(step)
   tests: parts/braid.tests
 
 A panel that's dragged stays in its own scene
@@ -228,14 +228,14 @@ A handover that's unticked is saved all the same
 
 A new handover starts from the prop's last holder in the story
   file:  forms/events_form.stet
-  right: holder_after(studio.story[..subject.at],
-  wrong: holder_after(studio.story,
+  right: holder_after(continuity.story[..subject.at],
+  wrong: holder_after(continuity.story,
   tests: forms/events_form.tests
 
 "No change" names the state that the panel changes to
   file:  forms/events_form.stet
-  right: state_after(studio.story[..subject.at],
-  wrong: state_after(studio.story[..subject.at + 1],
+  right: state_after(continuity.story[..subject.at],
+  wrong: state_after(continuity.story[..subject.at + 1],
   tests: forms/events_form.tests
 
 The form for the art opens with the look that's due
@@ -246,8 +246,8 @@ The form for the art opens with the look that's due
 
 "Match the story" leaves out the panel's own changes
   file:  forms/art_form.stet
-  right: look_at(studio.story, subject.at,
-  wrong: look_at(studio.story, max(subject.at, 1) - 1,
+  right: look_at(continuity.story, subject.at,
+  wrong: look_at(continuity.story, max(subject.at, 1) - 1,
   tests: forms/art_form.tests
 
 A panel's form is saved over another tab's
@@ -320,8 +320,8 @@ A link calls a dead man destroyed
 
 A warning names the state from before the panel that the reader saw
   file:  screens/desk/thing_card.stet
-  right: studio.story[..later + 1]
-  wrong: studio.story[..later]
+  right: continuity.story[..later + 1]
+  wrong: continuity.story[..later]
   tests: screens/desk/checklist.tests
 
 The sketch loses what's left over in the art
@@ -432,14 +432,14 @@ One star lights up every card
 
 A reference shows another thing's star
   file:  screens/desk/thing_card.stet
-  right: studio.story[other].favorites.has(thing.id)
-  wrong: not studio.story[other].favorites.is_empty()
+  right: continuity.story[other].favorites.has(thing.id)
+  wrong: not continuity.story[other].favorites.is_empty()
   tests: screens/desk/favorites.tests
 
 A sheet shows another thing's star
   file:  screens/thing_sheet.stet
-  right: studio.story[at].favorites.has(thing.id)
-  wrong: not studio.story[at].favorites.is_empty()
+  right: continuity.story[at].favorites.has(thing.id)
+  wrong: not continuity.story[at].favorites.is_empty()
   tests: screens/desk/favorites.tests
 
 # Work that's lost without a word.

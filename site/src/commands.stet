@@ -2,6 +2,7 @@
 import router
 import widgets/shortcuts { Command }
 import ./address
+import ./continuity
 import ./rules/series { Id }
 import ./screens/desk/desk
 import ./studio
@@ -30,8 +31,8 @@ live at_the_desk: List<Command<Action>> = if address.screen != :desk {
 fn destinations() -> List<Command<Action>> {
   things =
     studio.series.things.map(thing => Command { id: Action.thing(thing.id), label: thing.name })
-  things + studio.reading_route.map(at => {
-    panel = studio.story[at]
+  things + continuity.reading_route.map(at => {
+    panel = continuity.story[at]
     Command { id: Action.panel(panel.id), label: "{panel.place.short()} {panel.caption}" }
   })
 }

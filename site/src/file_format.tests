@@ -109,7 +109,10 @@ test "wherever a file is cut, it opens with all of its cast and panels or change
   check_opening(texts, size)
 }
 
-test "a cut file opens with all of its series or changes nothing, wherever its line breaks are" (breaks: List<Gap>, cut: u16) {
+test "a cut file opens with all of its series or changes nothing, wherever its line breaks are" (
+  breaks: List<Gap>,
+  cut: u16,
+) {
   set_time_limit(6m)
   texts = laid_out(breaks, "\n")
   check_opening(texts, Int(cut) * 37 % texts.join("").size)

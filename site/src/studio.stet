@@ -3,9 +3,7 @@ import json
 import storage
 import extra/undo
 import widgets/toasts
-import ./rules/contradictions { in_story }
 import ./rules/edits { Refusal }
-import ./rules/order
 import ./rules/series { Id, Series }
 import ./rules/soundness { is_sound }
 import ./sample/sample
@@ -46,12 +44,6 @@ pub live is_stand_in = @store.found is none
 pub live standing = @saver.standing
 pub live can_undo = @history.can_undo() and @opening is none
 pub live can_redo = @history.can_redo() and @opening is none
-
-pub live story = @series.story()
-pub live reading_route = order.route(@story, :reading)
-pub live flashbacks = order.flashbacks(@story)
-pub live contradictions = in_story(@story, @series.things)
-pub live flagged = Set.of(@contradictions.map(found => found.at))
 
 // Each saved text that can't be read, whether it's still in the slot or has been set aside.
 pub var unreadable: List<Text> = []

@@ -1,5 +1,6 @@
 // Records what an inked panel really shows of a thing, which may not be what it should.
 import ../art/portrait { Portrait }
+import ../continuity
 import ../rules/edits
 import ../rules/looks { look_at }
 import ../rules/series { Look }
@@ -10,7 +11,7 @@ import ./form { Form }
 import ./open_form { Subject }
 
 pub view ArtForm(subject: Subject) {
-  live due = look_at(studio.story, subject.at, subject.thing)
+  live due = look_at(continuity.story, subject.at, subject.thing)
 
   // The look's states go with these details, even if another tab changes them meanwhile.
   var thing = subject.thing

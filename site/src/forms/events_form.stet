@@ -1,6 +1,7 @@
 // Records what happens to a thing in a panel: an injury, a repair, a handover or its end.
 import unicode
 import ../art/portrait { Portrait }
+import ../continuity
 import ../rules/edits { Events }
 import ../rules/looks { holder_after, state_after }
 import ../rules/series { Detail, Handover, Id, Look, State, Thing }
@@ -16,7 +17,7 @@ data Row { detail: Detail, before: Id, chosen: Id?, fresh: State }
 fn rows_for(subject: Subject) -> List<Row> {
   subject.thing.details.map(detail => Row {
     detail,
-    before: state_after(studio.story[..subject.at], detail),
+    before: state_after(continuity.story[..subject.at], detail),
     chosen: subject.panel.changes.get(detail.id),
     fresh: State { id: studio.new_id(), name: "", mark: :tear },
   })
@@ -35,7 +36,7 @@ pub view EventsForm(subject: Subject) {
   var rows = rows_for(subject)
   var changes_hands = subject.panel.handovers.has(subject.thing.id)
   var handover: Handover = subject.panel.handovers.get(subject.thing.id)
-    else Handover { from: holder_after(studio.story[..subject.at], subject.thing) }
+    else Handover { from: holder_after(continuity.story[..subject.at], subject.thing) }
   var is_exit = subject.panel.exits.has(subject.thing.id)
   var problem: Text? = none
 

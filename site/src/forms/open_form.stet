@@ -1,5 +1,6 @@
 // Which form is open, if any.
 import widgets/toasts
+import ../continuity
 import ../rules/edits { Refusal }
 import ../rules/overtaking
 import ../rules/series { Id, Panel, Series, Thing }
@@ -63,8 +64,8 @@ fn check_not_overtaken(form: Opened, now: Series) {
 pub data Subject { at: Size, panel: Panel, thing: Thing }
 
 fn subject(panel: Str, thing: Str) -> Subject? {
-  at = try studio.story.find_where(it => it.id == panel)
-  Subject { at, panel: studio.story[at], thing: try studio.series.thing(thing) }
+  at = try continuity.story.find_where(it => it.id == panel)
+  Subject { at, panel: continuity.story[at], thing: try studio.series.thing(thing) }
 }
 
 pub view OpenForm() {

@@ -5,6 +5,7 @@ import unicode
 import widgets/combobox { MultiSelect, Option }
 import widgets/toasts
 import ../address
+import ../continuity
 import ../rules/edits
 import ../rules/overtaking
 import ../rules/series { Id, Number, Panel, Place }
@@ -21,7 +22,7 @@ pub view NewPanelForm(scene: Id) {
 }
 
 pub view EditPanelForm(id: Id) {
-  var panel: Panel? = studio.story.first_where(it => it.id == id)
+  var panel: Panel? = continuity.story.first_where(it => it.id == id)
   var scene: Id = studio.series.scene_of(id)?.id else ""
 
   if @panel is some(panel) {
@@ -32,7 +33,7 @@ pub view EditPanelForm(id: Id) {
 // A new panel most likely has the cast of the scene's last one, and goes at the end of its page.
 fn next_panel(scene: Str) -> Panel {
   last: Panel? = studio.series.scenes.first_where(it => it.id == scene)?.panels.last()
-  places = studio.story.map(panel => panel.place)
+  places = continuity.story.map(panel => panel.place)
   near = last?.place else (places.max() else Place { chapter: 1, page: 1, number: 0 })
   on_page = places.filter(it => it.chapter == near.chapter and it.page == near.page)
   number = Number.of((on_page.max() else near).number + 1) else near.number
@@ -126,7 +127,7 @@ view CastField(edit cast: List<Id>) {
 
 // What happens in the panel to the things that the draft takes out.
 view Dropped(draft: Panel) {
-  panel = studio.story.first_where(it => it.id == draft.id) else return
+  panel = continuity.story.first_where(it => it.id == draft.id) else return
   leavers = panel.cast.filter(id => not draft.cast.has(id))
   lines = wording.events(studio.series, Panel { ..panel, cast: leavers })
 

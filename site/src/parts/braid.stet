@@ -2,6 +2,7 @@
 // two places. Flashbacks are the ribbons that cross.
 import router
 import ../address
+import ../continuity
 import ../studio
 
 // A run of neighboring panels that share a label.
@@ -9,7 +10,10 @@ data Stretch { label: Text, size: Int }
 
 fn chapters() -> List<Stretch> {
   var sizes = Map<Int, Int>()
-  for at in studio.reading_route { sizes.get_or_insert(studio.story[at].place.chapter, 0) += 1 }
+  for at in continuity.reading_route {
+    sizes.get_or_insert(continuity.story[at].place.chapter, 0) += 1
+  }
+
   sizes.map((chapter, size) => Stretch { label: "Chapter {chapter}", size })
 }
 
@@ -26,11 +30,11 @@ pub view Braid(picked: Set<Size>) {
     </header>
     <Labels stretches={chapters()}/>
     <svg
-      viewBox="0 0 {max(studio.story.size, 1) * 10} 100"
+      viewBox="0 0 {max(continuity.story.size, 1) * 10} 100"
       preserveAspectRatio="none"
       aria-hidden="true"
     >
-      for step, at in studio.reading_route key at {
+      for step, at in continuity.reading_route key at {
         <Ribbon step={step} at={at} is_picked={picked.has(at)}/>
       }
     </svg>
@@ -49,7 +53,7 @@ view Labels(stretches: [Stretch]) {
 
 // Each panel is 10 units wide. The keyboard has the arrow keys instead of clicks.
 view Ribbon(step: Size, at: Size, is_picked: Bool) {
-  panel = studio.story.get(at) else return
+  panel = continuity.story.get(at) else return
   (top, bottom) = (step * 10 + 1, at * 10 + 1)
   down = "M{top} 12C{top} 55 {bottom} 45 {bottom} 88"
   up = "h8C{bottom + 8} 45 {top + 8} 55 {top + 8} 12Z"
@@ -59,7 +63,7 @@ view Ribbon(step: Size, at: Size, is_picked: Bool) {
     on.click={router.push(address.of_panel(panel.id))}
     data-tip="{panel.place.short()} {panel.caption}"
     class.picked={is_picked}
-    class.flashback={studio.flashbacks.has(at)}
+    class.flashback={continuity.flashbacks.has(at)}
     class.pencil={not panel.is_inked()}
   >
     <path d="{down}{up}"/>

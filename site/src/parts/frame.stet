@@ -2,37 +2,38 @@
 import icons { Icon }
 import ../address
 import ../art/sketch { Sketch }
+import ../continuity
 import ../studio
 import ./picture { Picture }
 
 // A flashback has a black surround, as it does in print.
 pub view Frame(at: Size) {
-  panel = studio.story.get(at) else return
+  panel = continuity.story.get(at) else return
 
-  <span class="frame" class.flashback={studio.flashbacks.has(at)}>
+  <span class="frame" class.flashback={continuity.flashbacks.has(at)}>
     if panel.picture is some(id) {
       <Picture id={id}><Rough at={at}/></Picture>
     } else {
       <Rough at={at}/>
     }
-    if studio.flagged.has(at) {
+    if continuity.flagged.has(at) {
       <span class="flag"><Icon name={icons.triangle_alert}/></span>
     }
   </span>
 }
 
 view Rough(at: Size) {
-  panel = studio.story.get(at) else return
+  panel = continuity.story.get(at) else return
 
-  <Sketch story={studio.story} at={at} things={studio.series.things}/>
+  <Sketch story={continuity.story} at={at} things={studio.series.things}/>
   if not panel.dialogue.is_empty() { <span class="balloon">{panel.dialogue}</span> }
 }
 
 // `is_favorite` is for a list that's about one thing, whose drawing here has a star.
 pub view Thumbnail(at: Size, is_favorite: Bool = false) {
-  panel = studio.story.get(at) else return
+  panel = continuity.story.get(at) else return
   praise = if is_favorite { ", a favorite" } else { "" }
-  warning = if studio.flagged.has(at) { ", which has a contradiction" } else { "" }
+  warning = if continuity.flagged.has(at) { ", which has a contradiction" } else { "" }
 
   <a
     class="thumbnail"
@@ -48,7 +49,7 @@ pub view Thumbnail(at: Size, is_favorite: Bool = false) {
 
 // A panel's place, as a link in a sentence.
 pub view PanelLink(at: Size) {
-  panel = studio.story.get(at) else return
+  panel = continuity.story.get(at) else return
 
   <a href={address.of_panel(panel.id)} data-tip={if not panel.caption.is_empty() { panel.caption }}>
     {panel.place.short()}

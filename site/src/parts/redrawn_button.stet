@@ -1,4 +1,5 @@
 // Records that one thing in an inked panel has been put right.
+import ../continuity
 import ../rules/contradictions { Contradiction }
 import ../rules/edits
 import ../rules/looks { look_at }
@@ -12,11 +13,11 @@ pub view RedrawnButton(found: Contradiction) {
 }
 
 fn mark_redrawn(take found: Contradiction) {
-  panel = copy studio.story[found.at].id
+  panel = copy continuity.story[found.at].id
   if found.problem == :left_over {
     return studio.change(series => edits.paint_out(edit series, panel, found.thing))
   }
 
-  due = look_at(studio.story, found.at, studio.series.thing(found.thing) else return)
+  due = look_at(continuity.story, found.at, studio.series.thing(found.thing) else return)
   studio.change(series => edits.record_art(edit series, panel, found.thing, due))
 }

@@ -2,6 +2,7 @@
 import icons { Icon }
 import ../address { Screen }
 import ../commands
+import ../continuity
 import ../studio
 import ./icon_button { IconButton }
 import ./series_menu { SeriesMenu }
@@ -23,8 +24,8 @@ pub view TopBar() {
         <a href={address.of_screen(screen)} aria-current={if screen == address.screen { "page" }}>
           <Icon name={icon_for(screen)}/>
           {screen.label}
-          if screen == :contradictions and not studio.contradictions.is_empty() {
-            <span class="badge danger">{studio.contradictions.size}</span>
+          if screen == :contradictions and not continuity.contradictions.is_empty() {
+            <span class="badge danger">{continuity.contradictions.size}</span>
           }
         </a>
       }

@@ -2,6 +2,7 @@
 import icons { Icon }
 import ../address
 import ../art/portrait { Portrait }
+import ../continuity
 import ../forms/open_form
 import ../forms/thing_form
 import ../rules/looks
@@ -34,11 +35,11 @@ pub view Cast() {
 }
 
 view Tile(thing: Thing) {
-  live appearances = studio.story.count(panel => panel.cast.has(thing.id))
+  live appearances = continuity.story.count(panel => panel.cast.has(thing.id))
 
   <li>
     <a href={address.of_thing(thing.id)}>
-      <Portrait thing={thing} look={looks.look_after(studio.story, thing)}/>
+      <Portrait thing={thing} look={looks.look_after(continuity.story, thing)}/>
       <strong>{thing.name}</strong>
       <small class="muted">{@appearances.with_noun("panel", "panels")}</small>
     </a>

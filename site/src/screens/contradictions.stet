@@ -1,6 +1,7 @@
 // Everything that can't be true, in the order that it's printed.
 import icons { Icon }
 import ../art/portrait { Portrait }
+import ../continuity
 import ../forms/open_form
 import ../parts/frame { Thumbnail }
 import ../parts/redrawn_button { RedrawnButton }
@@ -9,7 +10,7 @@ import ../studio
 import ../wording
 
 pub view Contradictions() {
-  live listed = studio.contradictions.sorted_by(found => studio.story[found.at].place)
+  live listed = continuity.contradictions.sorted_by(found => continuity.story[found.at].place)
 
   <main class="screen">
     <header>
@@ -33,7 +34,7 @@ pub view Contradictions() {
 
 view Entry(found: Contradiction) {
   thing = studio.series.thing(found.thing) else return
-  panel = studio.story.get(found.at) else return
+  panel = continuity.story.get(found.at) else return
 
   <li>
     <Thumbnail at={found.at}/>
@@ -41,7 +42,7 @@ view Entry(found: Contradiction) {
       <p class="rubric">"{panel.place.long()} · {thing.name}"</p>
       <h2>{wording.headline(found.problem)}</h2>
       <p class="explanation">
-        {wording.explanation(studio.series, studio.story, thing, found.problem)}
+        {wording.explanation(studio.series, continuity.story, thing, found.problem)}
       </p>
       <p class="muted">{wording.advice(found.problem)}</p>
       match found.problem {

@@ -1,21 +1,21 @@
 // The panels in reading order, laid out on their pages.
+import ../continuity
 import ../parts/frame { Thumbnail }
-import ../studio
 
 pub view Pages() {
-  live inked = studio.story.count(panel => panel.is_inked())
+  live inked = continuity.story.count(panel => panel.is_inked())
 
   <main class="screen">
     <header>
       <hgroup>
         <h1>"Pages"</h1>
         <p>
-          "{@inked} of {studio.story.size.with_noun("panel", "panels")} inked. "
+          "{@inked} of {continuity.story.size.with_noun("panel", "panels")} inked. "
           "The rest are in blue pencil. Each page reads from right to left."
         </p>
       </hgroup>
     </header>
-    if studio.story.is_empty() {
+    if continuity.story.is_empty() {
       <p class="empty">"There are no panels yet. The desk shows how to begin."</p>
     }
     for chapter, pages in by_chapter_and_page() {
@@ -31,8 +31,8 @@ pub view Pages() {
 
 fn by_chapter_and_page() -> Map<Int, Map<Int, List<Size>>> {
   var chapters = Map<Int, Map<Int, List<Size>>>()
-  for at in studio.reading_route {
-    place = studio.story[at].place
+  for at in continuity.reading_route {
+    place = continuity.story[at].place
     chapters.get_or_insert(place.chapter, Map()).get_or_insert(place.page, []).push(at)
   }
 

@@ -1,6 +1,7 @@
 // The scenes and their panels in story order, which is set by moving them.
 import icons { Icon }
 import extra/sortable
+import ../continuity
 import ../forms/open_form
 import ../parts/frame { Thumbnail }
 import ../parts/icon_button { IconButton }
@@ -15,7 +16,7 @@ live lists = cards_by_scene()
 
 fn cards_by_scene() -> List<List<Card>> {
   var positions = Map<Id, Size>()
-  for at, panel in studio.story { positions[panel.id] = at }
+  for at, panel in continuity.story { positions[panel.id] = at }
   studio.series.scenes.map(scene => {
     scene.panels.map(panel => Card {
       id: panel.id,
@@ -101,7 +102,7 @@ view SceneHeading(scene: Scene, index: Size) {
 }
 
 view PanelCard(at: Size) {
-  panel = studio.story.get(at) else return
+  panel = continuity.story.get(at) else return
 
   <div class="card-body">
     <Thumbnail at={at}/>

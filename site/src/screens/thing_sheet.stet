@@ -1,6 +1,7 @@
 // One thing's whole history, as a model sheet for each of its looks.
 import icons { Icon }
 import ../art/portrait { Portrait }
+import ../continuity
 import ../forms/open_form
 import ../parts/braid { Braid }
 import ../parts/frame { Thumbnail }
@@ -12,7 +13,7 @@ import ../studio
 import ../wording
 
 pub view ThingSheet(thing: Thing) {
-  live eras = history.eras(studio.story, thing)
+  live eras = history.eras(continuity.story, thing)
 
   <main class="screen" style.--hue={hue_of(thing.id)}>
     <header>
@@ -39,19 +40,21 @@ view EraCard(thing: Thing, era: Era) {
 
   <li class="era">
     <Portrait thing={thing} look={era.look}/>
-    <h2 class="rubric">"From {studio.series.scene_of(studio.story[first].id)?.title else ""}"</h2>
+    <h2 class="rubric">
+      "From {studio.series.scene_of(continuity.story[first].id)?.title else ""}"
+    </h2>
     if era.life == :ended {
       <p><span class="badge warning">{wording.life(thing.kind, era.life)}</span></p>
     }
     <div>
-      for index, item in checklist.items(studio.story, first, thing) key index {
+      for index, item in checklist.items(continuity.story, first, thing) key index {
         (subject, value) = wording.fact(studio.series, thing, item.fact)
         <p class="fact" class.new={item.since == first}>"{subject} " <strong>{value}</strong></p>
       }
     </div>
     <div class="panels">
       for at in era.panels {
-        <Thumbnail at={at} is_favorite={studio.story[at].favorites.has(thing.id)}/>
+        <Thumbnail at={at} is_favorite={continuity.story[at].favorites.has(thing.id)}/>
       }
     </div>
   </li>

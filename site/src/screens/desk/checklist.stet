@@ -1,5 +1,6 @@
 // The drawing checklist for the centered panel.
 import icons { Icon }
+import ../../continuity
 import ../../rules/checklist { items }
 import ../../rules/edits
 import ../../rules/series { Panel }
@@ -7,7 +8,7 @@ import ../../studio
 import ./thing_card { LeftoverCard, ThingCard }
 
 pub view Checklist(at: Size) {
-  panel = studio.story.get(at) else return
+  panel = continuity.story.get(at) else return
 
   <aside aria-labelledby="checklist">
     <header>
@@ -30,7 +31,7 @@ pub view Checklist(at: Size) {
         }
       </button>
     </header>
-    for found in studio.contradictions
+    for found in continuity.contradictions
         if found.at == at and found.problem == :left_over
         key found.thing {
       <LeftoverCard found={found}/>
@@ -43,8 +44,8 @@ pub view Checklist(at: Size) {
 }
 
 fn progress(at: Size) -> Text {
-  panel = studio.story[at]
-  lines = studio.series.cast_of(panel).flat_map(thing => items(studio.story, at, thing))
+  panel = continuity.story[at]
+  lines = studio.series.cast_of(panel).flat_map(thing => items(continuity.story, at, thing))
   "{lines.count(line => panel.ticked.has(line.fact))} of {lines.size} ticked"
 }
 

@@ -2,6 +2,7 @@
 import icons
 import router
 import ../../address
+import ../../continuity
 import ../../forms/open_form
 import ../../parts/braid { Braid }
 import ../../parts/icon_button { IconButton }
@@ -13,20 +14,20 @@ import ./stage { Stage }
 
 var chosen_order = Order.story
 
-live route = order.route(studio.story, @chosen_order)
+live route = order.route(continuity.story, @chosen_order)
 
 // Unless the address names a panel, the desk opens at the next one that needs inking.
 pub live centered: Size? = match address.panel {
-  some(id) => studio.story.find_where(panel => panel.id == id)
-  none => studio.reading_route.first_where(at => not studio.story[at].is_inked())
-    else studio.reading_route.first()
+  some(id) => continuity.story.find_where(panel => panel.id == id)
+  none => continuity.reading_route.first_where(at => not continuity.story[at].is_inked())
+    else continuity.reading_route.first()
 }
 
 fn neighbor(steps: Int) -> Size? { @route.get(try @route.find(try @centered) + steps) }
 
 pub fn step(steps: Int) {
   at = neighbor(steps) else return
-  router.step(address.of_panel(studio.story[at].id))
+  router.step(address.of_panel(continuity.story[at].id))
 }
 
 pub fn switch_order() {
@@ -38,7 +39,7 @@ pub view Desk() {
   task pin_panel {
     run while address.panel is none and @centered is not none
 
-    if @centered is some(at) { router.replace(address.of_panel(studio.story[at].id)) }
+    if @centered is some(at) { router.replace(address.of_panel(continuity.story[at].id)) }
   }
 
   if @centered is some(at) {
@@ -50,7 +51,7 @@ pub view Desk() {
       </div>
       <Checklist at={at}/>
     </main>
-  } else if studio.story.is_empty() {
+  } else if continuity.story.is_empty() {
     <FirstSteps/>
   } else {
     <main class="screen">
@@ -63,14 +64,14 @@ pub view Desk() {
 }
 
 view Heading(at: Size) {
-  panel = studio.story.get(at) else return
+  panel = continuity.story.get(at) else return
   scene = studio.series.scene_of(panel.id) else return
 
   <header>
     <hgroup>
       <h1>{panel.place.long()}</h1>
       <p>
-        if studio.flashbacks.has(at) { <span class="badge flashback">"Flashback"</span> }
+        if continuity.flashbacks.has(at) { <span class="badge flashback">"Flashback"</span> }
         <span class="scene">{scene.heading()}</span>
       </p>
     </hgroup>

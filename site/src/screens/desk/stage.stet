@@ -1,4 +1,5 @@
 // The centered panel, with a thread from each thing in it to its previous and next appearance.
+import ../../continuity
 import ../../parts/frame { Frame, Thumbnail }
 import ../../parts/hue { hue_of }
 import ../../rules/likeness { likeness }
@@ -16,10 +17,10 @@ table Side | heading: Str | nothing: Str {
 data Link { thing: Thing, to: Size? }
 
 fn links(at: Size, by: Order, side: Side) -> List<Link> {
-  studio.series.cast_of(studio.story[at]).map(thing => {
+  studio.series.cast_of(continuity.story[at]).map(thing => {
     to = match side {
-      :before => order.previous_appearance(studio.story, by, at, thing.id)
-      :after => order.next_appearance(studio.story, by, at, thing.id)
+      :before => order.previous_appearance(continuity.story, by, at, thing.id)
+      :after => order.next_appearance(continuity.story, by, at, thing.id)
     }
 
     Link { thing, to }
@@ -27,7 +28,7 @@ fn links(at: Size, by: Order, side: Side) -> List<Link> {
 }
 
 pub view Stage(at: Size, by: Order) {
-  panel = studio.story.get(at) else return
+  panel = continuity.story.get(at) else return
 
   <div class="stage">
     <figure>
@@ -63,7 +64,7 @@ view Appearance(at: Size, link: Link, side: Side) {
 
 // How the thing is there, where that's different from here.
 fn comparison(thing: Thing, there: Size, here: Size) -> Text {
-  match likeness(studio.story, there, here, thing) {
+  match likeness(continuity.story, there, here, thing) {
     :same => "Same as here"
     :differs(then, now, life) => {
       var phrases = wording.differences(studio.series, thing, then, now)

@@ -2,6 +2,7 @@
 import icons { Icon }
 import ../../address
 import ../../art/portrait { Portrait }
+import ../../continuity
 import ../../forms/open_form
 import ../../parts/frame { PanelLink, Thumbnail }
 import ../../parts/hue { hue_of }
@@ -19,12 +20,12 @@ import ../../wording
 const most_references = 4
 
 pub view ThingCard(at: Size, thing: Thing) {
-  panel = studio.story.get(at) else return
-  unseen = out_of_shot(studio.story, at, studio.series.things, thing.id)
+  panel = continuity.story.get(at) else return
+  unseen = out_of_shot(continuity.story, at, studio.series.things, thing.id)
 
   <article style.--hue={hue_of(thing.id)} data-card={thing.id} aria-label={thing.name}>
     <div class="side">
-      <Portrait thing={thing} look={look_at(studio.story, at, thing)}/>
+      <Portrait thing={thing} look={look_at(continuity.story, at, thing)}/>
       <button
         class="small"
         aria-label="Change {thing.name} here"
@@ -51,13 +52,13 @@ pub view ThingCard(at: Size, thing: Thing) {
         <p><span class="badge warning">"{wording.exit(thing)} here"</span></p>
       }
       if not thing.notes.is_empty() { <p class="notes">{thing.notes}</p> }
-      for index, found in studio.contradictions
+      for index, found in continuity.contradictions
           if found.at == at and found.thing == thing.id
           key index {
         <Flag thing={thing} problem={found.problem}/>
       }
       <ul>
-        for index, item in items(studio.story, at, thing) key index {
+        for index, item in items(continuity.story, at, thing) key index {
           <Line at={at} thing={thing} item={item}/>
         }
       </ul>
@@ -74,7 +75,7 @@ pub view ThingCard(at: Size, thing: Thing) {
 // A thing that has been taken off the list has nothing to tick, but has yet to be painted out.
 pub view LeftoverCard(found: Contradiction) {
   thing = studio.series.thing(found.thing) else return
-  drawn = studio.story.get(found.at)?.drawn(thing.id) else return
+  drawn = continuity.story.get(found.at)?.drawn(thing.id) else return
 
   <article style.--hue={hue_of(thing.id)} aria-label={thing.name}>
     <div class="side"><Portrait thing={thing} look={drawn}/></div>
@@ -106,7 +107,7 @@ view Flag(thing: Thing, problem: Problem) {
     <Icon name={icons.triangle_alert}/>
     <span>
       <b>"{wording.headline(problem)}."</b>
-      " {wording.explanation(studio.series, studio.story, thing, problem)}"
+      " {wording.explanation(studio.series, continuity.story, thing, problem)}"
     </span>
   </p>
 }
@@ -117,7 +118,7 @@ fn tick(panel: Str, fact: Fact, is_ticked: Bool) {
 
 view Line(at: Size, thing: Thing, item: Item) {
   (subject, value) = wording.fact(studio.series, thing, item.fact)
-  panel = studio.story.get(at) else return
+  panel = continuity.story.get(at) else return
 
   <li>
     <label>
@@ -138,7 +139,7 @@ view Line(at: Size, thing: Thing, item: Item) {
       }
     </small>
     if item.not_yet is some(later) {
-      outcome = wording.outcome(studio.series, thing, item.fact, studio.story[..later + 1])
+      outcome = wording.outcome(studio.series, thing, item.fact, continuity.story[..later + 1])
       <p class="not-yet">
         <Icon name={icons.history}/>
         <span>
@@ -152,7 +153,7 @@ view Line(at: Size, thing: Thing, item: Item) {
 
 view References(at: Size, thing: Thing) {
   var shows_all = false
-  live found = references(studio.story, at, thing)
+  live found = references(continuity.story, at, thing)
 
   <div class="references">
     if @found.is_empty() {
@@ -161,7 +162,7 @@ view References(at: Size, thing: Thing) {
       <h4 class="rubric">"Copy from"</h4>
       <div>
         for rank, other in @found if @shows_all or rank < most_references key other {
-          <Thumbnail at={other} is_favorite={studio.story[other].favorites.has(thing.id)}/>
+          <Thumbnail at={other} is_favorite={continuity.story[other].favorites.has(thing.id)}/>
         }
       </div>
       if @found.size > most_references {

@@ -4,6 +4,7 @@ import extra/code_view { CodeField }
 import widgets/dialog
 import widgets/menus { Menu, MenuItem }
 import widgets/toasts
+import ../../continuity
 import ../../rules/script/reading { Mistake }
 import ../../rules/script/proposal { Outcome, Proposal, propose, take_in }
 import ../../rules/script/writing { chapter_script }
@@ -74,7 +75,7 @@ pub view Script() {
   live is_ready = @is_current and @shown?.outcome is some(:ready(_))
   live is_overtaken = @shown?.outcome is some(:ready(it)) and it.before != studio.series
 
-  live chapters = Set.of(studio.reading_route.map(at => studio.story[at].place.chapter))
+  live chapters = Set.of(continuity.reading_route.map(at => continuity.story[at].place.chapter))
 
   action fill(chapter: Int) {
     skip if running
