@@ -344,8 +344,8 @@ A panel's form names what stays as dropped
 
 A discard takes whatever is in the slot
   file:  studio.stet
-  right: Storage.get(:unsent, slot_key) == text and
-  wrong: Storage.get(:unsent, slot_key) is not none and
+  right: saved_text() == text and
+  wrong: saved_text() is not none and
   tests: parts/unreadable.tests
 
 # Scripts.
@@ -457,7 +457,7 @@ Undo brings dropped edits back, over the other tab's work
   tests: parts/unsaved.tests
 
 Undo puts a script over text that's been typed since
-  file:  screens/script/box.stet
+  file:  script_box.stet
   right: not current.has_typing()
   wrong: current.text != script
   tests: screens/script/undoing.tests

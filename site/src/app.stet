@@ -14,29 +14,30 @@ import ./screens/cast { Cast }
 import ./screens/contradictions { Contradictions }
 import ./screens/desk/desk { Desk }
 import ./screens/pages { Pages }
-import ./screens/script/box
 import ./screens/script/script { Script }
 import ./screens/story { Story }
 import ./screens/thing_sheet { ThingSheet }
+import ./script_box
 import ./series_file { Opening }
 import ./studio
+import ./unreadable_texts
 
 const config = site.Config { base: "./" }
 
 // A series that can't be read is only discarded once that's been confirmed. Nothing else writes to
 // storage, but for the scans, the script's box, and the slot, which sets such a text aside before
 // it saves.
-claim before studio.discard(_) { dialog.confirm returned true }
+claim before unreadable_texts.discard(_) { dialog.confirm returned true }
 
 claim never uses Storage.set except [
-  studio.discard,
+  unreadable_texts.discard,
   studio.save,
   studio.drop_edits,
   pictures.store,
-  box.save,
-  box.put_back,
-  box.save_again,
-  box.drop_edits,
+  script_box.save,
+  script_box.put_back,
+  script_box.save_again,
+  script_box.drop_edits,
 ]
 
 // No scan that's stored is ever written over or removed, so Undo finds each one as it was.
@@ -47,7 +48,7 @@ view Page() {
   <div class="shell" on.keydown={commands.press(event)}>
     <TopBar/>
     <Unsaved/>
-    if not studio.unreadable.is_empty() { <Unreadable/> }
+    if not unreadable_texts.all.is_empty() { <Unreadable/> }
     match address.screen {
       :desk => <Desk/>
       :story => <Story/>

@@ -8,15 +8,12 @@ import ./rules/series { Id, Series }
 import ./rules/soundness { is_sound }
 import ./sample/sample
 import ./saving
-import ./screens/script/box
+import ./script_box
+import ./unreadable_texts
 import ./wording
 
 const undo_steps = 100
-const slot_key = "series"
-
-// Before the slot saves over a text that it can't read, it copies that to a key that begins like
-// this. If there's no room for the copy, it doesn't save.
-const set_aside_prefix = "series.unread"
+pub const slot_key = "series"
 
 // The series after a step, and the script that the step took in, if it was one.
 data Version { series: Series, script: Text? }
@@ -41,20 +38,12 @@ live saver = saving.saver(@store, slot_key, series_in)
 
 pub live series = @store.value
 pub live is_stand_in = @store.found is none
+pub live is_unreadable = @store.is_unreadable
 pub live standing = @saver.standing
 pub live can_undo = @history.can_undo() and @opening is none
 pub live can_redo = @history.can_redo() and @opening is none
 
-// Each saved text that can't be read, whether it's still in the slot or has been set aside.
-pub var unreadable: List<Text> = []
-
-live other_tabs = storage.watch(slot_key, on.outside_change: find_unreadable())
-
-task follow_slot {
-  restart on @store.is_unreadable
-
-  find_unreadable()
-}
+pub fn saved_text() -> Text? { Storage.get(:unsent, slot_key) }
 
 fn read_saved(text: Str) -> Series? {
   saved = try json.try_decode<Series>(text)
@@ -90,14 +79,12 @@ pub fn set_opening(take title: Text?) { @opening = title }
 // What someone has agreed to replace. The two differ in a tab that's behind or has unsaved edits.
 pub type Seen { shown: Series, saved: Text? }
 
-pub fn see() -> Seen {
-  Seen { shown: @series, saved: Storage.get(:unsent, slot_key) }
-}
+pub fn see() -> Seen { Seen { shown: @series, saved: saved_text() } }
 
 // Puts a file's series in this one's place, or returns false if another tab has changed that since
 // it was seen. It's a step even if they're alike, or Undo would take back the edit before it.
 pub fn open(opened: Series, seen: Seen) -> Bool {
-  is_untouched = Storage.get(:unsent, slot_key) == seen.saved
+  is_untouched = saved_text() == seen.saved
   is_opened = save(current => {
     if not is_untouched or current != seen.shown { return false }
     current = copy opened
@@ -122,7 +109,7 @@ pub fn undo() {
   var version = Version { series: @series, script: undone }
   @history.undo(edit version)
   if not restore(version) { return }
-  if undone is some(script) { box.put_back(script) }
+  if undone is some(script) { script_box.put_back(script) }
 }
 
 pub fn redo() {
@@ -132,7 +119,7 @@ pub fn redo() {
   if not restore(version) { return }
 
   // As when it was first taken in, the text stays until the series is saved.
-  if version.script is some(script) and @standing == :saved { box.take_out(script) }
+  if version.script is some(script) and @standing == :saved { script_box.take_out(script) }
 }
 
 // A tab that was frozen may only now hear of another's work, which the slot's `set` would erase.
@@ -159,8 +146,8 @@ fn restore(version: Version) -> Bool {
 // The room that this finds may also do for a script that had none.
 fn save<R: Owned, E>(make_change: pure fn(edit Series) -> R fails E) -> R fails E {
   answer = @saver.change(make_change)
-  box.save_again()
-  find_unreadable()
+  script_box.save_again()
+  unreadable_texts.look_again()
   answer
 }
 
@@ -168,39 +155,20 @@ fn save<R: Owned, E>(make_change: pure fn(edit Series) -> R fails E) -> R fails 
 pub fn drop_edits() {
   @saver.drop_edits()
   @history.clear()
-  find_unreadable()
+  unreadable_texts.look_again()
 }
 
-fn set_aside_keys() -> List<Text> {
-  Storage.keys(:unsent).filter(key => key.starts_with(set_aside_prefix))
+// The slot can be behind what's saved, as it is after a save that failed. Reading the text again is
+// too slow for every edit, so that's kept for when there's a sign of trouble.
+pub fn unreadable_text() -> Text? {
+  if not @store.is_unreadable and not @store.has_failed { return none }
+  text = try saved_text()
+  if read_saved(text) is none { text } else { none }
 }
 
-fn find_unreadable() {
-  var texts = List<Text>()
-  for key in set_aside_keys() {
-    if Storage.get(:unsent, key) is some(text) and not texts.has(text) { texts.push(text) }
-  }
-
-  // The slot can be behind what's saved, as it is after a save that failed. Reading the text again
-  // is too slow for every edit, so that's kept for when there's a sign of trouble.
-  if (@store.is_unreadable or @store.has_failed) and Storage.get(:unsent, slot_key) is some(text) {
-    if read_saved(text) is none and not texts.has(text) { texts.push(text) }
-  }
-
-  @unreadable = texts
-}
-
-// It goes by the text, since another tab may have moved that, or put something else in its place.
-pub fn discard(text: Str) {
-  for key in set_aside_keys() {
-    if Storage.get(:unsent, key) == text { _ = Storage.set(:unsent, key, none) }
-  }
-
-  // What's shown takes its place, since that may have work that there was no room to save.
+// If the slot has this text, what's shown takes its place, since that may have work that there was
+// no room to save.
+pub fn save_over(text: Str) {
   shown = copy @series
-  if Storage.get(:unsent, slot_key) == text and Storage.set(:unsent, slot_key, none) {
-    @saver.set(shown)
-  }
-
-  find_unreadable()
+  if saved_text() == text and Storage.set(:unsent, slot_key, none) { @saver.set(shown) }
 }

@@ -2,10 +2,11 @@
 import browser
 import widgets/dialog
 import ../studio
+import ../unreadable_texts
 
 pub view Unreadable() {
   <div>
-    for index, text in studio.unreadable key index {
+    for index, text in unreadable_texts.all key index {
       <div class="alert warning unreadable" role="alert">
         <div class="row">
           <p>
@@ -36,5 +37,5 @@ action ask_to_discard(text: Text) {
     is_destructive: true,
   )
 
-  if is_sure { studio.discard(text) }
+  if is_sure { unreadable_texts.discard(text) }
 }

@@ -1,12 +1,12 @@
 // The warnings for what this tab shows and hasn't saved. There's no way to dismiss one.
 import browser
 import ../saving { Standing }
-import ../screens/script/box
+import ../script_box
 import ../series_file
 import ../studio
 
 pub view Unsaved() {
-  if studio.standing == :saved and box.standing == :saved { return }
+  if studio.standing == :saved and script_box.standing == :saved { return }
 
   <div class="warnings">
     <Warning
@@ -16,10 +16,10 @@ pub view Unsaved() {
       on.go_on={studio.drop_edits()}
     />
     <Warning
-      standing={box.standing}
+      standing={script_box.standing}
       noun="script"
-      on.download={Files.download(File([box.contents.text], "Script.txt"))}
-      on.go_on={box.drop_edits()}
+      on.download={Files.download(File([script_box.contents.text], "Script.txt"))}
+      on.go_on={script_box.drop_edits()}
     />
   </div>
 }

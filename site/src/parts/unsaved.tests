@@ -1,7 +1,7 @@
 import json
 import random
 import test_tabs { BrowserTab, css, open_tab, wait }
-import ../screens/script/box { Contents }
+import ../script_box { Contents }
 import ../steps {
   download_as, downloaded, go_to, open_file, press_star, rename, rename_in_other_tab, saved_series,
   script_field, series_in, shown_title, stars_in, unsaved_warnings,

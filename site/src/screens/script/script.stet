@@ -8,8 +8,8 @@ import ../../continuity
 import ../../rules/script/reading { Mistake }
 import ../../rules/script/proposal { Outcome, Proposal, propose, take_in }
 import ../../rules/script/writing { chapter_script }
+import ../../script_box { Contents }
 import ../../studio
-import ./box { Contents }
 import ./guide { Guide }
 import ./preview { Preview }
 
@@ -41,17 +41,17 @@ fn save(take proposal: Proposal, text: Str) -> Bool {
   toasts.show(
     if is_idle { "That script changed nothing." } else { "The script is in. Undo reverses that." }
   )
-  box.take_out(text)
+  script_box.take_out(text)
   true
 }
 
 // If another tab changes the text meanwhile, this asks again.
 fn fill_box(chapter: Int) -> Bool {
   loop {
-    seen = copy box.contents
+    seen = copy script_box.contents
     if seen.has_typing() and not await may_replace(chapter) { return false }
 
-    if box.save(Contents { text: chapter_script(studio.series, chapter) }, over: seen.text) {
+    if script_box.save(Contents { text: chapter_script(studio.series, chapter) }, over: seen.text) {
       return true
     }
   }
@@ -67,8 +67,8 @@ fn may_replace(chapter: Int) -> Bool {
 }
 
 pub view Script() {
-  var text = box.contents.text
-  var shown = work_out(box.contents.text)
+  var text = script_box.contents.text
+  var shown = work_out(script_box.contents.text)
   live is_current = @shown?.text == @text
   live mistakes: List<Mistake> = if @shown?.outcome is some(:faulty(found)) { found } else { [] }
 
@@ -80,7 +80,7 @@ pub view Script() {
   action fill(chapter: Int) {
     skip if running
 
-    if await fill_box(chapter) { @shown = work_out(box.contents.text) }
+    if await fill_box(chapter) { @shown = work_out(script_box.contents.text) }
   }
 
   fn accept() {
@@ -89,9 +89,9 @@ pub view Script() {
   }
 
   task follow_box {
-    restart on box.contents
+    restart on script_box.contents
 
-    @text = box.contents.text
+    @text = script_box.contents.text
     if @text.is_blank() { @shown = none }
   }
 
@@ -117,7 +117,7 @@ pub view Script() {
           placeholder="Scene: The road north"
           value={edit @text}
           marks={if @is_current { marks(@text, @mistakes) } else { [] }}
-          on.input={_ = box.save(Contents { text: @text, is_typed: true })}
+          on.input={_ = script_box.save(Contents { text: @text, is_typed: true })}
         />
         <div class="row">
           <button disabled={@text.is_blank()} on.click={@shown = work_out(@text)}>"Preview"</button>

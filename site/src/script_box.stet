@@ -1,7 +1,7 @@
 // The script that's being written, which is saved in the browser until it's taken in.
 import json { Json }
 import storage
-import ../../saving
+import ./saving
 
 const slot_key = "script"
 
