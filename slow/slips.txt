@@ -270,14 +270,14 @@ A saved series is opened though it doesn't hang together
 
 Undo reaches back past another tab's change
   file:  studio.stet
-  right: on.outside_change: @history.clear(),
+  right: on.outside_change: undoing.forget(),
   wrong:
   tests: studio.tests
 
 A change that does nothing is a step to undo
   file:  studio.stet
-  right: if before != @series { record(before, script) }
-  wrong: record(before, script)
+  right: if before != @series { undoing.record(before, script) }
+  wrong: undoing.record(before, script)
   tests: studio.tests
 
 A file is opened though it doesn't hang together
@@ -463,8 +463,8 @@ Undo puts a script over text that's been typed since
   tests: screens/script/undoing.tests
 
 Redo empties the box though the series wasn't saved
-  file:  studio.stet
-  right: some(script) and @standing == :saved
+  file:  undoing.stet
+  right: some(script) and studio.standing == :saved
   wrong: some(script)
   tests: screens/script/undoing.tests
 

@@ -20,6 +20,7 @@ import ./screens/thing_sheet { ThingSheet }
 import ./script_box
 import ./series_file { Opening }
 import ./studio
+import ./undoing
 import ./unreadable_texts
 
 const config = site.Config { base: "./" }
@@ -39,6 +40,10 @@ claim never uses Storage.set except [
   script_box.save_again,
   script_box.drop_edits,
 ]
+
+// Undo, Redo and a file that's opening are the only ways round the checks of `studio.try_change`.
+claim never uses studio.replace_if_unchanged except [undoing.cross, studio.open]
+claim never uses studio.catch_up except [studio.open]
 
 // No scan that's stored is ever written over or removed, so Undo finds each one as it was.
 claim before Storage.set_file(key, _) { Storage.get_file(key) returned :missing }

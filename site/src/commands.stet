@@ -6,6 +6,7 @@ import ./continuity
 import ./rules/series { Id }
 import ./screens/desk/desk
 import ./studio
+import ./undoing
 
 type Action = search | undo | redo | step(Int) | switch_order | panel(Id) | thing(Id)
 
@@ -40,8 +41,8 @@ fn destinations() -> List<Command<Action>> {
 fn run(chosen: Action) {
   match chosen {
     :search => search()
-    :undo => studio.undo()
-    :redo => studio.redo()
+    :undo => undoing.undo()
+    :redo => undoing.redo()
     :step(steps) => desk.step(steps)
     :switch_order => desk.switch_order()
     :panel(id) => router.push(address.of_panel(id))

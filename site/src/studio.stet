@@ -1,7 +1,6 @@
 // The series that's open, which is saved in the browser. Every change to it goes through here.
 import json
 import storage
-import extra/undo
 import widgets/toasts
 import ./rules/edits { Refusal }
 import ./rules/series { Id, Series }
@@ -9,17 +8,11 @@ import ./rules/soundness { is_sound }
 import ./sample/sample
 import ./saving
 import ./script_box
+import ./undoing
 import ./unreadable_texts
 import ./wording
 
-const undo_steps = 100
 pub const slot_key = "series"
-
-// The series after a step, and the script that the step took in, if it was one.
-data Version { series: Series, script: Text? }
-
-var history = undo.History<Version>.new(undo_steps)
-var latest_script: Text? = none
 
 // The title of the file that's opening. Until that's over, this tab makes no other change.
 pub var opening: Text? = none
@@ -31,7 +24,7 @@ live store = storage.slot(
   from_text: read_saved,
   area: :unsent,
   shows_notice: false,
-  on.outside_change: @history.clear(),
+  on.outside_change: undoing.forget(),
 )
 
 live saver = saving.saver(@store, slot_key, series_in)
@@ -40,8 +33,6 @@ pub live series = @store.value
 pub live is_stand_in = @store.found is none
 pub live is_unreadable = @store.is_unreadable
 pub live standing = @saver.standing
-pub live can_undo = @history.can_undo() and @opening is none
-pub live can_redo = @history.can_redo() and @opening is none
 
 pub fn saved_text() -> Text? { Storage.get(:unsent, slot_key) }
 
@@ -66,7 +57,7 @@ pub fn try_change(make_change: pure fn(edit Series) fails Refusal, take script: 
     was
   })
 
-  if before != @series { record(before, script) }
+  if before != @series { undoing.record(before, script) }
 }
 
 // The same, for a button that has nowhere of its own to say why it was refused.
@@ -84,64 +75,33 @@ pub fn see() -> Seen { Seen { shown: @series, saved: saved_text() } }
 // Puts a file's series in this one's place, or returns false if another tab has changed that since
 // it was seen. It's a step even if they're alike, or Undo would take back the edit before it.
 pub fn open(opened: Series, seen: Seen) -> Bool {
-  is_untouched = saved_text() == seen.saved
-  is_opened = save(current => {
-    if not is_untouched or current != seen.shown { return false }
-    current = copy opened
-    true
-  })
+  if saved_text() != seen.saved {
+    catch_up()
+    return false
+  }
 
-  if is_opened { record(copy seen.shown, none) }
+  is_opened = replace_if_unchanged(seen.shown, opened)
+  if is_opened { undoing.record(copy seen.shown) }
   is_opened
 }
 
-fn record(take before: Series, take script: Text?) {
-  @history.record(Version { series: before, script: @latest_script })
-  @latest_script = script
+// Puts `next` in the place of the series, unless that's no longer `shown`. A tab that was frozen
+// may only now hear of another's work, which the slot's `set` would erase.
+pub fn replace_if_unchanged(shown: Series, next: Series) -> Bool {
+  save(current => {
+    if current != shown { return false }
+    current = copy next
+    true
+  })
+}
+
+// Takes in any work of another tab's that this one hasn't heard of.
+pub fn catch_up() {
+  save(_ => {})
 }
 
 // Ids are random, so that two tabs never pick the same one.
 pub fn new_id() -> Id { Random.below(1 << 48).hex(12) }
-
-pub fn undo() {
-  if not @can_undo { return }
-  undone = copy @latest_script
-  var version = Version { series: @series, script: undone }
-  @history.undo(edit version)
-  if not restore(version) { return }
-  if undone is some(script) { script_box.put_back(script) }
-}
-
-pub fn redo() {
-  if not @can_redo { return }
-  var version = Version { series: @series, script: @latest_script }
-  @history.redo(edit version)
-  if not restore(version) { return }
-
-  // As when it was first taken in, the text stays until the series is saved.
-  if version.script is some(script) and @standing == :saved { script_box.take_out(script) }
-}
-
-// A tab that was frozen may only now hear of another's work, which the slot's `set` would erase.
-fn restore(version: Version) -> Bool {
-  shown = copy @series
-  is_restored = save(current => {
-    if current != shown { return false }
-    current = copy version.series
-    true
-  })
-
-  if is_restored {
-    @latest_script = copy version.script
-  } else {
-    toasts.show(
-      "Another tab has changed the series, so there's nothing to undo or redo.",
-      kind: :warning,
-    )
-  }
-
-  is_restored
-}
 
 // The room that this finds may also do for a script that had none.
 fn save<R: Owned, E>(make_change: pure fn(edit Series) -> R fails E) -> R fails E {
@@ -154,7 +114,7 @@ fn save<R: Owned, E>(make_change: pure fn(edit Series) -> R fails E) -> R fails 
 // Goes on from the saved series. Undo would bring back the old one, over the other tab's work.
 pub fn drop_edits() {
   @saver.drop_edits()
-  @history.clear()
+  undoing.forget()
   unreadable_texts.look_again()
 }
 

@@ -3,7 +3,7 @@ import icons { Icon }
 import ../address { Screen }
 import ../commands
 import ../continuity
-import ../studio
+import ../undoing
 import ./icon_button { IconButton }
 import ./series_menu { SeriesMenu }
 
@@ -40,14 +40,14 @@ pub view TopBar() {
       <IconButton
         icon={icons.undo_2}
         label="Undo"
-        disabled={not studio.can_undo}
-        on.click={studio.undo()}
+        disabled={not undoing.can_undo}
+        on.click={undoing.undo()}
       />
       <IconButton
         icon={icons.redo_2}
         label="Redo"
-        disabled={not studio.can_redo}
-        on.click={studio.redo()}
+        disabled={not undoing.can_redo}
+        on.click={undoing.redo()}
       />
       <SeriesMenu/>
     </div>
