@@ -281,10 +281,10 @@ A change that does nothing is a step to undo
   tests: studio.tests
 
 A file is opened though it doesn't hang together
-  file:  series_file.stet
+  file:  opening.stet
   right: if not is_sound(opened.series()) { return refuse(file) }
   wrong: _ = is_sound(opened.series())
-  tests: series_file.tests
+  tests: opening.tests
 
 Change is saved over another tab's handover
   file:  rules/overtaking.stet
@@ -308,7 +308,7 @@ A file's scans are lost but for the first
   file:  file_format.stet
   right: text.trim().strip_prefix(",") else text
   wrong: text
-  tests: pictures.tests
+  tests: scans.tests
 
 # Ends, what's left over in the art, and a series that can't be read.
 
@@ -475,7 +475,7 @@ An opened series keeps the ids of its file, and so shows the replaced series' sc
   tests: opening_scans.tests
 
 A scan that comes under another id is stored again
-  file:  pictures.stet
+  file:  scans.stet
   right: shelf.checksums[other] == checksum
   wrong: shelf.checksums[other] != checksum
   tests: opening_scans.tests

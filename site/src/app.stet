@@ -6,10 +6,11 @@ import widgets/tooltips
 import ./address
 import ./commands
 import ./forms/open_form { OpenForm }
+import ./opening { Opening }
 import ./parts/top_bar { TopBar }
 import ./parts/unreadable { Unreadable }
 import ./parts/unsaved { Unsaved }
-import ./pictures
+import ./scans
 import ./screens/cast { Cast }
 import ./screens/contradictions { Contradictions }
 import ./screens/desk/desk { Desk }
@@ -18,7 +19,6 @@ import ./screens/script/script { Script }
 import ./screens/story { Story }
 import ./screens/thing_sheet { ThingSheet }
 import ./script_box
-import ./series_file { Opening }
 import ./studio
 import ./undoing
 import ./unreadable_texts
@@ -34,7 +34,7 @@ claim never uses Storage.set except [
   unreadable_texts.discard,
   studio.save,
   studio.drop_edits,
-  pictures.store,
+  scans.store,
   script_box.save,
   script_box.put_back,
   script_box.save_again,
@@ -42,12 +42,12 @@ claim never uses Storage.set except [
 ]
 
 // Undo, Redo and a file that's opening are the only ways round the checks of `studio.try_change`.
-claim never uses studio.replace_if_unchanged except [undoing.cross, studio.open]
-claim never uses studio.catch_up except [studio.open]
+claim never uses studio.replace_if_unchanged except [undoing.cross, opening.replace_seen]
+claim never uses studio.catch_up except [opening.replace_seen]
 
 // No scan that's stored is ever written over or removed, so Undo finds each one as it was.
 claim before Storage.set_file(key, _) { Storage.get_file(key) returned :missing }
-claim never uses Storage.set_file except [pictures.store]
+claim never uses Storage.set_file except [scans.store]
 
 view Page() {
   <div class="shell" on.keydown={commands.press(event)}>

@@ -4,8 +4,8 @@
 import browser { Blob }
 import json { Json }
 import ./braces { Walk }
-import ./pictures { Packed, Shelf }
 import ./rules/series { Id, Series }
+import ./scans { Packed, Shelf }
 
 data SeriesFile { series: Series, pictures: Map<Id, Packed> = Map() }
 SeriesFile is Json { is_saved = true }
@@ -20,10 +20,10 @@ fn scans_of(series: Series) -> Set<Id> { Set.of(series.story().filter_map(panel 
 // room for the file, which only shows when that's read.
 pub fn write(series: Series) -> (File, Int)? {
   bare = json.encode(SeriesFile { series })
-  head = bare.strip_suffix(ending) else panic("the pictures come last, and there are none yet")
+  head = bare.strip_suffix(ending) else panic("the scans come last, and there are none yet")
   var parts: List<Blob> = [Blob([head])], separator = "\n", lost = 0
   for id in scans_of(series) {
-    if await pictures.pack(id) is some(packed) {
+    if await scans.pack(id) is some(packed) {
       parts.push(Blob([separator, json.quote(id), ":", json.encode(packed)]))
       separator = ",\n"
     } else {
@@ -64,7 +64,7 @@ pub fn open(file: File) -> Opened? {
 // the ids that they have here, and how many of them weren't restored.
 pub fn restore_scans(opened: Opened, replaced: Series) -> (Series, Int) {
   wanted = scans_of(opened.series())
-  var shelf = await pictures.shelf(scans_of(replaced)), ids = Map<Id, Id>(), unread = opened.unread
+  var shelf = await scans.shelf(scans_of(replaced)), ids = Map<Id, Id>(), unread = opened.unread
   await unpack_all(opened.contents.pictures, wanted, edit shelf, edit ids)
   while Files.size(unread) > 0 {
     scan = await take_scan(edit unread)
@@ -74,9 +74,9 @@ pub fn restore_scans(opened: Opened, replaced: Series) -> (Series, Int) {
   (with_scans(opened.series(), ids), wanted.size - ids.size)
 }
 
-fn unpack_all(scans: Map<Id, Packed>, wanted: Set<Id>, edit shelf: Shelf, edit ids: Map<Id, Id>) {
-  for id, packed in scans {
-    if wanted.has(id) and await pictures.unpack(edit shelf, id, packed) is some(here) {
+fn unpack_all(found: Map<Id, Packed>, wanted: Set<Id>, edit shelf: Shelf, edit ids: Map<Id, Id>) {
+  for id, packed in found {
+    if wanted.has(id) and await scans.unpack(edit shelf, id, packed) is some(here) {
       ids[id] = here
     }
   }

@@ -1,8 +1,8 @@
 // What opening a file does to the scans of the series that it replaces, and to its own.
 import json
 import test_tabs { BrowserTab, css, open_tab }
-import ./pictures { Packed }
 import ./rules/series { Panel, Place, Scene, Series }
+import ./scans { Packed }
 import ./steps { choose_scan, download, go_to, open_file, saved_series, series_in }
 
 with test_tabs

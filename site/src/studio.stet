@@ -2,6 +2,7 @@
 import json
 import storage
 import widgets/toasts
+import ./opening
 import ./rules/edits { Refusal }
 import ./rules/series { Id, Series }
 import ./rules/soundness { is_sound }
@@ -13,9 +14,6 @@ import ./unreadable_texts
 import ./wording
 
 pub const slot_key = "series"
-
-// The title of the file that's opening. Until that's over, this tab makes no other change.
-pub var opening: Text? = none
 
 // Undoing past another tab's change would erase its work.
 live store = storage.slot(
@@ -49,7 +47,7 @@ fn series_in(saved: Text?) -> Series {
 // in a `script`, Undo gives that text back.
 pub fn try_change(make_change: pure fn(edit Series) fails Refusal, take script: Text? = none)
     fails Refusal {
-  if @opening is not none { fail Refusal.file_opening }
+  if opening.is_under_way { fail Refusal.file_opening }
   before = save(current => {
     was = copy current
     make_change(edit current)
@@ -63,26 +61,6 @@ pub fn try_change(make_change: pure fn(edit Series) fails Refusal, take script: 
 // The same, for a button that has nowhere of its own to say why it was refused.
 pub fn change(make_change: pure fn(edit Series) fails Refusal) {
   try_change(make_change) catch refusal { toasts.show(wording.refusal(refusal), kind: :error) }
-}
-
-pub fn set_opening(take title: Text?) { @opening = title }
-
-// What someone has agreed to replace. The two differ in a tab that's behind or has unsaved edits.
-pub type Seen { shown: Series, saved: Text? }
-
-pub fn see() -> Seen { Seen { shown: @series, saved: saved_text() } }
-
-// Puts a file's series in this one's place, or returns false if another tab has changed that since
-// it was seen. It's a step even if they're alike, or Undo would take back the edit before it.
-pub fn open(opened: Series, seen: Seen) -> Bool {
-  if saved_text() != seen.saved {
-    catch_up()
-    return false
-  }
-
-  is_opened = replace_if_unchanged(seen.shown, opened)
-  if is_opened { undoing.record(copy seen.shown) }
-  is_opened
 }
 
 // Puts `next` in the place of the series, unless that's no longer `shown`. A tab that was frozen

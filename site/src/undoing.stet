@@ -1,5 +1,6 @@
 // Undo and Redo, which last until the page is reloaded or another tab changes the series.
 import widgets/toasts
+import ./opening
 import ./rules/series { Series }
 import ./script_box
 import ./studio
@@ -14,8 +15,8 @@ data Step { far_side: Series, script: Text? }
 var done: List<Step> = []
 var undone: List<Step> = []
 
-pub live can_undo = not @done.is_empty() and studio.opening is none
-pub live can_redo = not @undone.is_empty() and studio.opening is none
+pub live can_undo = not @done.is_empty() and not opening.is_under_way
+pub live can_redo = not @undone.is_empty() and not opening.is_under_way
 
 pub fn record(take before: Series, take script: Text? = none) {
   @done.push(Step { far_side: before, script })

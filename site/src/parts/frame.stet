@@ -4,7 +4,7 @@ import ../address
 import ../art/sketch { Sketch }
 import ../continuity
 import ../studio
-import ./picture { Picture }
+import ./scan_image { ScanImage }
 
 // A flashback has a black surround, as it does in print.
 pub view Frame(at: Size) {
@@ -12,7 +12,7 @@ pub view Frame(at: Size) {
 
   <span class="frame" class.flashback={continuity.flashbacks.has(at)}>
     if panel.picture is some(id) {
-      <Picture id={id}><Rough at={at}/></Picture>
+      <ScanImage id={id}><Rough at={at}/></ScanImage>
     } else {
       <Rough at={at}/>
     }

@@ -3,6 +3,7 @@ import icons { Icon }
 import uploads
 import widgets/menus { Menu, MenuItem }
 import ../forms/open_form
+import ../opening
 import ../series_file
 import ../studio
 
@@ -13,7 +14,7 @@ pub view SeriesMenu() {
     data-tip="Open a series file"
     accept=".json,application/json"
     multiple={false}
-    on.files={for file in value { series_file.open(file) }}
+    on.files={for file in value { opening.open(file) }}
   >
     <Icon name={icons.folder_open}/>
   </uploads.FileButton>

@@ -182,11 +182,14 @@ pub fn set_favorite(edit series: Series, id: Str, thing: Str, is_favorite: Bool)
   })
 }
 
-pub fn set_picture(edit series: Series, id: Str, picture: Id?) {
+pub fn set_scan(edit series: Series, id: Str, scan: Id?) {
   claim succeeds == has_panel(old series, id)
-  claim revises(old series, series, id, (was, now) => identical(now, Panel { ..was, picture }))
+  claim revises(old series, series, id, (was, now) => identical(now, Panel {
+    ..was,
+    picture: scan,
+  }))
 
-  change_panel(edit series, id, panel => panel.picture = picture)
+  change_panel(edit series, id, panel => panel.picture = scan)
 }
 
 pub fn tick(edit series: Series, id: Str, fact: Fact, is_ticked: Bool) {

@@ -40,6 +40,7 @@ pub data Panel {
   dialogue: Text = "",
   shot: Shot = :medium,
   effect: Effect = :calm,
+  // The id of its scan. Saved series and files have it under this name.
   picture: Id? = none,
   cast: List<Id> = [],
   // The new state of each detail that changes here. This panel already shows it.

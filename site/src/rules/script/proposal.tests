@@ -31,7 +31,7 @@ test "scenes come in story order, and so do givers" {
 
 test "a revised panel keeps its art, scan, ticks, shot and effect, and nothing else" {
   var series = sample.series()
-  edits.set_picture(edit series, "1.3.1", "scan")
+  edits.set_scan(edit series, "1.3.1", "scan")
   edits.tick(edit series, "1.3.1", :state("hat", "whole"), true)
   was = panel_at(series, "1.3.1")
   now = panel_at(proposed(series, "Scene: the FIRE\n2.2.9\nWas: 1.3.1").after, "2.2.9")

@@ -3,10 +3,10 @@ import icons { Icon }
 import uploads
 import extra/zoomable { Zoomable }
 import widgets/dialog
-import ../../parts/picture { Picture }
-import ../../pictures
+import ../../parts/scan_image { ScanImage }
 import ../../rules/edits
 import ../../rules/series { Panel }
+import ../../scans
 import ../../studio
 
 pub view ScanButtons(panel: Panel) {
@@ -17,7 +17,7 @@ pub view ScanButtons(panel: Panel) {
       class="small ghost"
       accept="image/*"
       multiple={false}
-      on.files={for file in value { pictures.attach(panel.id, file) }}
+      on.files={for file in value { scans.attach(panel.id, file) }}
     >
       <Icon name={icons.image_plus}/>
       if panel.picture is none { "Add a scan" } else { "New scan" }
@@ -37,7 +37,7 @@ pub view ScanButtons(panel: Panel) {
         >
           <div class="light-table">
             <Zoomable label="Scan" fills={true} wheel_zooms={true}>
-              <Picture id={id}><p>"This browser doesn't have the scan."</p></Picture>
+              <ScanImage id={id}><p>"This browser doesn't have the scan."</p></ScanImage>
             </Zoomable>
           </div>
           <button on.click={@is_zooming = false}>"Close"</button>
@@ -48,5 +48,5 @@ pub view ScanButtons(panel: Panel) {
 }
 
 fn remove(panel: Str) {
-  studio.change(series => edits.set_picture(edit series, panel, none))
+  studio.change(series => edits.set_scan(edit series, panel, none))
 }

@@ -8,10 +8,11 @@ import ./rules/edits
 import ./rules/series { Id }
 import ./studio
 
+// Browsers already have scans under this, so it can't be renamed.
 const prefix = "pictures/"
 const formats: List<Text> = ["image/png", "image/jpeg", "image/webp", "image/gif", "image/avif"]
 
-// A picture as it travels in a series file.
+// A scan as it travels in a series file.
 pub data Packed { content_type: Text, bytes: List<u8> }
 pub Packed is Json
 
@@ -41,7 +42,7 @@ pub action attach(panel: Id, file: File) {
     return toasts.show("This browser couldn't store the picture.", kind: :error)
   }
 
-  studio.change(series => edits.set_picture(edit series, panel, id))
+  studio.change(series => edits.set_scan(edit series, panel, id))
 }
 
 pub fn pack(id: Str) -> Packed? {
@@ -51,15 +52,15 @@ pub fn pack(id: Str) -> Packed? {
 
 // The scans that this browser had when a file began to open. Any whose checksum has been needed
 // has that too. `named` has the ids of the series that's being replaced, even if it lacks a scan.
-pub type Shelf { scans: Map<Id, File>, checksums: Map<Id, u32> = Map(), named: Set<Id> }
+pub type Shelf { files: Map<Id, File>, checksums: Map<Id, u32> = Map(), named: Set<Id> }
 
 pub fn shelf(take named: Set<Id>) -> Shelf {
   stored = await Storage.files(prefix) else []
-  Shelf { scans: Map.of(stored, ((key, file)) => (Text(key[prefix.size..]), file)), named }
+  Shelf { files: Map.of(stored, ((key, file)) => (Text(key[prefix.size..]), file)), named }
 }
 
 // Returns the id that a file's scan has in this browser, which is the file's own if that's free.
-// It's none if that isn't a picture, or there's no room for it.
+// It's none if its format isn't one of those above, or there's no room for it.
 pub fn unpack(edit shelf: Shelf, id: Str, packed: Packed) -> Id? {
   if not formats.has(packed.content_type) { return none }
   if await find_copy(edit shelf, id, packed) is some(found) { return found }
@@ -72,8 +73,8 @@ pub fn unpack(edit shelf: Shelf, id: Str, packed: Packed) -> Id? {
 // A scan can come back from another browser under a new id. The checksums save comparing each with
 // each, when many are the same size.
 fn find_copy(edit shelf: Shelf, id: Str, packed: Packed) -> Id? {
-  if shelf.scans.get(id) is some(file) and await holds(file, packed) { return Text(id) }
-  alike = shelf.scans.filter((_, file) => Files.size(file) == packed.bytes.size)
+  if shelf.files.get(id) is some(file) and await holds(file, packed) { return Text(id) }
+  alike = shelf.files.filter((_, file) => Files.size(file) == packed.bytes.size)
   if alike.is_empty() { return none }
 
   checksum = crc.crc32(0, packed.bytes)

@@ -27,7 +27,7 @@ test "a scan takes the sketch's place, outlasts a reload, and comes back at Undo
   expect becomes_true(10s, () => tab.count(css("[data-card=lantern] .references img")) == 1)
 }
 
-test "a file that isn't a picture is refused" {
+test "a file that isn't an image is refused as a scan" {
   tab = open_tab("/")
   choose_scan(tab, "text/html", dot)
   expect tab.is_visible("Choose a PNG, JPEG, WebP, GIF or AVIF picture.")

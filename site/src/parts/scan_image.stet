@@ -1,15 +1,15 @@
 // A scan of a panel. The children stand in until it has loaded, or if this browser doesn't have it.
-import ../pictures
 import ../rules/series { Id }
+import ../scans
 
-pub view Picture(id: Id, children: view()) {
+pub view ScanImage(id: Id, children: view()) {
   var file: File? = none
 
   task load {
     restart on id
 
     @file = none
-    @file = await pictures.load(id)
+    @file = await scans.load(id)
   }
 
   if @file is some(scan) {
