@@ -282,8 +282,8 @@ A change that does nothing is a step to undo
 
 A file is opened though it doesn't hang together
   file:  opening.stet
-  right: if not is_sound(opened.series()) { return refuse(file) }
-  wrong: _ = is_sound(opened.series())
+  right: if not is_sound(opened.series) { return refuse(file) }
+  wrong: _ = is_sound(opened.series)
   tests: opening.tests
 
 Change is saved over another tab's handover
@@ -469,7 +469,7 @@ Redo empties the box though the series wasn't saved
   tests: screens/script/undoing.tests
 
 An opened series keeps the ids of its file, and so shows the replaced series' scans
-  file:  file_format.stet
+  file:  opening_scans.stet
   right: ids[id] = here
   wrong: ids[id] = if here == id { here } else { id }
   tests: opening_scans.tests
@@ -482,6 +482,6 @@ A scan that comes under another id is stored again
 
 A file is taken whether or not its scans have begun
   file:  file_format.stet
-  right: between.words().list().join("") == `,"pictures":{`
+  right: between.words().list().join("") == before_scans
   wrong: between.size >= 0
   tests: file_format.tests

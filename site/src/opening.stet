@@ -5,6 +5,7 @@ import widgets/dialog
 import widgets/toasts
 import ./address
 import ./file_format
+import ./opening_scans
 import ./rules/series { Series }
 import ./rules/soundness { is_sound }
 import ./studio
@@ -24,14 +25,14 @@ pub action open(file: File) {
   queue if running
 
   opened = await file_format.open(file) else return refuse(file)
-  if not is_sound(opened.series()) { return refuse(file) }
-  name = copy opened.series().title
+  if not is_sound(opened.series) { return refuse(file) }
+  name = copy opened.series.title
   if not await may_replace("Open “{name}”?") { return }
 
   @title = name
   on_exit(() => @title = none)
   var seen = see()
-  (series, lost) = await file_format.restore_scans(opened, copy studio.series)
+  (series, lost) = await opening_scans.restore(opened, copy studio.series)
   while not replace_seen(seen, series) {
     seen = see()
     if not await may_replace("Another tab has changed the series. Still open “{name}”?") { return }

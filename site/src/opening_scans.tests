@@ -1,7 +1,7 @@
 // What opening a file does to the scans of the series that it replaces, and to its own.
 import json
 import test_tabs { BrowserTab, css, open_tab }
-import ./rules/series { Panel, Place, Scene, Series }
+import ./rules/series { Panel, Place, Scene }
 import ./scans { Packed }
 import ./steps { choose_scan, download, go_to, open_file, saved_series, series_in }
 

@@ -97,6 +97,8 @@ pub fn Series.scene_of(self, panel: Str) -> read Scene? {
   @scenes.first_where(scene => scene.panels.any(it => it.id == panel))
 }
 
+pub fn Series.scans(self) -> Set<Id> { Set.of(@story().filter_map(panel => panel.picture)) }
+
 pub fn Scene.heading(self) -> Text {
   if @time.is_empty() { @title } else { "{@title} · {@time}" }
 }
