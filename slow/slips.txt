@@ -124,8 +124,8 @@ The contradictions are listed in story order
 
 Marking one thing as redrawn inks the whole panel again
   file:  parts/redrawn_button.stet
-  right: edits.record_art(edit series, panel, found.thing, due)
-  wrong: { _ = due; edits.ink(edit series, panel) }
+  right: art_edits.record_art(edit series, panel, found.thing, due)
+  wrong: { _ = due; art_edits.ink(edit series, panel) }
   tests: screens/contradictions.tests
 
 Marking as redrawn records the look before the panel's own changes

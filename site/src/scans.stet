@@ -4,7 +4,7 @@
 import crc
 import json { Json }
 import widgets/toasts
-import ./rules/edits
+import ./rules/art_edits
 import ./rules/series { Id }
 import ./studio
 
@@ -42,7 +42,7 @@ pub action attach(panel: Id, file: File) {
     return toasts.show("This browser couldn't store the picture.", kind: :error)
   }
 
-  studio.change(series => edits.set_scan(edit series, panel, id))
+  studio.change(series => art_edits.set_scan(edit series, panel, id))
 }
 
 pub fn pack(id: Str) -> Packed? {

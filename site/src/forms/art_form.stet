@@ -1,7 +1,7 @@
 // Records what an inked panel really shows of a thing, which may not be what it should.
 import ../art/portrait { Portrait }
 import ../continuity
-import ../rules/edits
+import ../rules/art_edits
 import ../rules/looks { look_at }
 import ../rules/series { Look }
 import ../studio
@@ -20,7 +20,7 @@ pub view ArtForm(subject: Subject) {
 
   fn save() {
     (panel, id, drawn) = (copy subject.panel.id, copy @thing.id, copy @look)
-    @problem = open_form.submit(series => edits.record_art(edit series, panel, id, drawn))
+    @problem = open_form.submit(series => art_edits.record_art(edit series, panel, id, drawn))
   }
 
   <Form

@@ -2,7 +2,7 @@
 import unicode
 import ../art/portrait { Portrait }
 import ../continuity
-import ../rules/edits { Events }
+import ../rules/event_edits { Events }
 import ../rules/looks { holder_after, state_after }
 import ../rules/series { Detail, Handover, Id, Look, State, Thing }
 import ../studio
@@ -49,7 +49,7 @@ pub view EventsForm(subject: Subject) {
     for row in @rows { events.states[row.detail.id] = row.state() else continue }
     (panel, thing) = (copy subject.panel.id, copy subject.thing.id)
     @problem = problem_with(events)
-      else open_form.submit(series => edits.record_events(edit series, panel, thing, events))
+      else open_form.submit(series => event_edits.record_events(edit series, panel, thing, events))
   }
 
   <Form

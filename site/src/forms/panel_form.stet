@@ -6,8 +6,8 @@ import widgets/combobox { MultiSelect, Option }
 import widgets/toasts
 import ../address
 import ../continuity
-import ../rules/edits
 import ../rules/overtaking
+import ../rules/panel_edits
 import ../rules/series { Id, Number, Panel, Place }
 import ../rules/staging { Effect, Shot }
 import ../studio
@@ -90,18 +90,18 @@ view PanelForm(original: Panel, original_scene: Id, is_new: Bool) {
 fn revise(take original: Panel, take draft: Panel, take scene: Id) -> Text? {
   open_form.submit(series => {
     overtaking.check_leavers(original, series, draft)
-    edits.revise_panel(edit series, scene, draft)
+    panel_edits.revise_panel(edit series, scene, draft)
   })
 }
 
 fn add(take panel: Panel, take scene: Id) -> Text? {
-  problem = open_form.submit(series => edits.add_panel(edit series, scene, panel))
+  problem = open_form.submit(series => panel_edits.add_panel(edit series, scene, panel))
   if problem is none { router.push(address.of_panel(panel.id)) }
   problem
 }
 
 fn delete(take panel: Panel) {
-  studio.change(series => edits.remove_panel(edit series, panel.id))
+  studio.change(series => panel_edits.remove_panel(edit series, panel.id))
   toasts.show("Deleted panel {panel.place.short()}. Undo reverses that.")
   open_form.close()
   router.push(address.of_screen(:pages))

@@ -1,7 +1,7 @@
 // Adds, renames or deletes a scene.
 import unicode
 import widgets/toasts
-import ../rules/edits
+import ../rules/scene_edits
 import ../rules/series { Id, Scene }
 import ../studio
 import ./form { Form }
@@ -21,7 +21,7 @@ pub view SceneForm(id: Id?) {
       return
     }
 
-    @problem = open_form.submit(series => edits.put_scene(edit series, scene, name, when))
+    @problem = open_form.submit(series => scene_edits.put_scene(edit series, scene, name, when))
   }
 
   <Form
@@ -43,7 +43,7 @@ pub view SceneForm(id: Id?) {
 }
 
 fn delete(take scene: Scene) {
-  studio.change(series => edits.remove_scene(edit series, scene.id))
+  studio.change(series => scene_edits.remove_scene(edit series, scene.id))
   toasts.show(
     "Deleted “{scene.title}” and its {scene.panels.size.with_noun("panel", "panels")}. Undo reverses that."
   )

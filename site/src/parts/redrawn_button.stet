@@ -1,7 +1,7 @@
 // Records that one thing in an inked panel has been put right.
 import ../continuity
+import ../rules/art_edits
 import ../rules/contradictions { Contradiction }
-import ../rules/edits
 import ../rules/looks { look_at }
 import ../studio
 
@@ -15,9 +15,9 @@ pub view RedrawnButton(found: Contradiction) {
 fn mark_redrawn(take found: Contradiction) {
   panel = copy continuity.story[found.at].id
   if found.problem == :left_over {
-    return studio.change(series => edits.paint_out(edit series, panel, found.thing))
+    return studio.change(series => art_edits.paint_out(edit series, panel, found.thing))
   }
 
   due = look_at(continuity.story, found.at, studio.series.thing(found.thing) else return)
-  studio.change(series => edits.record_art(edit series, panel, found.thing, due))
+  studio.change(series => art_edits.record_art(edit series, panel, found.thing, due))
 }

@@ -1,6 +1,8 @@
 // The ways in which the characters, props and rooms can be changed. Panels are kept in step.
-import ./edit_words { has_detail, revises_all, same_heading, same_setup }
-import ./edits { Refusal, leave_out }
+import ./art_edits { clear_art }
+import ./edit_words { forgets, has_detail, is_painted_out, revises_all, same_heading, same_setup }
+import ./edits { Refusal }
+import ./event_edits { clear_events }
 import ./series { Handover, Id, Look, Panel, Scene, Series, Thing }
 
 // `original` is the thing as it was when the draft was begun.
@@ -200,6 +202,17 @@ fn erase(edit panel: Panel, thing: Thing) {
 
   leave_out(edit panel, thing)
   forget_holder(edit panel, thing)
+}
+
+// Takes a thing out of a panel and its art, with all that happens to it there.
+fn leave_out(edit panel: Panel, thing: Thing) {
+  claim forgets(old panel, panel, [thing]) and is_painted_out(old panel, panel, thing.id)
+  claim same_setup(Panel { ..panel, cast: old panel.cast }, old panel)
+  claim panel.cast == (old panel).cast.filter(id => id != thing.id)
+
+  panel.cast.retain(id => id != thing.id)
+  clear_events(edit panel, thing)
+  clear_art(edit panel, thing.id)
 }
 
 fn forget_holder(edit panel: Panel, holder: Thing) {

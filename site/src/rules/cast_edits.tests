@@ -51,7 +51,7 @@ test "removing a thing flags only the art that has a prop in its hands" {
 
 test "a thing that's deleted takes only its own stars" {
   var series = tale()
-  for thing in ["ren", "lamp"] { edits.set_favorite(edit series, "p1", thing, true) }
+  for thing in ["ren", "lamp"] { art_edits.set_favorite(edit series, "p1", thing, true) }
   remove_thing(edit series, "ren")
   expect is_sound(series) and series.story()[0].favorites == ["lamp"]
 }

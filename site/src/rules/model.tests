@@ -1,11 +1,14 @@
 // Edits the sample at random, and compares the rules' answers with a plain replay of the story.
 import json
 import ../sample/sample
+import ./art_edits
 import ./cast_edits
 import ./contradictions { Contradiction, Problem }
-import ./edits { Events }
+import ./event_edits { Events }
 import ./looks { carried_by, look_at }
+import ./panel_edits
 import ./references { references }
+import ./scene_edits
 import ./series { Detail, Handover, Id, Look, Panel, Place, Series, State, Thing }
 import ./soundness { is_sound }
 
@@ -37,11 +40,11 @@ pub fn apply(edit series: Series, step: Step) {
   match step {
     :move(panel, scene) => {
       (moved, target) = (pick(story, panel) else return, pick(series.scenes, scene) else return)
-      edits.move_panel(edit series, moved.id, target.id, pick(target.panels, panel)?.id)
+      panel_edits.move_panel(edit series, moved.id, target.id, pick(target.panels, panel)?.id)
     }
     :shift(scene, is_earlier) => {
       target = pick(series.scenes, scene) else return
-      edits.shift_scene(edit series, target.id, is_earlier)
+      scene_edits.shift_scene(edit series, target.id, is_earlier)
     }
     :reprint(panel, place) => {
       if story.any(it => it.place == place) { return }
@@ -57,9 +60,9 @@ pub fn apply(edit series: Series, step: Step) {
       target = pick(story, panel) else return
       subject = pick(series.cast_of(target), thing) else return
       events = events_for(series, subject, choice)
-      edits.record_events(edit series, target.id, subject.id, Events { ..events, is_exit })
+      event_edits.record_events(edit series, target.id, subject.id, Events { ..events, is_exit })
     }
-    :ink(panel) => edits.ink(edit series, (pick(story, panel) else return).id)
+    :ink(panel) => art_edits.ink(edit series, (pick(story, panel) else return).id)
     :reverse_details(thing) => {
       original = pick(series.things, thing) else return
       draft = Thing { ..original, details: original.details.reversed() }
@@ -69,30 +72,31 @@ pub fn apply(edit series: Series, step: Step) {
       target = pick(series.things, thing) else return
       cast_edits.remove_thing(edit series, target.id)
     }
-    :remove_panel(panel) => edits.remove_panel(edit series, (pick(story, panel) else return).id)
+    :remove_panel(panel) =>
+      panel_edits.remove_panel(edit series, (pick(story, panel) else return).id)
     :add_panel(scene, place) => {
       panel = Panel { id: "new {place.short()}", place, cast: series.things.map(it => it.id) }
       if story.any(it => it.place == place or it.id == panel.id) { return }
-      edits.add_panel(edit series, (pick(series.scenes, scene) else return).id, panel)
+      panel_edits.add_panel(edit series, (pick(series.scenes, scene) else return).id, panel)
     }
     :remove_scene(scene) => {
       target = pick(series.scenes, scene) else return
-      edits.remove_scene(edit series, target.id)
+      scene_edits.remove_scene(edit series, target.id)
     }
     :misdraw(panel, thing, choice) => {
       target = pick(story.filter(it => it.is_inked()), panel) else return
       subject = pick(series.cast_of(target), thing) else return
       events = events_for(series, subject, choice)
       states = subject.details.map(it => events.states[it.id].id)
-      edits.record_art(edit series, target.id, subject.id, Look {
+      art_edits.record_art(edit series, target.id, subject.id, Look {
         states,
         holder: events.handover?.to,
       })
     }
-    :pencil(panel) => edits.return_to_pencil(edit series, (pick(story, panel) else return).id)
+    :pencil(panel) => art_edits.return_to_pencil(edit series, (pick(story, panel) else return).id)
     :paint_out(panel, thing) => {
       target = pick(story, panel) else return
-      edits.paint_out(edit series, target.id, (pick(series.things, thing) else return).id)
+      art_edits.paint_out(edit series, target.id, (pick(series.things, thing) else return).id)
     }
     :toggle_detail(thing, detail, is_added) => {
       original = pick(series.things, thing) else return
@@ -101,7 +105,7 @@ pub fn apply(edit series: Series, step: Step) {
     :star(panel, thing) => {
       target = pick(story.filter(it => it.is_inked()), panel) else return
       id = pick(target.cast, thing) else return
-      edits.set_favorite(edit series, target.id, id, not target.favorites.has(id))
+      art_edits.set_favorite(edit series, target.id, id, not target.favorites.has(id))
     }
   }
 }
@@ -117,7 +121,7 @@ fn toggled(thing: Thing, detail: u8, is_added: Bool) -> Thing {
 
 fn revise(edit series: Series, draft: Panel) {
   scene: Text = series.scene_of(draft.id)?.id else panic("it came from a scene")
-  edits.revise_panel(edit series, scene, draft)
+  panel_edits.revise_panel(edit series, scene, draft)
 }
 
 fn events_for(series: Series, thing: Thing, choice: u8) -> Events {

@@ -1,5 +1,5 @@
 // Small stories for the tests of the rules.
-import ./series { Detail, Handover, Id, Look, Panel, Place, State, Thing }
+import ./series { Detail, Handover, Id, Look, Panel, Place, Scene, Series, State, Thing }
 
 fn detail(id: Str, states: [Str]) -> Detail {
   Detail { id, name: id, states: states.map(state => State { id: state, name: state }) }
@@ -48,3 +48,20 @@ pub fn inked(take original: Panel, sleeve: Str = "whole", take holder: Id? = "re
   art["lamp"] = Look { states: ["whole"], holder }
   Panel { ..original, inked: art }
 }
+
+pub fn two_scenes() -> Series {
+  Series {
+    title: "Tale",
+    things: things(),
+    scenes: [
+      Scene { id: "past", title: "Past", panels: [panel(9)] },
+      Scene { id: "now", title: "Now", panels: [changing(1, "sleeve", "torn"), panel(2)] },
+    ],
+  }
+}
+
+pub fn drawn_states(tale: Series, at: Size, thing: Str) -> List<Id>? {
+  (try tale.story()[at].drawn(thing)).states
+}
+
+pub fn panel_ids(tale: Series) -> List<Id> { tale.story().map(it => it.id) }

@@ -1,5 +1,5 @@
 // The series that a first visit opens with. It has three mistakes in it, for the page to find.
-import ../rules/edits
+import ../rules/art_edits
 import ../rules/series { Handover, Look, Number, Panel, Place, Scene, Series }
 import ../rules/staging { Effect, Shot }
 import ./cast
@@ -19,11 +19,11 @@ pub fn series() -> Series {
 
 fn ink_all(edit made: Series) {
   for sketch in made.story() {
-    if not still_in_pencil.has(sketch.id) { edits.ink(edit made, sketch.id) }
+    if not still_in_pencil.has(sketch.id) { art_edits.ink(edit made, sketch.id) }
   }
 
   // The first mistake: someone drew the torn sleeve in a flashback.
-  edits.record_art(edit made, "1.4.3", "ren", Look { states: ["torn", "unmarked"] })
+  art_edits.record_art(edit made, "1.4.3", "ren", Look { states: ["torn", "unmarked"] })
 }
 
 // `who` has the ids of the cast, with spaces between them.

@@ -5,7 +5,8 @@ import ../continuity
 import ../forms/open_form
 import ../parts/frame { Thumbnail }
 import ../parts/icon_button { IconButton }
-import ../rules/edits
+import ../rules/panel_edits
+import ../rules/scene_edits
 import ../rules/series { Id, Panel, Scene }
 import ../studio
 import ../wording
@@ -28,11 +29,11 @@ fn cards_by_scene() -> List<List<Card>> {
 
 fn move_panel(move: sortable.Move<Id>) {
   scene = copy studio.series.scenes[move.to.list].id
-  studio.change(series => edits.move_panel(edit series, move.id, scene, move.before))
+  studio.change(series => panel_edits.move_panel(edit series, move.id, scene, move.before))
 }
 
 fn shift(scene: Str, is_earlier: Bool) {
-  studio.change(series => edits.shift_scene(edit series, scene, is_earlier))
+  studio.change(series => scene_edits.shift_scene(edit series, scene, is_earlier))
 }
 
 pub view Story() {

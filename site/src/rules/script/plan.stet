@@ -1,6 +1,8 @@
 // What a script does to a series, once its names have been turned into ids.
-import ../edits { change_panel, move_panel, put_scene, scene_position }
+import ../edits { change_panel, scene_position }
 import ../looks { holder_after }
+import ../panel_edits { move_panel }
+import ../scene_edits { put_scene }
 import ../series { Id, Panel, Series, State }
 import ../story_lemmas { one_scene_more }
 import ./keeping { keeps_art, only_gains_states, only_restages }

@@ -1,5 +1,7 @@
 import ../../sample/sample
+import ../art_edits
 import ../cast_edits
+import ../scene_edits
 import ../series { Handover, Panel, State }
 import ../soundness { is_sound }
 import ./cases { panel_at, proposed }
@@ -31,8 +33,8 @@ test "scenes come in story order, and so do givers" {
 
 test "a revised panel keeps its art, scan, ticks, shot and effect, and nothing else" {
   var series = sample.series()
-  edits.set_scan(edit series, "1.3.1", "scan")
-  edits.tick(edit series, "1.3.1", :state("hat", "whole"), true)
+  art_edits.set_scan(edit series, "1.3.1", "scan")
+  art_edits.tick(edit series, "1.3.1", :state("hat", "whole"), true)
   was = panel_at(series, "1.3.1")
   now = panel_at(proposed(series, "Scene: the FIRE\n2.2.9\nWas: 1.3.1").after, "2.2.9")
   expect now == Panel {
@@ -127,7 +129,7 @@ test "two panels can swap places, and a contradiction is no mistake" {
 
 test "two scenes with one title are told apart by number" {
   var series = sample.series()
-  edits.put_scene(edit series, "fire", "two strays", "")
+  scene_edits.put_scene(edit series, "fire", "two strays", "")
   expect mistakes("Scene: Two strays\n3.1.1", series)
     == [`1: 2 scenes are called “Two strays”. Say which, from "Two strays" #1 to #2.`]
   expect mistakes(`Scene: "The fire" #2`, series) == ["1: No scene is called “The fire”."]

@@ -1,5 +1,5 @@
 import ../../sample/sample
-import ../edits
+import ../art_edits
 import ./cases { panel_at, proposed }
 import ./writing { chapter_script }
 
@@ -33,7 +33,7 @@ test "a contradiction goes when it's put right, and not when its panel is renumb
 test "a script spoils no art in a panel that's back in pencil" {
   expect of_sample(cases.the_river).appearing.size == 2
   var series = sample.series()
-  edits.return_to_pencil(edit series, "1.3.2")
+  art_edits.return_to_pencil(edit series, "1.3.2")
   expect summarize(proposed(series, cases.the_river)).appearing.is_empty()
 }
 

@@ -1,8 +1,9 @@
 import json
 import ../../sample/sample
 import ../cast_edits
-import ../edits
 import ../model { Step, apply }
+import ../panel_edits
+import ../scene_edits
 import ../series { State }
 import ./cases { proposed }
 import ./names { Piece, awkward }
@@ -56,8 +57,8 @@ test "a chapter is written in reading order, with each scene's label once" {
 test "awkward names, a shared title and a dragged panel all come back unchanged" {
   var series = sample.series()
   (series.things[1].name, series.things[3].name) = (`Mio, "the fox": a = b`, "nobody")
-  edits.put_scene(edit series, "fire", "Two strays", "That night")
-  edits.move_panel(edit series, "1.2.1", "ambush", none)
+  scene_edits.put_scene(edit series, "fire", "Two strays", "That night")
+  panel_edits.move_panel(edit series, "1.2.1", "ambush", none)
   check_own_scripts(series)
   expect chapter_script(series, 1).contains(`- Moon lantern: from Ren to "nobody"`)
   expect chapter_script(series, 2).contains(`from Ren to "Mio, ""the fox"": a = b"`)

@@ -1,8 +1,8 @@
 // The drawing checklist for the centered panel.
 import icons { Icon }
 import ../../continuity
+import ../../rules/art_edits
 import ../../rules/checklist { items }
-import ../../rules/edits
 import ../../rules/series { Panel }
 import ../../studio
 import ./thing_card { LeftoverCard, ThingCard }
@@ -53,6 +53,10 @@ fn progress(at: Size) -> Text {
 fn toggle_ink(panel: Panel) {
   (id, is_inked) = (copy panel.id, panel.is_inked())
   studio.change(series => {
-    if is_inked { edits.return_to_pencil(edit series, id) } else { edits.ink(edit series, id) }
+    if is_inked {
+      art_edits.return_to_pencil(edit series, id)
+    } else {
+      art_edits.ink(edit series, id)
+    }
   })
 }

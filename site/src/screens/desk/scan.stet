@@ -4,7 +4,7 @@ import uploads
 import extra/zoomable { Zoomable }
 import widgets/dialog
 import ../../parts/scan_image { ScanImage }
-import ../../rules/edits
+import ../../rules/art_edits
 import ../../rules/series { Panel }
 import ../../scans
 import ../../studio
@@ -48,5 +48,5 @@ pub view ScanButtons(panel: Panel) {
 }
 
 fn remove(panel: Str) {
-  studio.change(series => edits.set_scan(edit series, panel, none))
+  studio.change(series => art_edits.set_scan(edit series, panel, none))
 }

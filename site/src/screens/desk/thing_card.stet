@@ -8,9 +8,9 @@ import ../../parts/frame { PanelLink, Thumbnail }
 import ../../parts/hue { hue_of }
 import ../../parts/icon_button { IconButton }
 import ../../parts/redrawn_button { RedrawnButton }
+import ../../rules/art_edits
 import ../../rules/checklist { Item, items }
 import ../../rules/contradictions { Contradiction, Problem }
-import ../../rules/edits
 import ../../rules/looks { look_at, out_of_shot }
 import ../../rules/references { references }
 import ../../rules/series { Fact, Panel, Thing }
@@ -88,7 +88,7 @@ pub view LeftoverCard(found: Contradiction) {
 }
 
 fn set_favorite(panel: Str, thing: Str, is_favorite: Bool) {
-  studio.change(series => edits.set_favorite(edit series, panel, thing, is_favorite))
+  studio.change(series => art_edits.set_favorite(edit series, panel, thing, is_favorite))
 }
 
 view Star(panel: Panel, thing: Thing) {
@@ -113,7 +113,7 @@ view Flag(thing: Thing, problem: Problem) {
 }
 
 fn tick(panel: Str, fact: Fact, is_ticked: Bool) {
-  studio.change(series => edits.tick(edit series, panel, fact, is_ticked))
+  studio.change(series => art_edits.tick(edit series, panel, fact, is_ticked))
 }
 
 view Line(at: Size, thing: Thing, item: Item) {

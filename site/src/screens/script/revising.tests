@@ -1,6 +1,7 @@
 import json
 import test_tabs { BrowserTab, css, open_tab }
-import ../../rules/edits
+import ../../rules/panel_edits
+import ../../rules/scene_edits
 import ../../rules/series { Series }
 import ../../sample/sample
 import ../../steps { count_flagged, go_to, read_card, saved_series, script_field }
@@ -31,8 +32,8 @@ test "a chapter's own script with awkward words changes nothing, once it's been 
   set_time_limit(2m)
   var awkward = sample.series()
   (awkward.things[1].name, awkward.things[3].name) = (`Mio, "the fox": a = b`, "nobody")
-  edits.put_scene(edit awkward, "fire", "Two strays", " That\r\nnight ")
-  edits.move_panel(edit awkward, "1.2.1", "ambush", none)
+  scene_edits.put_scene(edit awkward, "fire", "Two strays", " That\r\nnight ")
+  panel_edits.move_panel(edit awkward, "1.2.1", "ambush", none)
   awkward.scenes[0].panels[0].caption = "a\u{0}b\u{2028}c\rScene: d\u{a0}"
   tab = open_with(awkward)
   for chapter in [1, 2] {
