@@ -20,7 +20,7 @@ fn with_backup() -> (BrowserTab, Text) {
 }
 
 fn scan_in(file: Str) -> Text {
-  id = series_in(file).story().first_where(it => it.id == "1.4.2")?.picture else ""
+  id = series_in(file).panel("1.4.2")?.picture else ""
   json.parse(file).at("pictures").at(id).at("bytes").text()
 }
 

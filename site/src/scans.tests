@@ -60,7 +60,7 @@ fn open_elsewhere(bytes: [u8]) -> BrowserTab {
 }
 
 fn scan_of(tab: BrowserTab, panel: Str) -> Text {
-  key_of(saved_series(tab).story().first_where(it => it.id == panel)?.picture else "")
+  key_of(saved_series(tab).panel(panel)?.picture else "")
 }
 
 test "each scan either reaches the other browser, or is counted in a warning at both ends" {

@@ -1,14 +1,14 @@
 // The fields for one detail of a thing, and for the states that it can be in.
 import icons { Icon }
 import ../parts/icon_button { IconButton }
-import ../rules/series { Detail, Kind, State, States }
+import ../rules/series { Detail, Kind, States, added_state }
 import ../rules/staging { Spot }
 import ../studio
 import ./fields { MarkOptions }
 
 pub view DetailFields(kind: Kind, edit detail: Detail, on.remove) {
   fn add_state() {
-    @detail.states = @detail.states + [State { id: studio.new_id(), name: "", mark: :tear }]
+    @detail.states = @detail.states + [added_state(studio.new_id(), "")]
   }
 
   fn remove_state(id: Str) {

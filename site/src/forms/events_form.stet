@@ -4,7 +4,7 @@ import ../art/portrait { Portrait }
 import ../continuity
 import ../rules/event_edits { Events }
 import ../rules/looks { holder_after, state_after }
-import ../rules/series { Detail, Handover, Id, Look, State, Thing }
+import ../rules/series { Detail, Handover, Id, Look, State, Thing, added_state }
 import ../studio
 import ../wording
 import ./fields { HolderField, MarkOptions }
@@ -19,7 +19,7 @@ fn rows_for(subject: Subject) -> List<Row> {
     detail,
     before: state_after(continuity.story[..subject.at], detail),
     chosen: subject.panel.changes.get(detail.id),
-    fresh: State { id: studio.new_id(), name: "", mark: :tear },
+    fresh: added_state(studio.new_id(), ""),
   })
 }
 

@@ -3,7 +3,7 @@ import widgets/toasts
 import ../continuity
 import ../rules/edits { Refusal }
 import ../rules/overtaking
-import ../rules/series { Id, Panel, Series, Thing }
+import ../rules/series { Id, Panel, Series, Thing, position_in }
 import ../studio
 import ../wording
 import ./art_form { ArtForm }
@@ -64,7 +64,7 @@ fn check_not_overtaken(form: Opened, now: Series) {
 pub data Subject { at: Size, panel: Panel, thing: Thing }
 
 fn subject(panel: Str, thing: Str) -> Subject? {
-  at = try continuity.story.find_where(it => it.id == panel)
+  at = try position_in(continuity.story, panel)
   Subject { at, panel: continuity.story[at], thing: try studio.series.thing(thing) }
 }
 

@@ -22,7 +22,7 @@ pub view NewPanelForm(scene: Id) {
 }
 
 pub view EditPanelForm(id: Id) {
-  var panel: Panel? = continuity.story.first_where(it => it.id == id)
+  var panel: Panel? = studio.series.panel(id)
   var scene: Id = studio.series.scene_of(id)?.id else ""
 
   if @panel is some(panel) {
@@ -32,7 +32,7 @@ pub view EditPanelForm(id: Id) {
 
 // A new panel most likely has the cast of the scene's last one, and goes at the end of its page.
 fn next_panel(scene: Str) -> Panel {
-  last: Panel? = studio.series.scenes.first_where(it => it.id == scene)?.panels.last()
+  last: Panel? = studio.series.scene(scene)?.panels.last()
   places = continuity.story.map(panel => panel.place)
   near = last?.place else (places.max() else Place { chapter: 1, page: 1, number: 0 })
   on_page = places.filter(it => it.chapter == near.chapter and it.page == near.page)
@@ -127,7 +127,7 @@ view CastField(edit cast: List<Id>) {
 
 // What happens in the panel to the things that the draft takes out.
 view Dropped(draft: Panel) {
-  panel = continuity.story.first_where(it => it.id == draft.id) else return
+  panel = studio.series.panel(draft.id) else return
   leavers = panel.cast.filter(id => not draft.cast.has(id))
   lines = wording.events(studio.series, Panel { ..panel, cast: leavers })
 

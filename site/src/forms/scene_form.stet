@@ -7,7 +7,7 @@ import ../studio
 import ./form { Form }
 import ./open_form
 
-fn saved_scene(id: Id?) -> Scene? { studio.series.scenes.first_where(scene => id == scene.id) }
+fn saved_scene(id: Id?) -> Scene? { studio.series.scene(try id) }
 
 pub view SceneForm(id: Id?) {
   var title: Text = saved_scene(id)?.title else ""

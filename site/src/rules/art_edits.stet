@@ -2,7 +2,7 @@
 import ./edit_words { has_panel, is_painted_out, position, revises }
 import ./edits { Refusal, change_panel }
 import ./looks { look_at, only_the_past_counts }
-import ./series { Fact, Id, Look, Panel, Series }
+import ./series { Fact, Id, Look, Panel, Series, position_in }
 import ./star_lemmas { same_but_for_stars }
 import ./story_lemmas { panels_of }
 
@@ -26,7 +26,7 @@ pub fn ink(edit series: Series, id: Str) {
   }
 
   story = series.story()
-  at = story.find_where(panel => panel.id == id) else fail Refusal.missing
+  at = position_in(story, id) else fail Refusal.missing
   var art = Map<Id, Look>()
   for index, thing in series.things {
     invariant every drawn, _ in art { story[at].cast.has(drawn) }

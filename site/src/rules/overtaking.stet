@@ -65,12 +65,8 @@ fn check_same(is_same: Bool) {
   if not is_same { fail Refusal.changed_elsewhere }
 }
 
-fn find_scene(series: Series, id: Str) -> read Scene {
-  series.scenes.first_where(scene => scene.id == id) else fail Refusal.missing
-}
+fn find_scene(series: Series, id: Str) -> read Scene { series.scene(id) else fail Refusal.missing }
 
-fn find_panel(series: Series, id: Str) -> Panel {
-  series.story().first_where(panel => panel.id == id) else fail Refusal.missing
-}
+fn find_panel(series: Series, id: Str) -> read Panel { series.panel(id) else fail Refusal.missing }
 
 fn find_thing(series: Series, id: Str) -> read Thing { series.thing(id) else fail Refusal.missing }

@@ -14,7 +14,7 @@ pub fn put_scene(edit series: Series, id: Str, title: Str, time: Str) {
     identical(series.scenes, was + [Scene { id, title, time }])
   }
 
-  if edit series.scenes.first_where(scene => scene.id == id) is some(scene) {
+  if edit series.scene(id) is some(scene) {
     (scene.title, scene.time) = (title, time)
   } else {
     series.scenes.push(Scene { id, title, time })

@@ -80,6 +80,13 @@ pub type Number = Int where 0 <= it <= 9999, "Use a whole number from 0 to 9999.
 
 pub fn Series.thing(self, id: Str) -> read Thing? { @things.first_where(thing => thing.id == id) }
 
+pub fn Series.scene(self, id: Str) -> edit Scene? { @scenes.first_where(scene => scene.id == id) }
+
+// This goes by the scenes, since making the story would copy every panel.
+pub fn Series.panel(self, id: Str) -> read Panel? {
+  (try @scene_of(id)).panels.first_where(panel => panel.id == id)
+}
+
 pub fn Series.cast_of(self, panel: Panel) -> List<Thing> {
   claim every thing in result { panel.cast.has(thing.id) and @things.has(thing) }
   claim every thing in @things { result.has(thing) == panel.cast.has(thing.id) }
@@ -106,6 +113,9 @@ pub fn Scene.heading(self) -> Text {
 pub fn Thing.detail(self, id: Str) -> read Detail? {
   @details.first_where(detail => detail.id == id)
 }
+
+// A state that's added to a detail is sketched as a tear, until someone chooses another mark.
+pub fn added_state(take id: Id, take name: Text) -> State { State { id, name, mark: :tear } }
 
 pub fn Detail.start(self) -> Id { @states[0].id }
 
@@ -142,5 +152,7 @@ pub fn Series.story(self) -> List<Panel> {
 
   @scenes.flat_map(scene => scene.panels)
 }
+
+pub fn position_in(story: [Panel], panel: Str) -> Size? { story.find_where(it => it.id == panel) }
 
 pub spec fn panel_count(scenes: [Scene]) -> Int { scenes.sum(scene => scene.panels.size) }

@@ -1,9 +1,9 @@
 // What a script does to a series, once its names have been turned into ids.
-import ../edits { change_panel, scene_position }
+import ../edits { Refusal, change_panel, scene_position }
 import ../looks { holder_after }
 import ../panel_edits { move_panel }
 import ../scene_edits { put_scene }
-import ../series { Id, Panel, Series, State }
+import ../series { Id, Panel, Series, State, position_in }
 import ../story_lemmas { one_scene_more }
 import ./keeping { keeps_art, only_gains_states, only_restages }
 
@@ -100,8 +100,8 @@ fn name_givers(edit series: Series, drafts: [Draft]) {
   story = series.story()
   for draft in drafts {
     for id in draft.without_giver {
-      at = story.find_where(it => it.id == draft.panel.id) else fail edits.Refusal.missing
-      giver = holder_after(story[..at], series.thing(id) else fail edits.Refusal.missing)
+      at = position_in(story, draft.panel.id) else fail Refusal.missing
+      giver = holder_after(story[..at], series.thing(id) else fail Refusal.missing)
       change_panel(edit series, draft.panel.id, panel => {
         if edit panel.handovers.get(id) is some(handover) { handover.from = giver }
       })

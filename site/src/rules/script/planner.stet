@@ -1,6 +1,6 @@
 // Finds what a script's names stand for. It carries on past a mistake, with a stand-in for whatever
 // is missing, so that all of them are found and none is blamed on another line.
-import ../series { Detail, Handover, Id, Panel, Place, Series, State, Thing }
+import ../series { Detail, Handover, Id, Panel, Place, Series, Thing, added_state }
 import ./names { Directory, Name, one_line, quoted }
 import ./plan { Draft, Label, Move, Plan }
 import ./reading { Change, Entry, Fault, Heading, Mention, Mistake, Script }
@@ -88,7 +88,7 @@ fn Planner.plan_scene(edit self, heading: Heading) -> Id {
   }
 
   if heading.time is some(time) {
-    if @series.scenes.first_where(it => it.id == id) is some(scene) {
+    if @series.scene(id) is some(scene) {
       @made.plan.scenes[id] = Label { title: scene.title, time: reworded(scene.time, time) }
     } else {
       @made.plan.scenes[id].time = time
@@ -228,7 +228,6 @@ fn Planner.plan_change(edit self, edit draft: Draft, change: Change, was: Panel)
   }
 }
 
-// A new state has the mark that it would start with in a form.
 fn Planner.find_or_add_state(edit self, detail: Detail, name: Name) -> Id {
   states = detail.states + (@made.plan.states.get(detail.id) else [])
   if look_up(Directory(states.map(it => it.name)), name, "state") is some(at) {
@@ -237,7 +236,7 @@ fn Planner.find_or_add_state(edit self, detail: Detail, name: Name) -> Id {
 
   if name.text.is_empty() { fail Fault { why: "Give the new state a name." } }
   id = @new_id()
-  @made.plan.states.get_or_insert(detail.id, []).push(State { id, name: name.text, mark: :tear })
+  @made.plan.states.get_or_insert(detail.id, []).push(added_state(id, name.text))
   id
 }
 

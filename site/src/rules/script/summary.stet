@@ -46,7 +46,7 @@ pub fn summarize(proposal: Proposal) -> Summary {
   (was, now) = (before.story(), after.story())
   (old_flags, new_flags) = (in_story(was, before.things), in_story(now, after.things))
   Summary {
-    scenes: changed_scenes(before.scenes, after.scenes, proposal.sent),
+    scenes: changed_scenes(before, after.scenes, proposal.sent),
     panels: changed_panels(before, after),
     states: new_states(before.things, after.things),
     appearing: only_in(now, new_flags, was, old_flags).sorted_by(it => now[it.at].place),
@@ -69,12 +69,12 @@ spec fn is_among(
 }
 
 // A scene that's sent to where it already was hasn't moved, and nor has one that another passes.
-fn changed_scenes(before: [Scene], after: [Scene], sent: Set<Id>) -> List<SceneChange> {
-  old_order = before.map(it => it.id)
+fn changed_scenes(before: Series, after: [Scene], sent: Set<Id>) -> List<SceneChange> {
+  old_order = before.scenes.map(it => it.id)
   new_order = after.map(it => it.id).filter(id => old_order.has(id))
   var changes = List<SceneChange>()
   for at, scene in after {
-    old_time: Text? = before.first_where(it => it.id == scene.id)?.time
+    old_time: Text? = before.scene(scene.id)?.time
     is_moved = sent.has(scene.id) and ahead_of(scene.id, old_order) != ahead_of(scene.id, new_order)
     if is_moved or old_time != scene.time { changes.push(SceneChange { at, old_time, is_moved }) }
   }

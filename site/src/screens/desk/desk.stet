@@ -7,6 +7,7 @@ import ../../forms/open_form
 import ../../parts/braid { Braid }
 import ../../parts/icon_button { IconButton }
 import ../../rules/order { Order }
+import ../../rules/series { position_in }
 import ../../studio
 import ./checklist { Checklist }
 import ./first_steps { FirstSteps }
@@ -18,7 +19,7 @@ live route = order.route(continuity.story, @chosen_order)
 
 // Unless the address names a panel, the desk opens at the next one that needs inking.
 pub live centered: Size? = match address.panel {
-  some(id) => continuity.story.find_where(panel => panel.id == id)
+  some(id) => position_in(continuity.story, id)
   none => continuity.reading_route.first_where(at => not continuity.story[at].is_inked())
     else continuity.reading_route.first()
 }

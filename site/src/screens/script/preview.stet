@@ -135,8 +135,7 @@ fn panel_item(proposal: Proposal, change: PanelChange) -> Item {
 }
 
 fn scene_title(series: Series, sited: Sited) -> Text {
-  series.scenes.first_where(it => it.id == sited.scene)?.title
-    else panic("a script deletes no scene")
+  series.scene(sited.scene)?.title else panic("a script deletes no scene")
 }
 
 fn moment(sited: Sited) -> Text {
