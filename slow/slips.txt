@@ -252,8 +252,8 @@ The form for the art opens with the look that's due
 
 A panel's form is saved over another tab's
   file:  forms/open_form.stet
-  right: overtaking.check_panel(form.series, now, id)
-  wrong: overtaking.check_panel(now, now, id)
+  right: overtaking.check_panel(form.series, now, id, kept)
+  wrong: overtaking.check_panel(now, now, id, kept)
   tests: forms/panel_form.tests
 
 An edit is saved though the series no longer hangs together

@@ -13,18 +13,18 @@ import ./scene_form { SceneForm }
 import ./thing_form { ThingForm }
 import ./title_form { TitleForm }
 
-// A scene that has no id is a new one. A thing comes as it was when its form was opened.
+// A scene that has no id is a new one.
 pub type Request =
   | title
   | scene(Id?)
   | new_panel(scene: Id)
   | panel(Id)
   | new_thing(Thing)
-  | thing(Thing)
+  | thing(Id)
   | events(panel: Id, thing: Id)
   | art(panel: Id, thing: Id)
 
-// `series` is as it was when the form opened.
+// `series` is as it was when the form opened. A panel's or a thing's form begins from that.
 data Opened { request: Request, series: Series }
 
 var opened: Opened? = none
@@ -33,11 +33,12 @@ pub fn open(take request: Request) { @opened = Opened { request, series: studio.
 
 pub fn close() { @opened = none }
 
-// Makes a form's change and closes it. If that's refused, the form stays, and this says why.
-pub fn submit(make_change: pure fn(edit Series) fails Refusal) -> Text? {
+// Makes a form's change and closes it. If that's refused, the form stays, and this says why. A
+// panel's form passes the things that it has `kept` in the cast.
+pub fn submit(make_change: pure fn(edit Series) fails Refusal, kept: [Id] = []) -> Text? {
   form = copy @opened else panic("only a form that's open is submitted")
   studio.try_change(series => {
-    check_not_overtaken(form, series)
+    check_not_overtaken(form, series, kept)
     make_change(edit series)
   }) catch refusal {
     return wording.refusal(refusal)
@@ -47,15 +48,16 @@ pub fn submit(make_change: pure fn(edit Series) fails Refusal) -> Text? {
   none
 }
 
-// There's no `else` here, so a new kind of form has to say what it writes over.
-fn check_not_overtaken(form: Opened, now: Series) {
+// This is all that any form refuses for another tab's sake. There's no `else` here, so a new kind
+// of form has to say what it writes over.
+fn check_not_overtaken(form: Opened, now: Series, kept: [Id]) {
   match form.request {
     :title => overtaking.check_title(form.series, now)
     :scene(some(id)) => overtaking.check_scene(form.series, now, id)
-    :panel(id) => overtaking.check_panel(form.series, now, id)
+    :panel(id) => overtaking.check_panel(form.series, now, id, kept)
+    :thing(id) => overtaking.check_thing(form.series, now, id)
     :events(panel, thing) => overtaking.check_events(form.series, now, panel, thing)
     :art(panel, thing) => overtaking.check_art(form.series, now, panel, thing)
-    :thing(_) => {}  // revise_thing makes its own check.
     :scene(none) | :new_panel(_) | :new_thing(_) => {}
   }
 }
@@ -69,27 +71,26 @@ fn subject(panel: Str, thing: Str) -> Subject? {
 }
 
 pub view OpenForm() {
-  match @opened?.request {
-    none => {}
-    some(:title) => <TitleForm/>
-    some(:scene(id)) => <SceneForm id={id}/>
-    some(:new_panel(scene)) => <NewPanelForm scene={scene}/>
-    some(:panel(id)) => <EditPanelForm id={id}/>
-    some(:new_thing(thing)) => <ThingForm key={thing.id} original={thing} is_new={true}/>
-    some(:thing(thing)) => <ThingForm key={thing.id} original={thing} is_new={false}/>
-    some(:events(panel, thing)) => {
-      if subject(panel, thing) is some(it) {
-        <EventsForm key={(panel, thing)} subject={it}/>
-      } else {
-        <Vanished/>
-      }
+  form = @opened else return
+
+  match form.request {
+    :title => <TitleForm/>
+    :scene(id) => <SceneForm id={id}/>
+    :new_panel(scene) => <NewPanelForm scene={scene}/>
+    :panel(id) => <EditPanelForm was={form.series} id={id}/>
+    :new_thing(thing) => <ThingForm key={thing.id} original={thing} is_new={true}/>
+    :thing(id) => if form.series.thing(id) is some(thing) {
+      <ThingForm key={id} original={thing} is_new={false}/>
     }
-    some(:art(panel, thing)) => {
-      if subject(panel, thing) is some(it) {
-        <ArtForm key={(panel, thing)} subject={it}/>
-      } else {
-        <Vanished/>
-      }
+    :events(panel, thing) => if subject(panel, thing) is some(it) {
+      <EventsForm key={(panel, thing)} subject={it}/>
+    } else {
+      <Vanished/>
+    }
+    :art(panel, thing) => if subject(panel, thing) is some(it) {
+      <ArtForm key={(panel, thing)} subject={it}/>
+    } else {
+      <Vanished/>
     }
   }
 }

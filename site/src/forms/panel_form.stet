@@ -6,9 +6,8 @@ import widgets/combobox { MultiSelect, Option }
 import widgets/toasts
 import ../address
 import ../continuity
-import ../rules/overtaking
 import ../rules/panel_edits
-import ../rules/series { Id, Number, Panel, Place }
+import ../rules/series { Id, Number, Panel, Place, Series }
 import ../rules/staging { Effect, Shot }
 import ../studio
 import ../wording
@@ -21,13 +20,12 @@ pub view NewPanelForm(scene: Id) {
   <PanelForm key={@blank.id} original={@blank} original_scene={scene} is_new={true}/>
 }
 
-pub view EditPanelForm(id: Id) {
-  var panel: Panel? = studio.series.panel(id)
-  var scene: Id = studio.series.scene_of(id)?.id else ""
+// `was` is the series when the form opened.
+pub view EditPanelForm(was: Series, id: Id) {
+  panel = was.panel(id) else return
+  scene = was.scene_of(id) else return
 
-  if @panel is some(panel) {
-    <PanelForm key={id} original={panel} original_scene={@scene} is_new={false}/>
-  }
+  <PanelForm key={id} original={panel} original_scene={scene.id} is_new={false}/>
 }
 
 // A new panel most likely has the cast of the scene's last one, and goes at the end of its page.
@@ -60,7 +58,7 @@ view PanelForm(original: Panel, original_scene: Id, is_new: Bool) {
 
     (caption, dialogue) = (unicode.trim(@draft.caption), unicode.trim(@draft.dialogue))
     panel = Panel { ..@draft, place, caption, dialogue }
-    @problem = if is_new { add(panel, @scene) } else { revise(original, panel, @scene) }
+    @problem = if is_new { add(panel, @scene) } else { revise(panel, @scene) }
   }
 
   <Form title={if is_new { "New panel" } else { "Edit panel" }} problem={@problem} on.save={save()}>
@@ -87,11 +85,8 @@ view PanelForm(original: Panel, original_scene: Id, is_new: Bool) {
   </Form>
 }
 
-fn revise(take original: Panel, take draft: Panel, take scene: Id) -> Text? {
-  open_form.submit(series => {
-    overtaking.check_leavers(original, series, draft)
-    panel_edits.revise_panel(edit series, scene, draft)
-  })
+fn revise(take draft: Panel, take scene: Id) -> Text? {
+  open_form.submit(series => panel_edits.revise_panel(edit series, scene, draft), kept: draft.cast)
 }
 
 fn add(take panel: Panel, take scene: Id) -> Text? {

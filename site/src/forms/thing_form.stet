@@ -30,7 +30,7 @@ pub view ThingForm(original: Thing, is_new: Bool) {
 
   fn save() {
     thing = trimmed(@draft)
-    @problem = problem_with(thing) else store(original, thing, is_new)
+    @problem = problem_with(thing) else store(thing, is_new)
   }
 
   <Form
@@ -118,13 +118,9 @@ fn are_named_apart(names: [Text]) -> Bool {
   not names.has("") and Set.of(names.map(name => unicode.name_key(name))).size == names.size
 }
 
-fn store(take original: Thing, thing: Thing, is_new: Bool) -> Text? {
+fn store(thing: Thing, is_new: Bool) -> Text? {
   open_form.submit(series => {
-    if is_new {
-      series.things.push(thing)
-    } else {
-      cast_edits.revise_thing(edit series, original, thing)
-    }
+    if is_new { series.things.push(thing) } else { cast_edits.revise_thing(edit series, thing) }
   })
 }
 

@@ -5,22 +5,21 @@ import ./edits { Refusal }
 import ./event_edits { clear_events }
 import ./series { Handover, Id, Look, Panel, Scene, Series, Thing }
 
-// `original` is the thing as it was when the draft was begun.
-pub fn revise_thing(edit series: Series, original: Thing, draft: Thing) {
+// Puts the draft in the place of the thing that has its id.
+pub fn revise_thing(edit series: Series, draft: Thing) {
   spec things = (old series).things
   spec found = things.find_where(thing => thing.id == draft.id)
   claim succeeds
     == (found is some(index)
-      and things[index] == original
-      and every panel in (old series).story() { not loses_a_state(panel, original, draft) })
+      and every panel in (old series).story() { not loses_a_state(panel, things[index], draft) })
   claim if fails { identical(series, old series) }
   claim if succeeds and found is some(index) {
     series.things == things.with_item_at(index, draft)
-      and revises_all(old series, series, (was, now) => keeps_step(was, now, original, draft))
+      and revises_all(old series, series, (was, now) => keeps_step(was, now, things[index], draft))
   }
 
   at = series.things.find_where(thing => thing.id == draft.id) else fail Refusal.missing
-  if series.things[at] != original { fail Refusal.changed_elsewhere }
+  original = copy series.things[at]
   for panel in series.story() { check_states_remain(panel, original, draft) }
 
   series.things[at] = draft

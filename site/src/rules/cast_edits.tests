@@ -1,4 +1,5 @@
 import ./contradictions
+import ./overtaking
 import ./series { Detail, Scene, State }
 import ./soundness { is_sound }
 import ./tales { changing, handing, inked, panel, ren, things }
@@ -22,7 +23,7 @@ test "adding, dropping and reordering details keeps the art's record in step" {
   drafts: List<List<Detail>> = [[hat, cheek, sleeve], [cheek], [sleeve], []]
   for details in drafts {
     var series = tale()
-    revise_thing(edit series, ren(), Thing { ..ren(), details })
+    revise_thing(edit series, Thing { ..ren(), details })
     expect is_settled(series)
   }
 }
@@ -31,10 +32,10 @@ test "a state can only be dropped while no panel uses it" {
   var series = tale(), without_torn = ren(), without_patched = ren()
   without_torn.details[0].states = ren().details[0].states.filter(it => it.id != "torn")
   without_patched.details[0].states = ren().details[0].states.filter(it => it.id != "patched")
-  expect revise_thing(edit series, ren(), without_torn) fails Refusal.state_in_use("torn", _)
-  revise_thing(edit series, ren(), without_patched)
+  expect revise_thing(edit series, without_torn) fails Refusal.state_in_use("torn", _)
+  revise_thing(edit series, without_patched)
   expect is_settled(series)
-  expect revise_thing(edit series, ren(), ren()) fails Refusal.changed_elsewhere
+  expect overtaking.check_thing(tale(), series, "ren") fails Refusal.changed_elsewhere
 }
 
 test "removing a thing flags only the art that has a prop in its hands" {

@@ -81,6 +81,15 @@ pub spec fn forgets(was: Panel, now: Panel, things: [Thing]) -> Bool {
     }
 }
 
+// The thing has the same changes, handover and end in both.
+pub spec fn same_happens(was: Panel, now: Panel, thing: Thing) -> Bool {
+  now.handovers.get(thing.id) == was.handovers.get(thing.id)
+    and now.exits.has(thing.id) == was.exits.has(thing.id)
+    and every id: Id {
+      not has_detail(thing, id) or now.changes.get(id) == was.changes.get(id)
+    }
+}
+
 // The art no longer has the thing or its star, and has all else as it was.
 pub spec fn is_painted_out(was: Panel, now: Panel, thing: Str) -> Bool {
   (now.inked is none) == (was.inked is none) and every id: Id {

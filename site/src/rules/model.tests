@@ -66,7 +66,7 @@ pub fn apply(edit series: Series, step: Step) {
     :reverse_details(thing) => {
       original = pick(series.things, thing) else return
       draft = Thing { ..original, details: original.details.reversed() }
-      cast_edits.revise_thing(edit series, original, draft)
+      cast_edits.revise_thing(edit series, draft)
     }
     :remove_thing(thing) => {
       target = pick(series.things, thing) else return
@@ -100,7 +100,7 @@ pub fn apply(edit series: Series, step: Step) {
     }
     :toggle_detail(thing, detail, is_added) => {
       original = pick(series.things, thing) else return
-      cast_edits.revise_thing(edit series, original, toggled(original, detail, is_added))
+      cast_edits.revise_thing(edit series, toggled(original, detail, is_added))
     }
     :star(panel, thing) => {
       target = pick(story.filter(it => it.is_inked()), panel) else return

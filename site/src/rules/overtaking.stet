@@ -1,8 +1,8 @@
 // A form saves all of its fields, so it would undo what another tab has done to them since it
 // opened. Each check takes the series as it was then and as it is now, and refuses such a save.
-import ./edit_words { position, same_setup }
+import ./edit_words { position, same_happens, same_setup }
 import ./edits { Refusal }
-import ./series { Panel, Scene, Series, Thing }
+import ./series { Id, Panel, Scene, Series, Thing }
 
 pub fn check_title(was: Series, now: Series) { check_same(was.title == now.title) }
 
@@ -11,8 +11,9 @@ pub fn check_scene(was: Series, now: Series, id: Str) {
   check_same(before.title == after.title and before.time == after.time)
 }
 
-// An old cast would also erase the changes of whatever had been added to it.
-pub fn check_panel(was: Series, now: Series, id: Str) {
+// A panel's form writes over its scene, place, words, staging and cast. It also drops all that
+// happens there to each thing that isn't in `kept`, which is the form's own cast.
+pub fn check_panel(was: Series, now: Series, id: Str, kept: [Id]) {
   claim succeeds
     == (position(was, id) is some(from)
       and position(now, id) is some(at)
@@ -21,7 +22,10 @@ pub fn check_panel(was: Series, now: Series, id: Str) {
         ..was.story()[from],
         picture: now.story()[at].picture,
         ticked: now.story()[at].ticked,
-      }))
+      })
+      and every thing in now.things {
+        kept.has(thing.id) or same_happens(was.story()[from], now.story()[at], thing)
+      })
 
   (before, after) = (find_panel(was, id), find_panel(now, id))
   check_same(
@@ -30,14 +34,14 @@ pub fn check_panel(was: Series, now: Series, id: Str) {
       and before.cast == after.cast
       and before.caption == after.caption
       and before.dialogue == after.dialogue
+      and now.things.all(it => kept.has(it.id) or has_same_events(before, after, it))
   )
 }
 
-// A draft also writes over all that happens to the things that it leaves out. `original` is the
-// panel as it was when the draft was begun.
-pub fn check_leavers(original: Panel, now: Series, draft: Panel) {
-  after = find_panel(now, draft.id)
-  check_same(now.things.all(it => draft.cast.has(it.id) or has_same_events(original, after, it)))
+pub fn check_thing(was: Series, now: Series, id: Str) {
+  claim succeeds == (now.thing(id) is some(thing) and was.thing(id) == thing)
+
+  check_same(find_thing(was, id) == find_thing(now, id))
 }
 
 // The details count too, or a state that's typed in could repeat one that has just been added.
@@ -47,6 +51,8 @@ pub fn check_events(was: Series, now: Series, panel: Str, id: Str) {
 }
 
 fn has_same_events(before: Panel, after: Panel, thing: Thing) -> Bool {
+  claim result == same_happens(before, after, thing)
+
   thing.details.all(it => before.changes.get(it.id) == after.changes.get(it.id))
     and before.handovers.get(thing.id) == after.handovers.get(thing.id)
     and before.exits.has(thing.id) == after.exits.has(thing.id)

@@ -2,7 +2,7 @@
 import ./edit_words {
   forgets, has_panel, has_scene, is_place_taken, only_reorders, revises, same_heading, same_setup,
 }
-import ./edits { Refusal, change_panel, locate, scene_position }
+import ./edits { Refusal, change_panel, scene_position }
 import ./event_edits { clear_events }
 import ./series { Id, Panel, Scene, Series, Thing }
 import ./story_lemmas { one_panel_more }
@@ -31,7 +31,7 @@ pub fn move_panel(edit series: Series, id: Str, scene: Str, before: Id?) {
   }
 
   target = scene_position(series, scene)
-  (source, at) = locate(series, id)
+  (source, at) = series.locate(id) else fail Refusal.missing
   moved = series.scenes[source].panels.remove(at)
   spec lifted = series.scenes
   proof one_panel_more(lifted, was, source, at)

@@ -2,6 +2,7 @@
 // that's always worked out from the changes that come before it.
 import json { Json }
 import ./staging { Effect, Figure, Mark, Shot, Spot }
+import ./story_lemmas { panels_of, splits_at_scene }
 
 pub type Id = Text
 
@@ -84,7 +85,32 @@ pub fn Series.scene(self, id: Str) -> edit Scene? { @scenes.first_where(scene =>
 
 // This goes by the scenes, since making the story would copy every panel.
 pub fn Series.panel(self, id: Str) -> read Panel? {
-  (try @scene_of(id)).panels.first_where(panel => panel.id == id)
+  claim identical(result, @story().first_where(panel => panel.id == id))
+
+  (scene, at) = try @locate(id)
+  @scenes[scene].panels[at]
+}
+
+// The panel's scene, and its position in that.
+pub fn Series.locate(self, id: Str) -> (Size, Size)? {
+  spec found = panels_of(@scenes).find_where(panel => panel.id == id)
+  claim if result is some((scene, at)) {
+    scene < @scenes.size
+      and at < @scenes[scene].panels.size
+      and @scenes[scene].panels[at].id == id
+      and found == panel_count(@scenes[..scene]) + at
+  } else {
+    found is none
+  }
+
+  for scene_at, scene in @scenes {
+    invariant every panel in panels_of(@scenes[..scene_at]) { panel.id != id }
+
+    proof splits_at_scene(@scenes, scene_at)
+    if position_in(scene.panels, id) is some(at) { return (scene_at, at) }
+  }
+
+  none
 }
 
 pub fn Series.cast_of(self, panel: Panel) -> List<Thing> {
@@ -153,6 +179,6 @@ pub fn Series.story(self) -> List<Panel> {
   @scenes.flat_map(scene => scene.panels)
 }
 
-pub fn position_in(story: [Panel], panel: Str) -> Size? { story.find_where(it => it.id == panel) }
+pub fn position_in(panels: [Panel], id: Str) -> Size? { panels.find_where(panel => panel.id == id) }
 
 pub spec fn panel_count(scenes: [Scene]) -> Int { scenes.sum(scene => scene.panels.size) }

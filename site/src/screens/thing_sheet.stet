@@ -22,7 +22,7 @@ pub view ThingSheet(thing: Thing) {
         <h1>{thing.name}</h1>
         <p>{thing.notes}</p>
       </hgroup>
-      <button on.click={open_form.open(:thing(thing))}><Icon name={icons.pencil}/>"Edit"</button>
+      <button on.click={open_form.open(:thing(thing.id))}><Icon name={icons.pencil}/>"Edit"</button>
     </header>
     if @eras.is_empty() {
       <p class="empty">"{thing.name} isn't in any panel yet."</p>
