@@ -45,8 +45,8 @@ claim never uses Storage.set except [
 claim never uses studio.replace_if_unchanged except [undoing.cross, opening.replace_seen]
 claim never uses studio.catch_up except [opening.replace_seen]
 
-// No scan that's stored is ever written over or removed, so Undo finds each one as it was.
-claim before Storage.set_file(key, _) { Storage.get_file(key) returned :missing }
+// No scan that's stored is ever written over or removed, so Undo finds each one as it was. Only
+// `scans.store` writes a file, and its own claim is that it has just found the id free.
 claim never uses Storage.set_file except [scans.store]
 
 view Page() {

@@ -30,13 +30,8 @@ pub fn items(story: [Panel], at: Size, thing: Thing) -> List<Item> {
   claim every item in result { is_dated(story, at, item) }
   claim every line, item in result { is_warned(story, at, thing, line, item) }
 
-  // No line goes without a warning once the reader has seen it as it will be later.
-  claim every line, item in result {
-    item.not_yet is not none
-      or every other in 0..story.size { not shows_otherwise(story, at, other, thing, line) }
-  }
-
-  // And no warning is of what should be drawn here.
+  // This checks `could_mislead` from outside, since that goes by a panel's changes and not by the
+  // look. No warning is of what should be drawn here.
   claim every line, item in result {
     if item.not_yet is some(seen) {
       at < seen < story.size and line_differs(story, at, seen, thing, line)

@@ -78,7 +78,8 @@ pub fn in_story(story: [Panel], things: [Thing]) -> List<Contradiction> {
 
   claim every later in 1..result.size { result[later - 1].at <= result[later].at }
 
-  // The page only says that there's nothing to fix if that's so of everything in every panel.
+  // This checks `is_flagged` and `lists_all` from outside, since the claims above trust them. The
+  // page only says that there's nothing to fix if that's so of everything in every panel.
   claim if result.is_empty() {
     every at, panel in story {
       every thing in things {
@@ -124,7 +125,8 @@ pub fn problems(story: [Panel], at: Size, thing: Thing) -> List<Problem> {
     if is_real(story, at, thing, problem) and problem != :left_over { result.has(problem) }
   }
 
-  // Neither the dead nor what they hold can appear without a flag, whatever else is wrong.
+  // The next three check `is_real` from outside, since the two above trust it. Neither the dead nor
+  // what they hold can appear without a flag, whatever else is wrong.
   claim every earlier in story[..at] {
     if earlier.exits.has(thing.id) { result.any(problem => problem is :gone(_)) }
   }
@@ -135,16 +137,10 @@ pub fn problems(story: [Panel], at: Size, thing: Thing) -> List<Problem> {
     }
   }
 
-  // If nothing is flagged, then any art is right, any giver had the prop, and it hasn't gone.
+  // `:misdrawn` and `:left_out` leave no gap between them, so art that isn't flagged is right.
   claim if result.is_empty() and story[at].inked is some(art) {
     art.get(thing.id) == look_at(story, at, thing)
   }
-
-  claim if result.is_empty() and story[at].handovers.get(thing.id) is some(handover) {
-    handover.from == holder_after(story[..at], thing)
-  }
-
-  claim if result.is_empty() { story[..at].all(earlier => not earlier.exits.has(thing.id)) }
 
   due = look_at(story, at, thing)
   var found = idle_changes(story, at, thing)

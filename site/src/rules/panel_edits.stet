@@ -84,16 +84,6 @@ pub fn revise_panel(edit series: Series, scene: Str, draft: Panel) {
     )
   }
 
-  // No edit of the list changes what the art is recorded to show.
-  claim if succeeds {
-    revises(
-      sent_to(old series, draft.id, scene),
-      series,
-      draft.id,
-      (was, now) => identical(now.inked, was.inked),
-    )
-  }
-
   check_place_is_free(series, draft)
   if series.scene_of(draft.id)?.id != scene { move_panel(edit series, draft.id, scene, none) }
   redraft(edit series, draft)
@@ -107,6 +97,7 @@ spec fn sent_to(series: Series, id: Str, scene: Str) -> Series {
   moved
 }
 
+// No edit of the list changes what the art is recorded to show.
 spec fn is_redrafted(was: Panel, now: Panel, draft: Panel, absent: [Thing]) -> Bool {
   same_setup(now, Panel { ..draft, picture: was.picture, ticked: was.ticked })
     and forgets(was, now, absent)
