@@ -185,11 +185,7 @@ fn check_summary(made: Proposal) {
     == made.before.scenes.filter(it => untold.any(kept => kept.id == it.id)).map(it => it.heading())
 }
 
-test "any script does just what a plain model does, and its summary tells of all that" (
-  steps: List<Step>,
-  blocks: List<Block>,
-) {
-  set_time_limit(4m)
+fn check_script(steps: [Step], blocks: [Block]) {
   var before = sample.series()
   for step in steps { apply(edit before, step) }
   var model = Model { series: before }
@@ -202,6 +198,28 @@ test "any script does just what a plain model does, and its summary tells of all
       expect idle.is_empty() and is_sound(made.after)
       expect by_names(made.after) == by_names(model.series)
       check_summary(made)
+    }
+  }
+}
+
+test "any script does just what a plain model does, and its summary tells of all that" (
+  steps: List<Step>,
+  blocks: List<Block>,
+) {
+  set_time_limit(4m)
+  check_script(steps, blocks)
+}
+
+// Few drawn scripts have such a handover, so this tries each.
+test "a handover with no giver agrees with the model, whatever its prop, taker and scene" {
+  set_time_limit(2m)
+  tale = sample.series()
+  for thing, prop in tale.things {
+    if prop.kind != :prop { continue }
+    act = Act { thing: u8(thing), state: none, to: u8(each(0..5)), from: none, ends: false }
+    sketches: List<Sketch> = [Sketch { was: none, place: 0, acts: [act] }]
+    for scene in 0..=tale.scenes.size {
+      check_script([], [Block { scene: u8(scene), is_labeled: false, before: none, sketches }])
     }
   }
 }
